@@ -1,0 +1,91 @@
+// These tests run the real main on a simulated network, disk and clock. That clock starts on
+// 2027-03-01, just after 09:00.
+import tasks
+import server/scenarios { power_loss, set_disk_fault, start, write_bytes }
+
+with scenarios
+
+fn token(name: Str) -> Text { "{name}-0123456789abcdef" }
+
+fn with_server(scenario: fn()) {
+  depots = ["LHR", "BHX", "MAN"].map(name => "{name}:{token(name)}").join(",")
+  scenarios.run(main, settings: ["--listen", "127.0.0.1:8090", "DEPOTS={depots}"], scenario)
+}
+
+// Sends lines on the named connection, which stays open, and returns the reply.
+fn send(connection: Str, lines: Str) -> Text {
+  write_bytes(connection, "{lines}\n", 10s).bytes().utf8_lossy().trim_end()
+}
+
+// Opens a connection, and signs in with the account that has the same name.
+fn sign_in(name: Str) { expect send(name, "LOGIN {token(name)}").starts_with("OK ") }
+
+const a_scan = "SEEN 2027-02-01T10:00:00Z parcel:P"
+
+test "a scan is recorded once, and the same words from another depot are another scan" {
+  with_server(() => {
+    expect send("LHR", "LOGIN {token("LHR")}") == "OK depot LHR"
+    expect send("LHR", a_scan) == "OK recorded"
+    expect send("LHR", "SEEN 2027-02-01T11:00:00+01:00 parcel:P") == "OK duplicate"
+    expect send("LHR", "SEEN 2027-02-01T10:00:00.000001Z parcel:P") == "OK recorded"
+    sign_in("BHX")
+    expect send("BHX", a_scan) == "OK recorded"
+  })
+}
+
+test "a caller who doesn't sign in is cut off, and nothing of theirs is recorded" {
+  with_server(() => {
+    for (first_line, refusal) in [(a_scan, "login_first"), ("LOGIN guess", "bad_token")] {
+      reply = write_bytes(refusal, "{first_line}\n{a_scan}\n", 10s)
+      expect reply.bytes().utf8_lossy() == "ERR {refusal}\n" and reply.is_closed()
+    }
+
+    sign_in("LHR")
+    expect send("LHR", a_scan) == "OK recorded"
+  })
+}
+
+test "a bad line is refused, and the depot carries on" {
+  with_server(() => {
+    sign_in("LHR")
+    expect send("LHR", "HELLO") == "ERR unknown_command"
+    expect send("LHR", "SEEN parcel:P") == "ERR bad_arguments"
+    expect send("LHR", "SEEN noon parcel:P") == "ERR bad_time"
+    for label in ["P", "van:V", "parcel:", "parcel:a/b", "parcel:{"x".repeat(65)}"] {
+      expect send("LHR", "SEEN 2027-02-01T10:00:00Z {label}") == "ERR bad_label"
+    }
+
+    expect send("LHR", "SEEN 2027-03-01T10:30:00Z parcel:P") == "ERR future_time"
+    expect send("LHR", "SEEN 2027-03-01T09:30:00Z parcel:P") == "OK recorded"
+    expect send("LHR", "x".repeat(2_000)) == "ERR line_too_long"
+  })
+}
+
+test "a scan that can't be saved isn't acknowledged" {
+  with_server(() => {
+    sign_in("LHR")
+    set_disk_fault(:full)
+    expect send("LHR", a_scan) == "ERR unavailable"
+  })
+}
+
+test "an acknowledged scan survives a power failure" {
+  with_server(() => {
+    sign_in("LHR")
+    expect send("LHR", a_scan) == "OK recorded"
+    power_loss()
+    start([])
+    expect send("again", "LOGIN {token("LHR")}\n{a_scan}") == "OK depot LHR\nOK duplicate"
+  })
+}
+
+test "when three scanners send one scan at once, it's recorded once" {
+  with_server(() => {
+    for i in 0..3 {
+      expect send("scanner-{i}", "LOGIN {token("LHR")}") == "OK depot LHR"
+    }
+
+    replies = simulate(only: [], () => tasks.map_index(3, i => send("scanner-{i}", a_scan)))
+    expect replies.sorted() == ["OK duplicate", "OK duplicate", "OK recorded"]
+  })
+}

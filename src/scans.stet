@@ -1,0 +1,44 @@
+// What a depot reports: which label it scanned, when, and what it was doing with it.
+import server/store
+
+const max_name_size = 64
+const name_bytes = ascii_set_where(c => c is 'a'..='z' | 'A'..='Z' | '0'..='9' | '-' | '_' | '.')
+
+// The name of a depot, or the part of a label after its kind.
+pub type Name = Text where 1 <= it.size <= max_name_size and it.bytes.all(c => name_bytes.has(c))
+
+pub table Kind | size: Int {
+  parcel       | 0
+  bag          | 1
+  cage         | 2
+  truck        | 3
+}
+
+pub data Label { kind: Kind, name: Name }
+
+pub Label is Shown {
+  fn text(self) -> Text { "{@kind.name}:{@name}" }
+}
+
+pub type Event = seen(Label)
+
+pub Event is Shown {
+  fn text(self) -> Text {
+    match self {
+      :seen(label) => "SEEN {label}"
+    }
+  }
+}
+
+// The labels that were physically scanned.
+pub fn Event.labels(self) -> List<Label> {
+  match self {
+    :seen(label) => [label]
+  }
+}
+
+// `time` is when the scanner read the label, and not when the server heard of it.
+pub data Scan { time: Moment, depot: Name, event: Event }
+
+pub Label is store.Row
+pub Event is store.Row
