@@ -1,6 +1,6 @@
 // Parses a line into a request. README.md describes the protocol.
 import time
-import ./scans { Event, Kind, Label, Name }
+import ./scans { Container, Event, Kind, Label, Name, Pair }
 
 // Why a request was turned down. The reply is `ERR` and the case's name.
 pub type Refusal =
@@ -8,6 +8,8 @@ pub type Refusal =
   | bad_arguments
   | bad_label
   | bad_time
+  | does_not_fit  // The container isn't of a larger kind than the item.
+  | not_a_container
   | future_time  // The scanner's clock must be wrong.
 
 pub type Request = report(time: Moment, event: Event)
@@ -21,8 +23,11 @@ pub fn parse_login(line: [u8]) -> Text? {
 pub fn parse(line: [u8]) -> Request fails Refusal {
   text = line.utf8() else fail Refusal.unknown_command
   match text.words().list() {
+    ["LOAD", at, item, into] => :report(parse_time(at), :load(parse_pair(item, into)))
+    ["UNLOAD", at, item, from] => :report(parse_time(at), :unload(parse_pair(item, from)))
+    ["EMPTY", at, container] => :report(parse_time(at), :empty(parse_container(container)))
     ["SEEN", at, label] => :report(parse_time(at), :seen(parse_label(label)))
-    ["SEEN", ..] => fail Refusal.bad_arguments
+    ["LOAD" | "UNLOAD" | "EMPTY" | "SEEN", ..] => fail Refusal.bad_arguments
     else => fail Refusal.unknown_command
   }
 }
@@ -35,4 +40,15 @@ fn parse_label(text: Str) -> Label {
     kind: Kind.from_name(kind) else fail Refusal.bad_label,
     name: Name.of(name) else fail Refusal.bad_label,
   }
+}
+
+fn parse_container(text: Str) -> Container {
+  Container.of(parse_label(text)) else fail Refusal.not_a_container
+}
+
+fn parse_pair(item_text: Str, container_text: Str) -> Pair {
+  item = parse_label(item_text)
+  container = parse_label(container_text)
+  if not item.fits_in(container) { fail Refusal.does_not_fit }
+  Pair { item, container }
 }

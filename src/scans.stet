@@ -20,11 +20,22 @@ pub Label is Shown {
   fn text(self) -> Text { "{@kind.name}:{@name}" }
 }
 
-pub type Event = seen(Label)
+// A thing only goes into a larger kind of thing. That rules out a loop of containers one scan at a
+// time, so it doesn't matter which scans are still on their way.
+pub fn Label.fits_in(self, container: Label) -> Bool { @kind.size < container.kind.size }
+
+pub data Pair { item: Label, container: Label } where item.fits_in(container)
+
+pub type Container = Label where it.kind is not :parcel
+
+pub type Event = load(Pair) | unload(Pair) | empty(Container) | seen(Label)
 
 pub Event is Shown {
   fn text(self) -> Text {
     match self {
+      :load(pair) => "LOAD {pair.item} {pair.container}"
+      :unload(pair) => "UNLOAD {pair.item} {pair.container}"
+      :empty(container) => "EMPTY {container}"
       :seen(label) => "SEEN {label}"
     }
   }
@@ -33,6 +44,8 @@ pub Event is Shown {
 // The labels that were physically scanned.
 pub fn Event.labels(self) -> List<Label> {
   match self {
+    :load(pair) | :unload(pair) => [pair.item, pair.container]
+    :empty(container) => [container]
     :seen(label) => [label]
   }
 }
