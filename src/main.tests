@@ -9,7 +9,11 @@ fn token(name: Str) -> Text { "{name}-0123456789abcdef" }
 
 fn with_server(scenario: fn()) {
   depots = ["LHR", "BHX", "MAN"].map(name => "{name}:{token(name)}").join(",")
-  scenarios.run(main, settings: ["--listen", "127.0.0.1:8090", "DEPOTS={depots}"], scenario)
+  scenarios.run(
+    main,
+    settings: ["--listen", "127.0.0.1:8090", "DEPOTS={depots}", "TRACERS=ann:{token("ann")}"],
+    scenario,
+  )
 }
 
 // Sends lines on the named connection, which stays open, and returns the reply.
@@ -18,13 +22,15 @@ fn send(connection: Str, lines: Str) -> Text {
 }
 
 // Opens a connection, and signs in with the account that has the same name.
-fn sign_in(name: Str) { expect send(name, "LOGIN {token(name)}").starts_with("OK ") }
+fn sign_in(name: Str, role: Str = "depot") {
+  expect send(name, "LOGIN {role} {token(name)}") == "OK {name}"
+}
 
 const a_scan = "SEEN 2027-02-01T10:00:00Z parcel:P"
 
 test "a scan is recorded once, and the same words from another depot are another scan" {
   with_server(() => {
-    expect send("LHR", "LOGIN {token("LHR")}") == "OK depot LHR"
+    expect send("LHR", "LOGIN depot {token("LHR")}") == "OK LHR"
     expect send("LHR", a_scan) == "OK recorded"
     expect send("LHR", "SEEN 2027-02-01T11:00:00+01:00 parcel:P") == "OK duplicate"
     expect send("LHR", "SEEN 2027-02-01T10:00:00.000001Z parcel:P") == "OK recorded"
@@ -35,13 +41,26 @@ test "a scan is recorded once, and the same words from another depot are another
 
 test "a caller who doesn't sign in is cut off, and nothing of theirs is recorded" {
   with_server(() => {
-    for (first_line, refusal) in [(a_scan, "login_first"), ("LOGIN guess", "bad_token")] {
+    for (first_line, refusal) in [(a_scan, "login_first"), ("LOGIN depot guess", "bad_token")] {
       reply = write_bytes(refusal, "{first_line}\n{a_scan}\n", 10s)
       expect reply.bytes().utf8_lossy() == "ERR {refusal}\n" and reply.is_closed()
     }
 
     sign_in("LHR")
     expect send("LHR", a_scan) == "OK recorded"
+  })
+}
+
+test "a tracer can read scans, but can't send one or sign in as a depot" {
+  with_server(() => {
+    sign_in("ann", "tracer")
+    expect send("ann", a_scan) == "ERR not_a_depot"
+    expect send("pretender", "LOGIN depot {token("ann")}") == "ERR bad_token"
+    expect send("ann", "TRACE parcel:P") == "ERR never_scanned"
+
+    sign_in("LHR")
+    expect send("LHR", a_scan) == "OK recorded"
+    expect send("ann", "TRACE parcel:P") == "OK 1\n2027-02-01T10:00:00.000Z LHR seen SEEN parcel:P"
   })
 }
 
@@ -75,14 +94,14 @@ test "an acknowledged scan survives a power failure" {
     expect send("LHR", a_scan) == "OK recorded"
     power_loss()
     start([])
-    expect send("again", "LOGIN {token("LHR")}\n{a_scan}") == "OK depot LHR\nOK duplicate"
+    expect send("again", "LOGIN depot {token("LHR")}\n{a_scan}") == "OK LHR\nOK duplicate"
   })
 }
 
 test "when three scanners send one scan at once, it's recorded once" {
   with_server(() => {
     for i in 0..3 {
-      expect send("scanner-{i}", "LOGIN {token("LHR")}") == "OK depot LHR"
+      expect send("scanner-{i}", "LOGIN depot {token("LHR")}") == "OK LHR"
     }
 
     replies = simulate(only: [], () => tasks.map_index(3, i => send("scanner-{i}", a_scan)))

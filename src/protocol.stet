@@ -1,6 +1,7 @@
 // Parses a line into a request. README.md describes the protocol.
 import time
-import ./scans { Container, Event, Kind, Label, Name, Pair }
+import ./access { Role }
+import ./scans { Container, Event, Kind, Label, Name, Pair, Span, all_time }
 
 // Why a request was turned down. The reply is `ERR` and the case's name.
 pub type Refusal =
@@ -11,13 +12,16 @@ pub type Refusal =
   | does_not_fit  // The container isn't of a larger kind than the item.
   | not_a_container
   | future_time  // The scanner's clock must be wrong.
+  | not_a_depot
+  | never_scanned
 
-pub type Request = report(time: Moment, event: Event)
+pub type Query = trace(Label, Span)
+pub type Request = report(time: Moment, event: Event) | ask(Query)
 
-// Returns the token, if the line is a LOGIN.
-pub fn parse_login(line: [u8]) -> Text? {
-  ["LOGIN", token] = (try line.utf8()).words().list() else return none
-  token
+// Returns the role and the token, if the line is a LOGIN.
+pub fn parse_login(line: [u8]) -> (Role, Text)? {
+  ["LOGIN", role, token] = (try line.utf8()).words().list() else return none
+  (try Role.from_name(role), token)
 }
 
 pub fn parse(line: [u8]) -> Request fails Refusal {
@@ -27,12 +31,20 @@ pub fn parse(line: [u8]) -> Request fails Refusal {
     ["UNLOAD", at, item, from] => :report(parse_time(at), :unload(parse_pair(item, from)))
     ["EMPTY", at, container] => :report(parse_time(at), :empty(parse_container(container)))
     ["SEEN", at, label] => :report(parse_time(at), :seen(parse_label(label)))
-    ["LOAD" | "UNLOAD" | "EMPTY" | "SEEN", ..] => fail Refusal.bad_arguments
+    ["TRACE", label] => :ask(:trace(parse_label(label), all_time))
+    ["TRACE", label, from, to] => :ask(:trace(parse_label(label), parse_span(from, to)))
+    ["LOAD" | "UNLOAD" | "EMPTY" | "SEEN" | "TRACE", ..] => fail Refusal.bad_arguments
     else => fail Refusal.unknown_command
   }
 }
 
 fn parse_time(text: Str) -> Moment { time.parse(text) else fail Refusal.bad_time }
+
+fn parse_span(from: Str, to: Str) -> Span {
+  span = Span { from: parse_time(from), to: parse_time(to) }
+  if span.from > span.to { fail Refusal.bad_time }
+  span
+}
 
 fn parse_label(text: Str) -> Label {
   (kind, some(name)) = text.cut(':') else fail Refusal.bad_label

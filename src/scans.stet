@@ -50,8 +50,28 @@ pub fn Event.labels(self) -> List<Label> {
   }
 }
 
+// Orders one label's scans that have the same time, as the work would be done: unpacking from the
+// outside in, and then packing from the inside out.
+pub fn Event.tie_rank(self) -> Int {
+  match self {
+    :unload(pair) => -2 - pair.item.kind.size
+    :empty(_) => -1
+    :seen(_) => 0
+    :load(pair) => 1 + pair.item.kind.size
+  }
+}
+
 // `time` is when the scanner read the label, and not when the server heard of it.
 pub data Scan { time: Moment, depot: Name, event: Event }
+
+// A stretch of time, including both ends.
+pub data Span { from: Moment, to: Moment }
+
+// These are just outside the years 0 to 9999, which are all that the protocol can name.
+pub const all_time = Span {
+  from: Moment.from_seconds(-62_200_000_000),
+  to: Moment.from_seconds(253_500_000_000),
+}
 
 pub Label is store.Row
 pub Event is store.Row

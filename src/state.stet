@@ -4,9 +4,9 @@ import server/saved_state
 import server/store
 import ./scans { Label, Scan }
 
-// A label, a time, and the rest of the scan. So a label's scans lie together in time order, and a
-// scan that's sent twice is only kept once.
-type Key = (Text, Moment, Text)
+// A label, a time, a tie rank and the rest of the scan. So a label's scans lie together, in an
+// order that doesn't depend on when they arrived, and a scan that's sent twice is only kept once.
+pub type Key = (Text, Moment, Int, Text)
 
 pub type State {
   // A scan has a row under each label that it names.
@@ -26,7 +26,9 @@ pub State is saved_state.Stored {
   }
 }
 
-fn key(label: Label, scan: Scan) -> Key { ("{label}", scan.time, "{scan.event} {scan.depot}") }
+fn key(label: Label, scan: Scan) -> Key {
+  ("{label}", scan.time, scan.event.tie_rank(), "{scan.event} {scan.depot}")
+}
 
 pub type Receipt = recorded | duplicate
 
@@ -35,4 +37,14 @@ pub fn State.record(edit self, scan: Scan) -> Receipt {
   if @scans.has(keys[0]) { return :duplicate }
   for each_key in keys { @scans.insert(each_key, scan) }
   :recorded
+}
+
+// A label's scans in order, starting with all of those at `from`.
+pub fn State.scans_from(self, label: Label, from: Moment) -> store.Iter<Key, Scan, store.OnDisk> {
+  name = "{label}"
+  @scans.all().under(name).from((name, from))
+}
+
+pub fn State.knows(self, label: Label) -> Bool {
+  @scans.all().under("{label}").limit(1).count() > 0
 }

@@ -3,8 +3,10 @@ import error
 import net
 import server/listener
 import server/rules
+import server/store
 import ./access { Accounts, Caller }
 import ./protocol { Refusal }
+import ./queries
 import ./scans { Scan }
 import ./state { database }
 
@@ -49,14 +51,14 @@ pub fn send_goodbye(socket: net.Conn, reason: listener.EndReason) {
 // Reads and answers the first line. Returns none unless it's a LOGIN with a good token.
 fn sign_in(edit connection: listener.Connection, accounts: Accounts) -> Caller? {
   connection.mark_idle()
-  token = protocol.parse_login(connection.read_line(max_line_size)) else {
+  (role, token) = protocol.parse_login(connection.read_line(max_line_size)) else {
     connection.send("ERR login_first\n")
     return none
   }
 
-  outcome = accounts.sign_in(connection.socket, token)
+  outcome = accounts.sign_in(connection.socket, role, token)
   connection.send(match outcome {
-    :valid(:depot(name)) => "OK depot {name}\n"
+    :valid(caller) => "OK {caller.name}\n"
     :invalid => "ERR bad_token\n"
     :try_later => "ERR unavailable\n"
   })
@@ -65,9 +67,13 @@ fn sign_in(edit connection: listener.Connection, accounts: Accounts) -> Caller? 
 }
 
 fn respond(caller: Caller, line: [u8]) -> Text {
-  :depot(depot) = caller
-  :report(time, event) = protocol.parse(line)
-  if time > Clock.now() + max_clock_lead { fail Refusal.future_time }
-  scan = Scan { time, depot, event }
-  "OK {database.change(rules.no_caller(), (state, _) => state.record(scan)).name}"
+  match protocol.parse(line) {
+    :ask(query) => store.read_state(database.state(), state => queries.answer(state, query))
+    :report(time, event) => {
+      if caller.role is not :depot { fail Refusal.not_a_depot }
+      if time > Clock.now() + max_clock_lead { fail Refusal.future_time }
+      scan = Scan { time, depot: caller.name, event }
+      "OK {database.change(rules.no_caller(), (state, _) => state.record(scan)).name}"
+    }
+  }
 }
