@@ -14,6 +14,7 @@ pub type Refusal =
   | future_time  // The scanner's clock must be wrong.
   | not_a_depot
   | never_scanned
+  | too_many_scans  // The answer would take more reading than one query is allowed.
 
 pub type Query = trace(Label, Span)
 pub type Request = report(time: Moment, event: Event) | ask(Query)

@@ -1,22 +1,31 @@
 // Answers tracers' questions. README.md describes the replies.
+import ./history { Reader }
+import ./legs { Leg }
 import ./protocol { Query, Refusal }
-import ./scans { Label, Scan, Span }
+import ./scans { Label, Scan, Span, all_time }
 import ./state { State }
 
 // Returns the whole reply, without its last line break.
 pub fn answer(state: State, query: Query) -> Text {
   :trace(label, span) = query
-  if not state.knows(label) { fail Refusal.never_scanned }
-  lines = trace(state, label, span)
+  if state.last_scan(label, before: all_time.to) is none { fail Refusal.never_scanned }
+  var reader = Reader(state)
+  lines = reader.history(label, span).legs.flat_map(leg => trace_lines(leg, span))
   (["OK {lines.size}"] + lines).join("\n")
 }
 
-fn trace(state: State, label: Label, span: Span) -> List<Text> {
-  var lines = List<Text>()
-  for row in state.scans_from(label, span.from) {
-    scan = row.value()
-    if scan.time > span.to { break }
-    lines.push(movement("seen", scan))
+// Every direct scan has a line, but an assumed one only if it shows a movement.
+fn trace_lines(leg: Leg, span: Span) -> List<Text> {
+  var lines = List<Text>(), shown_depot: Text? = none
+  if span.has(leg.start.time) {
+    lines.push(movement("seen", leg.start))
+    shown_depot = leg.start.depot
+  }
+
+  for scan in leg.assumed {
+    if not span.has(scan.time) or shown_depot == scan.depot { continue }
+    lines.push(movement("assumed", scan))
+    shown_depot = scan.depot
   }
 
   lines

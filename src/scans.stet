@@ -50,6 +50,16 @@ pub fn Event.labels(self) -> List<Label> {
   }
 }
 
+// Whether this loads the item into something, or unloads it from something.
+pub fn Event.moves(self, item: Label) -> Bool {
+  self is :load(pair) | :unload(pair) and pair.item == item
+}
+
+// What this loads the item into, if anything.
+pub fn Event.container_for(self, item: Label) -> Label? {
+  if self is :load(pair) and pair.item == item { pair.container } else { none }
+}
+
 // Orders one label's scans that have the same time, as the work would be done: unpacking from the
 // outside in, and then packing from the inside out.
 pub fn Event.tie_rank(self) -> Int {
@@ -66,6 +76,8 @@ pub data Scan { time: Moment, depot: Name, event: Event }
 
 // A stretch of time, including both ends.
 pub data Span { from: Moment, to: Moment }
+
+pub fn Span.has(self, time: Moment) -> Bool { @from <= time <= @to }
 
 // These are just outside the years 0 to 9999, which are all that the protocol can name.
 pub const all_time = Span {

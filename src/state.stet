@@ -8,9 +8,13 @@ import ./scans { Label, Scan }
 // order that doesn't depend on when they arrived, and a scan that's sent twice is only kept once.
 pub type Key = (Text, Moment, Int, Text)
 
+type ScanTable = store.Table<Key, Scan, store.OnDisk>
+
 pub type State {
   // A scan has a row under each label that it names.
-  scans: store.Table<Key, Scan, store.OnDisk> = store.Table(),
+  scans: ScanTable = store.Table(),
+  // Each load and unload again, under its item, so that the latest is found without a search.
+  moves: ScanTable = store.Table(),
 }
 
 pub State is store.Tables
@@ -22,6 +26,7 @@ pub fn State.new() -> State { State {} }
 pub State is saved_state.Stored {
   fn rules(before: State, after: State, edit tx: saved_state.Tx) {
     scans_are_fixed = after.scans.all_old_rows(before.scans, _ => false)
+      and after.moves.all_old_rows(before.moves, _ => false)
     tx.guard_rule("a scan is never changed or removed", scans_are_fixed)
   }
 }
@@ -36,6 +41,7 @@ pub fn State.record(edit self, scan: Scan) -> Receipt {
   keys = scan.event.labels().map(label => key(label, scan))
   if @scans.has(keys[0]) { return :duplicate }
   for each_key in keys { @scans.insert(each_key, scan) }
+  if scan.event is :load(pair) | :unload(pair) { @moves.insert(key(pair.item, scan), scan) }
   :recorded
 }
 
@@ -45,6 +51,17 @@ pub fn State.scans_from(self, label: Label, from: Moment) -> store.Iter<Key, Sca
   @scans.all().under(name).from((name, from))
 }
 
-pub fn State.knows(self, label: Label) -> Bool {
-  @scans.all().under("{label}").limit(1).count() > 0
+pub fn State.last_scan(self, label: Label, before: Moment) -> Scan? {
+  last_row(@scans, label, before)
+}
+
+// The last time that the label was loaded into something or unloaded from something.
+pub fn State.last_move(self, label: Label, before: Moment) -> Scan? {
+  last_row(@moves, label, before)
+}
+
+fn last_row(rows: ScanTable, label: Label, before: Moment) -> Scan? {
+  name = "{label}"
+  var earlier = rows.all().under(name).before((name, before)).reversed()
+  (try earlier.next()).value()
 }

@@ -1,0 +1,97 @@
+// Works out a label's legs from the saved scans, by first working out its containers'. Bags and
+// trucks are used for years, so it reads only the stretch of their lives that matters.
+import ./legs { Leg }
+import ./protocol { Refusal }
+import ./scans { Label, Scan, Span, all_time }
+import ./state { State }
+
+// The most scans that one query may read.
+const max_reads = 500_000
+
+// Whole legs that cover a span, and the direct scan that ends the last of them.
+pub data History { legs: List<Leg>, next: Scan? }
+
+// Every place where the label was seen or assumed, in order.
+fn History.sightings(take self) -> List<Scan> {
+  var sightings = List<Scan>()
+  for leg in take @legs {
+    sightings.push(take leg.start)
+    sightings.append(take leg.assumed)
+  }
+
+  if @next is some(scan) { sightings.push(scan) }
+  sightings
+}
+
+// Reads the saved scans for one query.
+pub type Reader { state: read State, reads_left: Size }
+
+pub fn Reader.new(state: State, limit: Size = max_reads) -> Reader {
+  Reader { state, reads_left: limit }
+}
+
+fn Reader.count_read(edit self) {
+  if @reads_left == 0 { fail Refusal.too_many_scans }
+  @reads_left -= 1
+}
+
+// This recurses once for each level of containers, so at most three times.
+pub fn Reader.history(edit self, label: Label, span: Span) -> History fails Refusal {
+  scans = @direct_scans(label, span)
+  leg_count = scans.partition_point(scan => scan.time <= span.to)
+  var found = List<Leg>()
+  while found.size < leg_count {
+    rest = scans[found.size..]
+    if rest[0].event.container_for(label) is some(container) {
+      found.append(@ride(label, container, rest, leg_count - found.size))
+    } else {
+      found.push(Leg { start: rest[0] })
+    }
+  }
+
+  History { legs: found, next: scans.get(leg_count) }
+}
+
+// The scans in the span, the first one after it, and enough before it to know what the label was
+// in.
+fn Reader.direct_scans(edit self, label: Label, span: Span) -> List<Scan> {
+  from = match @state.last_move(label, before: span.from) {
+    some(Scan { event: :load(_), time, .. }) => time
+    else => @state.last_scan(label, before: span.from)?.time else span.from
+  }
+
+  var scans = List<Scan>()
+  for row in @state.scans_from(label, from) {
+    @count_read()
+    scan = row.value()
+    scans.push(scan)
+    if scan.time > span.to { break }
+  }
+
+  scans
+}
+
+// The item's legs from its loading, which is `scans[0]`, until it leaves the container.
+fn Reader.ride(edit self, item: Label, container: Label, scans: [Scan], max_legs: Int) -> List<Leg>
+    fails Refusal {
+  var ride = List<Leg>(), sightings = List<Scan>(), read_until = all_time.from
+  for at, start in scans[..max_legs] {
+    next = scans.get(at + 1)
+    if (next?.time else all_time.to) > read_until {
+      // Nobody knows yet how long the ride is, so each read covers twice as many legs as the last.
+      read_until = if next is none {
+        all_time.to
+      } else {
+        scans[min(2 * at + 1, scans.size - 1)].time
+      }
+
+      sightings = @history(container, Span { from: start.time, to: read_until }).sightings()
+    }
+
+    first = sightings.partition_point(scan => scan.time < start.time)
+    ride.push(legs.follow(item, start, container, sightings[first..], next))
+    if ride[at].has_left { break }
+  }
+
+  ride
+}

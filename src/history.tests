@@ -1,0 +1,25 @@
+import ./helpers { record, scanned }
+
+const parcel = Label { kind: :parcel, name: "P" }
+
+// Records a scan every minute from 00:00 until 19:59.
+fn record_all_day(edit state: State, depot_and_event: Str, except_hour: Int) {
+  for minute in 0..1_200 {
+    if minute / 60 == except_hour { continue }
+    record(edit state, "{(minute / 60).zero_pad(2)}:{(minute % 60).zero_pad(2)} {depot_and_event}")
+  }
+}
+
+test "a short ride takes a few reads, however busy the truck is before and after it" {
+  var state = scanned("10:10 LHR LOAD parcel:P truck:T\n10:50 BHX UNLOAD parcel:P truck:T")
+  record_all_day(edit state, "MAN SEEN truck:T", except_hour: 10)
+  var reader = Reader(state, limit: 20)
+  expect reader.history(parcel, all_time).legs.size == 2
+}
+
+test "a query that would read too much is refused" {
+  var state = scanned("10:10 LHR LOAD parcel:P truck:T")
+  record_all_day(edit state, "MAN SEEN truck:T", except_hour: 10)
+  var reader = Reader(state, limit: 20)
+  expect reader.history(parcel, all_time) fails :too_many_scans
+}
