@@ -1,6 +1,6 @@
 // Works out a label's legs from the saved scans, by first working out its containers'. Bags and
 // trucks are used for years, so it reads only the stretch of their lives that matters.
-import ./legs { Leg }
+import ./legs { Leg, Sighting }
 import ./protocol { Refusal }
 import ./scans { Label, Scan, Span, all_time }
 import ./state { State }
@@ -12,14 +12,14 @@ const max_reads = 500_000
 pub data History { legs: List<Leg>, next: Scan? }
 
 // Every place where the label was seen or assumed, in order.
-fn History.sightings(take self) -> List<Scan> {
-  var sightings = List<Scan>()
+fn History.sightings(take self) -> List<Sighting> {
+  var sightings = List<Sighting>()
   for leg in take @legs {
-    sightings.push(take leg.start)
+    sightings.push(Sighting { scan: take leg.start })
     sightings.append(take leg.assumed)
   }
 
-  if @next is some(scan) { sightings.push(scan) }
+  if @next is some(scan) { sightings.push(Sighting { scan }) }
   sightings
 }
 
@@ -74,7 +74,7 @@ fn Reader.direct_scans(edit self, label: Label, span: Span) -> List<Scan> {
 // The item's legs from its loading, which is `scans[0]`, until it leaves the container.
 fn Reader.ride(edit self, item: Label, container: Label, scans: [Scan], max_legs: Int) -> List<Leg>
     fails Refusal {
-  var ride = List<Leg>(), sightings = List<Scan>(), read_until = all_time.from
+  var ride = List<Leg>(), sightings = List<Sighting>(), read_until = all_time.from
   for at, start in scans[..max_legs] {
     next = scans.get(at + 1)
     if (next?.time else all_time.to) > read_until {
@@ -88,9 +88,9 @@ fn Reader.ride(edit self, item: Label, container: Label, scans: [Scan], max_legs
       sightings = @history(container, Span { from: start.time, to: read_until }).sightings()
     }
 
-    first = sightings.partition_point(scan => scan.time < start.time)
+    first = sightings.partition_point(each => each.scan.time < start.time)
     ride.push(legs.follow(item, start, container, sightings[first..], next))
-    if ride[at].has_left { break }
+    if ride[at].exit is not none { break }
   }
 
   ride

@@ -1,6 +1,6 @@
 // Answers tracers' questions. README.md describes the replies.
 import ./history { Reader }
-import ./legs { Leg }
+import ./legs { Exit, Leg, Sighting }
 import ./protocol { Query, Refusal }
 import ./scans { Label, Scan, Span, all_time }
 import ./state { State }
@@ -16,19 +16,44 @@ pub fn answer(state: State, query: Query) -> Text {
 
 // Every direct scan has a line, but an assumed one only if it shows a movement.
 fn trace_lines(leg: Leg, span: Span) -> List<Text> {
-  var lines = List<Text>(), shown_depot: Text? = none
+  var lines = List<(Moment, Text)>(), shown: Sighting? = none
   if span.has(leg.start.time) {
-    lines.push(movement("seen", leg.start))
-    shown_depot = leg.start.depot
+    lines.push((leg.start.time, movement("seen", leg.start)))
+    shown = Sighting { scan: leg.start }
   }
 
-  for scan in leg.assumed {
-    if not span.has(scan.time) or shown_depot == scan.depot { continue }
-    lines.push(movement("assumed", scan))
-    shown_depot = scan.depot
+  for sighting in leg.assumed {
+    if not span.has(sighting.scan.time) or repeats(sighting, shown) { continue }
+    lines.push((sighting.scan.time, inference(sighting)))
+    shown = sighting
   }
 
-  lines
+  if leg.container is some(container) and leg.exit is some(exit) {
+    // An unloading already has a line, as a direct scan.
+    if exit.reason is not :unloaded and span.has(exit.place.time) {
+      lines.push((exit.place.time, departure(container, exit)))
+    }
+  }
+
+  lines.sort_by(line => line.0)
+  lines.map(line => line.1)
+}
+
+fn repeats(sighting: Sighting, shown: Sighting?) -> Bool {
+  shown is some(last)
+    and last.scan.depot == sighting.scan.depot
+    and last.stands() == sighting.stands()
 }
 
 fn movement(basis: Str, scan: Scan) -> Text { "{scan.time} {scan.depot} {basis} {scan.event}" }
+
+fn inference(sighting: Sighting) -> Text {
+  evidence = sighting.retracted_by else return movement("assumed", sighting.scan)
+  "{movement("retracted", sighting.scan)} {cite(evidence)}"
+}
+
+fn departure(container: Label, exit: Exit) -> Text {
+  "{exit.place.time} {exit.place.depot} left {container} {exit.reason.name} {cite(exit.evidence)}"
+}
+
+fn cite(scan: Scan) -> Text { "by {scan.time} {scan.depot} {scan.event}" }

@@ -89,3 +89,77 @@ test "a late scan adds movements, and a later one takes them away" {
   record(edit state, "10:15 LHR UNLOAD bag:B truck:T")
   expect not ask(state, "TRACE parcel:P").contains("BHX")
 }
+
+// ## Retraction
+
+test "a parcel found where its truck had called stayed behind there" {
+  state = scanned("""
+    {packed}
+    12:30 BHX SEEN truck:T
+    14:00 MAN SEEN truck:T
+    15:00 BHX SEEN parcel:P
+    16:00 BHX SEEN truck:T
+    18:00 LDS SEEN truck:T
+    """)
+  expect ask(state, "TRACE parcel:P") == """
+    OK 5
+    10:00 LHR seen LOAD parcel:P bag:B
+    12:00 BHX assumed SEEN truck:T
+    12:30 BHX left bag:B found_elsewhere by 15:00 BHX SEEN parcel:P
+    14:00 MAN retracted SEEN truck:T by 15:00 BHX SEEN parcel:P
+    15:00 BHX seen SEEN parcel:P
+    """
+  expect ask(state, "TRACE bag:B").contains("14:00 MAN assumed")
+}
+
+test "a bag that's left behind takes its parcels' movements back with it" {
+  state = scanned("{packed}\n13:00 LHR SEEN bag:B\n14:00 MAN SEEN truck:T")
+  expect ask(state, "TRACE parcel:P") == """
+    OK 3
+    10:00 LHR seen LOAD parcel:P bag:B
+    12:00 BHX retracted SEEN truck:T by 13:00 LHR SEEN bag:B
+    13:00 LHR assumed SEEN bag:B
+    """
+}
+
+test "a scan off the route retracts the whole leg, until the truck is scanned there too" {
+  var state = scanned("{packed}\n14:00 MAN SEEN cage:C")
+  expect ask(state, "TRACE cage:C 10:20 23:00") == """
+    OK 4
+    10:20 LHR seen LOAD cage:C truck:T
+    10:20 LHR left truck:T found_elsewhere by 14:00 MAN SEEN cage:C
+    12:00 BHX retracted SEEN truck:T by 14:00 MAN SEEN cage:C
+    14:00 MAN seen SEEN cage:C
+    """
+
+  record(edit state, "14:05 MAN SEEN truck:T\n16:00 LDS SEEN truck:T")
+  expect ask(state, "TRACE cage:C 10:20 23:00") == """
+    OK 4
+    10:20 LHR seen LOAD cage:C truck:T
+    12:00 BHX assumed SEEN truck:T
+    14:00 MAN seen SEEN cage:C
+    16:00 LDS assumed SEEN truck:T
+    """
+}
+
+test "a scan that agrees leaves a bag in its cage, but takes a parcel out of its bag" {
+  log = "{packed}\n14:00 MAN SEEN truck:T"
+  expect ask(scanned("{log}\n12:10 BHX SEEN bag:B"), "TRACE parcel:P").contains("MAN assumed")
+  expect ask(scanned("{log}\n12:10 BHX SEEN parcel:P"), "TRACE parcel:P 12:00 23:00") == """
+    OK 3
+    12:00 BHX assumed SEEN truck:T
+    12:10 BHX left bag:B found_outside by 12:10 BHX SEEN parcel:P
+    12:10 BHX seen SEEN parcel:P
+    """
+}
+
+test "loading a bag into a second cage takes it out of the first" {
+  state =
+    scanned("{packed}\n12:10 BHX LOAD bag:B cage:D\n14:00 MAN SEEN truck:T\n15:00 BRS SEEN cage:D")
+  expect ask(state, "TRACE parcel:P 12:30 23:00") == "OK 1\n15:00 BRS assumed SEEN cage:D"
+}
+
+test "a direct scan outranks a sighting of the truck at the same moment" {
+  state = scanned("{packed}\n12:00 LHR SEEN cage:C\n14:00 MAN SEEN truck:T")
+  expect ask(state, "TRACE cage:C 12:00 23:00") == "OK 1\n12:00 LHR seen SEEN cage:C"
+}
