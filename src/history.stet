@@ -4,6 +4,7 @@ import ./legs { Leg, Sighting }
 import ./protocol { Refusal }
 import ./scans { Label, Scan, Span, all_time }
 import ./state { State }
+import ./trips { Trip }
 
 // The most scans that one query may read.
 const max_reads = 500_000
@@ -85,7 +86,8 @@ fn Reader.ride(edit self, item: Label, container: Label, scans: [Scan], max_legs
         scans[min(2 * at + 1, scans.size - 1)].time
       }
 
-      sightings = @history(container, Span { from: start.time, to: read_until }).sightings()
+      span = Span { from: start.time, to: @trip_end(start, container, read_until) }
+      sightings = @history(container, span).sightings()
     }
 
     first = sightings.partition_point(each => each.scan.time < start.time)
@@ -94,4 +96,18 @@ fn Reader.ride(edit self, item: Label, container: Label, scans: [Scan], max_legs
   }
 
   ride
+}
+
+// The time by which the container's own scans show that the trip was over, or else `limit`. This
+// only saves reading the container's later life, since `legs.follow` finds the ending for itself.
+fn Reader.trip_end(edit self, start: Scan, container: Label, limit: Moment) -> Moment {
+  var trip = Trip(start, container)
+  for row in @state.scans_from(container, start.time) {
+    @count_read()
+    scan = row.value()
+    if scan.time >= limit { break }
+    if trip.advance(scan) is not none { return scan.time }
+  }
+
+  limit
 }

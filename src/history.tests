@@ -23,3 +23,10 @@ test "a query that would read too much is refused" {
   var reader = Reader(state, limit: 20)
   expect reader.history(parcel, all_time) fails :too_many_scans
 }
+
+test "a missing parcel takes a few reads, however much its bag is used afterward" {
+  var state = scanned("00:10 LHR LOAD parcel:P bag:B\n00:50 BHX EMPTY bag:B")
+  record_all_day(edit state, "MAN SEEN bag:B", except_hour: 0)
+  var reader = Reader(state, limit: 20)
+  expect reader.history(parcel, all_time).legs.size == 1
+}

@@ -53,7 +53,14 @@ fn inference(sighting: Sighting) -> Text {
 }
 
 fn departure(container: Label, exit: Exit) -> Text {
-  "{exit.place.time} {exit.place.depot} left {container} {exit.reason.name} {cite(exit.evidence)}"
+  reason = match exit.reason {
+    :unloaded => "unloaded"
+    :trip_ended(ending) => ending.name
+    :found_outside => "found_outside"
+    :found_elsewhere => "found_elsewhere"
+  }
+
+  "{exit.place.time} {exit.place.depot} left {container} {reason} {cite(exit.evidence)}"
 }
 
 fn cite(scan: Scan) -> Text { "by {scan.time} {scan.depot} {scan.event}" }

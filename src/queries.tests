@@ -163,3 +163,91 @@ test "a direct scan outranks a sighting of the truck at the same moment" {
   state = scanned("{packed}\n12:00 LHR SEEN cage:C\n14:00 MAN SEEN truck:T")
   expect ask(state, "TRACE cage:C 12:00 23:00") == "OK 1\n12:00 LHR seen SEEN cage:C"
 }
+
+// ## Reuse
+
+const bag_moves_on = "15:00 BHX LOAD bag:B truck:U\n17:00 GLA SEEN truck:U"
+
+test "a bag that's emptied, opened or refilled goes on without the parcel" {
+  (event, line) = each(
+    ("EMPTY bag:B", "13:00 BHX left bag:B emptied"),
+    ("UNLOAD parcel:Q bag:B", "13:00 BHX left bag:B opened"),
+    ("LOAD parcel:Q bag:B", "12:00 BHX left bag:B refilled"),
+  )
+  expect ask(scanned("{packed}\n13:00 BHX {event}\n{bag_moves_on}"), "TRACE parcel:P") == """
+    OK 3
+    10:00 LHR seen LOAD parcel:P bag:B
+    12:00 BHX assumed SEEN truck:T
+    {line} by 13:00 BHX {event}
+    """
+}
+
+test "a bag that changes trucks unopened keeps its parcel" {
+  expect ask(scanned("{packed}\n{bag_moves_on}"), "TRACE parcel:P").contains("GLA assumed")
+}
+
+test "the depot where a bag is refilled is part of its new journey" {
+  state = scanned("{packed}\n13:00 BHX UNLOAD bag:B cage:C\n16:00 MAN LOAD parcel:Q bag:B")
+  expect ask(state, "TRACE parcel:P 13:00 23:00") == """
+    OK 2
+    13:00 BHX assumed UNLOAD bag:B cage:C
+    13:00 BHX left bag:B refilled by 16:00 MAN LOAD parcel:Q bag:B
+    """
+}
+
+test "a bag that's refilled where it started is reused, even if its journey was never scanned" {
+  state = scanned("""
+    10:00 LHR LOAD parcel:P bag:B
+    {each("10:00", "10:10")} LHR LOAD bag:B truck:T
+    18:00 LHR LOAD parcel:Q bag:B
+    20:00 GLA SEEN bag:B
+    """)
+  expect not ask(state, "TRACE parcel:P").contains("GLA")
+  expect ask(state, "TRACE parcel:Q").contains("GLA assumed")
+}
+
+test "a bag that was filled on its cage is sealed when the cage leaves" {
+  state = scanned("""
+    09:00 LHR LOAD bag:B cage:C
+    10:00 LHR LOAD parcel:P bag:B
+    10:01 LHR LOAD parcel:P2 bag:B
+    12:00 BHX SEEN cage:C
+    18:00 LHR LOAD parcel:Q bag:B
+    20:00 GLA SEEN bag:B
+    """)
+  expect ask(state, "TRACE parcel:P").contains("left bag:B refilled by 18:00")
+  expect not ask(state, "TRACE parcel:P").contains("GLA")
+}
+
+test "filling a bag, and taking a missort back out, isn't reuse" {
+  state = scanned("""
+    {packed}
+    10:00 LHR EMPTY bag:B
+    10:01 LHR LOAD parcel:Q bag:B
+    10:02 LHR UNLOAD parcel:Q bag:B
+    10:10 LHR LOAD parcel:R bag:B
+    """)
+  expect ask(state, "TRACE parcel:P").ends_with("12:00 BHX assumed SEEN truck:T")
+}
+
+test "a truck keeps its load through other pickups and drops, until it's emptied" {
+  state = scanned("""
+    {packed}
+    12:10 BHX UNLOAD cage:D truck:T
+    12:20 BHX LOAD cage:E truck:T
+    14:00 MAN EMPTY truck:T
+    16:00 GLA SEEN truck:T
+    """)
+  expect ask(state, "TRACE parcel:P").ends_with("14:00 MAN assumed EMPTY truck:T")
+}
+
+test "a parcel that's scanned out after its neighbors isn't reported as having left unseen" {
+  state = scanned("{packed}\n13:00 BHX UNLOAD parcel:Q bag:B\n13:01 BHX UNLOAD parcel:P bag:B")
+  expect not ask(state, "TRACE parcel:P").contains("left")
+}
+
+test "a parcel that's missed at the opening and turns up further on did make the journey" {
+  log = "{packed}\n13:00 BHX EMPTY bag:B"
+  expect ask(scanned("{log}\n18:00 MAN SEEN parcel:P"), "TRACE parcel:P").contains("BHX assumed")
+  expect ask(scanned("{log}\n18:00 LHR SEEN parcel:P"), "TRACE parcel:P").contains("BHX retracted")
+}

@@ -1,0 +1,30 @@
+// Decides when a container has finished with an item that was never scanned out of it, so that its
+// later journeys aren't passed on.
+import ./scans { Label, Scan }
+
+pub type Ending =
+  | emptied   // The container was scanned as empty.
+  | opened    // The sealed bag had something taken out of it.
+  | refilled  // The sealed bag had something put in it, so it had been emptied without a scan.
+
+// One item's time in one container.
+pub type Trip { container: Label, origin: Text, began: Moment, is_sealed: Bool = false }
+
+pub fn Trip.new(start: Scan, container: Label) -> Trip {
+  Trip { container, origin: start.depot, began: start.time }
+}
+
+// Takes the container's next sighting, and says whether that ends the trip.
+pub fn Trip.advance(edit self, scan: Scan) -> Ending? {
+  if scan.depot != @origin or scan.event.container_for(@container) is not none { @is_sealed = true }
+  if scan.time <= @began { return none }
+
+  // A cage or a truck takes on and drops freight along its route, but a bag travels shut.
+  is_shut = @container.kind is :bag and @is_sealed
+  match scan.event {
+    :empty(emptied) if emptied == @container => :emptied
+    :unload(pair) if is_shut and pair.container == @container => :opened
+    :load(pair) if is_shut and pair.container == @container => :refilled
+    else => none
+  }
+}
