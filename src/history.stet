@@ -53,6 +53,23 @@ pub fn Reader.history(edit self, label: Label, span: Span) -> History fails Refu
   History { legs: found, next: scans.get(leg_count) }
 }
 
+// Returns none if the label hadn't been scanned by then.
+pub fn Reader.leg_at(edit self, label: Label, time: Moment) -> Leg? {
+  var found = @history(label, Span { from: time, to: time })
+  found.legs.pop()
+}
+
+// Everything that the label is inside, from the innermost outward.
+pub fn Reader.containers_at(edit self, label: Label, time: Moment) -> List<Label> {
+  var containers = List<Label>(), inner = label
+  while @leg_at(inner, time)?.container_at(time) is some(outer) {
+    containers.push(outer)
+    inner = outer
+  }
+
+  containers
+}
+
 // The scans in the span, the first one after it, and enough before it to know what the label was
 // in.
 fn Reader.direct_scans(edit self, label: Label, span: Span) -> List<Scan> {

@@ -25,6 +25,16 @@ pub data Leg {
   exit: Exit? = none,
 }
 
+// The scan that places the item at a time within the leg, if that isn't the leg's own start.
+pub fn Leg.assumed_at(self, time: Moment) -> Scan? {
+  @assumed.last_where(each => each.stands() and each.scan.time <= time)?.scan
+}
+
+// What the item is directly inside at a time within the leg.
+pub fn Leg.container_at(self, time: Moment) -> Label? {
+  if @exit is some(exit) and time > exit.place.time { none } else { @container }
+}
+
 // Works out one leg of an item that starts it inside `container`. `sightings` are the container's,
 // in order, from the time of `start` on. `next` is the item's next direct scan.
 pub fn follow(

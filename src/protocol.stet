@@ -16,7 +16,7 @@ pub type Refusal =
   | never_scanned
   | too_many_scans  // The answer would take more reading than one query is allowed.
 
-pub type Query = trace(Label, Span)
+pub type Query = trace(Label, Span) | position(Label, Moment)
 pub type Request = report(time: Moment, event: Event) | ask(Query)
 
 // Returns the role and the token, if the line is a LOGIN.
@@ -34,7 +34,9 @@ pub fn parse(line: [u8]) -> Request fails Refusal {
     ["SEEN", at, label] => :report(parse_time(at), :seen(parse_label(label)))
     ["TRACE", label] => :ask(:trace(parse_label(label), all_time))
     ["TRACE", label, from, to] => :ask(:trace(parse_label(label), parse_span(from, to)))
-    ["LOAD" | "UNLOAD" | "EMPTY" | "SEEN" | "TRACE", ..] => fail Refusal.bad_arguments
+    ["WHERE", label] => :ask(:position(parse_label(label), all_time.to))
+    ["WHERE", label, at] => :ask(:position(parse_label(label), parse_time(at)))
+    ["LOAD" | "UNLOAD" | "EMPTY" | "SEEN" | "TRACE" | "WHERE", ..] => fail Refusal.bad_arguments
     else => fail Refusal.unknown_command
   }
 }

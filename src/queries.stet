@@ -7,11 +7,34 @@ import ./state { State }
 
 // Returns the whole reply, without its last line break.
 pub fn answer(state: State, query: Query) -> Text {
-  :trace(label, span) = query
-  if state.last_scan(label, before: all_time.to) is none { fail Refusal.never_scanned }
-  var reader = Reader(state)
-  lines = reader.history(label, span).legs.flat_map(leg => trace_lines(leg, span))
+  lines = match query {
+    :trace(label, span) => trace(state, label, span)
+    :position(label, time) => position(state, label, time)
+  }
+
   (["OK {lines.size}"] + lines).join("\n")
+}
+
+fn check_known(state: State, label: Label) {
+  if state.last_scan(label, before: all_time.to) is none { fail Refusal.never_scanned }
+}
+
+fn position(state: State, label: Label, time: Moment) -> List<Text> {
+  check_known(state, label)
+  var reader = Reader(state)
+  leg = reader.leg_at(label, time) else return []
+  place = match leg.assumed_at(time) {
+    some(scan) => movement("assumed", scan)
+    none => movement("seen", leg.start)
+  }
+
+  [place] + reader.containers_at(label, time).map(container => "in {container}")
+}
+
+fn trace(state: State, label: Label, span: Span) -> List<Text> {
+  check_known(state, label)
+  var reader = Reader(state)
+  reader.history(label, span).legs.flat_map(leg => trace_lines(leg, span))
 }
 
 // Every direct scan has a line, but an assumed one only if it shows a movement.

@@ -251,3 +251,34 @@ test "a parcel that's missed at the opening and turns up further on did make the
   expect ask(scanned("{log}\n18:00 MAN SEEN parcel:P"), "TRACE parcel:P").contains("BHX assumed")
   expect ask(scanned("{log}\n18:00 LHR SEEN parcel:P"), "TRACE parcel:P").contains("BHX retracted")
 }
+
+// ## Positions
+
+test "a position has the nesting at that time" {
+  state = scanned("{packed}\n13:00 BHX UNLOAD bag:B cage:C\n13:30 BHX UNLOAD parcel:P bag:B")
+  expect ask(state, "WHERE parcel:P 09:59") == "OK 0"
+  expect ask(state, "WHERE parcel:P 10:00") == "OK 2\n10:00 LHR seen LOAD parcel:P bag:B\nin bag:B"
+  expect ask(state, "WHERE parcel:P 12:59") == """
+    OK 4
+    12:00 BHX assumed SEEN truck:T
+    in bag:B
+    in cage:C
+    in truck:T
+    """
+  expect ask(state, "WHERE parcel:P 13:00")
+    == "OK 2\n13:00 BHX assumed UNLOAD bag:B cage:C\nin bag:B"
+  expect ask(state, "WHERE parcel:P") == "OK 1\n13:30 BHX seen UNLOAD parcel:P bag:B"
+  expect ask(state, "WHERE parcel:Q") fails protocol.Refusal.never_scanned
+}
+
+test "a retraction corrects past positions too" {
+  state = scanned("{packed}\n15:00 LHR SEEN bag:B")
+  expect ask(state, "WHERE parcel:P 12:30")
+    == "OK 2\n10:20 LHR assumed LOAD cage:C truck:T\nin bag:B"
+}
+
+test "of two loads at the same moment, only one holds" {
+  state =
+    scanned("10:00 LHR LOAD parcel:P bag:B\n10:00 LHR LOAD parcel:P bag:A\n11:00 BHX SEEN bag:A")
+  expect ask(state, "WHERE parcel:P") == "OK 2\n10:00 LHR seen LOAD parcel:P bag:B\nin bag:B"
+}
