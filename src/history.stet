@@ -25,7 +25,7 @@ fn History.sightings(take self) -> List<Sighting> {
 }
 
 // Reads the saved scans for one query.
-pub type Reader { state: read State, reads_left: Size }
+pub type Reader { pub readonly state: read State, reads_left: Size }
 
 pub fn Reader.new(state: State, limit: Size = max_reads) -> Reader {
   Reader { state, reads_left: limit }

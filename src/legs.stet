@@ -14,6 +14,7 @@ pub type Reason =
   | trip_ended(Ending)  // The container went on without it.
   | found_outside       // It was scanned where the container was, but can't have been inside.
   | found_elsewhere     // It was scanned where the container wasn't.
+  | guess               // Nothing shows that it's out, but a tracer says that it's missing.
 
 // `place` has the time and the depot at which the item most likely left.
 pub data Exit { place: Scan, reason: Reason, evidence: Scan }

@@ -16,7 +16,7 @@ pub type Refusal =
   | never_scanned
   | too_many_scans  // The answer would take more reading than one query is allowed.
 
-pub type Query = trace(Label, Span) | position(Label, Moment)
+pub type Query = trace(Label, Span) | position(Label, Moment) | missing(Label)
 pub type Request = report(time: Moment, event: Event) | ask(Query)
 
 // Returns the role and the token, if the line is a LOGIN.
@@ -36,7 +36,9 @@ pub fn parse(line: [u8]) -> Request fails Refusal {
     ["TRACE", label, from, to] => :ask(:trace(parse_label(label), parse_span(from, to)))
     ["WHERE", label] => :ask(:position(parse_label(label), all_time.to))
     ["WHERE", label, at] => :ask(:position(parse_label(label), parse_time(at)))
-    ["LOAD" | "UNLOAD" | "EMPTY" | "SEEN" | "TRACE" | "WHERE", ..] => fail Refusal.bad_arguments
+    ["MISSING", label] => :ask(:missing(parse_label(label)))
+    ["LOAD" | "UNLOAD" | "EMPTY" | "SEEN" | "TRACE" | "WHERE" | "MISSING", ..] =>
+      fail Refusal.bad_arguments
     else => fail Refusal.unknown_command
   }
 }

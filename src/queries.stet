@@ -1,6 +1,7 @@
 // Answers tracers' questions. README.md describes the replies.
 import ./history { Reader }
 import ./legs { Exit, Leg, Sighting }
+import ./losses
 import ./protocol { Query, Refusal }
 import ./scans { Label, Scan, Span, all_time }
 import ./state { State }
@@ -10,6 +11,7 @@ pub fn answer(state: State, query: Query) -> Text {
   lines = match query {
     :trace(label, span) => trace(state, label, span)
     :position(label, time) => position(state, label, time)
+    :missing(label) => missing(state, label)
   }
 
   (["OK {lines.size}"] + lines).join("\n")
@@ -29,6 +31,13 @@ fn position(state: State, label: Label, time: Moment) -> List<Text> {
   }
 
   [place] + reader.containers_at(label, time).map(container => "in {container}")
+}
+
+fn missing(state: State, label: Label) -> List<Text> {
+  check_known(state, label)
+  var reader = Reader(state)
+  loss = losses.most_likely(edit reader, label) else return []
+  ["{loss.item} {departure(loss.container, loss.exit)}"]
 }
 
 fn trace(state: State, label: Label, span: Span) -> List<Text> {
@@ -81,6 +90,7 @@ fn departure(container: Label, exit: Exit) -> Text {
     :trip_ended(ending) => ending.name
     :found_outside => "found_outside"
     :found_elsewhere => "found_elsewhere"
+    :guess => "guess"
   }
 
   "{exit.place.time} {exit.place.depot} left {container} {reason} {cite(exit.evidence)}"

@@ -282,3 +282,40 @@ test "of two loads at the same moment, only one holds" {
     scanned("10:00 LHR LOAD parcel:P bag:B\n10:00 LHR LOAD parcel:P bag:A\n11:00 BHX SEEN bag:A")
   expect ask(state, "WHERE parcel:P") == "OK 2\n10:00 LHR seen LOAD parcel:P bag:B\nin bag:B"
 }
+
+// ## Missing parcels
+
+fn missing_after(log: Str) -> Text { ask(scanned(log), "MISSING parcel:P").trim_prefix("OK 1\n") }
+
+test "a missing parcel left its bag where the scans say that it did" {
+  (log, answer) = each(
+    ("13:00 BHX UNLOAD parcel:P bag:B", "13:00 BHX left bag:B unloaded"),
+    ("13:00 BHX UNLOAD parcel:Q bag:B", "13:00 BHX left bag:B opened"),
+    ("15:00 LHR SEEN parcel:P", "10:20 LHR left bag:B found_elsewhere"),
+  )
+  expect missing_after("{packed}\n{log}\n16:00 GLA SEEN truck:T") == "parcel:P {answer} by {log}"
+}
+
+test "a parcel goes missing with its bag" {
+  expect missing_after("{packed}\n13:00 BHX EMPTY cage:C\n16:00 GLA SEEN cage:C")
+    == "bag:B 13:00 BHX left cage:C emptied by 13:00 BHX EMPTY cage:C"
+}
+
+test "what happened to the bag before the parcel went in explains nothing" {
+  expect missing_after(
+    "08:00 LHR LOAD bag:B cage:C\n09:00 LHR EMPTY cage:C\n10:00 LHR LOAD parcel:P bag:B"
+  ) == "parcel:P 10:00 LHR left bag:B guess by 10:00 LHR LOAD parcel:P bag:B"
+}
+
+test "with no evidence, the guess is the last stop where its neighbors came out" {
+  log = """
+    10:00 LHR LOAD parcel:P truck:T
+    12:00 BHX UNLOAD parcel:Q truck:T
+    14:00 MAN UNLOAD parcel:R truck:T
+    16:00 GLA SEEN truck:T
+    """
+  expect missing_after(log)
+    == "parcel:P 14:00 MAN left truck:T guess by 14:00 MAN UNLOAD parcel:R truck:T"
+}
+
+expect missing_after("10:00 LHR SEEN parcel:P") == "OK 0"
