@@ -1,0 +1,118 @@
+// Moves real freight around a small network, and holds the answers against what really happened.
+// Unlike the model in model.tests, this knows nothing of the rules of inference.
+import random
+import ./history { Reader }
+import ./scans { Event, Kind, Label, Name, Pair, Scan, all_time }
+import ./state { State }
+
+const depots: List<Name> = ["A", "B", "C"]
+const kinds: List<Kind> = [:parcel, :parcel, :parcel, :bag, :bag, :cage, :truck, :truck]
+
+data Thing { label: Label, depot: Name = "A", inside: Int? = none, has_shipped: Bool = false }
+
+// If `scans_parcels_out` is false, bags are tipped out without any scan.
+type World {
+  things: List<Thing>,
+  scans_parcels_out: Bool,
+  scans: List<Scan> = [],
+  now: Moment = Moment.epoch(),
+}
+
+fn World.new(scans_parcels_out: Bool) -> World {
+  things =
+    List.filled_by(kinds.size, i => Thing { label: Label { kind: kinds[i], name: Name("{i}") } })
+  World { things, scans_parcels_out }
+}
+
+fn World.containers(self, thing: Int) -> List<Int> {
+  outer = @things[thing].inside else return []
+  [outer] + @containers(outer)
+}
+
+fn World.scan(edit self, thing: Int, event: Event) {
+  @scans.push(Scan { time: @now, depot: @things[thing].depot, event })
+}
+
+fn World.drive(edit self, truck: Int, depot: Name) {
+  for i in 0..@things.size {
+    if i == truck or @containers(i).has(truck) { @things[i].depot = depot }
+  }
+
+  @scan(truck, :seen(@things[truck].label))
+}
+
+fn World.load(edit self, item: Int, container: Int) {
+  (inner, outer) = (@things[item], @things[container])
+  if inner.inside is not none or outer.inside is not none or inner.depot != outer.depot { return }
+  if not inner.label.fits_in(outer.label) { return }
+  if outer.label.kind is :bag and outer.has_shipped { return @tip_out(container) }
+  @things[item].inside = container
+  @things[item].has_shipped = true
+  @scan(item, :load(Pair { item: inner.label, container: outer.label }))
+}
+
+fn World.tip_out(edit self, bag: Int) {
+  @things[bag].has_shipped = false
+  for i in 0..@things.size {
+    if @things[i].inside != bag { continue }
+    if @scans_parcels_out { @unload(i, bag) } else { @things[i].inside = none }
+  }
+}
+
+fn World.unload(edit self, item: Int, container: Int) {
+  @things[item].inside = none
+  @scan(item, :unload(Pair { item: @things[item].label, container: @things[container].label }))
+}
+
+fn World.step(edit self, edit rng: random.Rng) {
+  @now += 1m
+  i = rng.below(@things.size)
+  thing = @things[i]
+  if thing.label.kind is :truck { return @drive(i, depots[rng.below(depots.size)]) }
+  container = thing.inside else return @load(i, rng.below(@things.size))
+  if @things[container].label.kind is :bag { return }
+  if rng.chance(0.5) { @unload(i, container) } else { @scan(i, :seen(thing.label)) }
+}
+
+// Returns the server's state, and how things really stood after each minute.
+fn run(seed: u64, scans_parcels_out: Bool) -> (State, List<World>) {
+  var rng = random.new(seed), world = World(scans_parcels_out), past = List<World>()
+  for _ in 0..200 {
+    world.step(edit rng)
+    past.push(World { ..world, scans: [] })
+  }
+
+  var state = State.new()
+  rng.shuffle(edit world.scans)
+  for scan in world.scans { _ = state.record(scan) }
+  (state, past)
+}
+
+test "when everything is scanned, every position and nesting is the true one" (seed: u64) {
+  (state, past) = run(seed, scans_parcels_out: true)
+  for world in past {
+    for i, thing in world.things {
+      var reader = Reader(state)
+      leg = reader.leg_at(thing.label, world.now) else continue
+      expect (leg.assumed_at(world.now) else leg.start).depot == thing.depot
+      expect leg.assumed.all(each => each.stands())
+      truth = world.containers(i).map(outer => world.things[outer].label)
+      expect reader.containers_at(thing.label, world.now) == truth
+    }
+  }
+}
+
+test "a tipped-out parcel is never assumed to travel with the bag's next load" (seed: u64) {
+  (state, past) = run(seed, scans_parcels_out: false)
+  for world in past {
+    for thing in world.things {
+      var reader = Reader(state)
+      bag = reader.leg_at(thing.label, world.now)?.container_at(world.now) else continue
+      if bag.kind is not :bag or thing.inside is not none { continue }
+
+      // The server thinks that the parcel is still inside, which is fair only until a refill.
+      index = world.things.find_where(each => each.label == bag) else panic("unknown bag")
+      expect world.things.all(other => other.inside != index)
+    }
+  }
+}
