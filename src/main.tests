@@ -80,6 +80,29 @@ test "a bad line is refused, and the depot carries on" {
   })
 }
 
+test "lines that are sent together are answered in order, and a query sees only what came before" {
+  with_server(() => {
+    sign_in("LHR")
+    lines = [
+      a_scan,
+      "HELLO",
+      a_scan,
+      "WHERE parcel:P",
+      "SEEN 2027-02-01T11:00:00Z parcel:P",
+      "x".repeat(2_000),
+    ]
+    expect send("LHR", lines.join("\n")) == """
+      OK recorded
+      ERR unknown_command
+      OK duplicate
+      OK 1
+      2027-02-01T10:00:00.000Z LHR seen SEEN parcel:P
+      OK recorded
+      ERR line_too_long
+      """
+  })
+}
+
 test "a scan that can't be saved isn't acknowledged" {
   with_server(() => {
     sign_in("LHR")
@@ -106,5 +129,46 @@ test "when three scanners send one scan at once, it's recorded once" {
 
     replies = simulate(only: [], () => tasks.map_index(3, i => send("scanner-{i}", a_scan)))
     expect replies.sorted() == ["OK duplicate", "OK duplicate", "OK recorded"]
+  })
+}
+
+test "when depots report and a tracer asks at once, the tracer sees a state that really existed" {
+  with_server(() => {
+    for depot in ["LHR", "BHX"] { sign_in(depot) }
+    sign_in("ann", "tracer")
+    expect send("LHR", "LOAD 2027-02-01T10:00:00Z parcel:P bag:B") == "OK recorded"
+    (loading, sighting, position) = simulate(
+      only: [],
+      () => tasks.all(
+        () => send("LHR", "LOAD 2027-02-01T10:10:00Z bag:B truck:T"),
+        () => send("BHX", "SEEN 2027-02-01T12:00:00Z truck:T"),
+        () => send("ann", "WHERE parcel:P"),
+      ),
+    )
+
+    in_bag = "OK 2\n2027-02-01T10:00:00.000Z LHR seen LOAD parcel:P bag:B\nin bag:B"
+    on_truck = "OK 3\n2027-02-01T10:10:00.000Z LHR assumed LOAD bag:B truck:T\nin bag:B\nin truck:T"
+    arrived = "OK 3\n2027-02-01T12:00:00.000Z BHX assumed SEEN truck:T\nin bag:B\nin truck:T"
+    expect loading == "OK recorded" and sighting == "OK recorded"
+    expect [in_bag, on_truck, arrived].has(position)
+    expect send("ann", "WHERE parcel:P") == arrived
+  })
+}
+
+// This runs many times, with a crash, a power loss or a bad disk at each write and sync in turn.
+test "whatever fails, a scan is kept for both its labels or neither, and can be sent again" {
+  with_server(() => {
+    sign_in("LHR")
+    scan = "LOAD 2027-02-01T10:00:00Z parcel:P bag:B"
+    reply = simulate(() => send("LHR", scan))
+
+    sign_in("ann", "tracer")
+    trace = send("ann", "TRACE parcel:P")
+    was_kept = trace == "OK 1\n2027-02-01T10:00:00.000Z LHR seen LOAD parcel:P bag:B"
+    expect was_kept or (trace == "ERR never_scanned" and reply != "OK recorded")
+    expect send("ann", "TRACE bag:B") == trace
+
+    receipt = if was_kept { "duplicate" } else { "recorded" }
+    expect send("again", "LOGIN depot {token("LHR")}\n{scan}") == "OK LHR\nOK {receipt}"
   })
 }

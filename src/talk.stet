@@ -5,12 +5,13 @@ import server/listener
 import server/rules
 import server/store
 import ./access { Accounts, Caller }
-import ./protocol { Refusal }
+import ./protocol { Query, Refusal }
 import ./queries
 import ./scans { Scan }
-import ./state { database }
+import ./state { Receipt, database }
 
 const max_line_size = 1_024
+const max_batch_size = 1_000
 
 // A scan from the far future would pass for a label's latest news until then.
 const max_clock_lead = 1h
@@ -21,22 +22,20 @@ pub const options: listener.Options = listener.Options {
   shutdown_timeout: 4s,
 }
 
+// What one line asks of the server, once it has been checked.
+type Step = save(Scan) | answer(Query) | refuse(Refusal)
+
 pub fn handle_connection(edit connection: listener.Connection, accounts: Accounts) {
   caller = sign_in(edit connection, accounts) else return
   loop {
     connection.mark_idle()  // A shutdown doesn't wait for a connection that is between requests.
-    line = connection.read_line(max_line_size)
-    reply = respond(caller, line) catch e {
-      match e {
-        Refusal(reason) => "ERR {reason.name}"
-        error.Error(failure) => {
-          Log.line("the store failed: {failure}")
-          return connection.send("ERR unavailable\n")
-        }
-      }
+    steps = read_batch(edit connection, caller)
+    replies = run_batch(steps) catch e {
+      Log.line("the store failed: {e}")
+      return connection.send("ERR unavailable\n")
     }
 
-    connection.send("{reply}\n")
+    connection.send(replies)
   }
 }
 
@@ -66,14 +65,58 @@ fn sign_in(edit connection: listener.Connection, accounts: Accounts) -> Caller? 
   if outcome is :valid(caller) { caller } else { none }
 }
 
-fn respond(caller: Caller, line: [u8]) -> Text {
+// Waits for one line, and adds those that have already arrived behind it, so that a depot's backlog
+// doesn't cost a write to the disk for each scan. A query ends the batch, so that it sees the scans
+// before it and none after it.
+fn read_batch(edit connection: listener.Connection, caller: Caller) -> List<Step> {
+  var steps = List<Step>()
+  loop {
+    line = connection.read_line(max_line_size)
+    step = check_line(caller, line, Clock.now()) catch reason { Step.refuse(reason) }
+    steps.push(step)
+    has_more = connection.buffered().first_items(max_line_size).has('\n')
+    if step is :answer(_) or not has_more or steps.size == max_batch_size { return steps }
+  }
+}
+
+fn check_line(caller: Caller, line: [u8], now: Moment) -> Step fails Refusal {
   match protocol.parse(line) {
-    :ask(query) => store.read_state(database.state(), state => queries.answer(state, query))
+    :ask(query) => :answer(query)
     :report(time, event) => {
       if caller.role is not :depot { fail Refusal.not_a_depot }
-      if time > Clock.now() + max_clock_lead { fail Refusal.future_time }
-      scan = Scan { time, depot: caller.name, event }
-      "OK {database.change(rules.no_caller(), (state, _) => state.record(scan)).name}"
+      if time > now + max_clock_lead { fail Refusal.future_time }
+      :save(Scan { time, depot: caller.name, event })
     }
   }
+}
+
+// Returns a reply for each step.
+fn run_batch(steps: [Step]) -> Text fails error.Error {
+  receipts = save(steps.filter_map(step => if step is :save(scan) { scan } else { none }))
+  var replies = "", saved = 0
+  for step in steps {
+    match step {
+      :save(_) => {
+        replies.add("OK {receipts[saved].name}")
+        saved += 1
+      }
+      :answer(query) => replies.add(answer(query))
+      :refuse(reason) => replies.add("ERR {reason.name}")
+    }
+
+    replies.push('\n')
+  }
+
+  replies
+}
+
+fn save(scans: [Scan]) -> List<Receipt> {
+  if scans.is_empty() { return [] }
+  database.change(rules.no_caller(), (state, _) => scans.map(scan => state.record(scan)))
+}
+
+fn answer(query: Query) -> Text {
+  store.read_state(database.state(), state => queries.answer(state, query) catch reason {
+    "ERR {reason.name}"
+  })
 }
