@@ -1,0 +1,130 @@
+#!/usr/bin/env python3
+"""Runs the built server on real sockets: a backlog from several depots at once, a kill, the largest
+trace that's allowed, and a clean stop. The test runner sets PROGRAM and PORT."""
+import os
+import random
+import socket
+import subprocess
+import threading
+import time
+
+PORT = int(os.environ["PORT"])
+DEPOTS = ["LHR", "BHX", "MAN"]
+MAX_READS = 500_000
+
+
+def token(name):
+    return f"{name}-0123456789abcdef"
+
+
+def stamp(second):
+    return time.strftime("%Y-%m-%dT%H:%M:%S.000Z", time.gmtime(1_700_000_000 + second))
+
+
+def start_server():
+    accounts = {
+        "DEPOTS": ",".join(f"{name}:{token(name)}" for name in DEPOTS),
+        "TRACERS": f"ann:{token('ann')}",
+    }
+    server = subprocess.Popen(
+        [os.environ["PROGRAM"], "--listen", f"127.0.0.1:{PORT}"],
+        env={**os.environ, **accounts},
+        stdout=subprocess.PIPE,
+    )
+    assert server.stdout.readline().startswith(b"listening"), "the server didn't start"
+    return server
+
+
+class Client:
+    def __init__(self, role, name):
+        self.socket = socket.create_connection(("127.0.0.1", PORT), timeout=120)
+        self.replies = self.socket.makefile()
+        self.send([f"LOGIN {role} {token(name)}"])
+        assert self.read() == f"OK {name}"
+
+    def send(self, lines):
+        self.socket.sendall("".join(f"{line}\n" for line in lines).encode())
+
+    def read(self):
+        return self.replies.readline().rstrip("\n")
+
+    def ask(self, query):
+        self.send([query])
+        status, detail = self.read().split()
+        return [self.read() for _ in range(int(detail))] if status == "OK" else detail
+
+
+def report(backlogs):
+    """Has every depot send its backlog at once, and waits until all of it is acknowledged."""
+    began = time.time()
+    clients = {depot: Client("depot", depot) for depot in backlogs}
+    for depot, lines in backlogs.items():
+        threading.Thread(target=clients[depot].send, args=(lines,), daemon=True).start()
+    for depot, lines in backlogs.items():
+        for _ in lines:
+            assert (reply := clients[depot].read()) == "OK recorded", reply
+    print(f"{sum(map(len, backlogs.values()))} scans took {time.time() - began:.1f} s")
+
+
+def linehaul(days):
+    """The same bags, cage and truck run LHR to MAN every day, and parcel 0 of each bag is missed."""
+    backlogs = {depot: [] for depot in DEPOTS}
+    for day in range(days):
+        at = lambda second: stamp(day * 86_400 + second)
+        for bag in range(10):
+            for n in range(20):
+                pair = f"parcel:{day}-{bag}-{n} bag:{bag}"
+                backlogs["LHR"].append(f"LOAD {at(n)} {pair}")
+                if n > 0:
+                    backlogs["MAN"].append(f"UNLOAD {at(9_000 + n)} {pair}")
+            backlogs["LHR"].append(f"LOAD {at(100)} bag:{bag} cage:C")
+            backlogs["MAN"].append(f"UNLOAD {at(8_100)} bag:{bag} cage:C")
+        backlogs["LHR"].append(f"LOAD {at(200)} cage:C truck:T")
+        backlogs["BHX"].append(f"SEEN {at(4_000)} truck:T")
+        backlogs["MAN"].append(f"UNLOAD {at(8_000)} cage:C truck:T")
+    for lines in backlogs.values():
+        random.Random(1).shuffle(lines)
+    return backlogs
+
+
+def check_linehaul():
+    tracer = Client("tracer", "ann")
+    opening = f"{stamp(9_001)} MAN left bag:3 opened by {stamp(9_001)} MAN UNLOAD parcel:0-3-1 bag:3"
+    assert tracer.ask("TRACE parcel:0-3-0") == [
+        f"{stamp(0)} LHR seen LOAD parcel:0-3-0 bag:3",
+        f"{stamp(4_000)} BHX assumed SEEN truck:T",
+        f"{stamp(8_000)} MAN assumed UNLOAD cage:C truck:T",
+        opening,
+    ]
+    assert tracer.ask("MISSING parcel:0-3-0") == [f"parcel:0-3-0 {opening}"]
+
+
+def check_largest_trace():
+    sightings = [f"SEEN {stamp(n)} truck:Old" for n in range(MAX_READS + 1)]
+    report({"BHX": sightings[:-1]})
+    tracer = Client("tracer", "ann")
+    began = time.time()
+    assert len(tracer.ask("TRACE truck:Old")) == MAX_READS
+    print(f"the largest trace took {time.time() - began:.1f} s")
+
+    report({"BHX": sightings[-1:]})
+    assert tracer.ask("TRACE truck:Old") == "too_many_scans"
+    assert len(tracer.ask(f"TRACE truck:Old {stamp(10)} {stamp(19)}")) == 10
+    assert tracer.ask("WHERE truck:Old") == [f"{stamp(MAX_READS)} BHX seen SEEN truck:Old"]
+
+
+server = start_server()
+try:
+    report(linehaul(days=100))
+    check_linehaul()
+
+    server.kill()
+    server.wait()
+    server = start_server()
+    check_linehaul()
+    check_largest_trace()
+
+    server.terminate()
+    assert server.wait(timeout=30) == 0, "the server didn't stop cleanly"
+finally:
+    server.kill()
