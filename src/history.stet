@@ -9,7 +9,9 @@ import ./trips { Trip }
 // The most scans that one query may read.
 const max_reads = 500_000
 
-// Whole legs that cover a span, and the direct scan that ends the last of them.
+// The legs that cover a span, and the direct scan that ends the last of them. If there's no such
+// scan, the last leg is only followed to its first standing sighting after the span, or a little
+// further.
 pub data History { legs: List<Leg>, next: Scan? }
 
 // Every place where the label was seen or assumed, in order.
@@ -44,7 +46,7 @@ pub fn Reader.history(edit self, label: Label, span: Span) -> History fails Refu
   while found.size < leg_count {
     rest = scans[found.size..]
     if rest[0].event.container_for(label) is some(container) {
-      found.append(@ride(label, container, rest, leg_count - found.size))
+      found.append(@ride(label, container, rest, span.to))
     } else {
       found.push(Leg { start: rest[0] })
     }
@@ -89,20 +91,17 @@ fn Reader.direct_scans(edit self, label: Label, span: Span) -> List<Scan> {
   scans
 }
 
-// The item's legs from its loading, which is `scans[0]`, until it leaves the container.
-fn Reader.ride(edit self, item: Label, container: Label, scans: [Scan], max_legs: Int) -> List<Leg>
+// The item's legs from its loading, which is `scans[0]`, until it leaves the container or `to`
+// passes.
+fn Reader.ride(edit self, item: Label, container: Label, scans: [Scan], to: Moment) -> List<Leg>
     fails Refusal {
   var ride = List<Leg>(), sightings = List<Sighting>(), read_until = all_time.from
-  for at, start in scans[..max_legs] {
+  for at, start in scans {
+    if start.time > to { break }
     next = scans.get(at + 1)
-    if (next?.time else all_time.to) > read_until {
+    if (next?.time else to) > read_until {
       // Nobody knows yet how long the ride is, so each read covers twice as many legs as the last.
-      read_until = if next is none {
-        all_time.to
-      } else {
-        scans[min(2 * at + 1, scans.size - 1)].time
-      }
-
+      read_until = if next is none { to } else { scans[min(2 * at + 1, scans.size - 1)].time }
       span = Span { from: start.time, to: @trip_end(start, container, read_until) }
       sightings = @history(container, span).sightings()
     }

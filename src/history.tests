@@ -30,3 +30,11 @@ test "a missing parcel takes a few reads, however much its bag is used afterward
   var reader = Reader(state, limit: 20)
   expect reader.history(parcel, all_time).legs.size == 1
 }
+
+test "the early days of a parcel that never came off its truck can still be read" {
+  var state = scanned("00:10 LHR LOAD parcel:P truck:T")
+  record_all_day(edit state, "MAN SEEN truck:T", except_hour: 0)
+  var reader = Reader(state, limit: 40)
+  time = state.last_scan(parcel, before: all_time.to)?.time else panic("it was scanned")
+  expect reader.leg_at(parcel, time + 1h)?.assumed_at(time + 1h)?.depot == "MAN"
+}
