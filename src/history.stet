@@ -38,14 +38,20 @@ fn Reader.count_read(edit self) {
   @reads_left -= 1
 }
 
-// This recurses once for each level of containers, so at most three times.
 pub fn Reader.history(edit self, label: Label, span: Span) -> History fails Refusal {
+  claim if succeeds {
+    every leg in result.legs {
+      leg.container is not some(outer) or label.kind.size < outer.kind.size
+    }
+  }
+
   scans = @direct_scans(label, span)
   leg_count = scans.partition_point(scan => scan.time <= span.to)
   var found = List<Leg>()
   while found.size < leg_count {
     rest = scans[found.size..]
     if rest[0].event.container_for(label) is some(container) {
+      // allow(may-not-terminate): each call is for a larger kind of label, and there are four kinds.
       found.append(@ride(label, container, rest, span.to))
     } else {
       found.push(Leg { start: rest[0] })
@@ -57,14 +63,33 @@ pub fn Reader.history(edit self, label: Label, span: Span) -> History fails Refu
 
 // Returns none if the label hadn't been scanned by then.
 pub fn Reader.leg_at(edit self, label: Label, time: Moment) -> Leg? {
+  claim if succeeds and result is some(leg) and leg.container is some(outer) {
+    label.kind.size < outer.kind.size
+  }
+
   var found = @history(label, Span { from: time, to: time })
   found.legs.pop()
 }
 
 // Everything that the label is inside, from the innermost outward.
 pub fn Reader.containers_at(edit self, label: Label, time: Moment) -> List<Label> {
+  // **No loops.** Each container is of a larger kind than everything that's inside it.
+  claim if succeeds {
+    every outer in result { label.kind.size < outer.kind.size }
+  }
+
+  claim if succeeds {
+    every i in 1..result.size { result[i - 1].kind.size < result[i].kind.size }
+  }
+
   var containers = List<Label>(), inner = label
   while @leg_at(inner, time)?.container_at(time) is some(outer) {
+    invariant inner == (containers.last() else label) and label.kind.size <= inner.kind.size
+    invariant every each in containers { label.kind.size < each.kind.size }
+    invariant every i in 1..containers.size {
+      containers[i - 1].kind.size < containers[i].kind.size
+    }
+
     containers.push(outer)
     inner = outer
   }
@@ -95,6 +120,10 @@ fn Reader.direct_scans(edit self, label: Label, span: Span) -> List<Scan> {
 // passes.
 fn Reader.ride(edit self, item: Label, container: Label, scans: [Scan], to: Moment) -> List<Leg>
     fails Refusal {
+  claim if succeeds {
+    every leg in result { leg.container == container }
+  }
+
   var ride = List<Leg>(), sightings = List<Sighting>(), read_until = all_time.from
   for at, start in scans {
     if start.time > to { break }

@@ -45,6 +45,31 @@ pub fn follow(
   sightings: [Sighting],
   next: Scan?,
 ) -> Leg {
+  claim result.start == start and result.container == container
+
+  // **Direct scans outrank.** Nothing is assumed at or beyond the moment of a direct scan.
+  claim every each in result.assumed {
+    start.time < each.scan.time and (next is not some(found) or each.scan.time < found.time)
+  }
+
+  // **One container.** Going into a container, or coming out of one, takes the item out of this
+  // one.
+  claim if next is some(found) and found.event.moves(item) { result.exit is not none }
+
+  // **Retraction.** If the item turns up at a depot on its assumed route, and isn't being unloaded,
+  // the only movements that still stand are those that led the container there.
+  claim if next is some(found) and is_in_order(sightings) and not unpacks(found, container) {
+    if visits(result, found.depot) { all_lead_to(result.assumed, sightings, found) }
+  }
+
+  // **Passing down.** Until the item is scanned or its trip ends, every sighting passes down.
+  claim if next is none and trip_lasts(start, container, sightings, sightings.size) {
+    result.exit is none and result.assumed == sightings.filter(each => each.scan.time > start.time)
+  }
+
+  // **Reuse.** No sighting passes down from after the trip's end.
+  claim stops_in_time(start, container, sightings, result.assumed)
+
   end = sightings.partition_point(each => next is not some(found) or each.scan.time <= found.time)
   var leg = carry(start, container, sightings[..end])
   if next is some(found) { leg.end_with(found, item, container, sightings[end..]) }
@@ -53,8 +78,27 @@ pub fn follow(
 
 // Passes the container's sightings down until its trip ends.
 fn carry(start: Scan, container: Label, sightings: [Sighting]) -> Leg {
+  claim result.start == start and result.container == container
+  claim every each in result.assumed { start.time < each.scan.time }
+  claim every each in result.assumed { sightings.has(each) }
+  claim if is_in_order(sightings) { is_in_order(result.assumed) }
+  claim stops_in_time(start, container, sightings, result.assumed)
+  claim if trip_lasts(start, container, sightings, sightings.size) {
+    result.exit is none and result.assumed == sightings.filter(each => each.scan.time > start.time)
+  }
+
   var leg = Leg { start, container }, trip = Trip(start, container)
-  for sighting in sightings {
+  for done, sighting in sightings {
+    invariant trip.container == container
+      and trip.origin == start.depot
+      and trip.began == start.time
+    invariant trip.is_sealed == was_dispatched(start, container, sightings, done)
+    invariant trip_lasts(start, container, sightings, done)
+    invariant every each in leg.assumed { sightings[..done].has(each) }
+    invariant if is_in_order(sightings) { is_in_order(leg.assumed) }
+    invariant comes_from(leg.assumed, sightings, done)
+    invariant leg.assumed == sightings[..done].filter(each => each.scan.time > start.time)
+
     ending = trip.advance(sighting.scan)
 
     // A refill belongs to the bag's next journey, but an opening is the last stop of this one.
@@ -77,6 +121,19 @@ fn Leg.last_place(self) -> Scan { @assumed.last_where(each => each.stands())?.sc
 // Holds what was assumed against the direct scan that ends the leg. `later` has the container's
 // sightings after that.
 fn Leg.end_with(edit self, found: Scan, item: Label, container: Label, later: [Sighting]) {
+  claim @start == old @start and @container == old @container
+  claim every each in @assumed { each.scan.time < found.time }
+  claim if is_in_order(old @assumed)
+      and (old @assumed).all(each => each.scan.time <= found.time)
+      and not unpacks(found, container)
+      and visits(self, found.depot) {
+    all_lead_to(@assumed, old @assumed, found)
+  }
+
+  claim every each in @assumed {
+    any earlier in old @assumed { earlier.scan == each.scan }
+  }
+
   if found.event is :unload(pair) and pair.item == item and pair.container == container {
     @exit = Exit { place: @exit?.place else found, reason: :unloaded, evidence: found }
   } else if @first_contradicted(found, later) is some(first) {
@@ -110,4 +167,100 @@ fn Leg.first_contradicted(self, found: Scan, later: [Sighting]) -> Size? {
   // shows that the item ever travelled with it.
   arrival = later.first_where(each => each.stands())
   if arrival is some(sighting) and sighting.scan.depot == found.depot { none } else { 0 }
+}
+
+// ## Terms for the claims
+
+spec fn fills(scan: Scan, container: Label) -> Bool {
+  scan.event is :load(pair) and pair.container == container
+}
+
+spec fn unpacks(scan: Scan, container: Label) -> Bool {
+  scan.event is :unload(pair) and pair.container == container
+}
+
+spec fn empties(scan: Scan, container: Label) -> Bool {
+  scan.event is :empty(emptied) and emptied == container
+}
+
+spec fn is_in_order(sightings: [Sighting]) -> Bool {
+  every i in 0..sightings.size {
+    every j in i..sightings.size { sightings[i].scan.time <= sightings[j].scan.time }
+  }
+}
+
+spec fn visits(leg: Leg, depot: Str) -> Bool {
+  leg.start.depot == depot
+    or any each in leg.assumed { each.retracted_by is none and each.scan.depot == depot }
+}
+
+// Whether each standing assumption is followed by, or is, a sighting at the depot of `found`.
+spec fn all_lead_to(assumed: [Sighting], sightings: [Sighting], found: Scan) -> Bool {
+  every each in assumed {
+    each.retracted_by is not none or any there in sightings {
+      there.retracted_by is none
+        and there.scan.depot == found.depot
+        and each.scan.time <= there.scan.time <= found.time
+    }
+  }
+}
+
+// Whether any of the first `count` sightings shows that the container was sent on its way.
+spec fn was_dispatched(start: Scan, container: Label, sightings: [Sighting], count: Int) -> Bool {
+  any i, each in sightings {
+    i < count
+      and (each.scan.depot != start.depot
+        or (each.scan.event is :load(pair) and pair.item == container))
+  }
+}
+
+spec fn is_sealed_bag(start: Scan, container: Label, sightings: [Sighting], at: Int) -> Bool {
+  container.kind is :bag and was_dispatched(start, container, sightings, at + 1)
+}
+
+spec fn is_refill(start: Scan, container: Label, sightings: [Sighting], at: Int) -> Bool {
+  sightings.get(at) is some(each)
+    and each.scan.time > start.time
+    and fills(each.scan, container)
+    and is_sealed_bag(start, container, sightings, at)
+}
+
+spec fn is_last_stop(start: Scan, container: Label, sightings: [Sighting], at: Int) -> Bool {
+  sightings.get(at) is some(each)
+    and each.scan.time > start.time
+    and (empties(each.scan, container)
+      or (unpacks(each.scan, container) and is_sealed_bag(start, container, sightings, at)))
+}
+
+// Whether the trip lasts through the first `count` sightings.
+spec fn trip_lasts(start: Scan, container: Label, sightings: [Sighting], count: Int) -> Bool {
+  every at in 0..count {
+    not is_refill(start, container, sightings, at)
+      and not is_last_stop(start, container, sightings, at)
+  }
+}
+
+// Whether nothing is assumed from a refill onward, or from after an emptying or an opening.
+spec fn stops_in_time(
+  start: Scan,
+  container: Label,
+  sightings: [Sighting],
+  assumed: [Sighting],
+) -> Bool {
+  every at in 0..sightings.size {
+    if is_refill(start, container, sightings, at) {
+      comes_from(assumed, sightings, at)
+    } else if is_last_stop(start, container, sightings, at) {
+      comes_from(assumed, sightings, at + 1)
+    } else {
+      true
+    }
+  }
+}
+
+// Whether everything that's assumed is among the first `count` sightings.
+spec fn comes_from(assumed: [Sighting], sightings: [Sighting], count: Int) -> Bool {
+  every each in assumed {
+    any i, source in sightings { i < count and source.scan == each.scan }
+  }
 }

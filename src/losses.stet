@@ -22,6 +22,7 @@ pub fn most_likely(edit reader: Reader, item: Label) -> Loss? fails Refusal {
   if leg.exit is some(exit) { return Loss { item, container, exit } }
 
   // The item is still assumed to be inside, so perhaps it's the container that went astray.
+  // allow(may-not-terminate): each call is for a larger kind of label, and there are four kinds.
   if most_likely(edit reader, container) is some(outer) and explains(outer.exit, leg) {
     return outer
   }

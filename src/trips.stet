@@ -8,7 +8,12 @@ pub type Ending =
   | refilled  // The sealed bag had something put in it, so it had been emptied without a scan.
 
 // One item's time in one container.
-pub type Trip { container: Label, origin: Text, began: Moment, is_sealed: Bool = false }
+pub type Trip {
+  pub readonly container: Label,
+  pub readonly origin: Text,
+  pub readonly began: Moment,
+  pub readonly is_sealed: Bool = false,
+}
 
 pub fn Trip.new(start: Scan, container: Label) -> Trip {
   Trip { container, origin: start.depot, began: start.time }
