@@ -86,9 +86,6 @@ pub fn Reader.containers_at(edit self, label: Label, time: Moment) -> List<Label
   while @leg_at(inner, time)?.container_at(time) is some(outer) {
     invariant inner == (containers.last() else label) and label.kind.size <= inner.kind.size
     invariant every each in containers { label.kind.size < each.kind.size }
-    invariant every i in 1..containers.size {
-      containers[i - 1].kind.size < containers[i].kind.size
-    }
 
     containers.push(outer)
     inner = outer

@@ -89,13 +89,8 @@ fn carry(start: Scan, container: Label, sightings: [Sighting]) -> Leg {
 
   var leg = Leg { start, container }, trip = Trip(start, container)
   for done, sighting in sightings {
-    invariant trip.container == container
-      and trip.origin == start.depot
-      and trip.began == start.time
     invariant trip.is_sealed == was_dispatched(start, container, sightings, done)
     invariant trip_lasts(start, container, sightings, done)
-    invariant every each in leg.assumed { sightings[..done].has(each) }
-    invariant if is_in_order(sightings) { is_in_order(leg.assumed) }
     invariant comes_from(leg.assumed, sightings, done)
     invariant leg.assumed == sightings[..done].filter(each => each.scan.time > start.time)
 

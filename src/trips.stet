@@ -9,9 +9,9 @@ pub type Ending =
 
 // One item's time in one container.
 pub type Trip {
-  pub readonly container: Label,
-  pub readonly origin: Text,
-  pub readonly began: Moment,
+  container: Label,
+  origin: Text,
+  began: Moment,
   pub readonly is_sealed: Bool = false,
 }
 
