@@ -54,7 +54,11 @@ pub fn follow(
 
   // **One container.** Going into a container, or coming out of one, takes the item out of this
   // one.
-  claim if next is some(found) and found.event.moves(item) { result.exit is not none }
+  claim if next is some(found)
+      and found.event is :load(pair) | :unload(pair)
+      and pair.item == item {
+    result.exit is not none
+  }
 
   // **Retraction.** If the item turns up at a depot on its assumed route, and isn't being unloaded,
   // the only movements that still stand are those that led the container there.
