@@ -1,3 +1,77 @@
 # Parcels inside bags inside trucks
 
-A TCP server that collects depots' loading scans. SPEC.md says what it's for.
+A TCP server that collects depots' loading scans, and works out where parcels have been from the containers around them. Scans may come late, twice or out of order. Only the scans are saved, and every answer is worked out from them afresh, so a new scan corrects the past as well as the present.
+
+## Running it
+
+    stet build
+    DEPOTS=LHR:lhr-0123456789abcdef,BHX:bhx-0123456789abcdef TRACERS=ann:ann-0123456789abcdef \
+      tmp/main --listen 127.0.0.1:9000 --data data
+
+DEPOTS and TRACERS list `name:token` pairs. Make real tokens from 16 random bytes. The connection isn't encrypted, so keep it on a private network or in a tunnel.
+
+In another terminal, run this in bash. The truck reaches BHX, but the bag turns up back at LHR:
+
+    talk() { exec 3<> /dev/tcp/127.0.0.1/9000; printf '%s\n' "$@" >&3; timeout 1 cat <&3; }
+    talk 'LOGIN depot bhx-0123456789abcdef' 'SEEN 2026-05-04T12:00:00Z truck:T'
+    talk 'LOGIN depot lhr-0123456789abcdef' 'LOAD 2026-05-04T10:00:00Z parcel:P bag:B' \
+      'LOAD 2026-05-04T10:10:00Z bag:B truck:T' 'SEEN 2026-05-04T13:00:00Z bag:B'
+    talk 'LOGIN tracer ann-0123456789abcdef' 'TRACE parcel:P' 'MISSING parcel:P'
+
+The tracer gets:
+
+    OK ann
+    OK 3
+    2026-05-04T10:00:00.000Z LHR seen LOAD parcel:P bag:B
+    2026-05-04T12:00:00.000Z BHX retracted SEEN truck:T by 2026-05-04T13:00:00.000Z LHR SEEN bag:B
+    2026-05-04T13:00:00.000Z LHR assumed SEEN bag:B
+    OK 1
+    bag:B 2026-05-04T10:10:00.000Z LHR left truck:T found_elsewhere by 2026-05-04T13:00:00.000Z LHR SEEN bag:B
+
+## The protocol
+A request is a line of words. The first is `LOGIN depot TOKEN` or `LOGIN tracer TOKEN`. Times are RFC 3339. A label is `parcel:`, `bag:`, `cage:` or `truck:`, and then a name of up to 64 letters, digits, `-`, `_` or `.`. A thing only goes into a kind that's later in that list.
+
+**Depots send scans,** which count as made at the depot that signed in. The reply is `OK recorded` or `OK duplicate`, once the scan is on disk. A depot may send many without waiting, as long as it keeps reading the replies. If one gets no reply, send it again.
+
+    LOAD time item container      UNLOAD time item container      EMPTY time container      SEEN time label
+
+**Tracers and depots ask.** The reply is `OK n`, and then n lines.
+
+| Query | Lines |
+|-|-|
+| `TRACE label [from to]` | Its movements in time order. Each is `time depot`, and then `seen SCAN`, `assumed SCAN`, `retracted SCAN by …` or `left CONTAINER REASON by …`. After `by` comes the scan that's the evidence. Of a run of assumed sightings at one depot, only the first is shown |
+| `WHERE label [time]` | Where it was last seen or assumed, and then `in CONTAINER` for each level. There are none if it hadn't been scanned by then |
+| `MISSING label` | One, `ITEM time depot left CONTAINER REASON by …`, for where it most likely left its last container. If it's still assumed inside one that went astray, ITEM is that one. There are none if it was never in a container |
+
+| REASON | Meaning |
+|-|-|
+| `unloaded` | It was scanned out |
+| `emptied`, `opened`, `refilled` | Its container was emptied, or its sealed bag was opened or reused, with no scan of it |
+| `found_outside` | It was scanned out of its container, at the depot where that was |
+| `found_elsewhere` | It was scanned where its container wasn't |
+| `guess` | Nothing shows that it's out. This is where its neighbors last came out, or else where it was last scanned |
+
+A refusal is `ERR` and one of `unknown_command`, `bad_arguments`, `bad_label`, `bad_time`, `does_not_fit`, `not_a_container`, `not_a_depot`, `never_scanned`, `future_time` (over an hour ahead) or `too_many_scans` (the query would make over 500,000 reads, so ask about a shorter or an earlier time). The server closes the connection after `login_first`, `bad_token`, `line_too_long` (over 1,024 bytes) and `unavailable`, and after ten silent minutes.
+
+## What it infers
+Each scan is a direct scan of every label that it names. From a LOAD on, the item is assumed to be wherever its container is seen or assumed, until one of these:
+
+- **The container's trip ends.** Any container's ends with an EMPTY. A bag's also ends when a parcel goes in or comes out after it was sealed, which is when it was loaded into something or sighted at another depot. The item most likely left at the last place that it was assumed. A refill's depot isn't passed on.
+- **The item is loaded or unloaded,** or it's in a bag and is scanned at all.
+- **A direct scan of the item disagrees.** It agrees if it unloads the item from that container, or is at the depot where the item was last assumed. Otherwise, if the item had been at that depot since its last direct scan, it stayed behind on the last visit, and the later movements are retracted. If it hadn't, they're all retracted, unless the container's next sighting is at that depot too or its trip had already ended.
+
+A bag that's tipped out with no scan and sent back empty looks like one that's still full, until it's refilled. An EMPTY scan settles that, however late it's sent.
+
+## What's proved
+For the stretch between two direct scans of an item in a container, given that container's sightings:
+- Nothing is assumed at or beyond the moment of either direct scan.
+- If the item turns up at a depot on its assumed route, other than in an unloading from that container, a movement only stands if the container was at that depot then or afterward.
+- Loading or unloading the item takes it out of the container that it was in.
+- No sighting passes down from the refill of a sealed bag onward, or from after an opening or an EMPTY.
+- If the item isn't scanned again and the trip doesn't end, every sighting passes down.
+
+Also, the containers that WHERE lists are each of a larger kind than the last, so nothing is inside itself.
+
+That a saved scan is never changed or removed is checked on every write.
+
+The rest is only tested. That includes finding the right sightings in the store and joining the stretches, turning them into replies, that no more is retracted than should be, where an item most likely left, that the order of arrival makes no difference, sign-in, and that acknowledged scans survive a crash. Histories and positions are compared with a plain model on contradictory scans, and with a simulated network of real freight.
