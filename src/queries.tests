@@ -252,6 +252,109 @@ test "a parcel that's missed at the opening and turns up further on did make the
   expect ask(scanned("{log}\n18:00 LHR SEEN parcel:P"), "TRACE parcel:P").contains("BHX retracted")
 }
 
+// ## A bag that came off with no scan
+
+// The bag stays at BHX to be filled again, while its truck drives on to MAN.
+const missed_unloading = """
+  08:00 LHR LOAD parcel:P bag:B
+  08:10 LHR LOAD bag:B truck:T
+  10:00 BHX SEEN truck:T
+  10:10 BHX UNLOAD parcel:P bag:B
+  10:20 BHX LOAD parcel:Q bag:B
+  12:00 MAN SEEN truck:T
+  12:30 BHX LOAD parcel:R bag:B
+  13:00 BHX LOAD bag:B truck:U
+  18:00 GLA SEEN truck:U
+  """
+
+const in_bag_at_gla = "OK 3\n18:00 GLA assumed SEEN truck:U\nin bag:B\nin truck:U"
+
+test "a bag isn't sealed by a retracted movement of the truck that brought it" {
+  state = scanned(each(missed_unloading, missed_unloading.lines().reversed().join("\n")))
+  expect ask(state, "TRACE parcel:Q") == """
+    OK 4
+    10:20 BHX seen LOAD parcel:Q bag:B
+    12:00 MAN retracted SEEN truck:T by 12:30 BHX LOAD parcel:R bag:B
+    12:30 BHX assumed LOAD parcel:R bag:B
+    18:00 GLA assumed SEEN truck:U
+    """
+  expect ask(state, "WHERE parcel:Q") == in_bag_at_gla
+  expect ask(state, "MISSING parcel:Q")
+    == "OK 1\nparcel:Q 10:20 BHX left bag:B guess by 10:20 BHX LOAD parcel:Q bag:B"
+}
+
+test "a missed unloading shows in the bag's trace, and not in its earlier parcel's" {
+  state = scanned(missed_unloading)
+  expect ask(state, "TRACE bag:B") == """
+    OK 10
+    08:00 LHR seen LOAD parcel:P bag:B
+    08:10 LHR seen LOAD bag:B truck:T
+    10:00 BHX assumed SEEN truck:T
+    10:10 BHX seen UNLOAD parcel:P bag:B
+    10:20 BHX seen LOAD parcel:Q bag:B
+    10:20 BHX left truck:T found_elsewhere by 12:30 BHX LOAD parcel:R bag:B
+    12:00 MAN retracted SEEN truck:T by 12:30 BHX LOAD parcel:R bag:B
+    12:30 BHX seen LOAD parcel:R bag:B
+    13:00 BHX seen LOAD bag:B truck:U
+    18:00 GLA assumed SEEN truck:U
+    """
+  expect ask(state, "TRACE parcel:P") == """
+    OK 3
+    08:00 LHR seen LOAD parcel:P bag:B
+    10:00 BHX assumed SEEN truck:T
+    10:10 BHX seen UNLOAD parcel:P bag:B
+    """
+}
+
+test "taking a missort back out after a missed unloading isn't an opening" {
+  log = missed_unloading.replace("12:30 BHX LOAD", "10:25 BHX LOAD")
+  state = scanned("{log}\n12:30 BHX UNLOAD parcel:R bag:B")
+  expect ask(state, "WHERE parcel:Q") == in_bag_at_gla
+  expect not ask(state, "TRACE parcel:Q").contains("left")
+}
+
+test "a bag isn't sealed by a movement that a scan of its cage retracted" {
+  log = missed_unloading.replace("08:10 LHR LOAD bag:B", "08:10 LHR LOAD cage:C")
+  state = scanned("{log}\n08:05 LHR LOAD bag:B cage:C\n12:15 BHX SEEN cage:C")
+  expect ask(state, "TRACE parcel:Q") == """
+    OK 4
+    10:20 BHX seen LOAD parcel:Q bag:B
+    12:00 MAN retracted SEEN truck:T by 12:15 BHX SEEN cage:C
+    12:15 BHX assumed SEEN cage:C
+    18:00 GLA assumed SEEN truck:U
+    """
+}
+
+test "a bag that's reused after a missed unloading goes on without the parcel" {
+  state = scanned("{missed_unloading}\n19:00 GLA LOAD parcel:S bag:B\n22:00 LHR SEEN bag:B")
+  expect ask(state, "MISSING parcel:Q")
+    == "OK 1\nparcel:Q 18:00 GLA left bag:B refilled by 19:00 GLA LOAD parcel:S bag:B"
+  expect ask(state, "WHERE parcel:Q") == "OK 1\n18:00 GLA assumed SEEN truck:U"
+}
+
+test "if the truck comes back, its movement stands and seals the bag" {
+  state = scanned("{missed_unloading}\n12:20 BHX SEEN truck:T")
+  expect ask(state, "MISSING parcel:Q")
+    == "OK 1\nparcel:Q 12:20 BHX left bag:B refilled by 12:30 BHX LOAD parcel:R bag:B"
+  expect not ask(state, "TRACE parcel:Q").contains("GLA")
+}
+
+test "a retracted movement seals a bag that was last loaded where it was filled" {
+  state = scanned(
+    """
+      09:00 LHR LOAD bag:B cage:C
+      10:00 LHR LOAD parcel:Q bag:B
+      12:00 BHX SEEN cage:C
+      18:00 LHR LOAD parcel:R bag:B
+      20:00 GLA SEEN bag:B
+      """
+      + each("", "\n07:00 MAN LOAD bag:B cage:C", "\n21:00 GLA LOAD bag:B cage:D")
+  )
+  expect ask(state, "MISSING parcel:Q")
+    == "OK 1\nparcel:Q 10:00 LHR left bag:B refilled by 18:00 LHR LOAD parcel:R bag:B"
+  expect not ask(state, "TRACE parcel:Q").contains("GLA")
+}
+
 // ## Positions
 
 test "a position has the nesting at that time" {
