@@ -42,6 +42,31 @@ fn random_event(edit rng: random.Rng) -> Event {
   }
 }
 
+// Follows one bag, which is mostly scanned at one depot while its containers are seen anywhere.
+// Among all the labels, a bag's movement is hardly ever retracted while it's being filled.
+fn random_scans_of_one_bag(edit rng: random.Rng) -> List<Scan> {
+  (parcel, neighbor, bag, cage, truck) = (labels[0], labels[1], labels[2], labels[4], labels[5])
+  packing: List<Event> = [
+    :load(Pair { item: bag, container: if rng.chance(0.5) { cage } else { truck } }),
+    :load(Pair { item: cage, container: truck }),
+    :seen(truck),
+    :load(Pair { item: parcel, container: bag }),
+  ]
+  List.filled_by(minutes / 2, at => {
+    event: Event = packing.get(at) else match rng.below(6) {
+      0 => :seen(truck)
+      1 => :seen(cage)
+      2 => :load(Pair { item: neighbor, container: bag })
+      3 => :unload(Pair { item: neighbor, container: bag })
+      else => random_event(edit rng)
+    }
+
+    strays = rng.chance(if event.labels().last() == bag { 0.1 } else { 0.7 })
+    depot = depots[if strays { rng.below(depots.size) } else { 0 }]
+    Scan { time: minute(at + rng.below(2)), depot, event }
+  })
+}
+
 fn state_of(scans: [Scan]) -> State {
   var state = State.new()
   for scan in scans { _ = state.record(scan) }
@@ -89,13 +114,18 @@ fn leg(
 ) -> (List<Point>, Moment?) {
   until = next?.time else all_time.to
   during = outer.filter(point => start.time <= point.scan.time <= until)
+  loading = outer.last_where(
+    point => point.scan.time < start.time and "{point.scan.event}".starts_with("LOAD {container} ")
+  )
+  was_loaded_elsewhere = loading is some(point) and point.scan.depot != start.depot
   var points = List<Point>(), has_ended = false
   for at, point in during {
     if point.scan.time == start.time { continue }
     words = "{point.scan.event}"
     is_sealed = container.kind is :bag
       and during[..at + 1].any(
-        earlier => earlier.scan.depot != start.depot
+        earlier => (earlier.scan.depot != start.depot
+            and not (earlier.is_retracted and was_loaded_elsewhere))
           or "{earlier.scan.event}".starts_with("LOAD {container} ")
       )
     is_reopened = is_sealed and words.contains("LOAD parcel:") and words.ends_with(" {container}")
@@ -150,9 +180,7 @@ fn expected_position(lives: [Life], label: Label, time: Moment) -> Text {
 
 // ## The tests
 
-test "histories and positions agree with the model" (seed: u64) {
-  var rng = random.new(seed)
-  scans = random_scans(edit rng)
+fn check_against_model(scans: [Scan]) {
   state = state_of(scans)
   lives = labels.map(label => life(scans, label))
   for index, label in labels {
@@ -171,6 +199,16 @@ test "histories and positions agree with the model" (seed: u64) {
         == expected_position(lives, label, minute(n))
     }
   }
+}
+
+test "histories and positions agree with the model" (seed: u64) {
+  var rng = random.new(seed)
+  check_against_model(random_scans(edit rng))
+}
+
+test "a bag that's filled while its containers move agrees with the model" (seed: u64) {
+  var rng = random.new(seed)
+  check_against_model(random_scans_of_one_bag(edit rng))
 }
 
 test "no answer depends on the order of arrival, or on repeats" (seed: u64) {

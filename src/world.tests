@@ -46,9 +46,13 @@ fn World.load(edit self, item: Int, container: Int) {
   if inner.inside is not none or outer.inside is not none or inner.depot != outer.depot { return }
   if not inner.label.fits_in(outer.label) { return }
   if outer.label.kind is :bag and outer.has_shipped { return @tip_out(container) }
+  @put_in(item, container)
+}
+
+fn World.put_in(edit self, item: Int, container: Int) {
   @things[item].inside = container
   @things[item].has_shipped = true
-  @scan(item, :load(Pair { item: inner.label, container: outer.label }))
+  @scan(item, :load(Pair { item: @things[item].label, container: @things[container].label }))
 }
 
 fn World.tip_out(edit self, bag: Int) {
@@ -74,6 +78,14 @@ fn World.step(edit self, edit rng: random.Rng) {
   if rng.chance(0.5) { @unload(i, container) } else { @scan(i, :seen(thing.label)) }
 }
 
+// Returns the server's state once it has had all the scans, in any order.
+fn World.report(edit self, edit rng: random.Rng) -> State {
+  var state = State.new()
+  rng.shuffle(edit @scans)
+  for scan in @scans { _ = state.record(scan) }
+  state
+}
+
 // Returns the server's state, and how things really stood after each minute.
 fn run(seed: u64, scans_parcels_out: Bool) -> (State, List<World>) {
   var rng = random.new(seed), world = World(scans_parcels_out), past = List<World>()
@@ -82,10 +94,7 @@ fn run(seed: u64, scans_parcels_out: Bool) -> (State, List<World>) {
     past.push(World { ..world, scans: [] })
   }
 
-  var state = State.new()
-  rng.shuffle(edit world.scans)
-  for scan in world.scans { _ = state.record(scan) }
-  (state, past)
+  (world.report(edit rng), past)
 }
 
 test "when everything is scanned, every position and nesting is the true one" (seed: u64) {
@@ -113,6 +122,97 @@ test "a tipped-out parcel is never assumed to travel with the bag's next load" (
       // The server thinks that the parcel is still inside, which is fair only until a refill.
       index = world.things.find_where(each => each.label == bag) else panic("unknown bag")
       expect world.things.all(other => other.inside != index)
+    }
+  }
+}
+
+// ## Missed unloadings
+// One bag is filled, shipped and tipped out, again and again. It or its cage often comes off with
+// no scan, and the truck that brought it drives on, never to return, while it's being filled.
+
+fn World.add(edit self, kind: Kind, depot: Name) -> Int {
+  @things.push(Thing { label: Label { kind, name: Name("{@things.size}") }, depot })
+  @things.size - 1
+}
+
+fn World.drive_away(edit self, edit rng: random.Rng, truck: Int, from: Name) {
+  @now += 1m
+  others = depots.filter(depot => depot != from)
+  @drive(truck, others[rng.below(others.size)])
+}
+
+// Takes some of the parcels back out, as missorts.
+fn World.fill(edit self, edit rng: random.Rng, bag: Int, last_truck: Int?) {
+  depot = @things[bag].depot
+  for _ in 0..3 {
+    @now += 1m
+    parcel = @add(:parcel, depot)
+    @put_in(parcel, bag)
+    if last_truck is some(truck) and rng.chance(0.5) { @drive_away(edit rng, truck, from: depot) }
+
+    @now += 1m
+    if @things[bag].inside is some(cage) and rng.chance(0.5) {
+      @scan(cage, :seen(@things[cage].label))
+    }
+
+    @now += 1m
+    if rng.chance(0.3) { @unload(parcel, bag) }
+  }
+}
+
+// Sends the bag to another depot, perhaps in a cage, and returns the truck that took it.
+fn World.ship(edit self, edit rng: random.Rng, bag: Int) -> Int {
+  @now += 1m
+  depot = @things[bag].depot
+  var freight = bag
+  if rng.chance(0.5) {
+    freight = @add(:cage, depot)
+    @put_in(bag, freight)
+  }
+
+  truck = @add(:truck, depot)
+  @put_in(freight, truck)
+  @drive_away(edit rng, truck, from: depot)
+  truck
+}
+
+// Takes the bag off its truck, either by itself or in its cage, and tips it out.
+fn World.receive(edit self, edit rng: random.Rng, bag: Int) {
+  @now += 1m
+  nest = [bag] + @containers(bag)
+  level = rng.below(nest.size - 1)
+  if rng.chance(0.3) {
+    @unload(nest[level], nest[level + 1])
+  } else {
+    @things[nest[level]].inside = none
+  }
+
+  @tip_out(bag)
+}
+
+test "whichever unloadings are missed, a parcel makes its own journey and no later one" (
+  seed: u64,
+  scans_parcels_out: Bool,
+) {
+  var rng = random.new(seed), world = World { things: [], scans_parcels_out }
+  var arrivals = List<World>(), truck: Int? = none
+  bag = world.add(:bag, "A")
+  for _ in 0..4 {
+    world.fill(edit rng, bag, truck)
+    truck = world.ship(edit rng, bag)
+    arrivals.push(World { ..world, scans: [] })
+    world.receive(edit rng, bag)
+  }
+
+  state = world.report(edit rng)
+  for arrival in arrivals {
+    for i, thing in arrival.things {
+      if thing.label.kind is not :parcel { continue }
+      var reader = Reader(state)
+      leg = reader.leg_at(thing.label, arrival.now) else panic("it was loaded")
+      expect (leg.assumed_at(arrival.now) else leg.start).depot == thing.depot
+      truth = arrival.containers(i).map(outer => arrival.things[outer].label)
+      expect reader.containers_at(thing.label, arrival.now) == truth
     }
   }
 }
