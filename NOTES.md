@@ -13,9 +13,11 @@
 4. A parcel is assumed to go wherever its containers go, until a scan says otherwise. What that scan contradicts is retracted.
 5. It makes no difference how late, in what order or how many times scans arrive.
 6. A scan that was acknowledged is never lost.
+7. A missed scan of a bag coming off at its destination doesn't cost its next parcels their journey, once the mistaken movements are retracted.
 
 ## Other rules that a user would notice
 - Scans of one label with the same time are taken in this order: unloads from the outside in, EMPTY, SEEN, and loads from the inside out. Any tie that's left goes by spelling, so of two loads at one moment, the container that sorts last wins.
 - A sighting only passes down. A parcel's scan says nothing about where its bag or its neighbors are, unless it names the bag.
 - Once something is out of a container, only a LOAD puts it back. An UNLOAD with no LOAD before it infers nothing about the time before.
 - A trace shows `retracted` for a movement that a direct scan contradicts. One that a late scan shows was never grounds for an inference, as when the bag turns out to have been unloaded first, just disappears.
+- Sealing goes by whether a sighting stands for the bag. If a parcel's own scan retracts one, it still stands for the bag and the other parcels, and that parcel is out as `found_elsewhere`, never as `opened` or `refilled`.

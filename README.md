@@ -56,22 +56,30 @@ A refusal is `ERR` and one of `unknown_command`, `bad_arguments`, `bad_label`, `
 ## What it infers
 Each scan is a direct scan of every label that it names. From a LOAD on, the item is assumed to be wherever its container is seen or assumed, until one of these:
 
-- **The container's trip ends.** Any container's ends with an EMPTY. A bag's also ends when a parcel goes in or comes out after it was sealed, which is when it was loaded into something or sighted at another depot. The item most likely left at the last place that it was assumed. A refill's depot isn't passed on.
+- **The container's trip ends.** Any container's ends with an EMPTY. A bag's also ends when a parcel goes in or comes out after it was sealed, which is when it was loaded into something or sighted at another depot (for a retracted sighting, see below). The item most likely left at the last place that it was assumed. A refill's depot isn't passed on.
 - **The item is loaded or unloaded,** or it's in a bag and is scanned at all.
 - **A direct scan of the item disagrees.** It agrees if it unloads the item from that container, or is at the depot where the item was last assumed. Otherwise, if the item had been at that depot since its last direct scan, it stayed behind on the last visit, and the later movements are retracted. If it hadn't, they're all retracted, unless the container's next sighting is at that depot too or its trip had already ended.
+
+Whether a **retracted** sighting seals a bag for a parcel depends on where the bag was last loaded into its container, before the parcel went in:
+
+- **At a different depot** from the one where the parcel went in. It doesn't seal the bag, whichever scan retracted it. The bag most likely came off at its destination with no scan, and was being filled while its container went on.
+- **At the same depot.** It does seal the bag, which may have gone out and come back.
+
+Scans can't tell those two stories apart for certain, so either guess can be wrong. In both, the parcel's trace shows the `retracted` line. A sighting elsewhere that stands always seals a bag, and so does loading the bag into something.
 
 A bag that's tipped out with no scan and sent back empty looks like one that's still full, until it's refilled. An EMPTY scan settles that, however late it's sent.
 
 ## What's proved
-For the stretch between two direct scans of an item in a container, given that container's sightings:
+For the stretch between two direct scans of an item in a container, given that container's sightings and its last loading:
 - Nothing is assumed at or beyond the moment of either direct scan.
 - If the item turns up at a depot on its assumed route, other than in an unloading from that container, a movement only stands if the container was at that depot then or afterward.
 - Loading or unloading the item takes it out of the container that it was in.
-- No sighting passes down from the refill of a sealed bag onward, or from after an opening or an EMPTY.
+- No sighting passes down from the refill of a sealed bag onward, or from after an opening or an EMPTY. Loading a bag, or a sighting elsewhere that stands, always seals it.
+- A parcel that isn't scanned again stays in a bag that was last loaded at another depot, whatever is retracted, as long as the bag isn't emptied, loaded again or sighted elsewhere by a scan that stands.
 - If the item isn't scanned again and the trip doesn't end, every sighting passes down.
 
 Also, the containers that WHERE lists are each of a larger kind than the last, so nothing is inside itself.
 
 That a saved scan is never changed or removed is checked on every write.
 
-The rest is only tested. That includes finding the right sightings in the store and joining the stretches, turning them into replies, that no more is retracted than should be, where an item most likely left, that the order of arrival makes no difference, sign-in, and that acknowledged scans survive a crash. Histories and positions are compared with a plain model on contradictory scans, and with a simulated network of real freight.
+The rest is only tested. That includes finding the right sightings and the last loading in the store and joining the stretches, turning them into replies, that no more is retracted than should be, where an item most likely left, that the order of arrival makes no difference, sign-in, and that acknowledged scans survive a crash. Histories and positions are compared with a plain model on contradictory scans, and with a simulated network of real freight, where unloadings may be missed.

@@ -121,6 +121,13 @@ fn Reader.ride(edit self, item: Label, container: Label, scans: [Scan], to: Mome
     every leg in result { leg.container == container }
   }
 
+  // Only a bag's trip depends on this, and a ride in a bag has just one leg.
+  last_move = if container.kind is :bag {
+    @state.last_move(container, before: scans[0].time)
+  } else {
+    none
+  }
+
   var ride = List<Leg>(), sightings = List<Sighting>(), read_until = all_time.from
   for at, start in scans {
     if start.time > to { break }
@@ -128,12 +135,12 @@ fn Reader.ride(edit self, item: Label, container: Label, scans: [Scan], to: Mome
     if (next?.time else to) > read_until {
       // Nobody knows yet how long the ride is, so each read covers twice as many legs as the last.
       read_until = if next is none { to } else { scans[min(2 * at + 1, scans.size - 1)].time }
-      span = Span { from: start.time, to: @trip_end(start, container, read_until) }
+      span = Span { from: start.time, to: @trip_end(start, container, last_move, read_until) }
       sightings = @history(container, span).sightings()
     }
 
     first = sightings.partition_point(each => each.scan.time < start.time)
-    ride.push(legs.follow(item, start, container, sightings[first..], next))
+    ride.push(legs.follow(item, start, container, last_move, sightings[first..], next))
     if ride[at].exit is not none { break }
   }
 
@@ -142,13 +149,19 @@ fn Reader.ride(edit self, item: Label, container: Label, scans: [Scan], to: Mome
 
 // The time by which the container's own scans show that the trip was over, or else `limit`. This
 // only saves reading the container's later life, since `legs.follow` finds the ending for itself.
-fn Reader.trip_end(edit self, start: Scan, container: Label, limit: Moment) -> Moment {
-  var trip = Trip(start, container)
+fn Reader.trip_end(
+  edit self,
+  start: Scan,
+  container: Label,
+  last_move: Scan?,
+  limit: Moment,
+) -> Moment {
+  var trip = Trip(start, container, last_move)
   for row in @state.scans_from(container, start.time) {
     @count_read()
     scan = row.value()
     if scan.time >= limit { break }
-    if trip.advance(scan) is not none { return scan.time }
+    if trip.advance(scan, stands: true) is not none { return scan.time }
   }
 
   limit

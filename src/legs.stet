@@ -37,11 +37,13 @@ pub fn Leg.container_at(self, time: Moment) -> Label? {
 }
 
 // Works out one leg of an item that starts it inside `container`. `sightings` are the container's,
-// in order, from the time of `start` on. `next` is the item's next direct scan.
+// in order, from the time of `start` on, and `last_move` is its last load or unload before then.
+// `next` is the item's next direct scan.
 pub fn follow(
   item: Label,
   start: Scan,
   container: Label,
+  last_move: Scan?,
   sightings: [Sighting],
   next: Scan?,
 ) -> Leg {
@@ -67,38 +69,59 @@ pub fn follow(
   }
 
   // **Passing down.** Until the item is scanned or its trip ends, every sighting passes down.
-  claim if next is none and trip_lasts(start, container, sightings, sightings.size) {
+  claim if next is none and trip_lasts(start, container, last_move, sightings, sightings.size) {
     result.exit is none and result.assumed == sightings.filter(each => each.scan.time > start.time)
   }
 
   // **Reuse.** No sighting passes down from after the trip's end.
-  claim stops_in_time(start, container, sightings, result.assumed)
+  claim stops_in_time(start, container, last_move, sightings, result.assumed)
+
+  // **No false loss.** A bag that was brought to a depot and filled there keeps its parcel, for as
+  // long as nothing that stands shows it to have been sent on or emptied.
+  claim if next is none
+      and was_loaded_elsewhere(start, last_move)
+      and stays_put(container, start.depot, sightings) {
+    result.exit is none
+  }
+
+  // **No borrowed journey.** Wherever a bag was last loaded and whatever was retracted, once it's
+  // known to have been sent on, nothing passes down from its next filling onward.
+  claim every at, filling in sightings {
+    if container.kind is :bag
+        and fills(filling.scan, container)
+        and filling.scan.time > start.time
+        and (any i, each in sightings {
+          i <= at and shows_departure(each, container, start.depot)
+        }) {
+      comes_from(result.assumed, sightings, at)
+    }
+  }
 
   end = sightings.partition_point(each => next is not some(found) or each.scan.time <= found.time)
-  var leg = carry(start, container, sightings[..end])
+  var leg = carry(start, container, last_move, sightings[..end])
   if next is some(found) { leg.end_with(found, item, container, sightings[end..]) }
   leg
 }
 
 // Passes the container's sightings down until its trip ends.
-fn carry(start: Scan, container: Label, sightings: [Sighting]) -> Leg {
+fn carry(start: Scan, container: Label, last_move: Scan?, sightings: [Sighting]) -> Leg {
   claim result.start == start and result.container == container
   claim every each in result.assumed { start.time < each.scan.time }
   claim every each in result.assumed { sightings.has(each) }
   claim if is_in_order(sightings) { is_in_order(result.assumed) }
-  claim stops_in_time(start, container, sightings, result.assumed)
-  claim if trip_lasts(start, container, sightings, sightings.size) {
+  claim stops_in_time(start, container, last_move, sightings, result.assumed)
+  claim if trip_lasts(start, container, last_move, sightings, sightings.size) {
     result.exit is none and result.assumed == sightings.filter(each => each.scan.time > start.time)
   }
 
-  var leg = Leg { start, container }, trip = Trip(start, container)
+  var leg = Leg { start, container }, trip = Trip(start, container, last_move)
   for done, sighting in sightings {
-    invariant trip.is_sealed == was_dispatched(start, container, sightings, done)
-    invariant trip_lasts(start, container, sightings, done)
+    invariant trip.is_sealed == was_dispatched(start, container, last_move, sightings, done)
+    invariant trip_lasts(start, container, last_move, sightings, done)
     invariant comes_from(leg.assumed, sightings, done)
     invariant leg.assumed == sightings[..done].filter(each => each.scan.time > start.time)
 
-    ending = trip.advance(sighting.scan)
+    ending = trip.advance(sighting.scan, sighting.stands())
 
     // A refill belongs to the bag's next journey, but an opening is the last stop of this one.
     if sighting.scan.time > start.time and ending is not some(:refilled) {
@@ -204,38 +227,86 @@ spec fn all_lead_to(assumed: [Sighting], sightings: [Sighting], found: Scan) -> 
   }
 }
 
+// Whether the sighting is a loading of the container, or stands and is away from the depot.
+spec fn shows_departure(sighting: Sighting, container: Label, depot: Str) -> Bool {
+  (sighting.scan.event is :load(pair) and pair.item == container)
+    or (sighting.retracted_by is none and sighting.scan.depot != depot)
+}
+
+spec fn stays_put(container: Label, depot: Str, sightings: [Sighting]) -> Bool {
+  every each in sightings {
+    not shows_departure(each, container, depot) and not empties(each.scan, container)
+  }
+}
+
+spec fn was_loaded_elsewhere(start: Scan, last_move: Scan?) -> Bool {
+  last_move is some(Scan { event: :load(_), depot, .. }) and depot != start.depot
+}
+
 // Whether any of the first `count` sightings shows that the container was sent on its way.
-spec fn was_dispatched(start: Scan, container: Label, sightings: [Sighting], count: Int) -> Bool {
+spec fn was_dispatched(
+  start: Scan,
+  container: Label,
+  last_move: Scan?,
+  sightings: [Sighting],
+  count: Int,
+) -> Bool {
   any i, each in sightings {
     i < count
-      and (each.scan.depot != start.depot
+      and ((each.scan.depot != start.depot
+          and (each.retracted_by is none or not was_loaded_elsewhere(start, last_move)))
         or (each.scan.event is :load(pair) and pair.item == container))
   }
 }
 
-spec fn is_sealed_bag(start: Scan, container: Label, sightings: [Sighting], at: Int) -> Bool {
-  container.kind is :bag and was_dispatched(start, container, sightings, at + 1)
+spec fn is_sealed_bag(
+  start: Scan,
+  container: Label,
+  last_move: Scan?,
+  sightings: [Sighting],
+  at: Int,
+) -> Bool {
+  container.kind is :bag and was_dispatched(start, container, last_move, sightings, at + 1)
 }
 
-spec fn is_refill(start: Scan, container: Label, sightings: [Sighting], at: Int) -> Bool {
+spec fn is_refill(
+  start: Scan,
+  container: Label,
+  last_move: Scan?,
+  sightings: [Sighting],
+  at: Int,
+) -> Bool {
   sightings.get(at) is some(each)
     and each.scan.time > start.time
     and fills(each.scan, container)
-    and is_sealed_bag(start, container, sightings, at)
+    and is_sealed_bag(start, container, last_move, sightings, at)
 }
 
-spec fn is_last_stop(start: Scan, container: Label, sightings: [Sighting], at: Int) -> Bool {
+spec fn is_last_stop(
+  start: Scan,
+  container: Label,
+  last_move: Scan?,
+  sightings: [Sighting],
+  at: Int,
+) -> Bool {
   sightings.get(at) is some(each)
     and each.scan.time > start.time
     and (empties(each.scan, container)
-      or (unpacks(each.scan, container) and is_sealed_bag(start, container, sightings, at)))
+      or (unpacks(each.scan, container)
+        and is_sealed_bag(start, container, last_move, sightings, at)))
 }
 
 // Whether the trip lasts through the first `count` sightings.
-spec fn trip_lasts(start: Scan, container: Label, sightings: [Sighting], count: Int) -> Bool {
+spec fn trip_lasts(
+  start: Scan,
+  container: Label,
+  last_move: Scan?,
+  sightings: [Sighting],
+  count: Int,
+) -> Bool {
   every at in 0..count {
-    not is_refill(start, container, sightings, at)
-      and not is_last_stop(start, container, sightings, at)
+    not is_refill(start, container, last_move, sightings, at)
+      and not is_last_stop(start, container, last_move, sightings, at)
   }
 }
 
@@ -243,13 +314,14 @@ spec fn trip_lasts(start: Scan, container: Label, sightings: [Sighting], count: 
 spec fn stops_in_time(
   start: Scan,
   container: Label,
+  last_move: Scan?,
   sightings: [Sighting],
   assumed: [Sighting],
 ) -> Bool {
   every at in 0..sightings.size {
-    if is_refill(start, container, sightings, at) {
+    if is_refill(start, container, last_move, sightings, at) {
       comes_from(assumed, sightings, at)
-    } else if is_last_stop(start, container, sightings, at) {
+    } else if is_last_stop(start, container, last_move, sightings, at) {
       comes_from(assumed, sightings, at + 1)
     } else {
       true

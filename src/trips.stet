@@ -12,16 +12,23 @@ pub type Trip {
   container: Label,
   origin: Text,
   began: Moment,
+  came_from_elsewhere: Bool,
   pub readonly is_sealed: Bool = false,
 }
 
-pub fn Trip.new(start: Scan, container: Label) -> Trip {
-  Trip { container, origin: start.depot, began: start.time }
+// `last_move` is the container's own last load or unload before the time of `start`.
+pub fn Trip.new(start: Scan, container: Label, last_move: Scan?) -> Trip {
+  came_from_elsewhere =
+    last_move is some(move) and move.event is :load(_) and move.depot != start.depot
+  Trip { container, origin: start.depot, began: start.time, came_from_elsewhere }
 }
 
 // Takes the container's next sighting, and says whether that ends the trip.
-pub fn Trip.advance(edit self, scan: Scan) -> Ending? {
-  if scan.depot != @origin or scan.event.container_for(@container) is not none { @is_sealed = true }
+pub fn Trip.advance(edit self, scan: Scan, stands: Bool) -> Ending? {
+  // A bag that was brought here most likely came off with no scan, so a retracted movement isn't
+  // its own. One that was put in its container here may have gone out and come back.
+  has_left = scan.depot != @origin and (stands or not @came_from_elsewhere)
+  if has_left or scan.event.container_for(@container) is not none { @is_sealed = true }
   if scan.time <= @began { return none }
 
   // A cage or a truck takes on and drops freight along its route, but a bag travels shut.
