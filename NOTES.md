@@ -1,10 +1,7 @@
 # Notes
 
 ## Open questions about the spec
-- **May a bag go inside a bag?** We assumed not. A label says its kind, and a thing only goes into a larger kind: parcel, bag, cage, truck. Levels may be skipped.
-- **How is a reused bag recognized when nobody scanned it as empty?** A bag counts as sealed once it's loaded into something or sighted at another depot, and the next parcel that goes in or comes out ends the trip of those inside. So topping up a bag that's already in its cage reads as reuse. We chose to lose an inference there rather than risk a false one.
-- **Does the same go for cages and trucks?** We assumed not, since they take on and drop freight along a route. Only an EMPTY scan ends the trip of everything in one.
-- **Can a wrong scan be withdrawn, and how long are scans kept?** The spec says neither. Scans are kept for good, and a mistake is corrected by scanning again.
+None.
 
 ## Rules that must always hold
 1. A direct scan always outranks an inferred position.
@@ -16,6 +13,7 @@
 7. A missed scan of a bag coming off at its destination doesn't cost its next parcels their journey, once the mistaken movements are retracted.
 
 ## Other rules that a user would notice
+- Scans are kept for good and can't be withdrawn. A mistake is corrected by scanning again.
 - Scans of one label with the same time are taken in this order: unloads from the outside in, EMPTY, SEEN, and loads from the inside out. Any tie that's left goes by spelling, so of two loads at one moment, the container that sorts last wins.
 - A sighting only passes down. A parcel's scan says nothing about where its bag or its neighbors are, unless it names the bag.
 - Once something is out of a container, only a LOAD puts it back. An UNLOAD with no LOAD before it infers nothing about the time before.

@@ -29,7 +29,7 @@ The tracer gets:
     bag:B 2026-05-04T10:10:00.000Z LHR left truck:T found_elsewhere by 2026-05-04T13:00:00.000Z LHR SEEN bag:B
 
 ## The protocol
-A request is a line of words. The first is `LOGIN depot TOKEN` or `LOGIN tracer TOKEN`. Times are RFC 3339. A label is `parcel:`, `bag:`, `cage:` or `truck:`, and then a name of up to 64 letters, digits, `-`, `_` or `.`. A thing only goes into a kind that's later in that list.
+A request is a line of words. The first is `LOGIN depot TOKEN` or `LOGIN tracer TOKEN`. Times are RFC 3339. A label is `parcel:`, `bag:`, `cage:` or `truck:`, and then a name of up to 64 letters, digits, `-`, `_` or `.`. A thing only goes into a kind that's later in that list, so no bag goes inside a bag.
 
 **Depots send scans,** which count as made at the depot that signed in. The reply is `OK recorded` or `OK duplicate`, once the scan is on disk. A depot may send many without waiting, as long as it keeps reading the replies. If one gets no reply, send it again.
 
@@ -56,7 +56,7 @@ A refusal is `ERR` and one of `unknown_command`, `bad_arguments`, `bad_label`, `
 ## What it infers
 Each scan is a direct scan of every label that it names. From a LOAD on, the item is assumed to be wherever its container is seen or assumed, until one of these:
 
-- **The container's trip ends.** Any container's ends with an EMPTY. A bag's also ends when a parcel goes in or comes out after it was sealed, which is when it was loaded into something or sighted at another depot (for a retracted sighting, see below). The item most likely left at the last place that it was assumed. A refill's depot isn't passed on.
+- **The container's trip ends.** A cage's or a truck's only ends with an EMPTY. A bag's also ends when a parcel goes in or comes out after it was sealed, which is when it was loaded into something or sighted at another depot (for a retracted sighting, see below). So topping up a sealed bag counts as reuse. The item most likely left at the last place that it was assumed. A refill's depot isn't passed on.
 - **The item is loaded or unloaded,** or it's in a bag and is scanned at all.
 - **A direct scan of the item disagrees.** It agrees if it unloads the item from that container, or is at the depot where the item was last assumed. Otherwise, if the item had been at that depot since its last direct scan, it stayed behind on the last visit, and the later movements are retracted. If it hadn't, they're all retracted, unless the container's next sighting is at that depot too or its trip had already ended.
 
