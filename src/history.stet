@@ -85,6 +85,8 @@ pub fn Reader.containers_at(edit self, label: Label, time: Moment) -> List<Label
   var containers = List<Label>(), inner = label
   while @leg_at(inner, time)?.container_at(time) is some(outer) {
     invariant inner == (containers.last() else label) and label.kind.size <= inner.kind.size
+
+    // So the label itself is never among its containers.
     invariant every each in containers { label.kind.size < each.kind.size }
 
     containers.push(outer)

@@ -118,6 +118,8 @@ fn carry(start: Scan, container: Label, last_move: Scan?, sightings: [Sighting])
   for done, sighting in sightings {
     invariant trip.is_sealed == was_dispatched(start, container, last_move, sightings, done)
     invariant trip_lasts(start, container, last_move, sightings, done)
+
+    // What's assumed so far is just the sightings so far that came after the start.
     invariant comes_from(leg.assumed, sightings, done)
     invariant leg.assumed == sightings[..done].filter(each => each.scan.time > start.time)
 
