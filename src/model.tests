@@ -42,6 +42,11 @@ fn random_event(edit rng: random.Rng) -> Event {
   }
 }
 
+// Crowds the scans into three moments, so that the order of ties decides most answers.
+fn random_tied_scans(edit rng: random.Rng) -> List<Scan> {
+  random_scans(edit rng).map(scan => Scan { ..scan, time: minute(rng.below(3)) })
+}
+
 // Follows one bag, which is mostly scanned at one depot while its containers are seen anywhere.
 // Among all the labels, a bag's movement is hardly ever retracted while it's being filled.
 fn random_scans_of_one_bag(edit rng: random.Rng) -> List<Scan> {
@@ -79,9 +84,26 @@ data Point { scan: Scan, is_direct: Bool, is_retracted: Bool = false }
 data Stay { container: Label, from: Moment, to: Moment }
 data Life { points: List<Point> = [], stays: List<Stay> = [] }
 
+// How scans begin, in NOTES.md's order for those that have the same time.
+const tie_order: List<Text> = [
+  "UNLOAD cage:",
+  "UNLOAD bag:",
+  "UNLOAD parcel:",
+  "EMPTY",
+  "SEEN",
+  "LOAD parcel:",
+  "LOAD bag:",
+  "LOAD cage:",
+]
+
 fn own_scans(scans: [Scan], label: Label) -> List<Scan> {
   var own = scans.filter(scan => "{scan.event}".words().has("{label}"))
-  own.sort_by(scan => (scan.time, scan.event.tie_rank(), "{scan.event} {scan.depot}"))
+  own.sort_by(scan => {
+    words = "{scan.event} {scan.depot}"
+    rank = tie_order.find_where(prefix => words.starts_with(prefix)) else panic("not a scan")
+    (scan.time, rank, words)
+  })
+
   own.dedup()
   own
 }
@@ -206,14 +228,19 @@ test "histories and positions agree with the model" (seed: u64) {
   check_against_model(random_scans(edit rng))
 }
 
+test "scans that share a moment agree with the model" (seed: u64) {
+  var rng = random.new(seed)
+  check_against_model(random_tied_scans(edit rng))
+}
+
 test "a bag that's filled while its containers move agrees with the model" (seed: u64) {
   var rng = random.new(seed)
   check_against_model(random_scans_of_one_bag(edit rng))
 }
 
-test "no answer depends on the order of arrival, or on repeats" (seed: u64) {
+test "no answer depends on the order of arrival, or on repeats" (seed: u64, has_ties: Bool) {
   var rng = random.new(seed)
-  scans = random_scans(edit rng)
+  scans = if has_ties { random_tied_scans(edit rng) } else { random_scans(edit rng) }
   var jumbled = scans + rng.sample(scans, scans.size / 2)
   rng.shuffle(edit jumbled)
   (first, second) = (state_of(scans), state_of(jumbled))
