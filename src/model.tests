@@ -80,9 +80,14 @@ fn state_of(scans: [Scan]) -> State {
 
 // ## The model
 
-data Point { scan: Scan, is_direct: Bool, is_retracted: Bool = false }
-data Stay { container: Label, from: Moment, to: Moment }
+// `leg` counts the label's direct scans before the one that this is or follows.
+data Point { scan: Scan, leg: Int, is_direct: Bool, retracted_by: Scan? = none }
+
+data Departure { place: Scan, reason: Text, evidence: Scan }
+data Stay { container: Label, leg: Int, from: Moment, to: Moment, departure: Departure? }
 data Life { points: List<Point> = [], stays: List<Stay> = [] }
+
+fn Point.stands(self) -> Bool { @retracted_by is none }
 
 // How scans begin, in NOTES.md's order for those that have the same time.
 const tie_order: List<Text> = [
@@ -112,130 +117,206 @@ fn life(scans: [Scan], label: Label) -> Life {
   own = own_scans(scans, label)
   var whole = Life {}, inside: Label? = none
   for at, scan in own {
-    whole.points.push(Point { scan, is_direct: true })
+    whole.points.push(Point { scan, leg: at, is_direct: true })
     if scan.event is :load(pair) and pair.item == label { inside = pair.container }
     container = inside else continue
     next = own.get(at + 1)
-    (points, left_at) = leg(label, scan, container, life(scans, container).points, next)
-    whole.points.append(points.filter(point => point.scan.time < (next?.time else all_time.to)))
+    (points, departure) = leg(label, scan, container, life(scans, container).points, next)
     last = next.map(found => found.time - 1us) else all_time.to
-    whole.stays.push(Stay { container, from: scan.time, to: min(left_at else last, last) })
-    if left_at is not none { inside = none }
+    for point in points {
+      if point.scan.time <= last {
+        whole.points.push(Point { ..point, leg: at, is_direct: false })
+      }
+    }
+
+    to = min(departure?.place.time else last, last)
+    whole.stays.push(Stay { container, leg: at, from: scan.time, to, departure })
+    if departure is not none { inside = none }
   }
 
   whole
 }
 
-// Returns what's assumed, and when the item left if it did.
+// Returns what's assumed, and how the item left if it did.
 fn leg(
   item: Label,
   start: Scan,
   container: Label,
   outer: [Point],
   next: Scan?,
-) -> (List<Point>, Moment?) {
+) -> (List<Point>, Departure?) {
   until = next?.time else all_time.to
   during = outer.filter(point => start.time <= point.scan.time <= until)
   loading = outer.last_where(
     point => point.scan.time < start.time and "{point.scan.event}".starts_with("LOAD {container} ")
   )
   was_loaded_elsewhere = loading is some(point) and point.scan.depot != start.depot
-  var points = List<Point>(), has_ended = false
+  var points = List<Point>(), ending: (Text, Scan)? = none
   for at, point in during {
     if point.scan.time == start.time { continue }
     words = "{point.scan.event}"
     is_sealed = container.kind is :bag
       and during[..at + 1].any(
         earlier => (earlier.scan.depot != start.depot
-            and not (earlier.is_retracted and was_loaded_elsewhere))
+            and (earlier.stands() or not was_loaded_elsewhere))
           or "{earlier.scan.event}".starts_with("LOAD {container} ")
       )
     is_reopened = is_sealed and words.contains("LOAD parcel:") and words.ends_with(" {container}")
-    has_ended = is_reopened or words == "EMPTY {container}"
-    if not (is_reopened and words.starts_with("LOAD")) {
-      points.push(Point { ..point, is_direct: false })
+    if is_reopened and words.starts_with("LOAD") {
+      ending = ("refilled", point.scan)
+      break
     }
 
-    if has_ended { break }
+    points.push(point)
+    if is_reopened or words == "EMPTY {container}" {
+      ending = (if is_reopened { "opened" } else { "emptied" }, point.scan)
+      break
+    }
   }
 
-  route = [start] + points.filter(point => not point.is_retracted).map(point => point.scan)
-  ended_at: Moment? = if has_ended { route[route.size - 1].time } else { none }
-  found = next else return (points, ended_at)
-  if "{found.event}" == "UNLOAD {item} {container}" { return (points, ended_at else found.time) }
+  route = [start] + points.filter(point => point.stands()).map(point => point.scan)
+  ended =
+    ending.map(((reason, evidence)) => Departure { place: route[route.size - 1], reason, evidence })
+  found = next else return (points, ended)
+  if "{found.event}" == "UNLOAD {item} {container}" {
+    return (
+      points,
+      Departure { place: ended?.place else found, reason: "unloaded", evidence: found },
+    )
+  }
 
-  arrival = outer.first_where(point => point.scan.time > until and not point.is_retracted)
+  arrival = outer.first_where(point => point.scan.time > until and point.stands())
   visit = route.find_last_where(scan => scan.depot == found.depot)
   agrees = match visit {
     some(at) => at == route.size - 1
-    none => has_ended or arrival?.scan.depot == found.depot
+    none => ended is not none or arrival?.scan.depot == found.depot
   }
 
   if not agrees {
     kept = route[..(visit else 0) + 1]
-    for edit point in points { point.is_retracted = not kept.has(point.scan) }
-    return (points, kept[kept.size - 1].time)
+    for edit point in points {
+      if point.stands() and not kept.has(point.scan) { point.retracted_by = found }
+    }
+
+    return (
+      points,
+      Departure { place: kept[kept.size - 1], reason: "found_elsewhere", evidence: found },
+    )
   }
 
   is_out = container.kind is :bag or "{found.event}".contains("LOAD {item} ")
-  (points, ended_at else if is_out { found.time } else { none })
+  if ended is not none or not is_out { return (points, ended) }
+  (points, Departure { place: found, reason: "found_outside", evidence: found })
+}
+
+// ## The model's replies
+
+fn life_of(lives: [Life], label: Label) -> read Life {
+  lives[labels.find(label) else panic("unknown")]
+}
+
+fn reply(lines: [Text]) -> Text { "OK {lines.size}" + lines.map(line => "\n{line}").join("") }
+
+fn by(scan: Scan) -> Text { "by {scan.time} {scan.depot} {scan.event}" }
+
+fn Point.line(self) -> Text {
+  place = "{@scan.time} {@scan.depot}"
+  if @retracted_by is some(evidence) { return "{place} retracted {@scan.event} {by(evidence)}" }
+  "{place} {if @is_direct { "seen" } else { "assumed" }} {@scan.event}"
+}
+
+fn Departure.line(self, container: Label) -> Text {
+  "{@place.time} {@place.depot} left {container} {@reason} {by(@evidence)}"
+}
+
+fn expected_trace(whole: Life, span: Span) -> Text {
+  points = whole.points.filter(point => span.from <= point.scan.time <= span.to)
+  var lines = List<(Int, Moment, Text)>()
+  for at, point in points {
+    is_repeat = not point.is_direct
+      and at > 0
+      and points[at - 1].scan.depot == point.scan.depot
+      and points[at - 1].stands() == point.stands()
+    if not is_repeat { lines.push((point.leg, point.scan.time, point.line())) }
+  }
+
+  for stay in whole.stays {
+    left = stay.departure else continue
+    if left.reason != "unloaded" and span.from <= left.place.time <= span.to {
+      lines.push((stay.leg, left.place.time, left.line(stay.container)))
+    }
+  }
+
+  reply(lines.sorted_by(line => (line.0, line.1)).map(line => line.2))
 }
 
 fn expected_position(lives: [Life], label: Label, time: Moment) -> Text {
-  points = lives[labels.find(label) else panic("unknown")].points
-  point =
-    points.last_where(each => not each.is_retracted and each.scan.time <= time) else return "OK 0"
-  basis = if point.is_direct { "seen" } else { "assumed" }
-  var lines: List<Text> = ["{point.scan.time} {point.scan.depot} {basis} {point.scan.event}"]
-  var inner = label
+  points = life_of(lives, label).points
+  point = points.last_where(each => each.stands() and each.scan.time <= time) else return reply([])
+  var lines: List<Text> = [point.line()], inner = label
   loop {
-    stays = lives[labels.find(inner) else panic("unknown")].stays.filter(
-      stay => stay.from <= time <= stay.to
-    )
-    [stay] = stays else break
+    [stay] = life_of(lives, inner).stays.filter(stay => stay.from <= time <= stay.to) else break
     lines.push("in {stay.container}")
     inner = stay.container
   }
 
-  "OK {lines.size}\n{lines.join("\n")}"
+  reply(lines)
 }
 
 // ## The tests
 
-fn check_against_model(scans: [Scan]) {
+// The model always works out a whole life, so asking about short spans also tests that the server
+// reads enough on either side of them.
+fn check_against_model(scans: [Scan], edit rng: random.Rng) {
   state = state_of(scans)
   lives = labels.map(label => life(scans, label))
   for index, label in labels {
     if lives[index].points.is_empty() { continue }
     var reader = Reader(state), points = List<Point>()
-    for each_leg in reader.history(label, all_time).legs {
-      points.push(Point { scan: each_leg.start, is_direct: true })
+    for at, each_leg in reader.history(label, all_time).legs {
+      points.push(Point { scan: each_leg.start, leg: at, is_direct: true })
       for each in each_leg.assumed {
-        points.push(Point { scan: each.scan, is_direct: false, is_retracted: not each.stands() })
+        points.push(Point {
+          scan: each.scan,
+          leg: at,
+          is_direct: false,
+          retracted_by: each.retracted_by,
+        })
       }
     }
 
     expect points == lives[index].points
+    expect queries.answer(state, :trace(label, all_time)) == expected_trace(lives[index], all_time)
     for n in 0..=minutes {
       expect queries.answer(state, :position(label, minute(n)))
         == expected_position(lives, label, minute(n))
     }
+
+    // A span that begins at the time of a point, or just before it, has something in it.
+    for _ in 0..4 {
+      from = points[rng.below(points.size)].scan.time - 1m * rng.below(2)
+      span = Span { from, to: from + 1m * rng.below(5) }
+      expect queries.answer(state, :trace(label, span)) == expected_trace(lives[index], span)
+    }
   }
 }
 
-test "histories and positions agree with the model" (seed: u64) {
+test "traces and positions agree with the model" (seed: u64) {
   var rng = random.new(seed)
-  check_against_model(random_scans(edit rng))
+  scans = random_scans(edit rng)
+  check_against_model(scans, edit rng)
 }
 
 test "scans that share a moment agree with the model" (seed: u64) {
   var rng = random.new(seed)
-  check_against_model(random_tied_scans(edit rng))
+  scans = random_tied_scans(edit rng)
+  check_against_model(scans, edit rng)
 }
 
 test "a bag that's filled while its containers move agrees with the model" (seed: u64) {
   var rng = random.new(seed)
-  check_against_model(random_scans_of_one_bag(edit rng))
+  scans = random_scans_of_one_bag(edit rng)
+  check_against_model(scans, edit rng)
 }
 
 test "no answer depends on the order of arrival, or on repeats" (seed: u64, has_ties: Bool) {
