@@ -19,3 +19,5 @@ None.
 - Once something is out of a container, only a LOAD puts it back. An UNLOAD with no LOAD before it infers nothing about the time before.
 - A trace shows `retracted` for a movement that a direct scan contradicts. One that a late scan shows was never grounds for an inference, as when the bag turns out to have been unloaded first, just disappears.
 - Sealing goes by whether a sighting stands for the bag. If a parcel's own scan retracts one, it still stands for the bag and the other parcels, and that parcel is out as `found_elsewhere`, never as `opened` or `refilled`.
+- MISSING names a container that went astray only if the evidence is later than the item's own last scan. A container that was scanned out, or whose own answer is a `guess`, didn't go astray.
+- If an item's last move is an UNLOAD, MISSING gives that scan, even if its container's trip had ended earlier.

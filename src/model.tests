@@ -263,6 +263,43 @@ fn expected_position(lives: [Life], label: Label, time: Moment) -> Text {
   reply(lines)
 }
 
+data Loss { item: Label, container: Label, departure: Departure }
+
+fn expected_loss(lives: [Life], item: Label) -> Loss? {
+  whole = life_of(lives, item)
+  own = whole.points.filter(point => point.is_direct).map(point => point.scan)
+  move = try own.last_where(scan => "{scan.event}".contains("LOAD {item} "))
+  if move.event is :unload(pair) {
+    departure = Departure { place: move, reason: "unloaded", evidence: move }
+    return Loss { item, container: pair.container, departure }
+  }
+
+  stay = whole.stays[whole.stays.size - 1]
+  container = stay.container
+  if stay.departure is some(departure) { return Loss { item, container, departure } }
+
+  last_scan = own[own.size - 1]
+  if expected_loss(lives, container) is some(outer)
+      and not ["unloaded", "guess"].has(outer.departure.reason)
+      and outer.departure.evidence.time > last_scan.time {
+    return outer
+  }
+
+  var place = last_scan
+  for point in whole.points {
+    words = "{point.scan.event}"
+    is_drop = words.starts_with("UNLOAD") and words.ends_with(" {container}")
+    if is_drop and point.stands() and point.scan.time > last_scan.time { place = point.scan }
+  }
+
+  Loss { item, container, departure: Departure { place, reason: "guess", evidence: place } }
+}
+
+fn expected_missing(lives: [Life], label: Label) -> Text {
+  loss = expected_loss(lives, label) else return reply([])
+  reply(["{loss.item} {loss.departure.line(loss.container)}"])
+}
+
 // ## The tests
 
 // The model always works out a whole life, so asking about short spans also tests that the server
@@ -287,6 +324,7 @@ fn check_against_model(scans: [Scan], edit rng: random.Rng) {
 
     expect points == lives[index].points
     expect queries.answer(state, :trace(label, all_time)) == expected_trace(lives[index], all_time)
+    expect queries.answer(state, :missing(label)) == expected_missing(lives, label)
     for n in 0..=minutes {
       expect queries.answer(state, :position(label, minute(n)))
         == expected_position(lives, label, minute(n))
@@ -301,7 +339,7 @@ fn check_against_model(scans: [Scan], edit rng: random.Rng) {
   }
 }
 
-test "traces and positions agree with the model" (seed: u64) {
+test "traces, positions and losses agree with the model" (seed: u64) {
   var rng = random.new(seed)
   scans = random_scans(edit rng)
   check_against_model(scans, edit rng)
