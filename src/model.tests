@@ -72,6 +72,29 @@ fn random_scans_of_one_bag(edit rng: random.Rng) -> List<Scan> {
   })
 }
 
+// Packs one nest, and then scans its levels again and again as it travels. The server reads a ride
+// of many legs in pieces, and among all the labels a ride hardly ever has more than two.
+fn random_scans_of_one_ride(edit rng: random.Rng) -> List<Scan> {
+  nest = [labels[0], labels[2], labels[4], labels[5]]
+  var depot = depots[0]
+  List.filled_by(minutes, at => {
+    if at < 3 {
+      pair = Pair { item: nest[at], container: nest[at + 1] }
+      return Scan { time: minute(rng.below(2)), depot, event: :load(pair) }
+    }
+
+    drives = rng.chance(0.25)
+    if drives { depot = depots[rng.below(depots.size)] }
+    event: Event = match rng.below(12) {
+      0 => random_event(edit rng)
+      1 => :empty(Container(nest[rng.between(1, 3)]))
+      else => :seen(nest[if drives { 3 } else { rng.between(1, 3) }])
+    }
+
+    Scan { time: minute(at - rng.below(3)), depot, event }
+  })
+}
+
 fn state_of(scans: [Scan]) -> State {
   var state = State.new()
   for scan in scans { _ = state.record(scan) }
@@ -354,6 +377,12 @@ test "scans that share a moment agree with the model" (seed: u64) {
 test "a bag that's filled while its containers move agrees with the model" (seed: u64) {
   var rng = random.new(seed)
   scans = random_scans_of_one_bag(edit rng)
+  check_against_model(scans, edit rng)
+}
+
+test "a ride of many legs agrees with the model" (seed: u64) {
+  var rng = random.new(seed)
+  scans = random_scans_of_one_ride(edit rng)
   check_against_model(scans, edit rng)
 }
 
