@@ -216,3 +216,109 @@ test "whichever unloadings are missed, a parcel makes its own journey and no lat
     }
   }
 }
+
+// ## Missed loadings and arrivals
+// The server can't know everything now. It still mustn't make anything up, or drop what it was
+// told.
+
+// Returns the scans since the last call, less some of the loadings and the trucks' arrivals.
+fn World.patchy_scans(edit self, edit rng: random.Rng) -> List<Scan> {
+  replace(edit @scans, []).filter(scan => {
+    can_be_missed = scan.event is :load(_) | :seen(Label { kind: :truck, .. })
+    not (can_be_missed and rng.chance(0.3))
+  })
+}
+
+// The containers around a thing, as far out as each level was last scanned going into the next.
+fn World.scanned_containers(self, thing: Int, heard: [Scan]) -> List<Int> {
+  outer = @things[thing].inside else return []
+  pair = Pair { item: @things[thing].label, container: @things[outer].label }
+  last = heard.last_where(scan => scan.event.labels().has(pair.item))
+  if last?.event != some(:load(pair)) { return [] }
+  [outer] + @scanned_containers(outer, heard)
+}
+
+fn World.labels(self, things: [Int]) -> List<Label> { things.map(i => @things[i].label) }
+
+// Each place in the thing's leg is a true one, and so is each container that it's said to be in.
+fn check_nothing_is_made_up(state: State, past: [World], world: World, thing: Int) {
+  var reader = Reader(state)
+  leg = reader.leg_at(world.things[thing].label, world.now) else return
+  for each in leg.assumed {
+    then = past.first_where(earlier => earlier.now == each.scan.time) else panic("no such minute")
+    expect each.scan.depot == then.things[thing].depot
+  }
+
+  containers = reader.containers_at(world.things[thing].label, world.now)
+  expect containers == world.labels(world.containers(thing)).first_items(containers.size)
+}
+
+// The thing is in every container that it was last scanned into, and has their latest news.
+fn check_nothing_is_dropped(state: State, heard: [Scan], world: World, thing: Int) {
+  label = world.things[thing].label
+  known = world.labels(world.scanned_containers(thing, heard))
+  news = heard.last_where(scan => scan.event.labels().any(each => each == label or known.has(each)))
+    else return
+  var reader = Reader(state)
+  leg = reader.leg_at(label, world.now) else panic("it was scanned")
+  expect (leg.assumed_at(world.now) else leg.start).time >= news.time
+  expect reader.containers_at(label, world.now).first_items(known.size) == known
+}
+
+test "when loadings and arrivals are missed, nothing is made up and nothing is dropped" (
+  seed: u64,
+) {
+  var rng = random.new(seed), world = World(scans_parcels_out: true), past = List<World>()
+  var state = State.new(), heard = List<Scan>()
+  for _ in 0..120 {
+    world.step(edit rng)
+    scans = world.patchy_scans(edit rng)
+    for scan in scans { _ = state.record(scan) }
+    heard.extend(scans)
+    past.push(world)
+    if scans.is_empty() { continue }
+    for thing in 0..world.things.size {
+      check_nothing_is_made_up(state, past, world, thing)
+      check_nothing_is_dropped(state, heard, world, thing)
+    }
+  }
+
+  // Later scans rewrite the past, so look at that again.
+  for _ in 0..20 {
+    then = past[rng.below(past.size)]
+    for thing in 0..then.things.size { check_nothing_is_made_up(state, past, then, thing) }
+  }
+}
+
+test "whichever scans are missed, a parcel arrives in its bag and doesn't go on with the next load" (
+  seed: u64,
+  scans_parcels_out: Bool,
+) {
+  var rng = random.new(seed), world = World { things: [], scans_parcels_out }
+  var state = State.new(), heard = List<Scan>(), truck: Int? = none, last_load = List<Int>()
+  bag = world.add(:bag, "A")
+  for _ in 0..4 {
+    world.fill(edit rng, bag, truck)
+    truck = world.ship(edit rng, bag)
+    scans = world.patchy_scans(edit rng)
+    for scan in scans { _ = state.record(scan) }
+    heard.extend(scans)
+
+    load = List.filled_by(world.things.size, i => i).filter(i => world.things[i].inside == bag)
+    for parcel in load { check_nothing_is_dropped(state, heard, world, parcel) }
+
+    // If the whole refill was missed, nothing shows that the bag was reused.
+    refill = scans.first_where(scan => scan.event is :load(pair) and pair.item.kind is :parcel)
+    if refill is some(first) {
+      for parcel in last_load {
+        var reader = Reader(state)
+        leg = reader.leg_at(world.things[parcel].label, world.now) else continue
+        expect leg.assumed.all(each => each.scan.time < first.time)
+        expect reader.containers_at(world.things[parcel].label, world.now).is_empty()
+      }
+    }
+
+    last_load = load
+    world.receive(edit rng, bag)
+  }
+}
