@@ -62,6 +62,11 @@ pub fn follow(
     result.exit is not none
   }
 
+  // It leaves after it went in and no later than its next scan, so its stays can't overlap.
+  claim if is_in_order(sightings) and (next is not some(found) or start.time <= found.time) {
+    leaves_in_time(result, next)
+  }
+
   // **Retraction.** If the item turns up at a depot on its assumed route, and isn't being unloaded,
   // the only movements that still stand are those that led the container there.
   claim if next is some(found) and is_in_order(sightings) and not unpacks(found, container) {
@@ -109,6 +114,7 @@ fn carry(start: Scan, container: Label, last_move: Scan?, sightings: [Sighting])
   claim every each in result.assumed { start.time < each.scan.time }
   claim every each in result.assumed { sightings.has(each) }
   claim if is_in_order(sightings) { is_in_order(result.assumed) }
+  claim result.exit is not some(exit) or is_place_of(result, exit.place)
   claim stops_in_time(start, container, last_move, sightings, result.assumed)
   claim if trip_lasts(start, container, last_move, sightings, sightings.size) {
     result.exit is none and result.assumed == sightings.filter(each => each.scan.time > start.time)
@@ -140,7 +146,11 @@ fn carry(start: Scan, container: Label, last_move: Scan?, sightings: [Sighting])
 }
 
 // The last place where the item was seen or is still assumed.
-fn Leg.last_place(self) -> Scan { @assumed.last_where(each => each.stands())?.scan else @start }
+fn Leg.last_place(self) -> Scan {
+  claim is_place_of(self, result)
+
+  @assumed.last_where(each => each.stands())?.scan else @start
+}
 
 // Holds what was assumed against the direct scan that ends the leg. `later` has the container's
 // sightings after that.
@@ -157,6 +167,14 @@ fn Leg.end_with(edit self, found: Scan, item: Label, container: Label, later: [S
   claim every each in @assumed {
     any earlier in old @assumed { earlier.scan == each.scan }
   }
+
+  claim if @start.time <= found.time
+      and (old @assumed).all(each => @start.time <= each.scan.time <= found.time)
+      and leaves_in_time(old self, found) {
+    leaves_in_time(self, found)
+  }
+
+  claim if found.event is :load(pair) | :unload(pair) and pair.item == item { @exit is not none }
 
   if found.event is :unload(pair) and pair.item == item and pair.container == container {
     @exit = Exit { place: @exit?.place else found, reason: :unloaded, evidence: found }
@@ -211,6 +229,16 @@ spec fn is_in_order(sightings: [Sighting]) -> Bool {
   every i in 0..sightings.size {
     every j in i..sightings.size { sightings[i].scan.time <= sightings[j].scan.time }
   }
+}
+
+spec fn is_place_of(leg: Leg, place: Scan) -> Bool {
+  place == leg.start or any each in leg.assumed { each.retracted_by is none and each.scan == place }
+}
+
+pub spec fn leaves_in_time(leg: Leg, next: Scan?) -> Bool {
+  leg.exit is not some(exit)
+    or (leg.start.time <= exit.place.time
+      and (next is not some(found) or exit.place.time <= found.time))
 }
 
 spec fn visits(leg: Leg, depot: Str) -> Bool {
