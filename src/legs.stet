@@ -73,6 +73,25 @@ pub fn follow(
     if visits(result, found.depot) { all_lead_to(result.assumed, sightings, found) }
   }
 
+  // **Off the route.** If it turns up at a depot that its container hadn't reached and isn't next
+  // seen at, it never travelled with it.
+  claim if next is some(found)
+      and is_in_order(sightings)
+      and lasts_until(start, container, last_move, sightings, found.time)
+      and not unpacks(found, container)
+      and not has_called(start, sightings, found)
+      and not calls_next(sightings, found) {
+    result.exit == Exit { place: start, reason: :found_elsewhere, evidence: found }
+      and every each in result.assumed { each.retracted_by is not none }
+  }
+
+  // **Nothing is made up or revived.** Each assumption is one of the container's sightings. One
+  // that was retracted for the container stays so, and any other is only retracted by the next
+  // scan.
+  claim every each in result.assumed {
+    any source in sightings { is_passed_on(source, each, next) }
+  }
+
   // **Passing down.** Until the item is scanned or its trip ends, every sighting passes down.
   claim if next is none and trip_lasts(start, container, last_move, sightings, sightings.size) {
     result.exit is none and result.assumed == sightings.filter(each => each.scan.time > start.time)
@@ -165,7 +184,15 @@ fn Leg.end_with(edit self, found: Scan, item: Label, container: Label, later: [S
   }
 
   claim every each in @assumed {
-    any earlier in old @assumed { earlier.scan == each.scan }
+    any earlier in old @assumed { is_passed_on(earlier, each, found) }
+  }
+
+  claim if old @exit is none
+      and not unpacks(found, container)
+      and not visits(old self, found.depot)
+      and not begins_at(later, found.depot) {
+    @exit == Exit { place: @start, reason: :found_elsewhere, evidence: found }
+      and every each in @assumed { each.retracted_by is not none }
   }
 
   claim if @start.time <= found.time
@@ -244,6 +271,32 @@ pub spec fn leaves_in_time(leg: Leg, next: Scan?) -> Bool {
 spec fn visits(leg: Leg, depot: Str) -> Bool {
   leg.start.depot == depot
     or any each in leg.assumed { each.retracted_by is none and each.scan.depot == depot }
+}
+
+spec fn is_passed_on(source: Sighting, passed: Sighting, next: Scan?) -> Bool {
+  passed == source
+    or (source.retracted_by is none and passed == Sighting { ..source, retracted_by: next })
+}
+
+// Whether the container was at the depot of `found` at any time from `start` until then.
+spec fn has_called(start: Scan, sightings: [Sighting], found: Scan) -> Bool {
+  start.depot == found.depot or any each in sightings {
+    each.retracted_by is none
+      and start.time < each.scan.time <= found.time
+      and each.scan.depot == found.depot
+  }
+}
+
+// Whether the first sighting that stands after `found` is at its depot.
+spec fn calls_next(sightings: [Sighting], found: Scan) -> Bool {
+  sightings.first_where(each => each.retracted_by is none and each.scan.time > found.time)
+      is some(arrival)
+    and arrival.scan.depot == found.depot
+}
+
+spec fn begins_at(sightings: [Sighting], depot: Str) -> Bool {
+  sightings.first_where(each => each.retracted_by is none) is some(first)
+    and first.scan.depot == depot
 }
 
 // Whether each standing assumption is followed by, or is, a sighting at the depot of `found`.
@@ -338,6 +391,23 @@ spec fn trip_lasts(
     not is_refill(start, container, last_move, sightings, at)
       and not is_last_stop(start, container, last_move, sightings, at)
   }
+}
+
+// Whether the trip lasts through every sighting up to and including those at `time`.
+spec fn lasts_until(
+  start: Scan,
+  container: Label,
+  last_move: Scan?,
+  sightings: [Sighting],
+  time: Moment,
+) -> Bool {
+  trip_lasts(
+    start,
+    container,
+    last_move,
+    sightings,
+    sightings.partition_point(each => each.scan.time <= time),
+  )
 }
 
 // Whether nothing is assumed from a refill onward, or from after an emptying or an opening.
