@@ -56,11 +56,7 @@ pub fn follow(
 
   // **One container.** Going into a container, or coming out of one, takes the item out of this
   // one.
-  claim if next is some(found)
-      and found.event is :load(pair) | :unload(pair)
-      and pair.item == item {
-    result.exit is not none
-  }
+  claim if next is some(found) and is_move(found, item) { result.exit is not none }
 
   // It leaves after it went in and no later than its next scan, so its stays can't overlap.
   claim if is_in_order(sightings) and (next is not some(found) or start.time <= found.time) {
@@ -83,6 +79,34 @@ pub fn follow(
       and not calls_next(sightings, found) {
     result.exit == Exit { place: start, reason: :found_elsewhere, evidence: found }
       and every each in result.assumed { each.retracted_by is not none }
+  }
+
+  // **No false retraction.** A scan that agrees with the container's route retracts nothing. Nor
+  // does it take the item out, unless it moves it or the container is a bag.
+  claim if next is some(found)
+      and is_in_order(sightings)
+      and lasts_until(start, container, last_move, sightings, found.time)
+      and agrees(item, start, container, sightings, found) {
+    result.assumed == route(start, sightings, found).filter(each => each.scan.time < found.time)
+      and if container.kind is :bag or is_move(found, item) {
+        result.exit?.place == found
+      } else {
+        result.exit is none
+      }
+  }
+
+  // An item that stayed behind on the way keeps the movements that took it there.
+  claim every at, there in sightings {
+    if next is some(found)
+        and is_in_order(sightings)
+        and trip_lasts(start, container, last_move, sightings, at + 1)
+        and there.retracted_by is none
+        and there.scan.depot == found.depot
+        and there.scan.time < found.time {
+      every each in sightings {
+        if each.scan.time > start.time and leads_to(each, there) { result.assumed.has(each) }
+      }
+    }
   }
 
   // **Nothing is made up or revived.** Each assumption is one of the container's sightings. One
@@ -123,7 +147,42 @@ pub fn follow(
 
   end = sightings.partition_point(each => next is not some(found) or each.scan.time <= found.time)
   var leg = carry(start, container, last_move, sightings[..end])
-  if next is some(found) { leg.end_with(found, item, container, sightings[end..]) }
+  if next is some(found) {
+    spec lasts =
+      is_in_order(sightings) and lasts_until(start, container, last_move, sightings, found.time)
+    prove if lasts {
+      trip_lasts(start, container, last_move, sightings[..end], end)
+    }
+
+    prove if is_in_order(sightings) {
+      sightings[..end].filter(each => each.scan.time > start.time) == route(start, sightings, found)
+    }
+
+    prove if lasts {
+      leg.exit is none and leg.assumed == route(start, sightings, found)
+    }
+
+    prove if lasts {
+      visits(leg, found.depot) == has_called(start, sightings, found)
+    }
+
+    prove if lasts {
+      begins_at(sightings[end..], found.depot) == calls_next(sightings, found)
+    }
+
+    prove every at, there in sightings {
+      if is_in_order(sightings)
+          and trip_lasts(start, container, last_move, sightings, at + 1)
+          and there.scan.time < found.time {
+        every i, each in sightings {
+          if i <= at and each.scan.time > start.time { leg.assumed.has(each) }
+        }
+      }
+    }
+
+    leg.end_with(found, item, container, sightings[end..])
+  }
+
   leg
 }
 
@@ -134,6 +193,12 @@ fn carry(start: Scan, container: Label, last_move: Scan?, sightings: [Sighting])
   claim every each in result.assumed { sightings.has(each) }
   claim if is_in_order(sightings) { is_in_order(result.assumed) }
   claim result.exit is not some(exit) or is_place_of(result, exit.place)
+  claim every at, each in sightings {
+    if trip_lasts(start, container, last_move, sightings, at + 1) and each.scan.time > start.time {
+      result.assumed.has(each)
+    }
+  }
+
   claim stops_in_time(start, container, last_move, sightings, result.assumed)
   claim if trip_lasts(start, container, last_move, sightings, sightings.size) {
     result.exit is none and result.assumed == sightings.filter(each => each.scan.time > start.time)
@@ -201,7 +266,29 @@ fn Leg.end_with(edit self, found: Scan, item: Label, container: Label, later: [S
     leaves_in_time(self, found)
   }
 
-  claim if found.event is :load(pair) | :unload(pair) and pair.item == item { @exit is not none }
+  claim if is_move(found, item) { @exit is not none }
+  claim if old @exit is none
+      and ((is_move(found, item) and unpacks(found, container))
+        or last_depot(@start, old @assumed) == found.depot
+        or (not visits(old self, found.depot) and begins_at(later, found.depot))) {
+    @assumed == (old @assumed).filter(each => each.scan.time < found.time)
+      and if container.kind is :bag or is_move(found, item) {
+        @exit?.place == found
+      } else {
+        @exit is none
+      }
+  }
+
+  claim every there in old @assumed {
+    if is_in_order(old @assumed)
+        and there.retracted_by is none
+        and there.scan.depot == found.depot
+        and there.scan.time < found.time {
+      every each in old @assumed {
+        if leads_to(each, there) { @assumed.has(each) }
+      }
+    }
+  }
 
   if found.event is :unload(pair) and pair.item == item and pair.container == container {
     @exit = Exit { place: @exit?.place else found, reason: :unloaded, evidence: found }
@@ -248,6 +335,10 @@ spec fn unpacks(scan: Scan, container: Label) -> Bool {
   scan.event is :unload(pair) and pair.container == container
 }
 
+pub spec fn is_move(scan: Scan, item: Label) -> Bool {
+  scan.event is :load(pair) | :unload(pair) and pair.item == item
+}
+
 spec fn empties(scan: Scan, container: Label) -> Bool {
   scan.event is :empty(emptied) and emptied == container
 }
@@ -292,6 +383,32 @@ spec fn calls_next(sightings: [Sighting], found: Scan) -> Bool {
   sightings.first_where(each => each.retracted_by is none and each.scan.time > found.time)
       is some(arrival)
     and arrival.scan.depot == found.depot
+}
+
+// Whether `found` unloads the item from the container, or is where that last was or first comes
+// next.
+spec fn agrees(
+  item: Label,
+  start: Scan,
+  container: Label,
+  sightings: [Sighting],
+  found: Scan,
+) -> Bool {
+  (is_move(found, item) and unpacks(found, container))
+    or last_depot(start, route(start, sightings, found)) == found.depot
+    or (not has_called(start, sightings, found) and calls_next(sightings, found))
+}
+
+spec fn route(start: Scan, sightings: [Sighting], found: Scan) -> [Sighting] {
+  sightings.filter(each => start.time < each.scan.time <= found.time)
+}
+
+spec fn last_depot(start: Scan, stops: [Sighting]) -> Str {
+  (stops.last_where(each => each.retracted_by is none)?.scan else start).depot
+}
+
+spec fn leads_to(earlier: Sighting, there: Sighting) -> Bool {
+  earlier == there or earlier.scan.time < there.scan.time
 }
 
 spec fn begins_at(sightings: [Sighting], depot: Str) -> Bool {
