@@ -63,17 +63,31 @@ pub fn follow(
     leaves_in_time(result, next)
   }
 
+  // Nothing that stands is later than its leaving.
+  claim if is_in_order(sightings) { nothing_stands_after_exit(result) }
+
   // **Retraction.** If the item turns up at a depot on its assumed route, and isn't being unloaded,
   // the only movements that still stand are those that led the container there.
   claim if next is some(found) and is_in_order(sightings) and not unpacks(found, container) {
     if visits(result, found.depot) { all_lead_to(result.assumed, sightings, found) }
   }
 
+  // If the container has moved on from that depot, the item left it there.
+  claim if next is some(found)
+      and is_in_order(sightings)
+      and lasts_until(start, container, last_move, sightings, found)
+      and has_called(start, sightings, found)
+      and not agrees(item, start, container, sightings, found) {
+    result.exit is some(exit)
+      and exit.reason is :found_elsewhere
+      and exit.place.depot == found.depot
+  }
+
   // **Off the route.** If it turns up at a depot that its container hadn't reached and isn't next
   // seen at, it never travelled with it.
   claim if next is some(found)
       and is_in_order(sightings)
-      and lasts_until(start, container, last_move, sightings, found.time)
+      and lasts_until(start, container, last_move, sightings, found)
       and not unpacks(found, container)
       and not has_called(start, sightings, found)
       and not calls_next(sightings, found) {
@@ -85,7 +99,7 @@ pub fn follow(
   // does it take the item out, unless it moves it or the container is a bag.
   claim if next is some(found)
       and is_in_order(sightings)
-      and lasts_until(start, container, last_move, sightings, found.time)
+      and lasts_until(start, container, last_move, sightings, found)
       and agrees(item, start, container, sightings, found) {
     result.assumed == route(start, sightings, found).filter(each => each.scan.time < found.time)
       and if container.kind is :bag or is_move(found, item) {
@@ -121,8 +135,17 @@ pub fn follow(
     result.exit is none and result.assumed == sightings.filter(each => each.scan.time > start.time)
   }
 
-  // **Reuse.** No sighting passes down from after the trip's end.
+  // If the trip does end, the sightings until then still pass down.
+  claim if next is none {
+    passes_down(start, container, last_move, sightings, result.assumed)
+  }
+
+  // **Reuse.** No sighting passes down from after the trip's end, and the item is then out.
   claim stops_in_time(start, container, last_move, sightings, result.assumed)
+  claim if is_in_order(sightings)
+      and not lasts_until(start, container, last_move, sightings, next) {
+    result.exit is not none
+  }
 
   // **No false loss.** A bag that was brought to a depot and filled there keeps its parcel, for as
   // long as nothing that stands shows it to have been sent on or emptied.
@@ -149,7 +172,7 @@ pub fn follow(
   var leg = carry(start, container, last_move, sightings[..end])
   if next is some(found) {
     spec lasts =
-      is_in_order(sightings) and lasts_until(start, container, last_move, sightings, found.time)
+      is_in_order(sightings) and lasts_until(start, container, last_move, sightings, found)
     prove if lasts {
       trip_lasts(start, container, last_move, sightings[..end], end)
     }
@@ -193,12 +216,9 @@ fn carry(start: Scan, container: Label, last_move: Scan?, sightings: [Sighting])
   claim every each in result.assumed { sightings.has(each) }
   claim if is_in_order(sightings) { is_in_order(result.assumed) }
   claim result.exit is not some(exit) or is_place_of(result, exit.place)
-  claim every at, each in sightings {
-    if trip_lasts(start, container, last_move, sightings, at + 1) and each.scan.time > start.time {
-      result.assumed.has(each)
-    }
-  }
-
+  claim if is_in_order(sightings) { nothing_stands_after_exit(result) }
+  claim (result.exit is none) == trip_lasts(start, container, last_move, sightings, sightings.size)
+  claim passes_down(start, container, last_move, sightings, result.assumed)
   claim stops_in_time(start, container, last_move, sightings, result.assumed)
   claim if trip_lasts(start, container, last_move, sightings, sightings.size) {
     result.exit is none and result.assumed == sightings.filter(each => each.scan.time > start.time)
@@ -232,6 +252,7 @@ fn carry(start: Scan, container: Label, last_move: Scan?, sightings: [Sighting])
 // The last place where the item was seen or is still assumed.
 fn Leg.last_place(self) -> Scan {
   claim is_place_of(self, result)
+  claim if is_in_order(@assumed) { nothing_stands_after(@assumed, result.time) }
 
   @assumed.last_where(each => each.stands())?.scan else @start
 }
@@ -266,7 +287,17 @@ fn Leg.end_with(edit self, found: Scan, item: Label, container: Label, later: [S
     leaves_in_time(self, found)
   }
 
-  claim if is_move(found, item) { @exit is not none }
+  claim if is_move(found, item) or old @exit is not none { @exit is not none }
+  claim if is_in_order(old @assumed) and nothing_stands_after_exit(old self) {
+    nothing_stands_after_exit(self)
+  }
+
+  claim if not (is_move(found, item) and unpacks(found, container))
+      and visits(old self, found.depot)
+      and last_depot(@start, old @assumed) != found.depot {
+    @exit is some(exit) and exit.reason is :found_elsewhere and exit.place.depot == found.depot
+  }
+
   claim if old @exit is none
       and ((is_move(found, item) and unpacks(found, container))
         or last_depot(@start, old @assumed) == found.depot
@@ -357,6 +388,14 @@ pub spec fn leaves_in_time(leg: Leg, next: Scan?) -> Bool {
   leg.exit is not some(exit)
     or (leg.start.time <= exit.place.time
       and (next is not some(found) or exit.place.time <= found.time))
+}
+
+spec fn nothing_stands_after(assumed: [Sighting], time: Moment) -> Bool {
+  every each in assumed { each.retracted_by is not none or each.scan.time <= time }
+}
+
+spec fn nothing_stands_after_exit(leg: Leg) -> Bool {
+  leg.exit is not some(exit) or nothing_stands_after(leg.assumed, exit.place.time)
 }
 
 spec fn visits(leg: Leg, depot: Str) -> Bool {
@@ -510,21 +549,36 @@ spec fn trip_lasts(
   }
 }
 
-// Whether the trip lasts through every sighting up to and including those at `time`.
+// Whether the trip lasts through every sighting that's no later than `next`, or through them all.
 spec fn lasts_until(
   start: Scan,
   container: Label,
   last_move: Scan?,
   sightings: [Sighting],
-  time: Moment,
+  next: Scan?,
 ) -> Bool {
-  trip_lasts(
-    start,
-    container,
-    last_move,
-    sightings,
-    sightings.partition_point(each => each.scan.time <= time),
-  )
+  trip_lasts(start, container, last_move, sightings, count_until(sightings, next))
+}
+
+// How many of the sightings are no later than `next`.
+spec fn count_until(sightings: [Sighting], next: Scan?) -> Int {
+  found = next else return sightings.size
+  sightings.partition_point(each => each.scan.time <= found.time)
+}
+
+// Whether every sighting after the start and before the trip's end is assumed.
+spec fn passes_down(
+  start: Scan,
+  container: Label,
+  last_move: Scan?,
+  sightings: [Sighting],
+  assumed: [Sighting],
+) -> Bool {
+  every at, each in sightings {
+    if trip_lasts(start, container, last_move, sightings, at + 1) and each.scan.time > start.time {
+      assumed.has(each)
+    }
+  }
 }
 
 // Whether nothing is assumed from a refill onward, or from after an emptying or an opening.
