@@ -14,10 +14,21 @@ const max_reads = 500_000
 // further.
 pub data History { legs: List<Leg>, next: Scan? }
 
+// The direct scan that ends a leg.
+spec fn History.end_of(self, at: Int) -> Scan? { @legs.get(at + 1)?.start else @next }
+
 // Every place where the label was seen or assumed, in order.
 fn History.sightings(take self) -> List<Sighting> {
+  proved require @is_in_order()
+  claim legs.is_in_order(result)
+
   var sightings = List<Sighting>()
-  for leg in take @legs {
+  for at, leg in take @legs {
+    invariant legs.is_in_order(sightings)
+    invariant every each in sightings {
+      (old self).end_of(at - 1) is not some(end) or each.scan.time <= end.time
+    }
+
     sightings.push(Sighting { scan: take leg.start })
     sightings.append(take leg.assumed)
   }
@@ -39,6 +50,7 @@ fn Reader.count_read(edit self) {
 }
 
 pub fn Reader.history(edit self, label: Label, span: Span) -> History fails Refusal {
+  claim if succeeds { result.is_in_order() }
   claim if succeeds {
     every leg in result.legs {
       leg.container is not some(outer) or label.kind.size < outer.kind.size
@@ -46,13 +58,28 @@ pub fn Reader.history(edit self, label: Label, span: Span) -> History fails Refu
   }
 
   scans = @direct_scans(label, span)
-  leg_count = scans.partition_point(scan => scan.time <= span.to)
+  @join(label, scans, span.to)
+}
+
+// Makes a leg of each of the label's scans until `to`.
+fn Reader.join(edit self, label: Label, scans: [Scan], to: Moment) -> History fails Refusal {
+  proved require is_sorted(scans)
+  claim if succeeds { result.is_in_order() }
+  claim if succeeds {
+    every leg in result.legs {
+      leg.container is not some(outer) or label.kind.size < outer.kind.size
+    }
+  }
+
+  leg_count = scans.partition_point(scan => scan.time <= to)
   var found = List<Leg>()
   while found.size < leg_count {
+    invariant found.size <= leg_count and are_legs_of(found, scans)
+
     rest = scans[found.size..]
     if rest[0].event.container_for(label) is some(container) {
       // allow(may-not-terminate): each call is for a larger kind of label, and there are four kinds.
-      found.append(@ride(label, container, rest, span.to))
+      found.append(@ride(label, container, rest, to))
     } else {
       found.push(Leg { start: rest[0] })
     }
@@ -99,6 +126,8 @@ pub fn Reader.containers_at(edit self, label: Label, time: Moment) -> List<Label
 // The scans in the span, the first one after it, and enough before it to know what the label was
 // in.
 fn Reader.direct_scans(edit self, label: Label, span: Span) -> List<Scan> {
+  claim if succeeds { is_sorted(result) }
+
   from = match @state.last_move(label, before: span.from) {
     some(Scan { event: :load(_), time, .. }) => time
     else => @state.last_scan(label, before: span.from)?.time else span.from
@@ -108,6 +137,7 @@ fn Reader.direct_scans(edit self, label: Label, span: Span) -> List<Scan> {
   for row in @state.scans_from(label, from) {
     @count_read()
     scan = row.value()
+    if scans.last() is some(last) and last.time > scan.time { panic("the store is out of order") }
     scans.push(scan)
     if scan.time > span.to { break }
   }
@@ -119,8 +149,10 @@ fn Reader.direct_scans(edit self, label: Label, span: Span) -> List<Scan> {
 // passes.
 fn Reader.ride(edit self, item: Label, container: Label, scans: [Scan], to: Moment) -> List<Leg>
     fails Refusal {
+  proved require is_sorted(scans)
+  claim if succeeds { are_legs_of(result, scans) }
   claim if succeeds {
-    every leg in result { leg.container == container }
+    every leg in result { leg.container == container and leg.start.time <= to }
   }
 
   // Only a bag's trip depends on this, and a ride in a bag has just one leg.
@@ -132,6 +164,8 @@ fn Reader.ride(edit self, item: Label, container: Label, scans: [Scan], to: Mome
 
   var ride = List<Leg>(), sightings = List<Sighting>(), read_until = all_time.from
   for at, start in scans {
+    invariant ride.size == at and are_legs_of(ride, scans) and legs.is_in_order(sightings)
+
     if start.time > to { break }
     next = scans.get(at + 1)
     if (next?.time else to) > read_until {
@@ -167,4 +201,23 @@ fn Reader.trip_end(
   }
 
   limit
+}
+
+// ## Terms for the claims
+
+spec fn is_sorted(scans: [Scan]) -> Bool {
+  every i in 0..scans.size {
+    every j in i..scans.size { scans[i].time <= scans[j].time }
+  }
+}
+
+// Whether the legs start at the first scans, one each, and each keeps to the time before the next.
+spec fn are_legs_of(found: [Leg], scans: [Scan]) -> Bool {
+  found.size <= scans.size and every at, leg in found {
+    leg.start == scans[at] and legs.keeps_to_its_time(leg, scans.get(at + 1))
+  }
+}
+
+spec fn History.is_in_order(self) -> Bool {
+  every at, leg in @legs { legs.keeps_to_its_time(leg, @end_of(at)) }
 }

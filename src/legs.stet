@@ -47,7 +47,9 @@ pub fn follow(
   sightings: [Sighting],
   next: Scan?,
 ) -> Leg {
+  proved require is_in_order(sightings) and (next is not some(found) or start.time <= found.time)
   claim result.start == start and result.container == container
+  claim is_in_order(result.assumed)
 
   // **Direct scans outrank.** Nothing is assumed at or beyond the moment of a direct scan.
   claim every each in result.assumed {
@@ -59,22 +61,19 @@ pub fn follow(
   claim if next is some(found) and is_move(found, item) { result.exit is not none }
 
   // It leaves after it went in and no later than its next scan, so its stays can't overlap.
-  claim if is_in_order(sightings) and (next is not some(found) or start.time <= found.time) {
-    leaves_in_time(result, next)
-  }
+  claim leaves_in_time(result, next)
 
   // Nothing that stands is later than its leaving.
-  claim if is_in_order(sightings) { nothing_stands_after_exit(result) }
+  claim nothing_stands_after_exit(result)
 
   // **Retraction.** If the item turns up at a depot on its assumed route, and isn't being unloaded,
   // the only movements that still stand are those that led the container there.
-  claim if next is some(found) and is_in_order(sightings) and not unpacks(found, container) {
+  claim if next is some(found) and not unpacks(found, container) {
     if visits(result, found.depot) { all_lead_to(result.assumed, sightings, found) }
   }
 
   // If the container has moved on from that depot, the item left it there.
   claim if next is some(found)
-      and is_in_order(sightings)
       and lasts_until(start, container, last_move, sightings, found)
       and has_called(start, sightings, found)
       and not agrees(item, start, container, sightings, found) {
@@ -86,7 +85,6 @@ pub fn follow(
   // **Off the route.** If it turns up at a depot that its container hadn't reached and isn't next
   // seen at, it never travelled with it.
   claim if next is some(found)
-      and is_in_order(sightings)
       and lasts_until(start, container, last_move, sightings, found)
       and not unpacks(found, container)
       and not has_called(start, sightings, found)
@@ -98,7 +96,6 @@ pub fn follow(
   // **No false retraction.** A scan that agrees with the container's route retracts nothing. Nor
   // does it take the item out, unless it moves it or the container is a bag.
   claim if next is some(found)
-      and is_in_order(sightings)
       and lasts_until(start, container, last_move, sightings, found)
       and agrees(item, start, container, sightings, found) {
     result.assumed == route(start, sightings, found).filter(each => each.scan.time < found.time)
@@ -112,7 +109,6 @@ pub fn follow(
   // An item that stayed behind on the way keeps the movements that took it there.
   claim every at, there in sightings {
     if next is some(found)
-        and is_in_order(sightings)
         and trip_lasts(start, container, last_move, sightings, at + 1)
         and there.retracted_by is none
         and there.scan.depot == found.depot
@@ -142,10 +138,7 @@ pub fn follow(
 
   // **Reuse.** No sighting passes down from after the trip's end, and the item is then out.
   claim stops_in_time(start, container, last_move, sightings, result.assumed)
-  claim if is_in_order(sightings)
-      and not lasts_until(start, container, last_move, sightings, next) {
-    result.exit is not none
-  }
+  claim if not lasts_until(start, container, last_move, sightings, next) { result.exit is not none }
 
   // **No false loss.** A bag that was brought to a depot and filled there keeps its parcel, for as
   // long as nothing that stands shows it to have been sent on or emptied.
@@ -171,15 +164,13 @@ pub fn follow(
   end = sightings.partition_point(each => next is not some(found) or each.scan.time <= found.time)
   var leg = carry(start, container, last_move, sightings[..end])
   if next is some(found) {
-    spec lasts =
-      is_in_order(sightings) and lasts_until(start, container, last_move, sightings, found)
+    spec lasts = lasts_until(start, container, last_move, sightings, found)
     prove if lasts {
       trip_lasts(start, container, last_move, sightings[..end], end)
     }
 
-    prove if is_in_order(sightings) {
-      sightings[..end].filter(each => each.scan.time > start.time) == route(start, sightings, found)
-    }
+    prove sightings[..end].filter(each => each.scan.time > start.time)
+      == route(start, sightings, found)
 
     prove if lasts {
       leg.exit is none and leg.assumed == route(start, sightings, found)
@@ -194,8 +185,7 @@ pub fn follow(
     }
 
     prove every at, there in sightings {
-      if is_in_order(sightings)
-          and trip_lasts(start, container, last_move, sightings, at + 1)
+      if trip_lasts(start, container, last_move, sightings, at + 1)
           and there.scan.time < found.time {
         every i, each in sightings {
           if i <= at and each.scan.time > start.time { leg.assumed.has(each) }
@@ -211,12 +201,13 @@ pub fn follow(
 
 // Passes the container's sightings down until its trip ends.
 fn carry(start: Scan, container: Label, last_move: Scan?, sightings: [Sighting]) -> Leg {
+  proved require is_in_order(sightings)
   claim result.start == start and result.container == container
   claim every each in result.assumed { start.time < each.scan.time }
   claim every each in result.assumed { sightings.has(each) }
-  claim if is_in_order(sightings) { is_in_order(result.assumed) }
+  claim is_in_order(result.assumed)
   claim result.exit is not some(exit) or is_place_of(result, exit.place)
-  claim if is_in_order(sightings) { nothing_stands_after_exit(result) }
+  claim nothing_stands_after_exit(result)
   claim (result.exit is none) == trip_lasts(start, container, last_move, sightings, sightings.size)
   claim passes_down(start, container, last_move, sightings, result.assumed)
   claim stops_in_time(start, container, last_move, sightings, result.assumed)
@@ -260,12 +251,15 @@ fn Leg.last_place(self) -> Scan {
 // Holds what was assumed against the direct scan that ends the leg. `later` has the container's
 // sightings after that.
 fn Leg.end_with(edit self, found: Scan, item: Label, container: Label, later: [Sighting]) {
+  proved require is_in_order(@assumed)
+    and leaves_in_time(self, found)
+    and nothing_stands_after_exit(self)
+  proved require @start.time <= found.time
+    and every each in @assumed { @start.time < each.scan.time <= found.time }
   claim @start == old @start and @container == old @container
-  claim every each in @assumed { each.scan.time < found.time }
-  claim if is_in_order(old @assumed)
-      and (old @assumed).all(each => each.scan.time <= found.time)
-      and not unpacks(found, container)
-      and visits(self, found.depot) {
+  claim keeps_to_its_time(self, found) and nothing_stands_after_exit(self)
+  claim if is_move(found, item) or old @exit is not none { @exit is not none }
+  claim if not unpacks(found, container) and visits(self, found.depot) {
     all_lead_to(@assumed, old @assumed, found)
   }
 
@@ -279,17 +273,6 @@ fn Leg.end_with(edit self, found: Scan, item: Label, container: Label, later: [S
       and not begins_at(later, found.depot) {
     @exit == Exit { place: @start, reason: :found_elsewhere, evidence: found }
       and every each in @assumed { each.retracted_by is not none }
-  }
-
-  claim if @start.time <= found.time
-      and (old @assumed).all(each => @start.time <= each.scan.time <= found.time)
-      and leaves_in_time(old self, found) {
-    leaves_in_time(self, found)
-  }
-
-  claim if is_move(found, item) or old @exit is not none { @exit is not none }
-  claim if is_in_order(old @assumed) and nothing_stands_after_exit(old self) {
-    nothing_stands_after_exit(self)
   }
 
   claim if not (is_move(found, item) and unpacks(found, container))
@@ -311,8 +294,7 @@ fn Leg.end_with(edit self, found: Scan, item: Label, container: Label, later: [S
   }
 
   claim every there in old @assumed {
-    if is_in_order(old @assumed)
-        and there.retracted_by is none
+    if there.retracted_by is none
         and there.scan.depot == found.depot
         and there.scan.time < found.time {
       every each in old @assumed {
@@ -374,7 +356,7 @@ spec fn empties(scan: Scan, container: Label) -> Bool {
   scan.event is :empty(emptied) and emptied == container
 }
 
-spec fn is_in_order(sightings: [Sighting]) -> Bool {
+pub spec fn is_in_order(sightings: [Sighting]) -> Bool {
   every i in 0..sightings.size {
     every j in i..sightings.size { sightings[i].scan.time <= sightings[j].scan.time }
   }
@@ -384,7 +366,17 @@ spec fn is_place_of(leg: Leg, place: Scan) -> Bool {
   place == leg.start or any each in leg.assumed { each.retracted_by is none and each.scan == place }
 }
 
-pub spec fn leaves_in_time(leg: Leg, next: Scan?) -> Bool {
+// Whether all that the leg says is in order, and lies between its start and the next direct scan.
+pub spec fn keeps_to_its_time(leg: Leg, next: Scan?) -> Bool {
+  (next is not some(found) or leg.start.time <= found.time)
+    and is_in_order(leg.assumed)
+    and leaves_in_time(leg, next)
+    and every each in leg.assumed {
+      leg.start.time < each.scan.time and (next is not some(found) or each.scan.time < found.time)
+    }
+}
+
+spec fn leaves_in_time(leg: Leg, next: Scan?) -> Bool {
   leg.exit is not some(exit)
     or (leg.start.time <= exit.place.time
       and (next is not some(found) or exit.place.time <= found.time))
