@@ -50,7 +50,16 @@ fn Reader.count_read(edit self) {
 }
 
 pub fn Reader.history(edit self, label: Label, span: Span) -> History fails Refusal {
-  claim if succeeds { result.is_in_order() }
+  claim if succeeds { result.is_in_order() and result.stops_at(span.to) }
+  claim if succeeds { are_joined(label, result.legs) }
+
+  // **One container.** It's only ever inside what its latest move loaded it into.
+  claim if succeeds {
+    every at, leg in result.legs {
+      leg.container is not some(outer) or was_last_loaded_into(label, outer, result.legs[..at + 1])
+    }
+  }
+
   claim if succeeds {
     every leg in result.legs {
       leg.container is not some(outer) or label.kind.size < outer.kind.size
@@ -58,23 +67,36 @@ pub fn Reader.history(edit self, label: Label, span: Span) -> History fails Refu
   }
 
   scans = @direct_scans(label, span)
-  @join(label, scans, span.to)
+  joined = @join(label, scans, span.to)
+  prove every at, leg in joined.legs {
+    leg.container is not some(outer) or was_last_loaded_into(label, outer, joined.legs[..at + 1])
+  } by {
+    follows_its_loading(label, joined.legs, at)
+  }
+
+  joined
 }
 
 // Makes a leg of each of the label's scans until `to`.
 fn Reader.join(edit self, label: Label, scans: [Scan], to: Moment) -> History fails Refusal {
   proved require is_sorted(scans)
-  claim if succeeds { result.is_in_order() }
+  claim if succeeds { result.is_in_order() and result.stops_at(to) }
+  claim if succeeds { are_joined(label, result.legs) }
+
+  // **Direct scans outrank.** None is left out, whatever was assumed.
   claim if succeeds {
-    every leg in result.legs {
-      leg.container is not some(outer) or label.kind.size < outer.kind.size
-    }
+    are_legs_of(result.legs, scans) and result.next == scans.get(result.legs.size)
   }
 
   leg_count = scans.partition_point(scan => scan.time <= to)
   var found = List<Leg>()
   while found.size < leg_count {
     invariant found.size <= leg_count and are_legs_of(found, scans)
+    invariant are_joined(label, found)
+    invariant found.size == leg_count
+      or found.last() is not some(last)
+      or last.container is none
+      or last.exit is not none
 
     rest = scans[found.size..]
     if rest[0].event.container_for(label) is some(container) {
@@ -150,7 +172,15 @@ fn Reader.direct_scans(edit self, label: Label, span: Span) -> List<Scan> {
 fn Reader.ride(edit self, item: Label, container: Label, scans: [Scan], to: Moment) -> List<Leg>
     fails Refusal {
   proved require is_sorted(scans)
-  claim if succeeds { are_legs_of(result, scans) }
+    and scans.first() is some(loading)
+    and loading.time <= to
+    and loads(loading, item) == container
+  claim if succeeds { are_legs_of(result, scans) and are_joined(item, result) }
+  claim if succeeds {
+    result.last() is some(last)
+      and (last.exit is not none or scans.get(result.size) is not some(next) or next.time > to)
+  }
+
   claim if succeeds {
     every leg in result { leg.container == container and leg.start.time <= to }
   }
@@ -165,6 +195,9 @@ fn Reader.ride(edit self, item: Label, container: Label, scans: [Scan], to: Mome
   var ride = List<Leg>(), sightings = List<Sighting>(), read_until = all_time.from
   for at, start in scans {
     invariant ride.size == at and are_legs_of(ride, scans) and legs.is_in_order(sightings)
+    invariant are_joined(item, ride)
+    invariant ride.last() is not some(last)
+      or (last.exit is none and (at == scans.size or not legs.is_move(scans[at], item)))
 
     if start.time > to { break }
     next = scans.get(at + 1)
@@ -220,4 +253,36 @@ spec fn are_legs_of(found: [Leg], scans: [Scan]) -> Bool {
 
 spec fn History.is_in_order(self) -> Bool {
   every at, leg in @legs { legs.keeps_to_its_time(leg, @end_of(at)) }
+}
+
+spec fn History.stops_at(self, to: Moment) -> Bool {
+  (every leg in @legs { leg.start.time <= to }) and (@next is not some(scan) or scan.time > to)
+}
+
+spec fn loads(scan: Scan, label: Label) -> Label? {
+  if scan.event is :load(pair) and pair.item == label { pair.container } else { none }
+}
+
+// Whether only a LOAD puts the label in a container, it stays there from leg to leg until an exit,
+// every move has an exit, and nothing is assumed while it's in no container.
+spec fn are_joined(label: Label, found: [Leg]) -> Bool {
+  every at, leg in found {
+    kept = if at > 0 and found[at - 1].exit is none { found[at - 1].container } else { none }
+    leg.container == (loads(leg.start, label) else kept)
+      and (kept is none or not legs.is_move(leg.start, label))
+      and (leg.container is not none or (leg.assumed.size == 0 and leg.exit is none))
+  }
+}
+
+spec fn was_last_loaded_into(label: Label, container: Label, found: [Leg]) -> Bool {
+  found.last_where(leg => legs.is_move(leg.start, label)) is some(move)
+    and loads(move.start, label) == container
+}
+
+proof fn follows_its_loading(label: Label, found: [Leg], at: Int) {
+  require are_joined(label, found), 0 <= at < found.size
+  claim found[at].container is not some(outer)
+    or was_last_loaded_into(label, outer, found[..at + 1])
+
+  if at > 0 { follows_its_loading(label, found, at - 1) }
 }
