@@ -116,6 +116,16 @@ pub fn Reader.leg_at(edit self, label: Label, time: Moment) -> Leg? {
     label.kind.size < outer.kind.size
   }
 
+  // It's the leg of the label's last scan until then, so an assumption never hides a direct scan.
+  claim if succeeds {
+    any Reader.history(_, asked, span) returned whole {
+      asked == label
+        and span == Span { from: time, to: time }
+        and result == whole.legs.last()
+        and whole.stops_at(time)
+    }
+  }
+
   var found = @history(label, Span { from: time, to: time })
   found.legs.pop()
 }
@@ -131,12 +141,27 @@ pub fn Reader.containers_at(edit self, label: Label, time: Moment) -> List<Label
     every i in 1..result.size { result[i - 1].kind.size < result[i].kind.size }
   }
 
+  // **No level is left out.** Each is what the one before it is in, and the last is in nothing.
+  claim if succeeds {
+    every level, inside in [label] + result {
+      any Reader.leg_at(_, asked, at) returned leg {
+        asked == inside and at == time and is_inside(leg, time, result.get(level))
+      }
+    }
+  }
+
   var containers = List<Label>(), inner = label
   while @leg_at(inner, time)?.container_at(time) is some(outer) {
     invariant inner == (containers.last() else label) and label.kind.size <= inner.kind.size
 
     // So the label itself is never among its containers.
     invariant every each in containers { label.kind.size < each.kind.size }
+
+    invariant every level, each in containers {
+      any Reader.leg_at(_, asked, at) returned leg {
+        asked == ([label] + containers)[level] and at == time and is_inside(leg, time, each)
+      }
+    }
 
     containers.push(outer)
     inner = outer
@@ -272,6 +297,11 @@ spec fn are_joined(label: Label, found: [Leg]) -> Bool {
       and (kept is none or not legs.is_move(leg.start, label))
       and (leg.container is not none or (leg.assumed.size == 0 and leg.exit is none))
   }
+}
+
+spec fn is_inside(leg: Leg?, time: Moment, container: Label?) -> Bool {
+  has_left = leg?.exit is some(exit) and exit.place.time < time
+  container == if has_left { none } else { leg?.container }
 }
 
 spec fn was_last_loaded_into(label: Label, container: Label, found: [Leg]) -> Bool {

@@ -28,6 +28,14 @@ pub data Leg {
 
 // The scan that places the item at a time within the leg, if that isn't the leg's own start.
 pub fn Leg.assumed_at(self, time: Moment) -> Scan? {
+  // It's the latest until then that stands.
+  claim result is not some(place) or (place.time <= time and @assumed.has(Sighting { scan: place }))
+  claim every each in @assumed {
+    if is_in_order(@assumed) and each.retracted_by is none and each.scan.time <= time {
+      result is some(place) and each.scan.time <= place.time
+    }
+  }
+
   @assumed.last_where(each => each.stands() and each.scan.time <= time)?.scan
 }
 
