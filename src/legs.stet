@@ -3,6 +3,8 @@
 import ./scans { Label, Scan }
 import ./trips { Ending, Trip }
 
+part proofs/short_reads
+
 // A scan that places a label, by reading it or something that it's inside.
 pub data Sighting { scan: Scan, retracted_by: Scan? = none }
 
@@ -139,9 +141,14 @@ pub fn follow(
     result.exit is none and result.assumed == sightings.filter(each => each.scan.time > start.time)
   }
 
-  // If the trip does end, the sightings until then still pass down.
-  claim if next is none {
-    passes_down(start, container, last_move, sightings, result.assumed)
+  // If the trip does end, the sightings until then still pass down, and the item left at the last
+  // of them that stands.
+  claim every at in 0..sightings.size {
+    if next is none
+        and trip_lasts(start, container, last_move, sightings, at)
+        and not trip_lasts(start, container, last_move, sightings, at + 1) {
+      ends_at(result, container, sightings, at)
+    }
   }
 
   // **Reuse.** No sighting passes down from after the trip's end, and the item is then out.
@@ -169,7 +176,7 @@ pub fn follow(
     }
   }
 
-  end = sightings.partition_point(each => next is not some(found) or each.scan.time <= found.time)
+  end = leg_size(sightings, next)
   var leg = carry(start, container, last_move, sightings[..end])
   if next is some(found) {
     spec lasts = lasts_until(start, container, last_move, sightings, found)
@@ -207,6 +214,11 @@ pub fn follow(
   leg
 }
 
+// How many of the sightings fall within a leg that `next` ends.
+fn leg_size(sightings: [Sighting], next: Scan?) -> Size {
+  sightings.partition_point(each => next is not some(found) or each.scan.time <= found.time)
+}
+
 // Passes the container's sightings down until its trip ends.
 fn carry(start: Scan, container: Label, last_move: Scan?, sightings: [Sighting]) -> Leg {
   proved require is_in_order(sightings)
@@ -221,6 +233,13 @@ fn carry(start: Scan, container: Label, last_move: Scan?, sightings: [Sighting])
   claim stops_in_time(start, container, last_move, sightings, result.assumed)
   claim if trip_lasts(start, container, last_move, sightings, sightings.size) {
     result.exit is none and result.assumed == sightings.filter(each => each.scan.time > start.time)
+  }
+
+  claim every at in 0..sightings.size {
+    if trip_lasts(start, container, last_move, sightings, at)
+        and not trip_lasts(start, container, last_move, sightings, at + 1) {
+      ends_at(result, container, sightings, at)
+    }
   }
 
   var leg = Leg { start, container }, trip = Trip(start, container, last_move)
@@ -310,6 +329,10 @@ fn Leg.end_with(edit self, found: Scan, item: Label, container: Label, later: [S
       }
     }
   }
+
+  // The claims above are the rules. This one only shows that nothing else decides the outcome.
+  claim self
+    == held_against(old self, found, item, container, (old self).first_contradicted(found, later))
 
   if found.event is :unload(pair) and pair.item == item and pair.container == container {
     @exit = Exit { place: @exit?.place else found, reason: :unloaded, evidence: found }
@@ -579,6 +602,23 @@ spec fn passes_down(
       assumed.has(each)
     }
   }
+}
+
+// Whether the leg is what it should be for a trip that the sighting `at` ends.
+spec fn ends_at(leg: Leg, container: Label, sightings: [Sighting], at: Int) -> Bool {
+  evidence = sightings.get(at)?.scan else return false
+  how: Ending = if fills(evidence, container) {
+    :refilled
+  } else if unpacks(evidence, container) {
+    :opened
+  } else {
+    :emptied
+  }
+
+  passed = sightings[..if how is :refilled { at } else { at + 1 }]
+  place = leg.assumed.last_where(each => each.retracted_by is none)?.scan else leg.start
+  leg.assumed == passed.filter(each => each.scan.time > leg.start.time)
+    and leg.exit == Exit { place, reason: :trip_ended(how), evidence }
 }
 
 // Whether nothing is assumed from a refill onward, or from after an emptying or an opening.
