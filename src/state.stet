@@ -27,7 +27,8 @@ pub State is saved_state.Stored {
   fn rules(before: State, after: State, edit tx: saved_state.Tx) {
     scans_are_fixed = after.scans.all_old_rows(before.scans, _ => false)
       and after.moves.all_old_rows(before.moves, _ => false)
-    tx.guard_rule("a scan is never changed or removed", scans_are_fixed)
+    is_kept = tx.keeps_rule("a scan is never changed or removed", scans_are_fixed)
+    proved require is_kept
   }
 }
 
@@ -38,11 +39,37 @@ fn key(label: Label, scan: Scan) -> Key {
 pub type Receipt = recorded | duplicate
 
 pub fn State.record(edit self, scan: Scan) -> Receipt {
+  // **Nothing is lost.**
+  claim result is :duplicate or @holds(scan)
+  claim keeps_rows(old @scans, @scans) and keeps_rows(old @moves, @moves)
+
+  // **Repeats.** A scan is only turned away if its key is taken, and then nothing changes.
+  claim (result is :duplicate) == (old @scans.row(key(scan.event.labels()[0], scan)) is not none)
+  claim if result is :duplicate { identical(self, old self) }
+
   keys = scan.event.labels().map(label => key(label, scan))
   if @scans.has(keys[0]) { return :duplicate }
   for each_key in keys { @scans.insert(each_key, scan) }
   if scan.event is :load(pair) | :unload(pair) { @moves.insert(key(pair.item, scan), scan) }
   :recorded
+}
+
+// Returns a receipt for each scan.
+pub fn State.record_all(edit self, scans: [Scan]) -> List<Receipt> {
+  claim keeps_rows(old @scans, @scans) and keeps_rows(old @moves, @moves)
+  claim result.size == scans.size
+  claim every at, scan in scans { result[at] is :duplicate or @holds(scan) }
+
+  var receipts = List<Receipt>()
+  for done, scan in scans {
+    invariant keeps_rows(old @scans, @scans) and keeps_rows(old @moves, @moves)
+    invariant receipts.size == done
+    invariant every at in 0..done { receipts[at] is :duplicate or @holds(scans[at]) }
+
+    receipts.push(@record(scan))
+  }
+
+  receipts
 }
 
 // A label's scans in order, starting with all of those at `from`.
@@ -64,4 +91,23 @@ fn last_row(rows: ScanTable, label: Label, before: Moment) -> Scan? {
   name = "{label}"
   var earlier = rows.all().under(name).before((name, before)).reversed()
   (try earlier.next()).value()
+}
+
+// ## Terms for the claims
+
+// Whether the scan is saved under each label that it names, and as a move if it's one.
+spec fn State.holds(self, scan: Scan) -> Bool {
+  match scan.event {
+    :load(pair) | :unload(pair) => @scans.row(key(pair.item, scan)) == scan
+      and @scans.row(key(pair.container, scan)) == scan
+      and @moves.row(key(pair.item, scan)) == scan
+    :empty(container) => @scans.row(key(container, scan)) == scan
+    :seen(label) => @scans.row(key(label, scan)) == scan
+  }
+}
+
+spec fn keeps_rows(before: ScanTable, after: ScanTable) -> Bool {
+  every each: Key {
+    before.row(each) is none or identical(after.row(each), before.row(each))
+  }
 }

@@ -112,7 +112,7 @@ fn run_batch(steps: [Step]) -> Text fails error.Error {
 
 fn save(scans: [Scan]) -> List<Receipt> {
   if scans.is_empty() { return [] }
-  database.change(rules.no_caller(), (state, _) => scans.map(scan => state.record(scan)))
+  database.change(rules.no_caller(), (state, _) => state.record_all(scans))
 }
 
 fn answer(query: Query) -> Text {
