@@ -3,12 +3,13 @@ import error
 import net
 import server/listener
 import server/rules
+import server/saved_state
 import server/store
 import ./access { Accounts, Caller }
 import ./protocol { Query, Refusal }
 import ./queries
 import ./scans { Scan }
-import ./state { Receipt, database }
+import ./state { Receipt, State, database }
 
 const max_line_size = 1_024
 const max_batch_size = 1_000
@@ -80,6 +81,18 @@ fn read_batch(edit connection: listener.Connection, caller: Caller) -> List<Step
 }
 
 fn check_line(caller: Caller, line: [u8], now: Moment) -> Step fails Refusal {
+  // Only a depot's scan is saved, under its own name, and it's only refused for a clock that's over
+  // an hour ahead.
+  claim if protocol.parse(line) returns request and request is :report(time, event) {
+    if caller.role is :depot and time - now <= 1h {
+      succeeds and result == :save(Scan { time, depot: caller.name, event })
+    } else {
+      fails
+    }
+  }
+
+  claim if succeeds and result is :save(_) { protocol.parse(line) is :report(_, _) }
+
   match protocol.parse(line) {
     :ask(query) => :answer(query)
     :report(time, event) => {
@@ -92,6 +105,13 @@ fn check_line(caller: Caller, line: [u8], now: Moment) -> Step fails Refusal {
 
 // Returns a reply for each step.
 fn run_batch(steps: [Step]) -> Text fails error.Error {
+  // There's no reply unless every scan in the batch went to the store, and that succeeded.
+  claim if succeeds {
+    any save(scans) returned _ {
+      every step in steps { step is not :save(scan) or scans.has(scan) }
+    }
+  }
+
   receipts = save(steps.filter_map(step => if step is :save(scan) { scan } else { none }))
   var replies = "", saved = 0
   for step in steps {
@@ -111,6 +131,12 @@ fn run_batch(steps: [Step]) -> Text fails error.Error {
 }
 
 fn save(scans: [Scan]) -> List<Receipt> {
+  claim if succeeds and not scans.is_empty() {
+    any saved_state.Database<State>.change<List<Receipt>>(_, _) returned receipts {
+      receipts == result
+    }
+  }
+
   if scans.is_empty() { return [] }
   database.change(rules.no_caller(), (state, _) => state.record_all(scans))
 }
