@@ -1,7 +1,7 @@
 // These tests run the real main on a simulated network, disk and clock. That clock starts on
 // 2027-03-01, just after 09:00.
 import tasks
-import server/scenarios { power_loss, set_disk_fault, start, write_bytes }
+import server/scenarios { power_loss, run_command, set_disk_fault, start, wait, write_bytes }
 
 with scenarios
 
@@ -64,6 +64,26 @@ test "a tracer can read scans, but can't send one or sign in as a depot" {
   })
 }
 
+test "the server doesn't start with a bad name, or a token that's both a depot's and a tracer's" {
+  (tracer, complaint) =
+    each(("a/b:{token("ann")}", "a name in"), ("ann:{token("LHR")}", "share a token"))
+  settings: List<Text> = ["DEPOTS=LHR:{token("LHR")}", "TRACERS={tracer}"]
+  scenarios.run(main, autostart: false, settings: settings.map(each => each[..]), () => {
+    outcome = run_command("--listen 127.0.0.1:8090")
+    expect outcome.exit_code == 2 and outcome.stderr.contains(complaint)
+  })
+}
+
+test "a connection is closed after ten silent minutes, and not before" {
+  with_server(() => {
+    sign_in("LHR")
+    wait(9m + 50s)
+    expect send("LHR", a_scan) == "OK recorded"
+    wait(10m + 10s)
+    expect write_bytes("LHR", "", 1s).is_closed()
+  })
+}
+
 test "a bad line is refused, and the depot carries on" {
   with_server(() => {
     sign_in("LHR")
@@ -121,6 +141,23 @@ test "an acknowledged scan survives a power failure" {
   })
 }
 
+test "a scan with the longest names is saved, and is the same after a restart" {
+  name = "n".repeat(64)
+  scan = "UNLOAD 2027-02-01T10:00:00.000001Z parcel:{name} truck:{name}"
+  with_server(() => {
+    start(["DEPOTS={name}:{token("long")}"])
+    expect send("first", "LOGIN depot {token("long")}\n{scan}") == "OK {name}\nOK recorded"
+    power_loss()
+    start([])
+    expect send("again", "LOGIN depot {token("long")}\n{scan}\nTRACE truck:{name}") == """
+      OK {name}
+      OK duplicate
+      OK 1
+      2027-02-01T10:00:00.000001Z {name} seen UNLOAD parcel:{name} truck:{name}
+      """
+  })
+}
+
 test "when three scanners send one scan at once, it's recorded once" {
   with_server(() => {
     for i in 0..3 {
@@ -170,5 +207,28 @@ test "whatever fails, a scan is kept for both its labels or neither, and can be 
 
     receipt = if was_kept { "duplicate" } else { "recorded" }
     expect send("again", "LOGIN depot {token("LHR")}\n{scan}") == "OK LHR\nOK {receipt}"
+  })
+}
+
+test "whatever fails while depots send backlogs at once, no acknowledged scan is lost" {
+  with_server(() => {
+    depots = ["LHR", "BHX"]
+    for depot in depots { sign_in(depot) }
+    backlog = ["P", "Q"].map(name => "LOAD 2027-02-01T10:00:00Z parcel:{name} bag:B").join("\n")
+    replies = simulate(() => tasks.map(depots, depot => send(depot, backlog)))
+
+    power_loss()
+    start([])
+    for i, depot in depots {
+      receipts = send("{depot} again", "LOGIN depot {token(depot)}\n{backlog}").lines()
+      for n, reply in replies[i].lines() {
+        if reply.starts_with("OK") {
+          expect reply == "OK recorded" and receipts[n + 1] == "OK duplicate"
+        }
+      }
+    }
+
+    sign_in("ann", "tracer")
+    expect send("ann", "TRACE bag:B").starts_with("OK 4\n")
   })
 }
