@@ -1,7 +1,7 @@
 import random
 import ./scans { Container, Event, Name, Pair, all_time }
 
-// Names that begin with one another, or that could run together in a key.
+// Names that begin with one another, so that their keys lie side by side.
 const names: List<Name> = ["A", "A-", "A.1", "AA"]
 
 fn random_scan(edit rng: random.Rng) -> Scan {
@@ -41,6 +41,19 @@ test "the store agrees with a plain list of scans" (seed: u64) {
     expect state.last_scan(bag, before: time) == earlier.last()
     expect state.last_move(bag, before: time)
       == earlier.last_where(scan => "{scan.event}".contains("LOAD {bag} "))
+  }
+}
+
+test "two scans aren't taken for one when a container's name and a depot's could run together" {
+  var state = State.new()
+  for (bag, depot) in [("A", "BC"), ("AB", "C")] {
+    pair = Pair {
+      item: Label { kind: :parcel, name: "P" },
+      container: Label { kind: :bag, name: Name(bag) },
+    }
+
+    expect state.record(Scan { time: Moment.epoch(), depot: Name(depot), event: :load(pair) })
+      == :recorded
   }
 }
 
