@@ -24,7 +24,6 @@ fn History.sightings(take self) -> List<Sighting> {
 
   var sightings = List<Sighting>()
   for at, leg in take @legs {
-    invariant legs.is_in_order(sightings)
     invariant every each in sightings {
       (old self).end_of(at - 1) is not some(end) or each.scan.time <= end.time
     }
@@ -92,6 +91,8 @@ fn Reader.join(edit self, label: Label, scans: [Scan], to: Moment) -> History fa
   var found = List<Leg>()
   while found.size < leg_count {
     invariant found.size <= leg_count and are_legs_of(found, scans)
+
+    // A ride is only left at an exit, so the next leg needs a LOAD to be in a container.
     invariant are_joined(label, found)
     invariant found.size == leg_count
       or found.last() is not some(last)

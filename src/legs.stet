@@ -179,6 +179,7 @@ pub fn follow(
   end = leg_size(sightings, next)
   var leg = carry(start, container, last_move, sightings[..end])
   if next is some(found) {
+    // These restate the claims' terms, which are about `sightings`, in terms of what was carried.
     spec lasts = lasts_until(start, container, last_move, sightings, found)
     prove if lasts {
       trip_lasts(start, container, last_move, sightings[..end], end)
@@ -188,15 +189,7 @@ pub fn follow(
       == route(start, sightings, found)
 
     prove if lasts {
-      leg.exit is none and leg.assumed == route(start, sightings, found)
-    }
-
-    prove if lasts {
       visits(leg, found.depot) == has_called(start, sightings, found)
-    }
-
-    prove if lasts {
-      begins_at(sightings[end..], found.depot) == calls_next(sightings, found)
     }
 
     prove every at, there in sightings {

@@ -62,7 +62,9 @@ pub fn State.record_all(edit self, scans: [Scan]) -> List<Receipt> {
 
   var receipts = List<Receipt>()
   for done, scan in scans {
+    // No scan of the batch disturbs a row that an earlier one, or an earlier batch, saved.
     invariant keeps_rows(old @scans, @scans) and keeps_rows(old @moves, @moves)
+
     invariant receipts.size == done
     invariant every at in 0..done { receipts[at] is :duplicate or @holds(scans[at]) }
 

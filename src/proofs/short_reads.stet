@@ -23,21 +23,13 @@ pub proof fn a_short_read_gives_the_same_leg(
   short = sightings[..count]
   end = leg_size(sightings, next)
   short_end = leg_size(short, next)
-  prove short_end == min(end, count)
   prove short_end == count_until(short, next)
-  prove short[..short_end] == sightings[..end][..short_end]
   leg = carry(start, container, last_move, sightings[..end])
-  if lasts_until(start, container, last_move, short, next) {
-    prove short[..short_end] == sightings[..end]
-    prove short[end..].first_where(each => each.stands())
-      == sightings[end..].first_where(each => each.stands())
-  } else {
-    prefix_lasts_alike(start, container, last_move, sightings, count, short_end)
-    prefix_lasts_alike(start, container, last_move, sightings, end, short_end)
+  if not lasts_until(start, container, last_move, short, next) {
     carry_stops_at_the_end(start, container, last_move, sightings[..end], short_end)
-    prove leg.exit is not none
   }
 
+  // Both readings pass the same sightings down, and the next scan contradicts the same ones.
   prove leg == carry(start, container, last_move, short[..short_end])
   if next is some(found) {
     prove leg.first_contradicted(found, short[short_end..])
@@ -112,9 +104,6 @@ proof fn carry_stops_at_the_end(
 
   at = first_ending(start, container, last_move, sightings, count)
   prefix_lasts_alike(start, container, last_move, sightings, count, at)
-  prefix_lasts_alike(start, container, last_move, sightings, count, at + 1)
-  prove sightings[..count][..at] == sightings[..at]
-  prove sightings[..count][..at + 1] == sightings[..at + 1]
 }
 
 proof fn prefix_lasts_alike(
