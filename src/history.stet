@@ -22,6 +22,11 @@ fn History.sightings(take self) -> List<Sighting> {
   proved require @is_in_order()
   claim legs.is_in_order(result)
 
+  // Nothing is lost or revived on its way to the next level down.
+  claim result
+    == (old @legs).flat_map(leg => [Sighting { scan: leg.start }] + leg.assumed)
+      + if old @next is some(scan) { [Sighting { scan }] } else { [] }
+
   var sightings = List<Sighting>()
   for at, leg in take @legs {
     invariant every each in sightings {
@@ -51,6 +56,16 @@ fn Reader.count_read(edit self) {
 pub fn Reader.history(edit self, label: Label, span: Span) -> History fails Refusal {
   claim if succeeds { result.is_in_order() and result.stops_at(span.to) }
   claim if succeeds { are_joined(label, result.legs) }
+
+  // The legs are those of the scans that were read for this label and this span.
+  claim if succeeds {
+    any Reader.direct_scans(_, asked, within) returned scans {
+      asked == label
+        and within == span
+        and are_legs_of(result.legs, scans)
+        and result.next == scans.get(result.legs.size)
+    }
+  }
 
   // **One container.** It's only ever inside what its latest move loaded it into.
   claim if succeeds {
