@@ -70,16 +70,39 @@ Scans can't tell those two stories apart for certain, so either guess can be wro
 A bag that's tipped out with no scan and sent back empty looks like one that's still full, until it's refilled. An EMPTY scan settles that, however late it's sent.
 
 ## What's proved
-For the stretch between two direct scans of an item in a container, given that container's sightings and its last loading:
-- Nothing is assumed at or beyond the moment of either direct scan.
-- If the item turns up at a depot on its assumed route, other than in an unloading from that container, a movement only stands if the container was at that depot then or afterward.
-- Loading or unloading the item takes it out of the container that it was in.
-- No sighting passes down from the refill of a sealed bag onward, or from after an opening or an EMPTY. Loading a bag, or a sighting elsewhere that stands, always seals it.
+The proofs cover calls that return, and take the store's word for what it does.
+
+**A leg** is the stretch from one direct scan of an item in a container to its next. Given that container's sightings and its last loading:
+- Nothing is assumed at or beyond the moment of either direct scan. Each assumption is one of the container's sightings. One that was retracted for the container stays retracted, and any other can only be retracted by the item's next scan.
+- Loading or unloading the item takes it out of the container that it was in. However it leaves, that's no earlier than the leg's start and no later than its next scan, and no later movement stands.
+- If the item turns up at a depot on its assumed route, other than in an unloading from that container, a movement only stands if the container was at that depot then or afterward. The movements that took it there before that scan are kept.
+- If the trip hasn't ended by the item's next scan:
+  - A scan that agrees retracts nothing. It leaves the item inside, unless it moves it or the container is a bag.
+  - A scan that disagrees, at a depot that the container has moved on from, takes the item out at that depot.
+  - A scan at a depot that the container hadn't reached and isn't next seen at retracts the whole leg, and takes the item out where the leg began. An unloading from that container is the exception.
+- No sighting passes down from the refill of a sealed bag onward, or from after an opening or an EMPTY, and the item is then out. Loading a bag, or a sighting elsewhere that stands, always seals it.
+- If the item isn't scanned again, every sighting passes down until the trip ends. If it does end, the item left at the last place that stands, with the scan that ended it as the evidence.
 - A parcel that isn't scanned again stays in a bag that was last loaded at another depot, whatever is retracted, as long as the bag isn't emptied, loaded again or sighted elsewhere by a scan that stands.
-- If the item isn't scanned again and the trip doesn't end, every sighting passes down.
+- The leg is the same if the container's sightings are only read to the trip's end, or to one that stands after the item's next scan. An item's last leg is the same up to any time, if they're read to one that stands after that time.
 
-Also, the containers that WHERE lists are each of a larger kind than the last, so nothing is inside itself.
+**Joining the legs.** Given the scans of a label that were read from the store:
+- Each one, up to the end of the time asked about, starts a leg. The legs are in time order and don't overlap.
+- The label is only ever in the container that its latest move loaded it into. It stays there from leg to leg until it's found to have left, and nothing is assumed while it's in none.
+- A container's legs are turned into sightings for its contents with nothing added, lost or revived.
+- The containers that are worked out for WHERE are each of a larger kind than the last, so nothing is inside itself. None is left out: each is what the one before is in at that time, and the last is in nothing. Within a leg, the assumed place is the latest until then that stands.
 
-That a saved scan is never changed or removed is checked on every write.
+**Saving.**
+- A line only becomes a scan for a depot, under the name that it signed in with. A depot's scan that parses is accepted unless it's over an hour ahead.
+- The replies to a batch are only made once its scans have gone to the store, and the store's change has succeeded.
+- A scan that's `recorded` is saved under each label that it names, and a `duplicate` changes nothing. A saved scan is never changed or removed, which is also checked on every write.
 
-The rest is only tested. That includes finding the right sightings and the last loading in the store and joining the stretches, turning them into replies, that no more is retracted than should be, where an item most likely left, that the order of arrival makes no difference, sign-in, and that acknowledged scans survive a crash. Histories and positions are compared with a plain model on contradictory scans, and with a simulated network of real freight, where unloadings may be missed.
+## What's only checked or tested
+That the store gives a label's scans in time order is checked as they're read.
+
+The rest is only tested:
+- **Reading enough.** That a query reads the right scans and the last loading from the store, and hands each leg enough of the right container's sightings. So that a whole answer from a short read equals one from a full read is tested, though the step for one leg is proved.
+- **Some rules of inference.** The order of scans with the same time, what else a scan retracts after the trip has ended, and MISSING's choice of item and its guess.
+- **Arrival.** That its order makes no difference, and that two different scans are never taken for duplicates.
+- **The edges.** Parsing, sign-in, the wording of replies, the limits, and that acknowledged scans survive a crash or a power failure.
+
+Whole replies to TRACE, with and without a span, WHERE and MISSING are compared with a plain model that reads every scan, on scans that often tie and contradict each other. Positions and nesting are also held against a simulated network of real freight, where loadings, unloadings and trucks' arrivals may be missed.
