@@ -75,10 +75,10 @@ The proofs cover calls that return, and take the store's word for what it does.
 **A leg** is the stretch from one direct scan of an item in a container to its next. Given that container's sightings and its last loading:
 - Nothing is assumed at or beyond the moment of either direct scan. Each assumption is one of the container's sightings. One that was retracted for the container stays retracted, and any other can only be retracted by the item's next scan.
 - Loading or unloading the item takes it out of the container that it was in. However it leaves, that's no earlier than the leg's start and no later than its next scan, and no later movement stands.
-- If the item turns up at a depot on its assumed route, other than in an unloading from that container, a movement only stands if the container was at that depot then or afterward. The movements that took it there before that scan are kept.
+- If the item turns up at a depot on its assumed route, other than in an unloading from that container, a movement only stands if the container was at that depot then or afterward.
 - If the trip hasn't ended by the item's next scan:
   - A scan that agrees retracts nothing. It leaves the item inside, unless it moves it or the container is a bag.
-  - A scan that disagrees, at a depot that the container has moved on from, takes the item out at that depot.
+  - A scan that disagrees, at a depot that the container has moved on from, takes the item out at that depot. The movements that led to an earlier visit there are kept.
   - A scan at a depot that the container hadn't reached and isn't next seen at retracts the whole leg, and takes the item out where the leg began. An unloading from that container is the exception.
 - No sighting passes down from the refill of a sealed bag onward, or from after an opening or an EMPTY, and the item is then out. Loading a bag, or a sighting elsewhere that stands, always seals it.
 - If the item isn't scanned again, every sighting passes down until the trip ends. If it does end, the item left at the last place that stands, with the scan that ended it as the evidence.
@@ -92,7 +92,7 @@ The proofs cover calls that return, and take the store's word for what it does.
 - The containers that are worked out for WHERE are each of a larger kind than the last, so nothing is inside itself. None is left out: each is what the one before is in at that time, and the last is in nothing. Within a leg, the assumed place is the latest until then that stands.
 
 **Saving.**
-- A line only becomes a scan for a depot, under the name that it signed in with. A depot's scan that parses is accepted unless it's over an hour ahead.
+- A line only becomes a scan for a depot, under the name that it signed in with. A depot's scan that parses is only turned down before saving if it's over an hour ahead.
 - The replies to a batch are only made once its scans have gone to the store, and the store's change has succeeded.
 - A scan that's `recorded` is saved under each label that it names, and a `duplicate` changes nothing. A saved scan is never changed or removed, which is also checked on every write.
 
