@@ -182,6 +182,24 @@ test "a bag that's emptied, opened or refilled goes on without the parcel" {
     """
 }
 
+test "a bag that's reused and sent on within one moment doesn't take the parcel with it" {
+  (event, place) = each(
+    ("EMPTY bag:B", "EMPTY bag:B"),
+    ("UNLOAD parcel:Q bag:B", "UNLOAD parcel:Q bag:B"),
+    ("LOAD parcel:Q bag:B", "UNLOAD bag:B cage:C"),
+  )
+  state = scanned(
+    """
+      {packed}
+      13:00 BHX UNLOAD bag:B cage:C
+      13:00 BHX {event}
+      13:00 BHX LOAD bag:B truck:U
+      {each("", "18:00 MAN SEEN parcel:P")}
+      """.trim_end()
+  )
+  expect ask(state, "WHERE parcel:P 13:00") == "OK 1\n13:00 BHX assumed {place}"
+}
+
 test "a bag that changes trucks unopened keeps its parcel" {
   expect ask(scanned("{packed}\n{bag_moves_on}"), "TRACE parcel:P").contains("GLA assumed")
 }
