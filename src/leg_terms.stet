@@ -214,6 +214,19 @@ spec fn lasts_until(
   trip_lasts(start, container, last_move, sightings, count_until(sightings, next))
 }
 
+// Whether the trip lasts through every sighting that's no later than `time`.
+spec fn lasts_through(
+  start: Scan,
+  container: Label,
+  last_move: Scan?,
+  sightings: [Sighting],
+  time: Moment,
+) -> Bool {
+  every at, each in sightings {
+    each.scan.time > time or trip_lasts(start, container, last_move, sightings, at + 1)
+  }
+}
+
 // How many of the sightings are no later than `next`.
 spec fn count_until(sightings: [Sighting], next: Scan?) -> Int {
   found = next else return sightings.size

@@ -155,6 +155,23 @@ pub fn follow(
   claim stops_in_time(start, container, last_move, sightings, result.assumed)
   claim if not lasts_until(start, container, last_move, sightings, next) { result.exit is not none }
 
+  // From the very moment that the trip ends, it isn't inside, so it's in nothing that the container
+  // is then put into.
+  claim every at, ending in sightings {
+    if not trip_lasts(start, container, last_move, sightings, at + 1)
+        and (next is not some(found) or ending.scan.time <= found.time) {
+      every time: Moment { time < ending.scan.time or result.container_at(time) is none }
+    }
+  }
+
+  // Until it leaves or the trip ends, it is inside.
+  claim every time: Moment {
+    if (result.exit is not some(exit) or time <= exit.place.time)
+        and lasts_through(start, container, last_move, sightings, time) {
+      result.container_at(time) == container
+    }
+  }
+
   // **No false loss.** A bag that was brought to a depot and filled there keeps its parcel, for as
   // long as nothing that stands shows it to have been sent on or emptied.
   claim if next is none

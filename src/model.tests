@@ -144,7 +144,9 @@ fn life(scans: [Scan], label: Label) -> Life {
     if scan.event is :load(pair) and pair.item == label { inside = pair.container }
     container = inside else continue
     next = own.get(at + 1)
-    (points, departure) = leg(label, scan, container, life(scans, container).points, next)
+    outer = life(scans, container).points
+    (passed, ended) = trip(scan, container, outer, next?.time else all_time.to)
+    (points, departure) = leg(label, scan, container, outer, passed, ended, next)
     last = next.map(found => found.time - 1us) else all_time.to
     for point in points {
       if point.scan.time <= last {
@@ -152,7 +154,8 @@ fn life(scans: [Scan], label: Label) -> Life {
       }
     }
 
-    to = min(departure?.place.time else last, last)
+    var to = min(departure?.place.time else last, last)
+    if ended is some(end) { to = min(to, end.evidence.time - 1us) }
     whole.stays.push(Stay { container, leg: at, from: scan.time, to, departure })
     if departure is not none { inside = none }
   }
@@ -160,15 +163,8 @@ fn life(scans: [Scan], label: Label) -> Life {
   whole
 }
 
-// Returns what's assumed, and how the item left if it did.
-fn leg(
-  item: Label,
-  start: Scan,
-  container: Label,
-  outer: [Point],
-  next: Scan?,
-) -> (List<Point>, Departure?) {
-  until = next?.time else all_time.to
+// Returns the container's points that pass down, and how its trip ended if it did.
+fn trip(start: Scan, container: Label, outer: [Point], until: Moment) -> (List<Point>, Departure?) {
   during = outer.filter(point => start.time <= point.scan.time <= until)
   loading = outer.last_where(
     point => point.scan.time < start.time and "{point.scan.event}".starts_with("LOAD {container} ")
@@ -197,9 +193,21 @@ fn leg(
     }
   }
 
+  place = points.last_where(point => point.stands())?.scan else start
+  (points, ending.map(((reason, evidence)) => Departure { place, reason, evidence }))
+}
+
+// Holds the trip against the next scan. Returns what's assumed, and how the item left if it did.
+fn leg(
+  item: Label,
+  start: Scan,
+  container: Label,
+  outer: [Point],
+  take points: List<Point>,
+  ended: Departure?,
+  next: Scan?,
+) -> (List<Point>, Departure?) {
   route = [start] + points.filter(point => point.stands()).map(point => point.scan)
-  ended =
-    ending.map(((reason, evidence)) => Departure { place: route[route.size - 1], reason, evidence })
   found = next else return (points, ended)
   if "{found.event}" == "UNLOAD {item} {container}" {
     return (
@@ -208,7 +216,7 @@ fn leg(
     )
   }
 
-  arrival = outer.first_where(point => point.scan.time > until and point.stands())
+  arrival = outer.first_where(point => point.scan.time > found.time and point.stands())
   visit = route.find_last_where(scan => scan.depot == found.depot)
   agrees = match visit {
     some(at) => at == route.size - 1
