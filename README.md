@@ -40,7 +40,7 @@ A request is a line of words. The first is `LOGIN depot TOKEN` or `LOGIN tracer 
 | Query | Lines |
 |-|-|
 | `TRACE label [from to]` | Its movements in time order. Each is `time depot`, and then `seen SCAN`, `assumed SCAN`, `retracted SCAN by …` or `left CONTAINER REASON by …`. After `by` comes the scan that's the evidence. Of a run of assumed sightings at one depot, only the first is shown |
-| `WHERE label [time]` | Where it was last seen or assumed, and then `in CONTAINER` for each level. There are none if it hadn't been scanned by then |
+| `WHERE label [time]` | Where it was last seen or assumed, and then `in CONTAINER` for each level, once all the scans with that time are done. There are none if it hadn't been scanned by then |
 | `MISSING label` | One, `ITEM time depot left CONTAINER REASON by …`, for where it most likely left its last container. If it's still assumed inside one that went astray, ITEM is that one. There are none if it was never in a container |
 
 | REASON | Meaning |
@@ -80,7 +80,7 @@ The proofs cover calls that return, and take the store's word for what it does.
   - A scan that agrees retracts nothing. It leaves the item inside, unless it moves it or the container is a bag.
   - A scan that disagrees, at a depot that the container has moved on from, takes the item out at that depot. The movements that led to an earlier visit there are kept.
   - A scan at a depot that the container hadn't reached and isn't next seen at retracts the whole leg, and takes the item out where the leg began. An unloading from that container is the exception.
-- No sighting passes down from the refill of a sealed bag onward, or from after an opening or an EMPTY, and the item is then out. Loading a bag, or a sighting elsewhere that stands, always seals it.
+- No sighting passes down from the refill of a sealed bag onward, or from after an opening or an EMPTY, and the item is out from that very moment. Until then, or until the place where it left, it's inside. Loading a bag, or a sighting elsewhere that stands, always seals it.
 - If the item isn't scanned again, every sighting passes down until the trip ends. If it does end, the item left at the last place that stands, with the scan that ended it as the evidence.
 - A parcel that isn't scanned again stays in a bag that was last loaded at another depot, whatever is retracted, as long as the bag isn't emptied, loaded again or sighted elsewhere by a scan that stands.
 - The leg is the same if the container's sightings are only read to the trip's end, or to one that stands after the item's next scan. An item's last leg is the same up to any time, if they're read to one that stands after that time.

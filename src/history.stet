@@ -316,7 +316,8 @@ spec fn are_joined(label: Label, found: [Leg]) -> Bool {
 }
 
 spec fn is_inside(leg: Leg?, time: Moment, container: Label?) -> Bool {
-  has_left = leg?.exit is some(exit) and exit.place.time < time
+  has_left = (leg?.exit is some(exit) and exit.place.time < time)
+    or (leg?.trip_end is some(end) and end <= time)
   container == if has_left { none } else { leg?.container }
 }
 

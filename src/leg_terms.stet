@@ -263,6 +263,7 @@ spec fn ends_at(leg: Leg, container: Label, sightings: [Sighting], at: Int) -> B
   place = leg.assumed.last_where(each => each.retracted_by is none)?.scan else leg.start
   leg.assumed == passed.filter(each => each.scan.time > leg.start.time)
     and leg.exit == Exit { place, reason: :trip_ended(how), evidence }
+    and leg.trip_end == evidence.time
 }
 
 // Whether nothing is assumed from a refill onward, or from after an emptying or an opening.

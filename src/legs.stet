@@ -26,6 +26,7 @@ pub data Leg {
   container: Label? = none,      // What the item is in as the leg starts.
   assumed: List<Sighting> = [],  // The container's sightings that pass down to the item.
   exit: Exit? = none,
+  trip_end: Moment? = none,  // When the container went on without it, whatever the exit says.
 }
 
 // The scan that places the item at a time within the leg, if that isn't the leg's own start.
@@ -43,7 +44,10 @@ pub fn Leg.assumed_at(self, time: Moment) -> Scan? {
 
 // What the item is directly inside at a time within the leg.
 pub fn Leg.container_at(self, time: Moment) -> Label? {
-  if @exit is some(exit) and time > exit.place.time { none } else { @container }
+  // The item was still inside at the exit's place, unless the trip ended at that same moment.
+  has_left =
+    (@exit is some(exit) and time > exit.place.time) or (@trip_end is some(end) and time >= end)
+  if has_left { none } else { @container }
 }
 
 // Works out one leg of an item that starts it inside `container`. `sightings` are the container's,
@@ -195,6 +199,21 @@ pub fn follow(
 
   end = leg_size(sightings, next)
   var leg = carry(start, container, last_move, sightings[..end])
+  prove every at in 0..end {
+    trip_lasts(start, container, last_move, sightings[..end], at + 1)
+      == trip_lasts(start, container, last_move, sightings, at + 1)
+  } by {
+    prefix_lasts_alike(start, container, last_move, sightings, end, at + 1)
+  }
+
+  prove every at, each in sightings {
+    at >= end
+      or trip_lasts(start, container, last_move, sightings, at + 1)
+      or (leg.trip_end is some(time) and time <= each.scan.time)
+  }
+
+  prove leg.trip_end is not some(time)
+    or not lasts_through(start, container, last_move, sightings, time)
   if next is some(found) {
     // These restate the claims' terms, which are about `sightings`, in terms of what was carried.
     spec lasts = lasts_until(start, container, last_move, sightings, found)
@@ -242,7 +261,9 @@ fn carry(start: Scan, container: Label, last_move: Scan?, sightings: [Sighting])
   claim passes_down(start, container, last_move, sightings, result.assumed)
   claim stops_in_time(start, container, last_move, sightings, result.assumed)
   claim if trip_lasts(start, container, last_move, sightings, sightings.size) {
-    result.exit is none and result.assumed == sightings.filter(each => each.scan.time > start.time)
+    result.exit is none
+      and result.trip_end is none
+      and result.assumed == sightings.filter(each => each.scan.time > start.time)
   }
 
   claim every at in 0..sightings.size {
@@ -251,6 +272,14 @@ fn carry(start: Scan, container: Label, last_move: Scan?, sightings: [Sighting])
       ends_at(result, container, sightings, at)
     }
   }
+
+  claim every at, each in sightings {
+    trip_lasts(start, container, last_move, sightings, at + 1)
+      or (result.trip_end is some(end) and end <= each.scan.time)
+  }
+
+  claim result.trip_end is not some(end)
+    or not lasts_through(start, container, last_move, sightings, end)
 
   var leg = Leg { start, container }, trip = Trip(start, container, last_move)
   for done, sighting in sightings {
@@ -270,6 +299,7 @@ fn carry(start: Scan, container: Label, last_move: Scan?, sightings: [Sighting])
 
     if ending is some(how) {
       leg.exit = Exit { place: leg.last_place(), reason: :trip_ended(how), evidence: sighting.scan }
+      leg.trip_end = sighting.scan.time
       break
     }
   }
@@ -293,7 +323,7 @@ fn Leg.end_with(edit self, found: Scan, item: Label, container: Label, later: [S
     and nothing_stands_after_exit(self)
   proved require @start.time <= found.time
     and every each in @assumed { @start.time < each.scan.time <= found.time }
-  claim @start == old @start and @container == old @container
+  claim @start == old @start and @container == old @container and @trip_end == old @trip_end
   claim keeps_to_its_time(self, found) and nothing_stands_after_exit(self)
   claim if is_move(found, item) or old @exit is not none { @exit is not none }
   claim if not unpacks(found, container) and visits(self, found.depot) {

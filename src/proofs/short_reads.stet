@@ -81,6 +81,7 @@ spec fn agree_until(short: Leg, whole: Leg, time: Moment) -> Bool {
     and (every each in whole.assumed[short.assumed.size..] { each.scan.time > time })
     and (short.exit == whole.exit
       or (short.exit is none and whole.exit is some(exit) and exit.place.time > time))
+    and short.container_at(time) == whole.container_at(time)
 }
 
 proof fn filters_a_prefix(sightings: [Sighting], count: Int, longer: Int, after: Moment) {
