@@ -164,6 +164,14 @@ test "a direct scan outranks a sighting of the truck at the same moment" {
   expect ask(state, "TRACE cage:C 12:00 23:00") == "OK 1\n12:00 LHR seen SEEN cage:C"
 }
 
+test "a direct scan outranks the end of the bag's trip elsewhere at the same moment" {
+  event = each("EMPTY bag:B", "UNLOAD parcel:Q bag:B")
+  state = scanned("{packed}\n13:00 BHX {event}\n13:00 MAN SEEN parcel:P")
+  expect ask(state, "MISSING parcel:P")
+    == "OK 1\nparcel:P 10:00 LHR left bag:B found_elsewhere by 13:00 MAN SEEN parcel:P"
+  expect ask(state, "TRACE parcel:P 13:00 13:00") == "OK 1\n13:00 MAN seen SEEN parcel:P"
+}
+
 // ## Reuse
 
 const bag_moves_on = "15:00 BHX LOAD bag:B truck:U\n17:00 GLA SEEN truck:U"
