@@ -70,6 +70,12 @@ pub fn follow(
     start.time < each.scan.time and (next is not some(found) or each.scan.time < found.time)
   }
 
+  // Nor is the item said to have left at one depot just as it was scanned at another. An unloading
+  // is reported as itself, and the leg's start is a direct scan too.
+  claim if next is some(found) and result.exit is some(exit) and exit.place.time == found.time {
+    exit.place.depot == found.depot or exit.place == start or exit.reason is :unloaded
+  }
+
   // **One container.** Going into a container, or coming out of one, takes the item out of this
   // one.
   claim if next is some(found) and is_move(found, item) { result.exit is not none }

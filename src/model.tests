@@ -220,7 +220,8 @@ fn leg(
   visit = route.find_last_where(scan => scan.depot == found.depot)
   agrees = match visit {
     some(at) => at == route.size - 1
-    none => ended is not none or arrival?.scan.depot == found.depot
+    none if ended is some(departure) => departure.place.time < found.time
+    none => arrival?.scan.depot == found.depot
   }
 
   if not agrees {
