@@ -58,7 +58,7 @@ Each scan is a direct scan of every label that it names. From a LOAD on, the ite
 
 - **The container's trip ends.** A cage's or a truck's only ends with an EMPTY. A bag's also ends when a parcel goes in or comes out after it was sealed, which is when it was loaded into something or sighted at another depot (for a retracted sighting, see below). So topping up a sealed bag counts as reuse. The item most likely left at the last place that it was assumed. A refill's depot isn't passed on.
 - **The item is loaded or unloaded,** or it's in a bag and is scanned at all.
-- **A direct scan of the item disagrees.** It agrees if it unloads the item from that container, or is at the depot where the item was last assumed. Otherwise, if the item had been at that depot since its last direct scan, it stayed behind on the last visit, and the later movements are retracted. If it hadn't, they're all retracted, unless the container's next sighting is at that depot too or its trip had already ended.
+- **A direct scan of the item disagrees.** It agrees if it unloads the item from that container, or is at the depot where the item was last assumed. Otherwise, if the item had been at that depot since its last direct scan, it stayed behind on the last visit, and the later movements are retracted. If it hadn't, they're all retracted, unless the container's next sighting is at that depot too. If the trip had already ended, they all stand, unless the last of them is at the very moment of the scan.
 
 Whether a **retracted** sighting seals a bag for a parcel depends on where the bag was last loaded into its container, before the parcel went in:
 
@@ -73,7 +73,7 @@ A bag that's tipped out with no scan and sent back empty looks like one that's s
 The proofs cover calls that return, and take the store's word for what it does.
 
 **A leg** is the stretch from one direct scan of an item in a container to its next. Given that container's sightings and its last loading:
-- Nothing is assumed at or beyond the moment of either direct scan. Each assumption is one of the container's sightings. One that was retracted for the container stays retracted, and any other can only be retracted by the item's next scan.
+- Nothing is assumed at or beyond the moment of either direct scan, and the item isn't inferred to have left at one depot just as it was scanned at another. Each assumption is one of the container's sightings. One that was retracted for the container stays retracted, and any other can only be retracted by the item's next scan.
 - Loading or unloading the item takes it out of the container that it was in. However it leaves, that's no earlier than the leg's start and no later than its next scan, and no later movement stands.
 - If the item turns up at a depot on its assumed route, other than in an unloading from that container, a movement only stands if the container was at that depot then or afterward.
 - If the trip hasn't ended by the item's next scan:

@@ -44,6 +44,14 @@ spec fn leaves_in_time(leg: Leg, next: Scan?) -> Bool {
       and (next is not some(found) or exit.place.time <= found.time))
 }
 
+spec fn exit_yields_to(leg: Leg, found: Scan) -> Bool {
+  leg.exit is not some(exit)
+    or exit.place.time != found.time
+    or exit.place.depot == found.depot
+    or exit.place == leg.start
+    or exit.reason is :unloaded
+}
+
 spec fn nothing_stands_after(assumed: [Sighting], time: Moment) -> Bool {
   every each in assumed { each.retracted_by is not none or each.scan.time <= time }
 }

@@ -72,9 +72,7 @@ pub fn follow(
 
   // Nor is the item said to have left at one depot just as it was scanned at another. An unloading
   // is reported as itself, and the leg's start is a direct scan too.
-  claim if next is some(found) and result.exit is some(exit) and exit.place.time == found.time {
-    exit.place.depot == found.depot or exit.place == start or exit.reason is :unloaded
-  }
+  claim next is not some(found) or exit_yields_to(result, found)
 
   // **One container.** Going into a container, or coming out of one, takes the item out of this
   // one.
@@ -262,6 +260,7 @@ fn carry(start: Scan, container: Label, last_move: Scan?, sightings: [Sighting])
   claim every each in result.assumed { sightings.has(each) }
   claim is_in_order(result.assumed)
   claim result.exit is not some(exit) or is_place_of(result, exit.place)
+  claim result.exit is not some(exit) or exit.place.depot == last_depot(start, result.assumed)
   claim nothing_stands_after_exit(result)
   claim (result.exit is none) == trip_lasts(start, container, last_move, sightings, sightings.size)
   claim passes_down(start, container, last_move, sightings, result.assumed)
@@ -331,6 +330,10 @@ fn Leg.end_with(edit self, found: Scan, item: Label, container: Label, later: [S
     and every each in @assumed { @start.time < each.scan.time <= found.time }
   claim @start == old @start and @container == old @container and @trip_end == old @trip_end
   claim keeps_to_its_time(self, found) and nothing_stands_after_exit(self)
+  claim if (old @exit) is not some(exit) or exit.place.depot == last_depot(@start, old @assumed) {
+    exit_yields_to(self, found)
+  }
+
   claim if is_move(found, item) or old @exit is not none { @exit is not none }
   claim if not unpacks(found, container) and visits(self, found.depot) {
     all_lead_to(@assumed, old @assumed, found)
@@ -406,8 +409,10 @@ fn Leg.first_contradicted(self, found: Scan, later: [Sighting]) -> Size? {
   if visit is some(at) { return at + 1 }
   if @start.depot == found.depot { return 0 }
 
-  // After the container's trip had ended, the item was free to go anywhere.
-  if @exit is not none { return none }
+  // Once the container's trip had ended, the item was free to go anywhere, but not in no time.
+  if @exit is some(exit) {
+    return if exit.place.time < found.time { none } else { 0 }
+  }
 
   // Contents are often scanned at a new depot just before their container is. Failing that, nothing
   // shows that the item ever travelled with it.
