@@ -1,6 +1,7 @@
 #!/usr/bin/env python3
-"""Runs the built server on real sockets: a backlog from several depots at once, a kill, the largest
-trace that's allowed, and a clean stop. The test runner sets PROGRAM and PORT."""
+"""Runs the built server on real sockets: a backlog from several depots at once, a kill, a stopped
+clock, the largest trace that's allowed, and a clean stop.
+The test runner sets PROGRAM and PORT."""
 import os
 import random
 import socket
@@ -99,6 +100,20 @@ def check_linehaul():
     assert tracer.ask("MISSING parcel:0-3-0") == [f"parcel:0-3-0 {opening}"]
 
 
+def check_stopped_clock():
+    """A depot whose clock has stopped fills a cage on a truck, and the truck too."""
+    scans = [f"LOAD {stamp(0)} cage:Stopped truck:Stopped"]
+    for n in range(50_000):
+        scans.append(f"LOAD {stamp(9)} parcel:caged-{n} cage:Stopped")
+        scans.append(f"LOAD {stamp(9)} parcel:loose-{n} truck:Stopped")
+    report({"LHR": scans})
+    tracer = Client("tracer", "ann")
+    began = time.time()
+    assert len(tracer.ask("TRACE cage:Stopped")) == 50_001
+    took = time.time() - began
+    assert took < 5, f"a trace of scans that share a moment took {took:.1f} s"
+
+
 def check_largest_trace():
     sightings = [f"SEEN {stamp(n)} truck:Old" for n in range(MAX_READS + 1)]
     report({"BHX": sightings[:-1]})
@@ -122,6 +137,7 @@ try:
     server.wait()
     server = start_server()
     check_linehaul()
+    check_stopped_clock()
     check_largest_trace()
 
     server.terminate()
