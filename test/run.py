@@ -2,6 +2,7 @@
 """Runs the built server on real sockets: a backlog from several depots at once, a kill, a stopped
 clock, the largest trace that's allowed, and a clean stop.
 The test runner sets PROGRAM and PORT."""
+import itertools
 import os
 import random
 import socket
@@ -53,6 +54,13 @@ class Client:
         self.send([query])
         status, detail = self.read().split()
         return [self.read() for _ in range(int(detail))] if status == "OK" else detail
+
+    def ask_briskly(self, query):
+        """For a query that should take some tenths of a second."""
+        began = time.time()
+        reply = self.ask(query)
+        assert (took := time.time() - began) < 5, f"{query} took {took:.1f} s"
+        return reply
 
 
 def report(backlogs):
@@ -107,11 +115,23 @@ def check_stopped_clock():
         scans.append(f"LOAD {stamp(9)} parcel:caged-{n} cage:Stopped")
         scans.append(f"LOAD {stamp(9)} parcel:loose-{n} truck:Stopped")
     report({"LHR": scans})
+    assert len(Client("tracer", "ann").ask_briskly("TRACE cage:Stopped")) == 50_001
+
+
+def check_crowded_nests():
+    """Crowds each level of each nest with scans, at one moment or at several, and asks everything."""
+    nests = [["bag", "cage"], ["bag", "truck"], ["cage", "truck"], ["bag", "cage", "truck"]]
     tracer = Client("tracer", "ann")
-    began = time.time()
-    assert len(tracer.ask("TRACE cage:Stopped")) == 50_001
-    took = time.time() - began
-    assert took < 5, f"a trace of scans that share a moment took {took:.1f} s"
+    for case, (kinds, moments) in enumerate(itertools.product(nests, [1, 2])):
+        nest = [f"parcel:Nest{case}"] + [f"{kind}:Nest{case}" for kind in kinds]
+        scans = [f"LOAD {stamp(9)} {nest[0]} {nest[1]}"]
+        scans += [f"LOAD {stamp(0)} {inner} {outer}" for inner, outer in zip(nest[1:], nest[2:])]
+        for n, label in itertools.product(range(16_000), nest[1:]):
+            verb = "UNLOAD" if n % 3 == 0 else "LOAD"
+            scans.append(f"{verb} {stamp(9 + n % moments)} parcel:{case}-{n} {label}")
+        report({"LHR": scans})
+        for verb, label in itertools.product(["TRACE", "WHERE", "MISSING"], nest):
+            assert isinstance(tracer.ask_briskly(f"{verb} {label}"), list), f"{verb} {label}"
 
 
 def check_largest_trace():
@@ -137,6 +157,7 @@ try:
     server.wait()
     server = start_server()
     check_linehaul()
+    check_crowded_nests()
     check_stopped_clock()
     check_largest_trace()
 
