@@ -249,7 +249,13 @@ fn Reader.ride(edit self, item: Label, container: Label, scans: [Scan], to: Mome
       sightings = @history(container, span).sightings()
     }
 
-    first = sightings.partition_point(each => each.scan.time < start.time)
+    // The leg before has been through those at the time of `start`, and there may be thousands.
+    first = sightings.partition_point(each => if at == 0 {
+      each.scan.time < start.time
+    } else {
+      each.scan.time <= start.time
+    })
+
     ride.push(legs.follow(item, start, container, last_move, sightings[first..], next))
     if ride[at].exit is not none { break }
   }

@@ -52,7 +52,8 @@ pub fn Leg.container_at(self, time: Moment) -> Label? {
 
 // Works out one leg of an item that starts it inside `container`. `sightings` are the container's,
 // in order, from the time of `start` on, and `last_move` is its last load or unload before then.
-// `next` is the item's next direct scan.
+// Those at that very time only matter in a bag, which they may seal. `next` is the item's next
+// direct scan.
 pub fn follow(
   item: Label,
   start: Scan,

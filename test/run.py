@@ -126,7 +126,8 @@ def check_crowded_nests():
         nest = [f"parcel:Nest{case}"] + [f"{kind}:Nest{case}" for kind in kinds]
         scans = [f"LOAD {stamp(9)} {nest[0]} {nest[1]}"]
         scans += [f"LOAD {stamp(0)} {inner} {outer}" for inner, outer in zip(nest[1:], nest[2:])]
-        for n, label in itertools.product(range(16_000), nest[1:]):
+        crowd = 24_000 if len(kinds) == 2 else 10_000  # Many more would be over MAX_READS.
+        for n, label in itertools.product(range(crowd), nest[1:]):
             verb = "UNLOAD" if n % 3 == 0 else "LOAD"
             scans.append(f"{verb} {stamp(9 + n % moments)} parcel:{case}-{n} {label}")
         report({"LHR": scans})
