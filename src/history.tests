@@ -1,4 +1,5 @@
 import ./helpers { record, scanned }
+import ./losses
 
 const parcel = Label { kind: :parcel, name: "P" }
 
@@ -37,4 +38,21 @@ test "the early days of a parcel that never came off its truck can still be read
   var reader = Reader(state, limit: 40)
   time = state.last_scan(parcel, before: all_time.to)?.time else panic("it was scanned")
   expect reader.leg_at(parcel, time + 1h)?.assumed_at(time + 1h)?.depot == "MAN"
+}
+
+test "a parcel's stay in a cage takes a few reads, however long ago that came off a truck unscanned" {
+  ending = each("00:20 BHX EMPTY truck:T", "00:20 MAN SEEN truck:T")
+  var state = scanned("00:10 LHR LOAD cage:C truck:T\n{ending}")
+  record_all_day(edit state, "BHX SEEN cage:C", except_hour: 0)
+  record(edit state, "20:10 BHX LOAD parcel:P cage:C\n20:50 BHX UNLOAD parcel:P cage:C")
+  var reader = Reader(state, limit: 40)
+  expect reader.history(parcel, all_time).legs.size == 2
+}
+
+test "finding where a bag went missing takes a few reads, however long its ride before was" {
+  var state = scanned("00:10 LHR LOAD bag:B truck:T\n20:10 MAN LOAD bag:B truck:U")
+  record_all_day(edit state, "MAN SEEN truck:T", except_hour: 0)
+  var reader = Reader(state, limit: 20)
+  loss = losses.most_likely(edit reader, Label { kind: :bag, name: "B" })
+  expect loss?.container.name == "U"
 }
