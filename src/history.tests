@@ -56,3 +56,35 @@ test "finding where a bag went missing takes a few reads, however long its ride 
   loss = losses.most_likely(edit reader, Label { kind: :bag, name: "B" })
   expect loss?.container.name == "U"
 }
+
+type ScanCount = Int where 0 <= it <= 20
+
+// The parcel goes in at each even minute, and comes out at each odd one.
+fn record_visits(edit state: State, container: Str, from_minute: Int, to_minute: Int) {
+  for minute in from_minute..to_minute {
+    verb = if minute % 2 == 0 { "LOAD" } else { "UNLOAD" }
+    time = "{(minute / 60).zero_pad(2)}:{(minute % 60).zero_pad(2)}"
+    record(edit state, "{time} LHR {verb} parcel:P {container}")
+  }
+}
+
+test "however a container's ride goes, reads only grow with the scans that matter" (
+  scans_on_ride: ScanCount,
+) {
+  (inner, outer) = each(("bag:B", "cage:C"), ("bag:B", "truck:T"), ("cage:C", "truck:T"))
+  ending = each("LHR UNLOAD {inner} {outer}", "LHR EMPTY {outer}", "MAN SEEN {outer}", "")
+  var state = scanned("00:00 LHR LOAD {inner} {outer}")
+  record_visits(edit state, inner, 2, 2 + scans_on_ride)
+  if ending != "" { record(edit state, "00:30 {ending}") }
+  record_visits(edit state, inner, 60, 460)
+  scan_count = scans_on_ride + 400
+
+  var reader = Reader(state, limit: 10 * scan_count)
+  legs = reader.history(parcel, all_time).legs
+  expect legs.size == scan_count
+
+  // Once the ride is over, the scans between it and the time that's asked about don't matter.
+  reader = Reader(state, limit: 20 * (2 + if ending == "" { scan_count } else { scans_on_ride }))
+  containers = reader.containers_at(parcel, legs[legs.size - 2].start.time)
+  expect containers.map(each => "{each}") == if ending == "" { [inner, outer] } else { [inner] }
+}
