@@ -85,7 +85,7 @@ The proofs cover calls that return, and take the store's word for what it does.
 - A parcel that isn't scanned again stays in a bag that was last loaded at another depot, whatever is retracted, as long as the bag isn't emptied, loaded again or sighted elsewhere by a scan that stands.
 - The leg is the same if the container's sightings are only read to the trip's end, or to one that stands after the item's next scan. An item's last leg is the same up to any time, if they're read to one that stands after that time.
 
-**Joining the legs.** Given the scans of a label that were read from the store:
+**Joining the legs.** Given the scans of a label that were read from the store, and whether it was still in its container at the first of them:
 - Each one, up to the end of the time asked about, starts a leg. The legs are in time order and don't overlap.
 - The label is only ever in the container that its latest move loaded it into. It stays there from leg to leg until it's found to have left, and nothing is assumed while it's in none.
 - A container's legs are turned into sightings for its contents with nothing added, lost or revived.
@@ -97,10 +97,10 @@ The proofs cover calls that return, and take the store's word for what it does.
 - A scan that's `recorded` is saved under each label that it names, and a `duplicate` changes nothing. A saved scan is never changed or removed, which is also checked on every write.
 
 ## What's only checked or tested
-That the store gives a label's scans in time order is checked as they're read.
+That the store gives a label's scans in time order is checked as they're read, and so is that a label which comes to the first of them in a container isn't moved by that one.
 
 The rest is only tested:
-- **Reading enough.** That a query reads the right scans and the last loading from the store, and hands each leg enough of the right container's sightings. So that a whole answer from a short read equals one from a full read is tested, though the step for one leg is proved.
+- **Reading enough.** That a query reads the right scans and the last loading from the store, finds whether an earlier ride is still going on, and hands each leg enough of the right container's sightings. So that a whole answer from a short read equals one from a full read is tested, though the step for one leg is proved.
 - **Some rules of inference.** The order of scans with the same time, what else a scan retracts after the trip has ended, and MISSING's choice of item and its guess.
 - **Arrival.** That its order makes no difference, and that two different scans are never taken for duplicates.
 - **The edges.** Parsing, sign-in, the wording of replies, the limits, and that acknowledged scans survive a crash or a power failure.

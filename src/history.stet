@@ -11,8 +11,8 @@ const max_reads = 500_000
 
 // The legs that cover a span, and the direct scan that ends the last of them. If there's no such
 // scan, the last leg is only followed to its first standing sighting after the span, or a little
-// further.
-pub data History { legs: List<Leg>, next: Scan? }
+// further. `carrier` is what the label was still in when it came to the first leg.
+pub data History { carrier: Label?, legs: List<Leg>, next: Scan? }
 
 // The direct scan that ends a leg.
 spec fn History.end_of(self, at: Int) -> Scan? { @legs.get(at + 1)?.start else @next }
@@ -41,8 +41,15 @@ fn History.sightings(take self) -> List<Sighting> {
   sightings
 }
 
+// Whether a label was still in its container when it came to its first scan at `time`.
+data Progress { time: Moment, is_inside: Bool }
+
 // Reads the saved scans for one query.
-pub type Reader { pub readonly state: read State, reads_left: Size }
+pub type Reader {
+  pub readonly state: read State,
+  reads_left: Size,
+  progress: Map<Label, Progress> = Map(),  // How far each label's ride was last followed.
+}
 
 pub fn Reader.new(state: State, limit: Size = max_reads) -> Reader {
   Reader { state, reads_left: limit }
@@ -55,13 +62,14 @@ fn Reader.count_read(edit self) {
 
 pub fn Reader.history(edit self, label: Label, span: Span) -> History fails Refusal {
   claim if succeeds { result.is_in_order() and result.stops_at(span.to) }
-  claim if succeeds { are_joined(label, result.legs) }
+  claim if succeeds { are_joined(label, result.carrier, result.legs) }
 
   // The legs are those of the scans that were read for this label and this span.
   claim if succeeds {
-    any Reader.direct_scans(_, asked, within) returned scans {
+    any Reader.direct_scans(_, asked, within, enough) returned scans {
       asked == label
-        and within == span
+        and within.to == span.to
+        and enough is none
         and are_legs_of(result.legs, scans)
         and result.next == scans.get(result.legs.size)
     }
@@ -70,7 +78,17 @@ pub fn Reader.history(edit self, label: Label, span: Span) -> History fails Refu
   // **One container.** It's only ever inside what its latest move loaded it into.
   claim if succeeds {
     every at, leg in result.legs {
-      leg.container is not some(outer) or was_last_loaded_into(label, outer, result.legs[..at + 1])
+      leg.container is not some(outer)
+        or was_last_loaded_into(label, outer, result.carrier, result.legs[..at + 1])
+    }
+  }
+
+  claim if succeeds and result.carrier is some(outer) {
+    any State.last_move(_, asked, until) returned move {
+      asked == label
+        and until == span.from
+        and move is some(loading)
+        and loads(loading, label) == outer
     }
   }
 
@@ -80,22 +98,59 @@ pub fn Reader.history(edit self, label: Label, span: Span) -> History fails Refu
     }
   }
 
-  scans = @direct_scans(label, span)
-  joined = @join(label, scans, span.to)
+  from = @state.last_scan(label, before: span.from)?.time else span.from
+  var carrier: Label? = none
+  if @state.last_move(label, before: span.from) is some(move)
+      and move.event.container_for(label) is some(container)
+      and move.time < from
+      and @stays_inside(label, container, Span { from: move.time, to: from }) {
+    carrier = container
+  }
+
+  scans = @direct_scans(label, Span { from, to: span.to }, enough: none)
+  joined = @join(label, carrier, scans, span.to)
   prove every at, leg in joined.legs {
-    leg.container is not some(outer) or was_last_loaded_into(label, outer, joined.legs[..at + 1])
+    leg.container is not some(outer)
+      or was_last_loaded_into(label, outer, carrier, joined.legs[..at + 1])
   } by {
-    follows_its_loading(label, joined.legs, at)
+    follows_its_loading(label, carrier, joined.legs, at)
   }
 
   joined
 }
 
-// Makes a leg of each of the label's scans until `to`.
-fn Reader.join(edit self, label: Label, scans: [Scan], to: Moment) -> History fails Refusal {
-  proved require is_sorted(scans)
+// Whether the label's ride lasts from its loading, which begins the span, to its scan that ends it.
+// The ride may have ended years before that, so this goes in pieces, and stops once it's out.
+fn Reader.stays_inside(edit self, label: Label, container: Label, span: Span) -> Bool
+    fails Refusal {
+  proved require label.fits_in(container)
+
+  var progress = Progress { time: span.from, is_inside: true }, piece_size = 4
+  if @progress.get(label) is some(known) and span.from < known.time <= span.to { progress = known }
+  while progress.is_inside and progress.time < span.to {
+    rest = Span { from: progress.time, to: span.to - 1us }
+    scans = @direct_scans(label, rest, enough: piece_size)
+    time = scans[scans.size - 1].time
+    carrier = if progress.time > span.from { container } else { none }
+    piece = @join(label, carrier, scans, to: time - 1us)
+    last = piece.legs[piece.legs.size - 1]
+    progress = Progress { time, is_inside: last.container is not none and last.exit is none }
+    piece_size *= 8
+  }
+
+  @progress[label] = progress
+  progress.is_inside
+}
+
+// Makes a leg of each of the label's scans until `to`. It comes to the first of them in `carrier`.
+fn Reader.join(edit self, label: Label, carrier: Label?, scans: [Scan], to: Moment) -> History
+    fails Refusal {
+  proved require is_sorted(scans) and (carrier is not some(outer) or label.fits_in(outer))
+  require carrier is none or not scans[0].event.moves(label)
   claim if succeeds { result.is_in_order() and result.stops_at(to) }
-  claim if succeeds { are_joined(label, result.legs) }
+  claim if succeeds {
+    result.carrier == carrier and are_joined(label, carrier, result.legs)
+  }
 
   // **Direct scans outrank.** None is left out, whatever was assumed.
   claim if succeeds {
@@ -108,14 +163,15 @@ fn Reader.join(edit self, label: Label, scans: [Scan], to: Moment) -> History fa
     invariant found.size <= leg_count and are_legs_of(found, scans)
 
     // A ride is only left at an exit, so the next leg needs a LOAD to be in a container.
-    invariant are_joined(label, found)
+    invariant are_joined(label, carrier, found)
     invariant found.size == leg_count
       or found.last() is not some(last)
       or last.container is none
       or last.exit is not none
 
     rest = scans[found.size..]
-    if rest[0].event.container_for(label) is some(container) {
+    kept = if found.is_empty() { carrier } else { none }
+    if (rest[0].event.container_for(label) else kept) is some(container) {
       // allow(may-not-terminate): each call is for a larger kind of label, and there are four kinds.
       found.append(@ride(label, container, rest, to))
     } else {
@@ -123,7 +179,7 @@ fn Reader.join(edit self, label: Label, scans: [Scan], to: Moment) -> History fa
     }
   }
 
-  History { legs: found, next: scans.get(leg_count) }
+  History { carrier, legs: found, next: scans.get(leg_count) }
 }
 
 // Returns none if the label hadn't been scanned by then.
@@ -186,37 +242,34 @@ pub fn Reader.containers_at(edit self, label: Label, time: Moment) -> List<Label
   containers
 }
 
-// The scans in the span, the first one after it, and enough before it to know what the label was
-// in.
-fn Reader.direct_scans(edit self, label: Label, span: Span) -> List<Scan> {
+// The scans in the span, and the first one after it. Once there are `enough`, the first scan of a
+// later moment is the last.
+fn Reader.direct_scans(edit self, label: Label, span: Span, enough: Int?) -> List<Scan> {
   claim if succeeds { is_sorted(result) }
 
-  from = match @state.last_move(label, before: span.from) {
-    some(Scan { event: :load(_), time, .. }) => time
-    else => @state.last_scan(label, before: span.from)?.time else span.from
-  }
-
   var scans = List<Scan>()
-  for row in @state.scans_from(label, from) {
+  for row in @state.scans_from(label, span.from) {
     @count_read()
     scan = row.value()
-    if scans.last() is some(last) and last.time > scan.time { panic("the store is out of order") }
+    previous = scans.last()?.time else scan.time
+    if previous > scan.time { panic("the store is out of order") }
+    has_enough = enough is some(count) and scans.size >= count and previous < scan.time
     scans.push(scan)
-    if scan.time > span.to { break }
+    if scan.time > span.to or has_enough { break }
   }
 
   scans
 }
 
-// The item's legs from its loading, which is `scans[0]`, until it leaves the container or `to`
-// passes.
+// The item's legs from `scans[0]`, which loads it or finds it still inside, until it leaves the
+// container or `to` passes.
 fn Reader.ride(edit self, item: Label, container: Label, scans: [Scan], to: Moment) -> List<Leg>
     fails Refusal {
   proved require is_sorted(scans)
-    and scans.first() is some(loading)
-    and loading.time <= to
-    and loads(loading, item) == container
-  claim if succeeds { are_legs_of(result, scans) and are_joined(item, result) }
+    and scans.first() is some(start)
+    and start.time <= to
+    and (loads(start, item) == container or not legs.is_move(start, item))
+  claim if succeeds { are_legs_of(result, scans) and is_one_ride(item, result) }
   claim if succeeds {
     result.last() is some(last)
       and (last.exit is not none or scans.get(result.size) is not some(next) or next.time > to)
@@ -236,7 +289,7 @@ fn Reader.ride(edit self, item: Label, container: Label, scans: [Scan], to: Mome
   var ride = List<Leg>(), sightings = List<Sighting>(), read_until = all_time.from
   for at, start in scans {
     invariant ride.size == at and are_legs_of(ride, scans) and legs.is_in_order(sightings)
-    invariant are_joined(item, ride)
+    invariant is_one_ride(item, ride)
     invariant ride.last() is not some(last)
       or (last.exit is none and (at == scans.size or not legs.is_move(scans[at], item)))
 
@@ -312,12 +365,26 @@ spec fn loads(scan: Scan, label: Label) -> Label? {
 
 // Whether only a LOAD puts the label in a container, it stays there from leg to leg until an exit,
 // every move has an exit, and nothing is assumed while it's in no container.
-spec fn are_joined(label: Label, found: [Leg]) -> Bool {
+spec fn are_joined(label: Label, carrier: Label?, found: [Leg]) -> Bool {
   every at, leg in found {
-    kept = if at > 0 and found[at - 1].exit is none { found[at - 1].container } else { none }
+    kept = if at == 0 {
+      carrier
+    } else if found[at - 1].exit is none {
+      found[at - 1].container
+    } else {
+      none
+    }
+
     leg.container == (loads(leg.start, label) else kept)
       and (kept is none or not legs.is_move(leg.start, label))
       and (leg.container is not none or (leg.assumed.size == 0 and leg.exit is none))
+  }
+}
+
+// Whether each leg but the first follows one with no exit, and doesn't start with a move.
+spec fn is_one_ride(item: Label, found: [Leg]) -> Bool {
+  every at in 1..found.size {
+    found[at - 1].exit is none and not legs.is_move(found[at].start, item)
   }
 }
 
@@ -327,15 +394,22 @@ spec fn is_inside(leg: Leg?, time: Moment, container: Label?) -> Bool {
   container == if has_left { none } else { leg?.container }
 }
 
-spec fn was_last_loaded_into(label: Label, container: Label, found: [Leg]) -> Bool {
-  found.last_where(leg => legs.is_move(leg.start, label)) is some(move)
-    and loads(move.start, label) == container
+spec fn was_last_loaded_into(
+  label: Label,
+  container: Label,
+  carrier: Label?,
+  found: [Leg],
+) -> Bool {
+  container == match found.last_where(leg => legs.is_move(leg.start, label)) {
+    some(move) => loads(move.start, label)
+    none => carrier
+  }
 }
 
-proof fn follows_its_loading(label: Label, found: [Leg], at: Int) {
-  require are_joined(label, found), 0 <= at < found.size
+proof fn follows_its_loading(label: Label, carrier: Label?, found: [Leg], at: Int) {
+  require are_joined(label, carrier, found), 0 <= at < found.size
   claim found[at].container is not some(outer)
-    or was_last_loaded_into(label, outer, found[..at + 1])
+    or was_last_loaded_into(label, outer, carrier, found[..at + 1])
 
-  if at > 0 { follows_its_loading(label, found, at - 1) }
+  if at > 0 { follows_its_loading(label, carrier, found, at - 1) }
 }

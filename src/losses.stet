@@ -15,7 +15,8 @@ pub fn most_likely(edit reader: Reader, item: Label) -> Loss? fails Refusal {
     return Loss { item, container: pair.container, exit }
   }
 
-  since_loading = reader.history(item, Span { from: move.time, to: all_time.to })
+  // A span that had the loading itself would take in the leg that led up to it.
+  since_loading = reader.history(item, Span { from: move.time + 1us, to: all_time.to })
   leg = since_loading.legs.last_where(each => each.container is not none)
     else panic("it was loaded")
   container = leg.container else panic("that's how the leg was chosen")

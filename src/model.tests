@@ -395,6 +395,18 @@ test "a ride of many legs agrees with the model" (seed: u64) {
   check_against_model(scans, edit rng)
 }
 
+test "what a reader has already followed changes none of its answers" (seed: u64, is_ride: Bool) {
+  var rng = random.new(seed)
+  state =
+    state_of(if is_ride { random_scans_of_one_ride(edit rng) } else { random_scans(edit rng) })
+  var used = Reader(state)
+  for _ in 0..60 {
+    (label, time) = (labels[rng.below(labels.size)], minute(rng.below(minutes)))
+    var fresh = Reader(state)
+    expect used.leg_at(label, time) == fresh.leg_at(label, time)
+  }
+}
+
 test "no answer depends on the order of arrival, or on repeats" (seed: u64, has_ties: Bool) {
   var rng = random.new(seed)
   scans = if has_ties { random_tied_scans(edit rng) } else { random_scans(edit rng) }
