@@ -93,7 +93,7 @@ The proofs cover calls that return, and take the store's word for what it does.
 
 **Saving.**
 - A line only becomes a scan for a depot, under the name that it signed in with. A depot's scan that parses is only turned down before saving if it's over an hour ahead.
-- The replies to a batch are only made once its scans have gone to the store, and the store's change has succeeded.
+- The replies to a batch are only made once a change to the store has recorded its scans, and has succeeded.
 - A scan that's `recorded` is saved under each label that it names, and a `duplicate` changes nothing. A saved scan is never changed or removed, which is also checked on every write.
 
 ## What's only checked or tested
@@ -102,7 +102,7 @@ That the store gives a label's scans in time order is checked as they're read, a
 The rest is only tested:
 - **Reading enough.** That a query reads the right scans and the last loading from the store, finds whether an earlier ride is still going on, and hands each leg enough of the right container's sightings. So that a whole answer from a short read equals one from a full read is tested, though the step for one leg is proved.
 - **Some rules of inference.** The order of scans with the same time, what else a scan retracts after the trip has ended, and MISSING's choice of item and its guess.
-- **Arrival.** That its order makes no difference, and that two different scans are never taken for duplicates.
+- **Arrival.** That its order makes no difference, and how a scan's keys are made: that it's found again under each label, and that two different scans are never taken for duplicates.
 - **The edges.** Parsing, sign-in, the wording of replies, the limits, and that acknowledged scans survive a crash or a power failure.
 
 Whole replies to TRACE, with and without a span, WHERE and MISSING are compared with a plain model that reads every scan, on scans that often tie and contradict each other. Positions and nesting are also held against a simulated network of real freight, where loadings, unloadings and trucks' arrivals may be missed.

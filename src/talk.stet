@@ -137,6 +137,11 @@ fn save(scans: [Scan]) -> List<Receipt> {
     }
   }
 
+  // That change recorded these very scans, and its receipts are theirs.
+  claim if succeeds and not scans.is_empty() {
+    any State.record_all(_, given) returned receipts { given == scans and receipts == result }
+  }
+
   if scans.is_empty() { return [] }
   database.change(rules.no_caller(), (state, _) => state.record_all(scans))
 }
