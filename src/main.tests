@@ -232,3 +232,19 @@ test "whatever fails while depots send backlogs at once, no acknowledged scan is
     expect send("ann", "TRACE bag:B").starts_with("OK 4\n")
   })
 }
+
+test "whatever fails while a scan is sent twice at once, it isn't called a duplicate and then lost" {
+  with_server(() => {
+    for i in 0..2 {
+      expect send("scanner-{i}", "LOGIN depot {token("LHR")}") == "OK LHR"
+    }
+
+    replies = simulate(() => tasks.map_index(2, i => send("scanner-{i}", a_scan)))
+    expect replies.count(reply => reply == "OK recorded") <= 1
+
+    power_loss()
+    start([])
+    receipt = send("again", "LOGIN depot {token("LHR")}\n{a_scan}")
+    if replies.any(reply => reply.starts_with("OK")) { expect receipt == "OK LHR\nOK duplicate" }
+  })
+}
