@@ -192,21 +192,33 @@ test "when depots report and a tracer asks at once, the tracer sees a state that
   })
 }
 
+const a_loading = "LOAD 2027-02-01T10:00:00Z parcel:P bag:B"
+
+fn check_loading_is_whole_or_absent(reply: Str) {
+  wait(10s)  // A write to a slow disk goes on after its connection has been reset.
+  sign_in("ann", "tracer")
+  trace = send("ann", "TRACE parcel:P")
+  was_kept = trace == "OK 1\n2027-02-01T10:00:00.000Z LHR seen LOAD parcel:P bag:B"
+  expect was_kept or (trace == "ERR never_scanned" and reply != "OK recorded")
+  expect send("ann", "TRACE bag:B") == trace
+
+  receipt = if was_kept { "duplicate" } else { "recorded" }
+  expect send("again", "LOGIN depot {token("LHR")}\n{a_loading}") == "OK LHR\nOK {receipt}"
+}
+
 // This runs many times, with a crash, a power loss or a bad disk at each write and sync in turn.
 test "whatever fails, a scan is kept for both its labels or neither, and can be sent again" {
   with_server(() => {
     sign_in("LHR")
-    scan = "LOAD 2027-02-01T10:00:00Z parcel:P bag:B"
-    reply = simulate(() => send("LHR", scan))
+    check_loading_is_whole_or_absent(simulate(() => send("LHR", a_loading)))
+  })
+}
 
-    sign_in("ann", "tracer")
-    trace = send("ann", "TRACE parcel:P")
-    was_kept = trace == "OK 1\n2027-02-01T10:00:00.000Z LHR seen LOAD parcel:P bag:B"
-    expect was_kept or (trace == "ERR never_scanned" and reply != "OK recorded")
-    expect send("ann", "TRACE bag:B") == trace
-
-    receipt = if was_kept { "duplicate" } else { "recorded" }
-    expect send("again", "LOGIN depot {token("LHR")}\n{scan}") == "OK LHR\nOK {receipt}"
+test "a scan is kept whole if its connection is reset while the disk is slow" {
+  faults = "random_fault(step, 1), random_fault(step, 2), random_fault(step, 5), order(4053817472), dice(208148)"
+  with_server(() => {
+    sign_in("LHR")
+    check_loading_is_whole_or_absent(simulate(replay: faults, () => send("LHR", a_loading)))
   })
 }
 
