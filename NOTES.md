@@ -1,7 +1,10 @@
 # Notes
 
 ## Open questions about the spec
-None.
+1. **Should one missed arrival take a cage off its truck?** A cage is loaded at LHR, and its truck is seen at BHX and then GLA. In between, the cage is scanned on board at MAN, where the truck's scan is missed. Today BHX is retracted, and the cage and its parcels count as off the truck from LHR on, so MISSING points there. The alternative is to keep the earlier stops and leave the cage aboard, which would hide a cage that really was misloaded.
+2. **Should an UNLOAD undo an inferred exit?** If that cage is then scanned off the same truck at GLA, the exit and the retraction still stand. Likewise, a parcel whose bag was topped up, and which is later scanned out of that bag, is in no bag for WHERE and has none of its journey, and TRACE has no `left` line to say why. The alternative is to take an UNLOAD as proof that the item was inside all along. That would settle most of question 1, but pass a reused bag's journey on if the parcel's second loading was missed.
+3. **Should a cage that's still being scanned count as astray?** If its truck is emptied at BHX and the cage later drops parcels at MAN, with no loading between, MISSING for a parcel in it names the cage and BHX. The alternative is to guess MAN.
+4. **What should a very long ride answer?** Something that's never scanned off a truck that never gets an EMPTY is refused as `too_many_scans` once the truck has had about 250,000 more scans, or 125,000 for WHERE. If it's a bag or a cage, so are the parcels that go into it before it's next moved. A late UNLOAD or EMPTY ends that. The alternatives are a higher limit, or giving up on a ride after some time.
 
 ## Rules that must always hold
 1. A direct scan always outranks an inferred position.
@@ -20,4 +23,5 @@ None.
 - A trace shows `retracted` for a movement that a direct scan contradicts. One that a late scan shows was never grounds for an inference, as when the bag turns out to have been unloaded first, just disappears.
 - Sealing goes by whether a sighting stands for the bag. If a parcel's own scan retracts one, it still stands for the bag and the other parcels, and that parcel is out as `found_elsewhere`, never as `opened` or `refilled`.
 - MISSING names a container that went astray only if the evidence is later than the item's own last scan. A container that was scanned out, or whose own answer is a `guess`, didn't go astray.
+- Loading an item again into the container that it's in starts a new ride, and its trace has a `left` line for the old one.
 - If an item's last move is an UNLOAD, MISSING gives that scan, even if its container's trip had ended earlier.

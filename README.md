@@ -51,7 +51,7 @@ A request is a line of words. The first is `LOGIN depot TOKEN` or `LOGIN tracer 
 | `found_elsewhere` | It was scanned where its container wasn't |
 | `guess` | Nothing shows that it's out. This is where its neighbors last came out, or else where it was last scanned |
 
-A refusal is `ERR` and one of `unknown_command`, `bad_arguments`, `bad_label`, `bad_time`, `does_not_fit`, `not_a_container`, `not_a_depot`, `never_scanned`, `future_time` (over an hour ahead) or `too_many_scans` (the query would make over 500,000 reads, so ask about a shorter or an earlier time). The server closes the connection after `login_first`, `bad_token`, `line_too_long` (over 1,024 bytes) and `unavailable`, and after ten silent minutes.
+A refusal is `ERR` and one of `unknown_command`, `bad_arguments`, `bad_label`, `bad_time`, `does_not_fit`, `not_a_container`, `not_a_depot`, `never_scanned`, `future_time` (over an hour ahead) or `too_many_scans` (the query would make over 500,000 reads, so ask about a shorter or an earlier time). The server closes the connection after `login_first`, `bad_token`, `line_too_long` (over 1,024 bytes) and `unavailable`, and after ten silent minutes. The largest trace takes up to 750 MB to build, and a query that the server hasn't the memory for has its connection reset.
 
 ## What it infers
 Each scan is a direct scan of every label that it names. From a LOAD on, the item is assumed to be wherever its container is seen or assumed, until one of these:
@@ -73,7 +73,7 @@ A bag that's tipped out with no scan and sent back empty looks like one that's s
 The proofs cover calls that return, and take the store's word for what it does.
 
 **A leg** is the stretch from one direct scan of an item in a container to its next. Given that container's sightings and its last loading:
-- Nothing is assumed at or beyond the moment of either direct scan, and the item isn't inferred to have left at one depot just as it was scanned at another. Each assumption is one of the container's sightings. One that was retracted for the container stays retracted, and any other can only be retracted by the item's next scan.
+- Nothing is assumed at or beyond the moment of either direct scan. Unless the next one unloads it from that container, the item isn't inferred to have left at one depot just as it was scanned at another. Each assumption is one of the container's sightings. One that was retracted for the container stays retracted, and any other can only be retracted by the item's next scan.
 - Loading or unloading the item takes it out of the container that it was in. However it leaves, that's no earlier than the leg's start and no later than its next scan, and no later movement stands.
 - If the item turns up at a depot on its assumed route, other than in an unloading from that container, a movement only stands if the container was at that depot then or afterward.
 - If the trip hasn't ended by the item's next scan:
