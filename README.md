@@ -58,7 +58,7 @@ Each scan is a direct scan of every label that it names. From a LOAD on, the ite
 
 - **The container's trip ends.** A cage's or a truck's only ends with an EMPTY. A bag's also ends when a parcel goes in or comes out after it was sealed, which is when it was loaded into something or sighted at another depot (for a retracted sighting, see below). So topping up a sealed bag counts as reuse. The item most likely left at the last place that it was assumed. A refill's depot isn't passed on.
 - **The item is loaded or unloaded,** or it's in a bag and is scanned at all.
-- **A direct scan of the item disagrees.** It agrees if it unloads the item from that container, or is at the depot where the item was last assumed. Otherwise, if the item had been at that depot since its last direct scan, it stayed behind on the last visit, and the later movements are retracted. If it hadn't, they're all retracted, unless the container's next sighting is at that depot too. If the trip had already ended, they all stand, unless the last of them is at the very moment of the scan.
+- **A direct scan of the item disagrees.** It agrees if it unloads the item from that container, or is at the depot where the item was last assumed. Otherwise, if the item had been at that depot since its last direct scan, it stayed behind on the last visit, and the later movements are retracted. If it hadn't, they're all retracted, unless the container's next sighting is at that depot too, or its trip had already ended at a place that's earlier than the scan.
 
 Whether a **retracted** sighting seals a bag for a parcel depends on where the bag was last loaded into its container, before the parcel went in:
 
@@ -80,7 +80,7 @@ The proofs cover calls that return, and take the store's word for what it does.
   - A scan that agrees retracts nothing. It leaves the item inside, unless it moves it or the container is a bag.
   - A scan that disagrees, at a depot that the container has moved on from, takes the item out at that depot. The movements that led to an earlier visit there are kept.
   - A scan at a depot that the container hadn't reached and isn't next seen at retracts the whole leg, and takes the item out where the leg began. An unloading from that container is the exception.
-- No sighting passes down from the refill of a sealed bag onward, or from after an opening or an EMPTY, and the item is out from that very moment. Until then, or until the place where it left, it's inside. Loading a bag, or a sighting elsewhere that stands, always seals it.
+- No sighting passes down from the refill of a sealed bag onward, or from after an opening or an EMPTY, and the item is out from that very moment. It's inside until then, unless it most likely left earlier. Loading a bag, or a sighting elsewhere that stands, always seals it.
 - If the item isn't scanned again, every sighting passes down until the trip ends. If it does end, the item left at the last place that stands, with the scan that ended it as the evidence.
 - A parcel that isn't scanned again stays in a bag that was last loaded at another depot, whatever is retracted, as long as the bag isn't emptied, loaded again or sighted elsewhere by a scan that stands.
 - The leg is the same if the container's sightings are only read to the trip's end, or to one that stands after the item's next scan. An item's last leg is the same up to any time, if they're read to one that stands after that time.

@@ -289,7 +289,8 @@ fn Reader.ride(edit self, item: Label, container: Label, scans: [Scan], to: Mome
   var ride = List<Leg>(), sightings = List<Sighting>(), read_until = all_time.from
   for at, start in scans {
     invariant ride.size == at and are_legs_of(ride, scans) and legs.is_in_order(sightings)
-    invariant is_one_ride(item, ride)
+
+    // The ride only goes on from a leg with no exit, and a move would have made one.
     invariant ride.last() is not some(last)
       or (last.exit is none and (at == scans.size or not legs.is_move(scans[at], item)))
 

@@ -204,6 +204,8 @@ pub fn follow(
 
   end = leg_size(sightings, next)
   var leg = carry(start, container, last_move, sightings[..end])
+
+  // The trip's end among the sightings that were carried is its end among them all.
   prove every at in 0..end {
     trip_lasts(start, container, last_move, sightings[..end], at + 1)
       == trip_lasts(start, container, last_move, sightings, at + 1)

@@ -23,7 +23,6 @@ pub proof fn a_short_read_gives_the_same_leg(
   short = sightings[..count]
   end = leg_size(sightings, next)
   short_end = leg_size(short, next)
-  prove short_end == count_until(short, next)
   leg = carry(start, container, last_move, sightings[..end])
   if not lasts_until(start, container, last_move, short, next) {
     carry_stops_at_the_end(start, container, last_move, sightings[..end], short_end)
@@ -63,10 +62,7 @@ pub proof fn a_short_read_gives_the_same_past(
 
   prefix_lasts_alike(start, container, last_move, sightings, count, count)
   at = first_ending(start, container, last_move, sightings, sightings.size)
-  if trip_lasts(start, container, last_move, sightings, sightings.size) {
-    filters_a_prefix(sightings, count, sightings.size, start.time)
-  } else {
-    filters_a_prefix(sightings, count, at, start.time)
+  if not trip_lasts(start, container, last_move, sightings, sightings.size) {
     filters_a_prefix(sightings, count, at + 1, start.time)
   }
 }
