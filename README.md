@@ -51,7 +51,7 @@ A request is a line of words. The first is `LOGIN depot TOKEN` or `LOGIN tracer 
 | `found_elsewhere` | It was scanned where its container wasn't |
 | `guess` | Nothing shows that it's out. This is where its neighbors last came out, or else where it was last scanned |
 
-A refusal is `ERR` and one of `unknown_command`, `bad_arguments`, `bad_label`, `bad_time`, `does_not_fit`, `not_a_container`, `not_a_depot`, `never_scanned`, `future_time` (over an hour ahead) or `too_many_scans` (the query would make over 500,000 reads, so ask about a shorter or an earlier time). The server closes the connection after `login_first`, `bad_token`, `line_too_long` (over 1,024 bytes) and `unavailable`, and after ten silent minutes. The largest trace takes up to 750 MB to build, and a query that the server hasn't the memory for has its connection reset.
+A refusal is `ERR` and one of `unknown_command`, `bad_arguments`, `bad_label`, `bad_time`, `does_not_fit`, `not_a_container`, `not_a_depot`, `never_scanned`, `future_time` (over an hour ahead) or `too_many_scans` (the query would make over 500,000 reads, so ask about a shorter or an earlier time). The server closes the connection after `login_first`, `bad_token`, `line_too_long` (over 1,024 bytes) and `unavailable`, and after ten silent minutes. The largest trace takes about 750 MB to build, and a query that the server hasn't the memory for has its connection reset.
 
 ## What it infers
 Each scan is a direct scan of every label that it names. From a LOAD on, the item is assumed to be wherever its container is seen or assumed, until one of these:
