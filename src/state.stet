@@ -89,6 +89,12 @@ pub fn State.last_move(self, label: Label, before: Moment) -> Scan? {
   last_row(@moves, label, before)
 }
 
+// The label's first load or unload after one of its own scans, which may be at the same time.
+pub fn State.next_move(self, label: Label, after: Scan) -> Scan? {
+  var later = @moves.all().under("{label}").after(key(label, after))
+  (try later.next()).value()
+}
+
 fn last_row(rows: ScanTable, label: Label, before: Moment) -> Scan? {
   name = "{label}"
   var earlier = rows.all().under(name).before((name, before)).reversed()

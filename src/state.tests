@@ -41,6 +41,11 @@ test "the store agrees with a plain list of scans" (seed: u64) {
     expect state.last_scan(bag, before: time) == earlier.last()
     expect state.last_move(bag, before: time)
       == earlier.last_where(scan => "{scan.event}".contains("LOAD {bag} "))
+
+    for at, after in saved {
+      expect state.next_move(bag, after)
+        == saved[at + 1..].first_where(scan => "{scan.event}".contains("LOAD {bag} "))
+    }
   }
 }
 
