@@ -58,7 +58,11 @@ Each scan is a direct scan of every label that it names. From a LOAD on, the ite
 
 - **The container's trip ends.** A cage's or a truck's only ends with an EMPTY. A bag's also ends when a parcel goes in or comes out after it was sealed, which is when it was loaded into something or sighted at another depot (for a retracted sighting, see below). So topping up a sealed bag counts as reuse. The item most likely left at the last place that it was assumed. A refill's depot isn't passed on.
 - **The item is loaded or unloaded,** or it's in a bag and is scanned at all.
-- **A direct scan of the item disagrees.** It agrees if it unloads the item from that container, or is at the depot where the item was last assumed. Otherwise, if the item had been at that depot since its last direct scan, it stayed behind on the last visit, and the later movements are retracted. If it hadn't, they're all retracted, unless the container's next sighting is at that depot too, or its trip had already ended at a place that's earlier than the scan.
+- **A direct scan of the item disagrees.** It agrees if it unloads the item from that container, or is at the depot where the item was last assumed. Otherwise, if the item had been at that depot since its last direct scan, it stayed behind on the last visit, and the later movements are retracted. If it hadn't, they're all retracted, unless the container's next sighting is at that depot too, or an unloading vouches for the ride, or its trip had already ended at a place that's earlier than the scan.
+
+**An unloading vouches for a ride** in a cage or a truck, if the item's own next LOAD or UNLOAD is an UNLOAD from that container. A scan of the item at a depot where it hadn't been since its last direct scan then agrees: nothing is retracted, the item stays inside, and later sightings pass down to it and its contents. That holds however late the UNLOAD arrives, and for questions about the time before it. It undoes nothing else. An item that turns up where it had been still stayed behind, an EMPTY still ends the ride, and a parcel's ride in a bag is never vouched for, since the bag may have been reused.
+
+Until there's such an UNLOAD, a cage that's scanned on board where its truck's arrival was missed is taken off the truck, because scans can't tell that from a misloading.
 
 Whether a **retracted** sighting seals a bag for a parcel depends on where the bag was last loaded into its container, before the parcel went in:
 

@@ -286,6 +286,8 @@ fn Reader.ride(edit self, item: Label, container: Label, scans: [Scan], to: Mome
     none
   }
 
+  // This may come long after `to`, and so not be among the scans.
+  next_move = @state.next_move(item, after: scans[0])
   var ride = List<Leg>(), sightings = List<Sighting>(), read_until = all_time.from
   for at, start in scans {
     invariant ride.size == at and are_legs_of(ride, scans) and legs.is_in_order(sightings)
@@ -310,7 +312,7 @@ fn Reader.ride(edit self, item: Label, container: Label, scans: [Scan], to: Mome
       each.scan.time <= start.time
     })
 
-    ride.push(legs.follow(item, start, container, last_move, sightings[first..], next))
+    ride.push(legs.follow(item, start, container, last_move, sightings[first..], next, next_move))
     if ride[at].exit is not none { break }
   }
 

@@ -86,18 +86,28 @@ spec fn calls_next(sightings: [Sighting], found: Scan) -> Bool {
     and arrival.scan.depot == found.depot
 }
 
-// Whether `found` unloads the item from the container, or is where that last was or first comes
-// next.
+// Whether the item's next move unloads it from the container, and that's a cage or a truck.
+spec fn vouches(next_move: Scan?, item: Label, container: Label) -> Bool {
+  container.kind is not :bag
+    and next_move is some(move)
+    and is_move(move, item)
+    and unpacks(move, container)
+}
+
+// Whether `found` unloads the item from the container, or is where that last was. A new depot
+// agrees too, if the container comes there next or the ride is vouched for.
 spec fn agrees(
   item: Label,
   start: Scan,
   container: Label,
   sightings: [Sighting],
   found: Scan,
+  next_move: Scan?,
 ) -> Bool {
   (is_move(found, item) and unpacks(found, container))
     or last_depot(start, route(start, sightings, found)) == found.depot
-    or (not has_called(start, sightings, found) and calls_next(sightings, found))
+    or (not has_called(start, sightings, found)
+      and (calls_next(sightings, found) or vouches(next_move, item, container)))
 }
 
 spec fn route(start: Scan, sightings: [Sighting], found: Scan) -> [Sighting] {

@@ -53,7 +53,7 @@ pub fn Leg.container_at(self, time: Moment) -> Label? {
 // Works out one leg of an item that starts it inside `container`. `sightings` are the container's,
 // in order, from the time of `start` on, and `last_move` is its last load or unload before then.
 // Those at that very time only matter in a bag, which they may seal. `next` is the item's next
-// direct scan.
+// direct scan, and `next_move` is its next load or unload, however far off that is.
 pub fn follow(
   item: Label,
   start: Scan,
@@ -61,6 +61,7 @@ pub fn follow(
   last_move: Scan?,
   sightings: [Sighting],
   next: Scan?,
+  next_move: Scan?,
 ) -> Leg {
   proved require is_in_order(sightings) and (next is not some(found) or start.time <= found.time)
   claim result.start == start and result.container == container
@@ -95,19 +96,20 @@ pub fn follow(
   claim if next is some(found)
       and lasts_until(start, container, last_move, sightings, found)
       and has_called(start, sightings, found)
-      and not agrees(item, start, container, sightings, found) {
+      and not agrees(item, start, container, sightings, found, next_move) {
     result.exit is some(exit)
       and exit.reason is :found_elsewhere
       and exit.place.depot == found.depot
   }
 
   // **Off the route.** If it turns up at a depot that its container hadn't reached and isn't next
-  // seen at, it never travelled with it.
+  // seen at, it never travelled with it, unless an unloading vouches for the ride.
   claim if next is some(found)
       and lasts_until(start, container, last_move, sightings, found)
       and not unpacks(found, container)
       and not has_called(start, sightings, found)
-      and not calls_next(sightings, found) {
+      and not calls_next(sightings, found)
+      and not vouches(next_move, item, container) {
     result.exit == Exit { place: start, reason: :found_elsewhere, evidence: found }
       and every each in result.assumed { each.retracted_by is not none }
   }
@@ -116,13 +118,24 @@ pub fn follow(
   // does it take the item out, unless it moves it or the container is a bag.
   claim if next is some(found)
       and lasts_until(start, container, last_move, sightings, found)
-      and agrees(item, start, container, sightings, found) {
+      and agrees(item, start, container, sightings, found, next_move) {
     result.assumed == route(start, sightings, found).filter(each => each.scan.time < found.time)
       and if container.kind is :bag or is_move(found, item) {
         result.exit?.place == found
       } else {
         result.exit is none
       }
+  }
+
+  // **A missed arrival costs nothing.** While the trip lasts, an item that's next scanned off this
+  // cage or truck is only said to have left it on the way if it was found at the depot where it
+  // left.
+  claim if vouches(next_move, item, container)
+      and next is some(found)
+      and not is_move(found, item)
+      and lasts_until(start, container, last_move, sightings, found) {
+    result.exit is not some(exit)
+      or (exit.place.depot == found.depot and has_called(start, sightings, found))
   }
 
   // An item that stayed behind on the way keeps the movements that took it there.
@@ -244,7 +257,10 @@ pub fn follow(
       }
     }
 
-    leg.end_with(found, item, container, sightings[end..])
+    // A bag may have been reused on the way, so coming out of one says nothing about the ride.
+    is_vouched =
+      container.kind is not :bag and next_move is some(move) and move.event.unloads(item, container)
+    leg.end_with(found, item, container, sightings[end..], is_vouched)
   }
 
   leg
@@ -324,8 +340,15 @@ fn Leg.last_place(self) -> Scan {
 }
 
 // Holds what was assumed against the direct scan that ends the leg. `later` has the container's
-// sightings after that.
-fn Leg.end_with(edit self, found: Scan, item: Label, container: Label, later: [Sighting]) {
+// sightings after that, and `is_vouched` says that an unloading vouches for the ride.
+fn Leg.end_with(
+  edit self,
+  found: Scan,
+  item: Label,
+  container: Label,
+  later: [Sighting],
+  is_vouched: Bool,
+) {
   proved require is_in_order(@assumed)
     and leaves_in_time(self, found)
     and nothing_stands_after_exit(self)
@@ -349,7 +372,8 @@ fn Leg.end_with(edit self, found: Scan, item: Label, container: Label, later: [S
   claim if old @exit is none
       and not unpacks(found, container)
       and not visits(old self, found.depot)
-      and not begins_at(later, found.depot) {
+      and not begins_at(later, found.depot)
+      and not is_vouched {
     @exit == Exit { place: @start, reason: :found_elsewhere, evidence: found }
       and every each in @assumed { each.retracted_by is not none }
   }
@@ -363,7 +387,7 @@ fn Leg.end_with(edit self, found: Scan, item: Label, container: Label, later: [S
   claim if old @exit is none
       and ((is_move(found, item) and unpacks(found, container))
         or last_depot(@start, old @assumed) == found.depot
-        or (not visits(old self, found.depot) and begins_at(later, found.depot))) {
+        or (not visits(old self, found.depot) and (is_vouched or begins_at(later, found.depot)))) {
     @assumed == (old @assumed).filter(each => each.scan.time < found.time)
       and if container.kind is :bag or is_move(found, item) {
         @exit?.place == found
@@ -383,12 +407,17 @@ fn Leg.end_with(edit self, found: Scan, item: Label, container: Label, later: [S
   }
 
   // The claims above are the rules. This one only shows that nothing else decides the outcome.
-  claim self
-    == held_against(old self, found, item, container, (old self).first_contradicted(found, later))
+  claim self == held_against(
+    old self,
+    found,
+    item,
+    container,
+    (old self).first_contradicted(found, later, is_vouched),
+  )
 
-  if found.event is :unload(pair) and pair.item == item and pair.container == container {
+  if found.event.unloads(item, container) {
     @exit = Exit { place: @exit?.place else found, reason: :unloaded, evidence: found }
-  } else if @first_contradicted(found, later) is some(first) {
+  } else if @first_contradicted(found, later, is_vouched) is some(first) {
     for edit each in @assumed[first..] {
       if each.stands() { each.retracted_by = found }
     }
@@ -404,7 +433,7 @@ fn Leg.end_with(edit self, found: Scan, item: Label, container: Label, later: [S
 }
 
 // Returns where the assumptions begin to be wrong, or none if the direct scan agrees with them.
-fn Leg.first_contradicted(self, found: Scan, later: [Sighting]) -> Size? {
+fn Leg.first_contradicted(self, found: Scan, later: [Sighting], is_vouched: Bool) -> Size? {
   if @last_place().depot == found.depot { return none }
 
   // If the container had been there, the item most likely stayed behind on its last visit.
@@ -416,6 +445,9 @@ fn Leg.first_contradicted(self, found: Scan, later: [Sighting]) -> Size? {
   if @exit is some(exit) {
     return if exit.place.time < found.time { none } else { 0 }
   }
+
+  // The item comes off this container later, so it's the container's scan here that was missed.
+  if is_vouched { return none }
 
   // Contents are often scanned at a new depot just before their container is. Failing that, nothing
   // shows that the item ever travelled with it.

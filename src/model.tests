@@ -146,7 +146,11 @@ fn life(scans: [Scan], label: Label) -> Life {
     next = own.get(at + 1)
     outer = life(scans, container).points
     (passed, ended) = trip(scan, container, outer, next?.time else all_time.to)
-    (points, departure) = leg(label, scan, container, outer, passed, ended, next)
+    move = own[at + 1..].first_where(later => "{later.event}".contains("LOAD {label} "))
+    is_vouched = container.kind is :cage | :truck
+      and move is some(unloading)
+      and "{unloading.event}" == "UNLOAD {label} {container}"
+    (points, departure) = leg(label, scan, container, outer, passed, ended, next, is_vouched)
     last = next.map(found => found.time - 1us) else all_time.to
     for point in points {
       if point.scan.time <= last {
@@ -206,6 +210,7 @@ fn leg(
   take points: List<Point>,
   ended: Departure?,
   next: Scan?,
+  is_vouched: Bool,
 ) -> (List<Point>, Departure?) {
   route = [start] + points.filter(point => point.stands()).map(point => point.scan)
   found = next else return (points, ended)
@@ -221,7 +226,7 @@ fn leg(
   agrees = match visit {
     some(at) => at == route.size - 1
     none if ended is some(departure) => departure.place.time < found.time
-    none => arrival?.scan.depot == found.depot
+    none => is_vouched or arrival?.scan.depot == found.depot
   }
 
   if not agrees {

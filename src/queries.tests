@@ -172,6 +172,112 @@ test "a direct scan outranks the end of the bag's trip elsewhere at the same mom
   expect ask(state, "TRACE parcel:P 13:00 13:00") == "OK 1\n13:00 MAN seen SEEN parcel:P"
 }
 
+// ## An unloading vouches for the ride
+
+// The cage is scanned on board at MAN, where its truck's own scan is missed.
+const ride = """
+  08:00 LHR LOAD parcel:P cage:C
+  08:10 LHR LOAD cage:C truck:T
+  10:00 BHX SEEN truck:T
+  12:00 MAN SEEN cage:C
+  16:00 GLA SEEN truck:T
+  """
+
+const vouched_ride = ride + "\n16:10 GLA UNLOAD cage:C truck:T"
+
+fn either_way_round(log: Str) -> Text { each("{log}", log.lines().reversed().join("\n")) }
+
+fn is_undisturbed(trace: Str) -> Bool {
+  not trace.contains("left") and not trace.contains("retracted")
+}
+
+test "a missed arrival doesn't take a cage off the truck that it's next unloaded from" {
+  state = scanned(either_way_round(vouched_ride))
+  expect is_undisturbed(ask(state, "TRACE cage:C"))
+  expect ask(state, "WHERE parcel:P 14:00")
+    == "OK 3\n12:00 MAN assumed SEEN cage:C\nin cage:C\nin truck:T"
+  expect ask(state, "TRACE parcel:P 09:00 11:00") == "OK 1\n10:00 BHX assumed SEEN truck:T"
+  expect ask(state, "TRACE parcel:P") == """
+    OK 4
+    08:00 LHR seen LOAD parcel:P cage:C
+    10:00 BHX assumed SEEN truck:T
+    12:00 MAN assumed SEEN cage:C
+    16:00 GLA assumed SEEN truck:T
+    """
+}
+
+test "only an unloading from the same truck vouches, and only if it's the cage's next move" {
+  ending = each(
+    "",
+    "\n16:10 GLA UNLOAD cage:C truck:U",
+    "\n16:05 GLA LOAD cage:C truck:T\n16:10 GLA UNLOAD cage:C truck:T",
+  )
+  trace = ask(scanned(either_way_round(ride + ending)), "TRACE cage:C")
+  expect trace.contains("08:10 LHR left truck:T found_elsewhere by 12:00 MAN SEEN cage:C")
+  expect trace.contains("10:00 BHX retracted")
+}
+
+test "a cage that turns up where it had been stayed behind, even if it's unloaded later" {
+  state = scanned(either_way_round(vouched_ride.replace("12:00 MAN", "12:00 LHR")))
+  trace = ask(state, "TRACE cage:C")
+  expect trace.contains("08:10 LHR left truck:T found_elsewhere by 12:00 LHR SEEN cage:C")
+  expect trace.contains("10:00 BHX retracted")
+}
+
+test "a bag's unloading vouches for its ride in a cage through two missed arrivals" {
+  state = scanned(either_way_round("""
+    07:50 LHR LOAD parcel:P bag:B
+    08:00 LHR LOAD bag:B cage:C
+    08:10 LHR LOAD cage:C truck:T
+    10:00 BHX SEEN bag:B
+    12:00 MAN SEEN bag:B
+    16:00 GLA SEEN truck:T
+    16:10 GLA UNLOAD bag:B cage:C
+    """))
+  expect is_undisturbed(ask(state, "TRACE bag:B"))
+  expect ask(state, "WHERE parcel:P 16:00")
+    == "OK 4\n16:00 GLA assumed SEEN truck:T\nin bag:B\nin cage:C\nin truck:T"
+}
+
+test "an EMPTY ends a ride that's vouched for" {
+  state = scanned(either_way_round("""
+    {ride}
+    16:05 GLA EMPTY truck:T
+    22:00 LHR SEEN truck:T
+    22:10 LHR UNLOAD cage:C truck:T
+    """))
+  expect ask(state, "WHERE cage:C 14:00") == "OK 2\n12:00 MAN seen SEEN cage:C\nin truck:T"
+  expect ask(state, "WHERE cage:C 22:00") == "OK 1\n16:05 GLA assumed EMPTY truck:T"
+}
+
+test "an unloading doesn't vouch for a scan at the moment of an EMPTY elsewhere" {
+  state = scanned("{vouched_ride}\n12:00 BHX EMPTY truck:T")
+  expect ask(state, "TRACE cage:C").contains("08:10 LHR left truck:T found_elsewhere by 12:00 MAN")
+}
+
+test "coming out of a bag doesn't vouch for a parcel's ride in it" {
+  state = scanned(either_way_round("""
+    08:00 LHR LOAD parcel:P bag:B
+    10:00 BHX SEEN bag:B
+    11:00 BHX LOAD parcel:Q bag:B
+    12:00 MAN SEEN bag:B
+    16:00 GLA UNLOAD parcel:P bag:B
+    """))
+  expect ask(state, "WHERE parcel:P 14:00") == "OK 1\n10:00 BHX assumed SEEN bag:B"
+  expect not ask(state, "TRACE parcel:P").contains("MAN")
+}
+
+test "a loose parcel's ride is vouched for in a cage or a truck, and not in a bag" {
+  container = each("bag:B", "cage:C", "truck:T")
+  state = scanned("""
+    08:00 LHR LOAD parcel:P {container}
+    10:00 BHX SEEN {container}
+    12:00 MAN SEEN parcel:P
+    16:00 GLA UNLOAD parcel:P {container}
+    """)
+  expect ask(state, "TRACE parcel:P").contains("BHX retracted") == (container == "bag:B")
+}
+
 // ## Reuse
 
 const bag_moves_on = "15:00 BHX LOAD bag:B truck:U\n17:00 GLA SEEN truck:U"

@@ -55,6 +55,10 @@ pub fn Event.moves(self, item: Label) -> Bool {
   self is :load(pair) | :unload(pair) and pair.item == item
 }
 
+pub fn Event.unloads(self, item: Label, container: Label) -> Bool {
+  self is :unload(pair) and pair.item == item and pair.container == container
+}
+
 // What this loads the item into, if anything.
 pub fn Event.container_for(self, item: Label) -> Label? {
   if self is :load(pair) and pair.item == item { pair.container } else { none }

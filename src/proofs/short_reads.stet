@@ -12,13 +12,14 @@ pub proof fn a_short_read_gives_the_same_leg(
   sightings: [Sighting],
   count: Int,
   next: Scan?,
+  next_move: Scan?,
 ) {
   require is_in_order(sightings), 0 <= count <= sightings.size
   require next is not some(found) or start.time <= found.time
   require not lasts_until(start, container, last_move, sightings[..count], next)
     or (next is some(found) and goes_past(sightings[..count], found.time))
-  claim follow(item, start, container, last_move, sightings[..count], next)
-    == follow(item, start, container, last_move, sightings, next)
+  claim follow(item, start, container, last_move, sightings[..count], next, next_move)
+    == follow(item, start, container, last_move, sightings, next, next_move)
 
   short = sightings[..count]
   end = leg_size(sightings, next)
@@ -31,8 +32,9 @@ pub proof fn a_short_read_gives_the_same_leg(
   // Both readings pass the same sightings down, and the next scan contradicts the same ones.
   prove leg == carry(start, container, last_move, short[..short_end])
   if next is some(found) {
-    prove leg.first_contradicted(found, short[short_end..])
-      == leg.first_contradicted(found, sightings[end..])
+    is_vouched = vouches(next_move, item, container)
+    prove leg.first_contradicted(found, short[short_end..], is_vouched)
+      == leg.first_contradicted(found, sightings[end..], is_vouched)
   }
 }
 
@@ -46,17 +48,20 @@ pub proof fn a_short_read_gives_the_same_past(
   sightings: [Sighting],
   count: Int,
   time: Moment,
+  next_move: Scan?,
 ) {
   require is_in_order(sightings), 0 <= count <= sightings.size
   require start.time <= time, goes_past(sightings[..count], time)
   claim agree_until(
-    follow(item, start, container, last_move, sightings[..count], none),
-    follow(item, start, container, last_move, sightings, none),
+    follow(item, start, container, last_move, sightings[..count], none, next_move),
+    follow(item, start, container, last_move, sightings, none, next_move),
     time,
   )
 
   if not trip_lasts(start, container, last_move, sightings[..count], count) {
-    a_short_read_gives_the_same_leg(item, start, container, last_move, sightings, count, none)
+    a_short_read_gives_the_same_leg(
+      item, start, container, last_move, sightings, count, none, next_move,
+    )
     return
   }
 
