@@ -49,6 +49,16 @@ test "a parcel's stay in a cage takes a few reads, however long ago that came of
   expect reader.history(parcel, all_time).legs.size == 2
 }
 
+test "the unloading that vouches for a ride takes no reads to find, however far off it is" {
+  var state = scanned("00:10 LHR LOAD cage:C truck:T\n00:20 BHX SEEN cage:C")
+  record_all_day(edit state, "MAN SEEN cage:C", except_hour: 0)
+  record(edit state, "00:50 MAN SEEN truck:T\n20:10 MAN UNLOAD cage:C truck:T")
+  var reader = Reader(state, limit: 20)
+  cage = Label { kind: :cage, name: "C" }
+  time = state.scans_from(cage, all_time.from).values()[1].time
+  expect reader.containers_at(cage, time).map(each => "{each}") == ["truck:T"]
+}
+
 test "finding where a bag went missing takes a few reads, however long its ride before was" {
   var state = scanned("00:10 LHR LOAD bag:B truck:T\n20:10 MAN LOAD bag:B truck:U")
   record_all_day(edit state, "MAN SEEN truck:T", except_hour: 0)

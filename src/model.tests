@@ -95,6 +95,25 @@ fn random_scans_of_one_ride(edit rng: random.Rng) -> List<Scan> {
   })
 }
 
+// Unloads each level of such a ride in its second half or afterward, and misses more of the truck's
+// scans. Some of the unloadings are from the wrong container, or come after a second loading.
+fn random_scans_of_a_vouched_ride(edit rng: random.Rng) -> List<Scan> {
+  (parcel, bag, cage, truck) = (labels[0], labels[2], labels[4], labels[5])
+  var scans = random_scans_of_one_ride(edit rng)
+  scans.retain(scan => scan.event != :seen(truck) or rng.chance(0.6))
+  for (item, container) in [(parcel, bag), (bag, cage), (cage, truck)] {
+    time = minute(rng.between(minutes / 2, minutes + 4))
+    depot = depots[rng.below(depots.size)]
+    pair = Pair { item, container: if rng.chance(0.1) { labels[6] } else { container } }
+    scans.push(Scan { time, depot, event: :unload(pair) })
+    if rng.chance(0.2) {
+      scans.push(Scan { time: time - 1m * rng.below(2), depot, event: :load(pair) })
+    }
+  }
+
+  scans
+}
+
 fn state_of(scans: [Scan]) -> State {
   var state = State.new()
   for scan in scans { _ = state.record(scan) }
@@ -397,6 +416,12 @@ test "a bag that's filled while its containers move agrees with the model" (seed
 test "a ride of many legs agrees with the model" (seed: u64) {
   var rng = random.new(seed)
   scans = random_scans_of_one_ride(edit rng)
+  check_against_model(scans, edit rng)
+}
+
+test "a ride that ends in an unloading agrees with the model" (seed: u64) {
+  var rng = random.new(seed)
+  scans = random_scans_of_a_vouched_ride(edit rng)
   check_against_model(scans, edit rng)
 }
 

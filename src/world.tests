@@ -322,3 +322,34 @@ test "whichever scans are missed, a parcel arrives in its bag and doesn't go on 
     world.receive(edit rng, bag)
   }
 }
+
+test "whichever arrivals are missed, a cage that's scanned at every stop and then unloaded stays aboard" (
+  seed: u64,
+) {
+  var rng = random.new(seed), world = World { things: [], scans_parcels_out: true }
+  var stops = List<World>()
+  nest = Kind.all.map(kind => world.add(kind, "A"))
+  (cage, truck) = (nest[2], nest[3])
+  for level in 0..3 { world.put_in(nest[level], nest[level + 1]) }
+  for _ in 0..8 {
+    world.drive_away(edit rng, truck, from: world.things[truck].depot)
+    if rng.chance(0.4) { _ = world.scans.pop() }
+    world.now += 1m
+    world.scan(cage, :seen(world.things[cage].label))
+    stops.push(World { ..world, scans: [] })
+  }
+
+  world.now += 1m
+  world.unload(cage, truck)
+  state = world.report(edit rng)
+  for stop in stops {
+    for thing in nest[..3] {
+      var reader = Reader(state)
+      label = stop.things[thing].label
+      leg = reader.leg_at(label, stop.now) else panic("it was loaded")
+      expect (leg.assumed_at(stop.now) else leg.start).depot == stop.things[thing].depot
+      expect leg.assumed.all(each => each.stands())
+      expect reader.containers_at(label, stop.now) == stop.labels(stop.containers(thing))
+    }
+  }
+}
