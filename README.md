@@ -41,7 +41,7 @@ A request is a line of words. The first is `LOGIN depot TOKEN` or `LOGIN tracer 
 |-|-|
 | `TRACE label [from to]` | Its movements in time order. Each is `time depot`, and then `seen SCAN`, `assumed SCAN`, `retracted SCAN by …` or `left CONTAINER REASON by …`. After `by` comes the scan that's the evidence. Of a run of assumed sightings at one depot, only the first is shown |
 | `WHERE label [time]` | Where it was last seen or assumed, and then `in CONTAINER` for each level, once all the scans with that time are done. There are none if it hadn't been scanned by then |
-| `MISSING label` | One, `ITEM time depot left CONTAINER REASON by …`, for where it most likely left its last container. If it's still assumed inside one that went astray, ITEM is that one. There are none if it was never in a container |
+| `MISSING label` | One, `ITEM time depot left CONTAINER REASON by …`, for where it most likely left its last container. If it's still assumed inside one that went astray, ITEM is that one. But a container that has a direct scan later than the evidence, and at another depot than the evidence, has moved on, so what's inside it gets its own `guess`. There are none if it was never in a container |
 
 | REASON | Meaning |
 |-|-|

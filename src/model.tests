@@ -2,6 +2,7 @@
 // contradictory scans. The model reads every scan every time, and calls none of the real inference.
 import random
 import ./history { Reader }
+import ./losses
 import ./queries
 import ./scans { Container, Event, Kind, Label, Name, Pair, Scan, Span, all_time }
 import ./state { State }
@@ -321,6 +322,11 @@ fn expected_position(lives: [Life], label: Label, time: Moment) -> Text {
 
 data Loss { item: Label, container: Label, departure: Departure }
 
+fn is_scanned_elsewhere(whole: Life, after: Scan) -> Bool {
+  later = whole.points.filter(point => point.is_direct and point.scan.time > after.time)
+  not later.all(point => point.scan.depot == after.depot)
+}
+
 fn expected_loss(lives: [Life], item: Label) -> Loss? {
   whole = life_of(lives, item)
   own = whole.points.filter(point => point.is_direct).map(point => point.scan)
@@ -337,7 +343,8 @@ fn expected_loss(lives: [Life], item: Label) -> Loss? {
   last_scan = own[own.size - 1]
   if expected_loss(lives, container) is some(outer)
       and not ["unloaded", "guess"].has(outer.departure.reason)
-      and outer.departure.evidence.time > last_scan.time {
+      and outer.departure.evidence.time > last_scan.time
+      and not is_scanned_elsewhere(life_of(lives, outer.item), after: outer.departure.evidence) {
     return outer
   }
 
@@ -423,6 +430,27 @@ test "a ride that ends in an unloading agrees with the model" (seed: u64) {
   var rng = random.new(seed)
   scans = random_scans_of_a_vouched_ride(edit rng)
   check_against_model(scans, edit rng)
+}
+
+test "nothing is said to be astray inside a container that has since been scanned elsewhere" (
+  seed: u64,
+  is_ride: Bool,
+) {
+  var rng = random.new(seed)
+  scans = if is_ride { random_scans_of_one_ride(edit rng) } else { random_scans(edit rng) }
+  state = state_of(scans)
+  for label in labels {
+    var reader = Reader(state)
+    loss = losses.most_likely(edit reader, label) else continue
+    if loss.item == label { continue }
+
+    // That goes for the containers between the item and the one that's named, too.
+    evidence = loss.exit.evidence
+    for container in reader.containers_at(label, all_time.to) + [loss.item] {
+      later = own_scans(scans, container).filter(scan => scan.time > evidence.time)
+      expect later.all(scan => scan.depot == evidence.depot)
+    }
+  }
 }
 
 test "what a reader has already followed changes none of its answers" (seed: u64, is_ride: Bool) {

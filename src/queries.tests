@@ -536,6 +536,40 @@ test "a parcel goes missing with its bag" {
     == "bag:B 13:00 BHX left cage:C emptied by 13:00 BHX EMPTY cage:C"
 }
 
+// The cage is still at BHX after its truck is emptied there.
+const left_at_bhx = """
+  08:00 LHR LOAD parcel:P cage:C
+  08:10 LHR LOAD cage:C truck:T
+  10:00 BHX EMPTY truck:T
+  10:30 BHX SEEN cage:C
+  """
+
+const cage_at_bhx = "cage:C 10:00 BHX left truck:T emptied by 10:00 BHX EMPTY truck:T"
+
+test "a cage that's only scanned again where it went astray is still astray" {
+  expect missing_after(either_way_round(left_at_bhx)) == cage_at_bhx
+}
+
+test "a cage that has moved on isn't astray for its parcels, even if it comes back" {
+  log = "{left_at_bhx}\n12:00 MAN UNLOAD parcel:Q cage:C" + each("", "\n14:00 BHX SEEN cage:C")
+  state = scanned(either_way_round(log))
+  expect ask(state, "MISSING cage:C") == "OK 1\n{cage_at_bhx}"
+  expect ask(state, "MISSING parcel:P")
+    == "OK 1\nparcel:P 12:00 MAN left cage:C guess by 12:00 MAN UNLOAD parcel:Q cage:C"
+}
+
+test "a parcel gets its own guess when the cage around its bag has moved on" {
+  expect missing_after("{packed}\n13:00 BHX EMPTY truck:T\n15:00 MAN UNLOAD bag:A cage:C")
+    == "parcel:P 10:00 LHR left bag:B guess by 10:00 LHR LOAD parcel:P bag:B"
+}
+
+test "moving on is judged by the evidence's depot and time, and not by where the cage left" {
+  found = "cage:C 08:10 LHR left truck:T found_elsewhere by 12:00 MAN SEEN cage:C"
+  expect missing_after("{ride}\n{each("13:00 MAN", "12:00 YRK")} SEEN cage:C") == found
+  expect missing_after("{ride}\n13:00 LHR SEEN cage:C")
+    == "parcel:P 08:00 LHR left cage:C guess by 08:00 LHR LOAD parcel:P cage:C"
+}
+
 test "what happened to the bag before the parcel went in explains nothing" {
   expect missing_after(
     "08:00 LHR LOAD bag:B cage:C\n09:00 LHR EMPTY cage:C\n10:00 LHR LOAD parcel:P bag:B"
