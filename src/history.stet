@@ -279,6 +279,16 @@ fn Reader.ride(edit self, item: Label, container: Label, scans: [Scan], to: Mome
     every leg in result { leg.container == container and leg.start.time <= to }
   }
 
+  // The item's next move in the store vouches for every leg, whatever time is asked about.
+  claim if succeeds {
+    any State.next_move(_, asked, after) returned move {
+      asked == item
+        and after == scans[0]
+        and (not legs.vouches(move, item, container)
+          or every leg in result { legs.is_never_off_route(leg) })
+    }
+  }
+
   // Only a bag's trip depends on this, and a ride in a bag has just one leg.
   last_move = if container.kind is :bag {
     @state.last_move(container, before: scans[0].time)

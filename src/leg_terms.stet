@@ -87,11 +87,19 @@ spec fn calls_next(sightings: [Sighting], found: Scan) -> Bool {
 }
 
 // Whether the item's next move unloads it from the container, and that's a cage or a truck.
-spec fn vouches(next_move: Scan?, item: Label, container: Label) -> Bool {
+pub spec fn vouches(next_move: Scan?, item: Label, container: Label) -> Bool {
   container.kind is not :bag
     and next_move is some(move)
     and is_move(move, item)
     and unpacks(move, container)
+}
+
+// Whether, unless the trip ended, the item is only `found_elsewhere` at the depot where it left.
+pub spec fn is_never_off_route(leg: Leg) -> Bool {
+  leg.exit is not some(exit)
+    or exit.reason is not :found_elsewhere
+    or leg.trip_end is not none
+    or exit.place.depot == exit.evidence.depot
 }
 
 // Whether `found` unloads the item from the container, or is where that last was. A new depot

@@ -127,9 +127,8 @@ pub fn follow(
       }
   }
 
-  // **A missed arrival costs nothing.** While the trip lasts, an item that's next scanned off this
-  // cage or truck is only said to have left it on the way if it was found at the depot where it
-  // left.
+  // **A missed arrival costs nothing.** An item that's next scanned off this cage or truck only
+  // leaves on the way if the trip ends, or if it stayed behind where the container had been.
   claim if vouches(next_move, item, container)
       and next is some(found)
       and not is_move(found, item)
@@ -137,6 +136,8 @@ pub fn follow(
     result.exit is not some(exit)
       or (exit.place.depot == found.depot and has_called(start, sightings, found))
   }
+
+  claim if vouches(next_move, item, container) { is_never_off_route(result) }
 
   // An item that stayed behind on the way keeps the movements that took it there.
   claim every at, there in sightings {
