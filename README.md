@@ -90,7 +90,7 @@ The proofs cover calls that return, and take the store's word for what it does.
 - The leg is the same if the container's sightings are only read to the trip's end, or to one that stands after the item's next scan. An item's last leg is the same up to any time, if they're read to one that stands after that time.
 
 **Joining the legs.** Given the scans of a label that were read from the store, and whether it was still in its container at the first of them:
-- Each one, up to the end of the time asked about, starts a leg. The legs are in time order and don't overlap.
+- They're read from no later than the start of the time asked about, and each one up to its end starts a leg. The legs are in time order and don't overlap.
 - The label is only ever in the container that its latest move loaded it into. It stays there from leg to leg until it's found to have left, and nothing is assumed while it's in none.
 - A container's legs are turned into sightings for its contents with nothing added, lost or revived.
 - The containers that are worked out for WHERE are each of a larger kind than the last, so nothing is inside itself. None is left out: each is what the one before is in at that time, and the last is in nothing. Within a leg, the assumed place is the latest until then that stands.
@@ -101,7 +101,7 @@ The proofs cover calls that return, and take the store's word for what it does.
 - A scan that's `recorded` is saved under each label that it names, and a `duplicate` changes nothing. A saved scan is never changed or removed, which is also checked on every write.
 
 ## What's only checked or tested
-That the store gives a label's scans in time order is checked as they're read, and so is that a label which comes to the first of them in a container isn't moved by that one.
+That the store gives a label's scans in time order is checked as they're read. So is that the last scan before a time really is earlier, and that a label which comes to the first of them in a container isn't moved by that one.
 
 The rest is only tested:
 - **Reading enough.** That a query reads the right scans and the last loading from the store, finds whether an earlier ride is still going on, and hands each leg enough of the right container's sightings. So that a whole answer from a short read equals one from a full read is tested, though the step for one leg is proved.

@@ -64,10 +64,12 @@ pub fn Reader.history(edit self, label: Label, span: Span) -> History fails Refu
   claim if succeeds { result.is_in_order() and result.stops_at(span.to) }
   claim if succeeds { are_joined(label, result.carrier, result.legs) }
 
-  // The legs are those of the scans that were read for this label and this span.
+  // The legs are those of the scans that were read for this label, from no later than the span's
+  // start until its end.
   claim if succeeds {
     any Reader.direct_scans(_, asked, within, enough) returned scans {
       asked == label
+        and within.from <= span.from
         and within.to == span.to
         and enough is none
         and are_legs_of(result.legs, scans)
@@ -246,6 +248,7 @@ pub fn Reader.containers_at(edit self, label: Label, time: Moment) -> List<Label
 // later moment is the last.
 fn Reader.direct_scans(edit self, label: Label, span: Span, enough: Int?) -> List<Scan> {
   claim if succeeds { is_sorted(result) }
+  claim State.scans_from(_, label, span.from) called
 
   var scans = List<Scan>()
   for row in @state.scans_from(label, span.from) {

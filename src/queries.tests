@@ -206,6 +206,15 @@ test "a missed arrival doesn't take a cage off the truck that it's next unloaded
     """
 }
 
+test "a trace of part of a ride has every direct scan in that time" {
+  expect ask(scanned(either_way_round(vouched_ride)), "TRACE cage:C 08:05 13:00") == """
+    OK 3
+    08:10 LHR seen LOAD cage:C truck:T
+    10:00 BHX assumed SEEN truck:T
+    12:00 MAN seen SEEN cage:C
+    """
+}
+
 test "only an unloading from the same truck vouches, and only if it's the cage's next move" {
   ending = each(
     "",

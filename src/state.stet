@@ -81,7 +81,11 @@ pub fn State.scans_from(self, label: Label, from: Moment) -> store.Iter<Key, Sca
 }
 
 pub fn State.last_scan(self, label: Label, before: Moment) -> Scan? {
-  last_row(@scans, label, before)
+  claim result is not some(scan) or scan.time < before
+
+  scan = try last_row(@scans, label, before)
+  if scan.time >= before { panic("the store is out of order") }
+  scan
 }
 
 // The last time that the label was loaded into something or unloaded from something.
