@@ -282,13 +282,13 @@ fn Reader.ride(edit self, item: Label, container: Label, scans: [Scan], to: Mome
     every leg in result { leg.container == container and leg.start.time <= to }
   }
 
-  // The item's next move in the store vouches for every leg, whatever time is asked about.
+  // The item's next move vouches for every leg, whether it's among the scans or comes after them.
   claim if succeeds {
-    any State.next_move(_, asked, after) returned move {
-      asked == item
-        and after == scans[0]
-        and (not legs.vouches(move, item, container)
-          or every leg in result { legs.is_never_off_route(leg) })
+    match scans[1..].first_where(scan => legs.is_move(scan, item)) {
+      some(move) => honors(result, move, item, container)
+      none => any State.next_move(_, asked, after) returned move {
+        asked == item and after == scans[0] and honors(result, move, item, container)
+      }
     }
   }
 
@@ -299,8 +299,9 @@ fn Reader.ride(edit self, item: Label, container: Label, scans: [Scan], to: Mome
     none
   }
 
-  // This may come long after `to`, and so not be among the scans.
-  next_move = @state.next_move(item, after: scans[0])
+  // This may come long after `to`, and then only the store has it.
+  next_move = scans[1..].first_where(scan => scan.event.moves(item))
+    else @state.next_move(item, after: scans[0])
   var ride = List<Leg>(), sightings = List<Sighting>(), read_until = all_time.from
   for at, start in scans {
     invariant ride.size == at and are_legs_of(ride, scans) and legs.is_in_order(sightings)
@@ -402,6 +403,12 @@ spec fn is_one_ride(item: Label, found: [Leg]) -> Bool {
   every at in 1..found.size {
     found[at - 1].exit is none and not legs.is_move(found[at].start, item)
   }
+}
+
+// Whether no missed arrival takes the item out of a ride that its next move vouches for.
+spec fn honors(found: [Leg], next_move: Scan?, item: Label, container: Label) -> Bool {
+  not legs.vouches(next_move, item, container)
+    or every leg in found { legs.is_never_off_route(leg) }
 }
 
 spec fn is_inside(leg: Leg?, time: Moment, container: Label?) -> Bool {
