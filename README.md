@@ -51,7 +51,17 @@ A request is a line of words. The first is `LOGIN depot TOKEN` or `LOGIN tracer 
 | `found_elsewhere` | It was scanned where its container wasn't |
 | `guess` | Nothing shows that it's out. This is where its neighbors last came out, or else where it was last scanned |
 
-A refusal is `ERR` and one of `unknown_command`, `bad_arguments`, `bad_label`, `bad_time`, `does_not_fit`, `not_a_container`, `not_a_depot`, `never_scanned`, `future_time` (over an hour ahead) or `too_many_scans` (the query would make over 500,000 reads, so ask about a shorter or an earlier time). The server closes the connection after `login_first`, `bad_token`, `line_too_long` (over 1,024 bytes) and `unavailable`, and after ten silent minutes. The largest trace takes about 750 MB to build, and a query that the server hasn't the memory for has its connection reset.
+A refusal is `ERR` and one of `unknown_command`, `bad_arguments`, `bad_label`, `bad_time`, `does_not_fit`, `not_a_container`, `not_a_depot`, `never_scanned`, `future_time` (over an hour ahead) or `too_many_scans` (the query would make over 500,000 reads, so ask about a shorter or an earlier time, or see below). The server closes the connection after `login_first`, `bad_token`, `line_too_long` (over 1,024 bytes) and `unavailable`, and after ten silent minutes. The largest trace takes about 750 MB to build, and a query that the server hasn't the memory for has its connection reset.
+
+**A very long ride is refused** as `too_many_scans`. That happens when something is never scanned off a truck that never gets an EMPTY, so that all of the truck's later scans pass down to it. It also befalls what's inside, including parcels that go in before the bag or cage is next moved. WHERE and MISSING read the ride again for each level, so they're refused sooner. These are roughly the most scans of the truck that are answered, and scans of the bag or the cage during the ride count too:
+
+| Asked about | WHERE | MISSING | TRACE |
+|-|-|-|-|
+| A cage on a truck | 125,000 | 250,000 | 250,000 |
+| A parcel in that cage | 83,000 | 125,000 | 250,000 |
+| A parcel in a bag in that cage | 62,000 | 83,000 | 250,000 |
+
+A late UNLOAD or EMPTY ends the ride, and the refusals with it. Give it the time when the thing really came off, since the ride is still read up to that time.
 
 ## What it infers
 Each scan is a direct scan of every label that it names. From a LOAD on, the item is assumed to be wherever its container is seen or assumed, until one of these:
@@ -76,14 +86,14 @@ A bag that's tipped out with no scan and sent back empty looks like one that's s
 ## What's proved
 The proofs cover calls that return, and take the store's word for what it does.
 
-**A leg** is the stretch from one direct scan of an item in a container to its next. Given that container's sightings and its last loading:
+**A leg** is the stretch from one direct scan of an item in a container to its next. Given that container's sightings and its last loading, and the item's next LOAD or UNLOAD:
 - Nothing is assumed at or beyond the moment of either direct scan. Unless the next one unloads it from that container, the item isn't inferred to have left at one depot just as it was scanned at another. Each assumption is one of the container's sightings. One that was retracted for the container stays retracted, and any other can only be retracted by the item's next scan.
 - Loading or unloading the item takes it out of the container that it was in. However it leaves, that's no earlier than the leg's start and no later than its next scan, and no later movement stands.
 - If the item turns up at a depot on its assumed route, other than in an unloading from that container, a movement only stands if the container was at that depot then or afterward.
 - If the trip hasn't ended by the item's next scan:
   - A scan that agrees retracts nothing. It leaves the item inside, unless it moves it or the container is a bag.
   - A scan that disagrees, at a depot that the container has moved on from, takes the item out at that depot. The movements that led to an earlier visit there are kept.
-  - A scan at a depot that the container hadn't reached and isn't next seen at retracts the whole leg, and takes the item out where the leg began. An unloading from that container is the exception.
+  - A scan at a depot that the container hadn't reached and isn't next seen at retracts the whole leg, and takes the item out where the leg began. The exceptions are an unloading from that container, and a ride that's vouched for, where the scan agrees.
 - No sighting passes down from the refill of a sealed bag onward, or from after an opening or an EMPTY, and the item is out from that very moment. It's inside until then, unless it most likely left earlier. Loading a bag, or a sighting elsewhere that stands, always seals it.
 - If the item isn't scanned again, every sighting passes down until the trip ends. If it does end, the item left at the last place that stands, with the scan that ended it as the evidence.
 - A parcel that isn't scanned again stays in a bag that was last loaded at another depot, whatever is retracted, as long as the bag isn't emptied, loaded again or sighted elsewhere by a scan that stands.
@@ -92,8 +102,11 @@ The proofs cover calls that return, and take the store's word for what it does.
 **Joining the legs.** Given the scans of a label that were read from the store, and whether it was still in its container at the first of them:
 - They're read from no later than the start of the time asked about, and each one up to its end starts a leg. The legs are in time order and don't overlap.
 - The label is only ever in the container that its latest move loaded it into. It stays there from leg to leg until it's found to have left, and nothing is assumed while it's in none.
+- In a ride that its next LOAD or UNLOAD vouches for, the label is only `found_elsewhere` at the depot where it's said to have left, or once the trip has ended. That holds even if the UNLOAD is after the time asked about.
 - A container's legs are turned into sightings for its contents with nothing added, lost or revived.
 - The containers that are worked out for WHERE are each of a larger kind than the last, so nothing is inside itself. None is left out: each is what the one before is in at that time, and the last is in nothing. Within a leg, the assumed place is the latest until then that stands.
+
+**MISSING.** A container is only named for something inside it if none of the container's scans that were read is later than the evidence and at another depot.
 
 **Saving.**
 - A line only becomes a scan for a depot, under the name that it signed in with. A depot's scan that parses is only turned down before saving if it's over an hour ahead.
@@ -104,8 +117,8 @@ The proofs cover calls that return, and take the store's word for what it does.
 That the store gives a label's scans in time order is checked as they're read. So is that the last scan before a time really is earlier, and that a label which comes to the first of them in a container isn't moved by that one.
 
 The rest is only tested:
-- **Reading enough.** That a query reads the right scans and the last loading from the store, finds whether an earlier ride is still going on, and hands each leg enough of the right container's sightings. So that a whole answer from a short read equals one from a full read is tested, though the step for one leg is proved.
-- **Some rules of inference.** The order of scans with the same time, what else a scan retracts after the trip has ended, and MISSING's choice of item and its guess.
+- **Reading enough.** That a query reads the right scans, the last loading and the next LOAD or UNLOAD from the store, finds whether an earlier ride is still going on, and hands each leg enough of the right container's sightings. So that a whole answer from a short read equals one from a full read is tested, though the step for one leg is proved.
+- **Some rules of inference.** The order of scans with the same time, what else a scan retracts after the trip has ended, and the rest of MISSING's choice of item, and its guess.
 - **Arrival.** That its order makes no difference, and how a scan's keys are made: that it's found again under each label, and that two different scans are never taken for duplicates.
 - **The edges.** Parsing, sign-in, the wording of replies, the limits, and that acknowledged scans survive a crash or a power failure.
 

@@ -25,6 +25,17 @@ test "a query that would read too much is refused" {
   expect reader.history(parcel, all_time) fails :too_many_scans
 }
 
+test "a late UNLOAD or EMPTY ends a ride that was too long to read" {
+  var state = scanned("00:05 LHR LOAD parcel:P cage:C\n00:10 LHR LOAD cage:C truck:T")
+  record_all_day(edit state, "MAN SEEN truck:T", except_hour: 0)
+  var before = Reader(state, limit: 40)
+  expect before.containers_at(parcel, all_time.to) fails :too_many_scans
+
+  record(edit state, each("00:50 BHX UNLOAD cage:C truck:T", "00:50 BHX EMPTY truck:T"))
+  var after = Reader(state, limit: 40)
+  expect after.containers_at(parcel, all_time.to).map(each => "{each}") == ["cage:C"]
+}
+
 test "a missing parcel takes a few reads, however much its bag is used afterward" {
   var state = scanned("00:10 LHR LOAD parcel:P bag:B\n00:50 BHX EMPTY bag:B")
   record_all_day(edit state, "MAN SEEN bag:B", except_hour: 0)

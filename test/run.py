@@ -1,6 +1,6 @@
 #!/usr/bin/env python3
 """Runs the built server on real sockets: a backlog from several depots at once, a kill, a stopped
-clock, the largest trace that's allowed, and a clean stop.
+clock, a very long ride, the largest trace that's allowed, and a clean stop.
 The test runner sets PROGRAM and PORT."""
 import itertools
 import os
@@ -135,6 +135,22 @@ def check_crowded_nests():
             assert isinstance(tracer.ask_briskly(f"{verb} {label}"), list), f"{verb} {label}"
 
 
+def check_long_ride():
+    """A cage that's never scanned off its truck is followed until that's too much to read."""
+    nest = [f"{kind}:Long" for kind in ["parcel", "bag", "cage", "truck"]]
+    scans = [f"LOAD {stamp(0)} {inner} {outer}" for inner, outer in zip(nest, nest[1:])]
+    sightings = [f"SEEN {stamp(10 + n)} truck:Long" for n in range(80_000)]
+    report({"LHR": scans, "BHX": sightings[:60_000]})
+    tracer = Client("tracer", "ann")
+    assert tracer.ask("WHERE parcel:Long")[1:] == [f"in {label}" for label in nest[1:]]
+
+    report({"BHX": sightings[60_000:]})
+    assert tracer.ask("WHERE parcel:Long") == "too_many_scans"
+
+    report({"BHX": [f"UNLOAD {stamp(20)} cage:Long truck:Long"]})
+    assert tracer.ask("WHERE parcel:Long")[1:] == ["in bag:Long", "in cage:Long"]
+
+
 def check_largest_trace():
     sightings = [f"SEEN {stamp(n)} truck:Old" for n in range(MAX_READS + 1)]
     report({"BHX": sightings[:-1]})
@@ -160,6 +176,7 @@ try:
     check_linehaul()
     check_crowded_nests()
     check_stopped_clock()
+    check_long_ride()
     check_largest_trace()
 
     server.terminate()
