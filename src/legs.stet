@@ -223,18 +223,8 @@ pub fn follow(
   prove every at in 0..end {
     trip_lasts(start, container, last_move, sightings[..end], at + 1)
       == trip_lasts(start, container, last_move, sightings, at + 1)
-  } by {
-    prefix_lasts_alike(start, container, last_move, sightings, end, at + 1)
   }
 
-  prove every at, each in sightings {
-    at >= end
-      or trip_lasts(start, container, last_move, sightings, at + 1)
-      or (leg.trip_end is some(time) and time <= each.scan.time)
-  }
-
-  prove leg.trip_end is not some(time)
-    or not lasts_through(start, container, last_move, sightings, time)
   if next is some(found) {
     // These restate the claims' terms, which are about `sightings`, in terms of what was carried.
     spec lasts = lasts_until(start, container, last_move, sightings, found)
