@@ -13,6 +13,9 @@ None.
 7. A missed scan of a bag coming off at its destination doesn't cost its next parcels their journey, once the mistaken movements are retracted.
 8. An item that's next scanned off the cage or truck it went into is never taken out of it on the way just because the container had no scan at a new stop.
 9. MISSING never says that an item went astray inside a container that has since been scanned at another depot.
+10. CONTENTS and WHERE never disagree about what's inside what, and no list has an item twice.
+11. SHORT never lists something that has since been scanned, and never leaves out a loss that meets its rules.
+12. A list is given whole or refused, and is never cut short.
 
 ## Other rules that a user would notice
 - Scans are kept for good and can't be withdrawn. A mistake is corrected by scanning again.
@@ -27,3 +30,5 @@ None.
 - A container has only moved on if its scan has a later time than the evidence, so one at the same moment doesn't count. Once it has, coming back to the evidence's depot doesn't make it astray again.
 - Loading an item again into the container that it's in starts a new ride, and its trace has a `left` line for the old one.
 - If an item's last move is an UNLOAD, MISSING gives that scan, even if its container's trip had ended earlier.
+- A label sorts by its whole text, so bags come before cages, and cages before parcels.
+- SHORT for a word that couldn't be a depot's name is `never_scanned`, like any other depot that has sent nothing. A bad span is refused first.
