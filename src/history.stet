@@ -55,9 +55,9 @@ pub fn Reader.new(state: State, limit: Size = max_reads) -> Reader {
   Reader { state, reads_left: limit }
 }
 
-fn Reader.count_read(edit self) {
-  if @reads_left == 0 { fail Refusal.too_many_scans }
-  @reads_left -= 1
+pub fn Reader.count_reads(edit self, count: Size) {
+  if @reads_left < count { fail Refusal.too_many_scans }
+  @reads_left -= count
 }
 
 pub fn Reader.history(edit self, label: Label, span: Span) -> History fails Refusal {
@@ -252,7 +252,7 @@ fn Reader.direct_scans(edit self, label: Label, span: Span, enough: Int?) -> Lis
 
   var scans = List<Scan>()
   for row in @state.scans_from(label, span.from) {
-    @count_read()
+    @count_reads(1)
     scan = row.value()
     previous = scans.last()?.time else scan.time
     if previous > scan.time { panic("the store is out of order") }
@@ -344,7 +344,7 @@ fn Reader.trip_end(
 ) -> Moment {
   var trip = Trip(start, container, last_move)
   for row in @state.scans_from(container, start.time) {
-    @count_read()
+    @count_reads(1)
     scan = row.value()
     if scan.time >= limit { break }
     if trip.advance(scan, stands: true) is not none { return scan.time }

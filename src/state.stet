@@ -80,6 +80,12 @@ pub fn State.scans_from(self, label: Label, from: Moment) -> store.Iter<Key, Sca
   @scans.all().under(name).from((name, from))
 }
 
+// A label's scans from the latest back, starting with all of those at `to`.
+pub fn State.scans_until(self, label: Label, to: Moment) -> store.Iter<Key, Scan, store.OnDisk> {
+  name = "{label}"
+  @scans.all().under(name).through((name, to)).reversed()
+}
+
 pub fn State.last_scan(self, label: Label, before: Moment) -> Scan? {
   claim result is not some(scan) or scan.time < before
 

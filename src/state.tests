@@ -36,6 +36,8 @@ test "the store agrees with a plain list of scans" (seed: u64) {
     expect saved.size == own.size and own.all(scan => saved.has(scan))
     expect saved.map(scan => scan.time).is_sorted()
     expect state.scans_from(bag, time).values() == saved.filter(scan => scan.time >= time)
+    expect state.scans_until(bag, time).values()
+      == saved.filter(scan => scan.time <= time).reversed()
 
     earlier = saved.filter(scan => scan.time < time)
     expect state.last_scan(bag, before: time) == earlier.last()
