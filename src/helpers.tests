@@ -1,4 +1,5 @@
 // Lets a test write scans and read replies with short times, such as 10:00, all on one day.
+import random
 import ./protocol
 import ./queries
 import ./scans { Name, Scan }
@@ -29,6 +30,25 @@ pub fn scanned(log: Str) -> State {
   record(edit state, log)
   state
 }
+
+// A state for each of several orders in which the scans could arrive, some of them twice.
+pub fn scanned_in_any_order(log: Str) -> State {
+  var rng = random.new(u64(each(0..4))), lines = log.lines()
+  lines += rng.sample(lines, lines.size / 2)
+  rng.shuffle(edit lines)
+  scanned(lines.join("\n"))
+}
+
+// The seven scans that pack a truck at LHR and take it to BHX.
+pub const the_load = """
+  08:00 LHR LOAD parcel:P bag:B
+  08:01 LHR LOAD parcel:Q bag:B
+  08:10 LHR LOAD bag:B cage:C
+  08:15 LHR LOAD parcel:R cage:C
+  08:20 LHR LOAD cage:C truck:T
+  08:25 LHR LOAD parcel:A truck:T
+  10:00 BHX SEEN truck:T
+  """
 
 pub fn ask(state: State, question: Str) -> Text {
   :ask(query) = protocol.parse(with_full_times(question)) else panic("not a query")

@@ -6,8 +6,9 @@ import ./scans { Label, Scan, Span, all_time }
 import ./state { State }
 import ./trips { Trip }
 
-// The most scans that one query may read.
+// The most scans that a query about one label may read, and the most that a list may.
 const max_reads = 500_000
+const max_list_reads = 3_000_000
 
 // The legs that cover a span, and the direct scan that ends the last of them. If there's no such
 // scan, the last leg is only followed to its first standing sighting after the span, or a little
@@ -18,7 +19,7 @@ pub data History { carrier: Label?, legs: List<Leg>, next: Scan? }
 spec fn History.end_of(self, at: Int) -> Scan? { @legs.get(at + 1)?.start else @next }
 
 // Every place where the label was seen or assumed, in order.
-fn History.sightings(take self) -> List<Sighting> {
+pub fn History.sightings(take self) -> List<Sighting> {
   proved require @is_in_order()
   claim legs.is_in_order(result)
 
@@ -53,6 +54,10 @@ pub type Reader {
 
 pub fn Reader.new(state: State, limit: Size = max_reads) -> Reader {
   Reader { state, reads_left: limit }
+}
+
+pub fn Reader.for_list(state: State, limit: Size = max_list_reads) -> Reader {
+  Reader(state, limit)
 }
 
 pub fn Reader.count_reads(edit self, count: Size) {
@@ -335,7 +340,7 @@ fn Reader.ride(edit self, item: Label, container: Label, scans: [Scan], to: Mome
 
 // The time by which the container's own scans show that the trip was over, or else `limit`. This
 // only saves reading the container's later life, since `legs.follow` finds the ending for itself.
-fn Reader.trip_end(
+pub fn Reader.trip_end(
   edit self,
   start: Scan,
   container: Label,

@@ -16,7 +16,12 @@ pub type Refusal =
   | never_scanned
   | too_many_scans  // The answer would take more reading than one query is allowed.
 
-pub type Query = trace(Label, Span) | position(Label, Moment) | missing(Label)
+pub type Query =
+  | trace(Label, Span)
+  | position(Label, Moment)
+  | missing(Label)
+  | contents(Container, Moment)
+
 pub type Request = report(time: Moment, event: Event) | ask(Query)
 
 // Returns the role and the token, if the line is a LOGIN.
@@ -37,8 +42,10 @@ pub fn parse(line: [u8]) -> Request fails Refusal {
     ["WHERE", label] => :ask(:position(parse_label(label), all_time.to))
     ["WHERE", label, at] => :ask(:position(parse_label(label), parse_time(at)))
     ["MISSING", label] => :ask(:missing(parse_label(label)))
-    ["LOAD" | "UNLOAD" | "EMPTY" | "SEEN" | "TRACE" | "WHERE" | "MISSING", ..] =>
-      fail Refusal.bad_arguments
+    ["CONTENTS", container] => :ask(:contents(parse_container(container), all_time.to))
+    ["CONTENTS", container, at] => :ask(:contents(parse_container(container), parse_time(at)))
+    ["LOAD" | "UNLOAD" | "EMPTY" | "SEEN", ..] => fail Refusal.bad_arguments
+    ["TRACE" | "WHERE" | "MISSING" | "CONTENTS", ..] => fail Refusal.bad_arguments
     else => fail Refusal.unknown_command
   }
 }

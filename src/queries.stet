@@ -2,6 +2,7 @@
 import ./history { Reader }
 import ./legs { Exit, Leg, Sighting }
 import ./losses
+import ./manifests
 import ./protocol { Query, Refusal }
 import ./scans { Label, Scan, Span, all_time }
 import ./state { State }
@@ -12,6 +13,7 @@ pub fn answer(state: State, query: Query) -> Text {
     :trace(label, span) => trace(state, label, span)
     :position(label, time) => position(state, label, time)
     :missing(label) => missing(state, label)
+    :contents(container, time) => contents(state, container, time)
   }
 
   (["OK {lines.size}"] + lines).join("\n")
@@ -38,6 +40,14 @@ fn missing(state: State, label: Label) -> List<Text> {
   var reader = Reader(state)
   loss = losses.most_likely(edit reader, label) else return []
   ["{loss.item} {departure(loss.container, loss.exit)}"]
+}
+
+fn contents(state: State, container: Label, time: Moment) -> List<Text> {
+  check_known(state, container)
+  var reader = Reader.for_list(state)
+  manifests.everything_in(edit reader, container, time).map(
+    entry => "{entry.item} in {entry.container} since {entry.loading.time} {entry.loading.depot}"
+  )
 }
 
 fn trace(state: State, label: Label, span: Span) -> List<Text> {

@@ -1,11 +1,17 @@
 // Finds what rode in a container. history.stet starts from one item and reads its container for it.
 // This starts from the container, and reads that just once for all of its items.
 import ./history { Reader }
+import ./legs { Leg, Sighting }
 import ./scans { Label, Scan, Span }
+
+// Passing this many sightings down to an item takes about as long as one read.
+const passes_per_read = 8
 
 // `scans` are the item's own, from the LOAD that began the ride to the first one after the time
 // that's asked about.
 pub data Ride { item: Label, scans: List<Scan> }
+
+pub fn Ride.last_scan(self) -> read Scan { @scans[@scans.size - 1] }
 
 // The rides in the container that may have been going on within the span, in the order that they
 // began. It leaves out an item that was loaded or unloaded again by the span's end.
@@ -62,4 +68,43 @@ fn ride_from(edit reader: Reader, item: Label, loading: Scan, to: Moment) -> Rid
   }
 
   Ride { item, scans }
+}
+
+// A container's sightings, as far as they're needed to follow some rides in it until `to`.
+pub type Route { container: Label, to: Moment, sightings: List<Sighting> }
+
+// `rides` are in the order that they began.
+pub fn Route.new(edit reader: Reader, container: Label, rides: [Ride], to: Moment) -> Route {
+  require not rides.is_empty()
+
+  // Once the last trip to begin is over, so are the others.
+  latest = rides[rides.size - 1].scans[0]
+  var limit = to
+  for ride in rides { limit = max(limit, ride.last_scan().time) }
+  until = reader.trip_end(latest, container, reader.state.last_move(container, latest.time), limit)
+  span = Span { from: rides[0].scans[0].time, to: until }
+  Route { container, to, sightings: reader.history(container, span).sightings() }
+}
+
+// The item's leg at `to`. Returns none if its ride had ended before that leg.
+pub fn Route.last_leg(self, edit reader: Reader, ride: Ride) -> Leg? {
+  (item, scans) = (ride.item, ride.scans)
+  is_bag = @container.kind is :bag
+  last_move = if is_bag { reader.state.last_move(@container, before: scans[0].time) } else { none }
+  next_move = if is_bag or scans.size == 1 { none } else { reader.state.next_move(item, scans[0]) }
+  for at, start in scans {
+    next = scans.get(at + 1)
+    first = @count_until(if at == 0 { start.time - 1us } else { start.time })
+    leg = legs.follow(item, start, @container, last_move, @sightings[first..], next, next_move)
+    end = (leg.trip_end else next?.time).map(time => @count_until(time)) else @sightings.size
+    reader.count_reads((end - first) / passes_per_read)
+    if next is not some(found) or found.time > @to { return leg }
+    if leg.exit is not none { break }
+  }
+
+  none
+}
+
+fn Route.count_until(self, time: Moment) -> Size {
+  @sightings.partition_point(each => each.scan.time <= time)
 }

@@ -1,0 +1,40 @@
+// Lists what's inside a container.
+import ./history { Reader }
+import ./protocol { Refusal }
+import ./rides { Route }
+import ./scans { Label, Scan, Span }
+
+// An item that's directly in `container`, and the LOAD that put it there.
+pub data Entry { item: Label, container: Label, loading: Scan }
+
+// Everything that's inside at any depth. Each item is followed by its own contents.
+pub fn everything_in(edit reader: Reader, container: Label, time: Moment) -> List<Entry>
+    fails Refusal {
+  var entries = List<Entry>()
+  for entry in directly_in(edit reader, container, time).sorted_by(each => "{each.item}") {
+    entries.push(entry)
+
+    // allow(may-not-terminate): each call is for a smaller kind of label, and there are four kinds.
+    if entry.item.kind is not :parcel {
+      entries.append(everything_in(edit reader, entry.item, time))
+    }
+  }
+
+  entries
+}
+
+pub fn directly_in(edit reader: Reader, container: Label, time: Moment) -> List<Entry> {
+  found = rides.find(edit reader, container, Span { from: time, to: time })
+  if found.is_empty() { return [] }
+
+  route = Route(edit reader, container, found, time)
+  var entries = List<Entry>()
+  for ride in found {
+    leg = route.last_leg(edit reader, ride) else continue
+    if leg.container_at(time) is not none {
+      entries.push(Entry { item: ride.item, container, loading: ride.scans[0] })
+    }
+  }
+
+  entries
+}
