@@ -3,6 +3,7 @@
 import random
 import ./history { Reader }
 import ./losses
+import ./protocol { Query }
 import ./queries
 import ./scans { Container, Event, Kind, Label, Name, Pair, Scan, Span, all_time }
 import ./state { State }
@@ -110,6 +111,33 @@ fn random_scans_of_a_vouched_ride(edit rng: random.Rng) -> List<Scan> {
     if rng.chance(0.2) {
       scans.push(Scan { time: time - 1m * rng.below(2), depot, event: :load(pair) })
     }
+  }
+
+  scans
+}
+
+// Fills, ships and opens three bags again and again, each time with new parcels. A container has
+// hardly any items among so few labels as the others use, and the lists follow them together.
+fn random_scans_of_reused_bags(edit rng: random.Rng) -> List<Scan> {
+  containers = labels[2..] + [Label { kind: :bag, name: "3" }]
+  var scans = List<Scan>(), packed = List<Pair>(), depot = depots[0]
+  for at in 0..4 * minutes {
+    if rng.chance(0.12) { depot = depots[rng.below(depots.size)] }
+    (inner, outer) =
+      (containers[rng.below(containers.size)], containers[rng.below(containers.size)])
+    earlier = rng.choice(packed.last_items(12))
+    event: Event = match (rng.below(12), earlier) {
+      (0, _) => :empty(Container(outer))
+      (1, _) => :seen(outer)
+      (2, some(pair)) => :seen(pair.item)
+      (3 | 4, some(pair)) => :unload(pair)
+      (5, some(pair)) if pair.item.fits_in(outer) => :load(Pair { ..pair, container: outer })
+      _ if inner.fits_in(outer) => :load(Pair { item: inner, container: outer })
+      else => :load(Pair { item: Label { kind: :parcel, name: Name("{at}") }, container: inner })
+    }
+
+    if event is :load(pair) { packed.push(pair) }
+    scans.push(Scan { time: minute(at / 4), depot, event })
   }
 
   scans
@@ -363,6 +391,42 @@ fn expected_missing(lives: [Life], label: Label) -> Text {
   reply(["{loss.item} {loss.departure.line(loss.container)}"])
 }
 
+// ## The lists, as README.md defines them by the replies about each label
+
+fn labels_in(scans: [Scan]) -> List<Label> {
+  Set.of(scans.flat_map(scan => scan.event.labels())).keys().sorted_by(label => "{label}")
+}
+
+// `positions` has each label's reply to WHERE at that time.
+fn expected_contents(
+  scans: [Scan],
+  positions: [(Label, Text)],
+  container: Label,
+  time: Moment,
+) -> Text {
+  var lines = List<(List<Text>, Text)>()
+  for (item, position) in positions {
+    levels = position.lines().filter_map(line => line.strip_prefix("in ")).map(name => "{name}")
+    depth = levels.find("{container}") else continue
+    loading = own_scans(scans, item)
+        .last_where(scan => scan.time <= time and "{scan.event}".starts_with("LOAD {item} "))
+      else panic("it's inside something")
+    path = levels[..depth].reversed() + ["{item}"]
+    lines.push((path, "{item} in {levels[0]} since {loading.time} {loading.depot}"))
+  }
+
+  reply(lines.sorted().map(line => line.1))
+}
+
+fn check_contents(state: State, scans: [Scan], time: Moment, position: fn(Label) -> Text) {
+  positions = labels_in(scans).map(label => (label, position(label)))
+  for (label, _) in positions {
+    container = Container.of(label) else continue
+    expect queries.answer(state, :contents(container, time))
+      == expected_contents(scans, positions, container, time)
+  }
+}
+
 // ## The tests
 
 // The model always works out a whole life, so asking about short spans also tests that the server
@@ -370,6 +434,10 @@ fn expected_missing(lives: [Life], label: Label) -> Text {
 fn check_against_model(scans: [Scan], edit rng: random.Rng) {
   state = state_of(scans)
   lives = labels.map(label => life(scans, label))
+  for time in List.filled_by(minutes, n => minute(n)) + [all_time.to] {
+    check_contents(state, scans, time, label => expected_position(lives, label, time))
+  }
+
   for index, label in labels {
     if lives[index].points.is_empty() { continue }
     var reader = Reader(state), points = List<Point>()
@@ -432,6 +500,15 @@ test "a ride that ends in an unloading agrees with the model" (seed: u64) {
   check_against_model(scans, edit rng)
 }
 
+test "CONTENTS never disagrees with WHERE, however often the bags are reused" (seed: u64) {
+  var rng = random.new(seed)
+  scans = random_scans_of_reused_bags(edit rng)
+  state = state_of(scans)
+  for time in List.filled_by(4, _ => minute(rng.below(minutes))) + [all_time.to] {
+    check_contents(state, scans, time, label => queries.answer(state, :position(label, time)))
+  }
+}
+
 test "nothing is said to be astray inside a container that has since been scanned elsewhere" (
   seed: u64,
   is_ride: Bool,
@@ -476,5 +553,9 @@ test "no answer depends on the order of arrival, or on repeats" (seed: u64, has_
     expect queries.answer(first, :trace(label, all_time))
       == queries.answer(second, :trace(label, all_time))
     expect queries.answer(first, :missing(label)) == queries.answer(second, :missing(label))
+    if Container.of(label) is some(container) {
+      query: Query = :contents(container, minute(rng.below(minutes)))
+      expect queries.answer(first, query) == queries.answer(second, query)
+    }
   }
 }
