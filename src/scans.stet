@@ -64,6 +64,15 @@ pub fn Event.container_for(self, item: Label) -> Label? {
   if self is :load(pair) and pair.item == item { pair.container } else { none }
 }
 
+// The container that this empties, or the bag that it opens or refills if that's sealed.
+pub fn Event.could_end_trip_of(self) -> Label? {
+  match self {
+    :empty(container) => container
+    :load(pair) | :unload(pair) if pair.container.kind is :bag => pair.container
+    else => none
+  }
+}
+
 // Orders one label's scans that have the same time, as the work would be done: unpacking from the
 // outside in, and then packing from the inside out.
 pub fn Event.tie_rank(self) -> Int {

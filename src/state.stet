@@ -2,19 +2,33 @@
 // never has any to undo.
 import server/saved_state
 import server/store
-import ./scans { Label, Scan }
+import ./scans { Label, Scan, Span }
 
 // A label, a time, a tie rank and the rest of the scan. So a label's scans lie together, in an
 // order that doesn't depend on when they arrived, and a scan that's sent twice is only kept once.
 pub type Key = (Text, Moment, Int, Text)
 
-type ScanTable = store.Table<Key, Scan, store.OnDisk>
+type ScanTable<By: store.Indexes<Key, Scan>> = store.Table<Key, Scan, store.OnDisk, By>
+
+// A depot, whether the scan could end a trip, and a time.
+pub type DepotKey = (Text, Bool, Moment)
+
+// The store builds this for scans that were saved without it, at its next start.
+data ScanIndexes { depot: store.Index<DepotKey> }
+
+ScanIndexes is store.Indexes<Key, Scan> {
+  fn add_keys(edit self, id: Key, scan: Scan) {
+    // A load or an unload has two rows, and only its container's is indexed.
+    if scan.event is :load(pair) | :unload(pair) and id.0 == "{pair.item}" { return }
+    @depot.add((scan.depot, scan.event.could_end_trip_of() is not none, scan.time))
+  }
+}
 
 pub type State {
   // A scan has a row under each label that it names.
-  scans: ScanTable = store.Table(),
+  scans: ScanTable<ScanIndexes> = store.Table(),
   // Each load and unload again, under its item, so that the latest is found without a search.
-  moves: ScanTable = store.Table(),
+  moves: ScanTable<store.NoIndexes> = store.Table(),
 }
 
 pub State is store.Tables
@@ -105,7 +119,25 @@ pub fn State.next_move(self, label: Label, after: Scan) -> Scan? {
   (try later.next()).value()
 }
 
-fn last_row(rows: ScanTable, label: Label, before: Moment) -> Scan? {
+pub fn State.has_heard_from(self, depot: Str) -> Bool {
+  var sent = @scans.all_by(it => it.depot).under(depot)
+  sent.next() is not none
+}
+
+// The depot's scans in the span that could end a trip, in time order.
+pub fn State.possible_endings(
+  self,
+  depot: Str,
+  span: Span,
+) -> store.Iter<Key, Scan, store.OnDisk, store.ByIndex<DepotKey>> {
+  @scans.all_by(it => it.depot).from((depot, true, span.from)).through((depot, true, span.to))
+}
+
+fn last_row<By: store.Indexes<Key, Scan>>(
+  rows: ScanTable<By>,
+  label: Label,
+  before: Moment,
+) -> Scan? {
   name = "{label}"
   var earlier = rows.all().under(name).before((name, before)).reversed()
   (try earlier.next()).value()
@@ -124,7 +156,10 @@ spec fn State.holds(self, scan: Scan) -> Bool {
   }
 }
 
-spec fn keeps_rows(before: ScanTable, after: ScanTable) -> Bool {
+spec fn keeps_rows<By: store.Indexes<Key, Scan>>(
+  before: ScanTable<By>,
+  after: ScanTable<By>,
+) -> Bool {
   every each: Key {
     before.row(each) is none or identical(after.row(each), before.row(each))
   }

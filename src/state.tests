@@ -51,6 +51,33 @@ test "the store agrees with a plain list of scans" (seed: u64) {
   }
 }
 
+type FewScans = Int where 0 <= it <= 40
+
+test "a depot's scans are found by their time, once each" (seed: u64, count: FewScans) {
+  var rng = random.new(seed), state = State.new(), kept = List<Scan>()
+  for _ in 0..count {
+    scan = random_scan(edit rng)
+    _ = state.record(scan)
+    kept.push_unique(scan)
+  }
+
+  for depot in names {
+    sent = kept.filter(scan => scan.depot == depot)
+    expect state.has_heard_from(depot) == not sent.is_empty()
+
+    (one, other) = (random_time(edit rng), random_time(edit rng))
+    span = Span { from: min(one, other), to: max(one, other) }
+    wanted = sent.filter(scan => {
+      words = "{scan.event}"
+      span.has(scan.time) and (words.starts_with("EMPTY") or words.contains("LOAD parcel:"))
+    })
+
+    found = state.possible_endings(depot, span).values()
+    expect found.size == wanted.size and wanted.all(scan => found.has(scan))
+    expect found.map(scan => scan.time).is_sorted()
+  }
+}
+
 test "two scans aren't taken for one when a container's name and a depot's could run together" {
   var state = State.new()
   for (bag, depot) in [("A", "BC"), ("AB", "C")] {
@@ -72,11 +99,12 @@ test "a change that removes or alters a saved scan is refused" {
   _ = before.record(scan)
 
   var after = copy before, tx = saved_state.fake_tx("", Moment.epoch())
-  edit rows = if each(true, false) { after.scans } else { after.moves }
-  if each(true, false) {
-    rows.remove(key(bag, scan))
-  } else {
-    rows.put(key(bag, scan), Scan { ..scan, depot: "BHX" })
+  altered = Scan { ..scan, depot: "BHX" }
+  match each(0..4) {
+    0 => after.scans.remove(key(bag, scan))
+    1 => after.moves.remove(key(bag, scan))
+    2 => after.scans.put(key(bag, scan), altered)
+    else => after.moves.put(key(bag, scan), altered)
   }
 
   saved_state.run_rules(before, after, edit tx)
