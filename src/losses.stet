@@ -37,7 +37,9 @@ pub fn most_likely(edit reader: Reader, item: Label) -> Loss? fails Refusal {
 
   // The item is still assumed to be inside, so perhaps it's the container that went astray.
   // allow(may-not-terminate): each call is for a larger kind of label, and there are four kinds.
-  if most_likely(edit reader, container) is some(outer) and explains(outer, leg) { return outer }
+  if most_likely(edit reader, container) is some(outer) and outer.explains(leg.start) {
+    return outer
+  }
 
   Loss { item, container, exit: guess(leg, container) }
 }
@@ -49,8 +51,9 @@ fn has_moved_on(legs: [Leg], evidence: Scan) -> Bool {
   legs.any(leg => leg.start.time > evidence.time and leg.start.depot != evidence.depot)
 }
 
-fn explains(outer: Loss, leg: Leg) -> Bool {
-  outer.is_astray and outer.exit.evidence.time > leg.start.time
+// Whether a container's loss also stands for something inside it, given that item's last scan.
+pub fn Loss.explains(self, last_scan: Scan) -> Bool {
+  @is_astray and @exit.evidence.time > last_scan.time
 }
 
 // With nothing else to go on, an item most likely came out when its neighbors last did, or else

@@ -4,8 +4,8 @@ import ./protocol { Refusal }
 import ./rides { Route }
 import ./scans { Label, Scan, Span }
 
-// An item that's directly in `container`, and the LOAD that put it there.
-pub data Entry { item: Label, container: Label, loading: Scan }
+// An item that's directly in `container`, the LOAD that put it there, and its last scan until then.
+pub data Entry { item: Label, container: Label, loading: Scan, last_scan: Scan }
 
 // Everything that's inside at any depth. Each item is followed by its own contents.
 pub fn everything_in(edit reader: Reader, container: Label, time: Moment) -> List<Entry>
@@ -32,7 +32,12 @@ pub fn directly_in(edit reader: Reader, container: Label, time: Moment) -> List<
   for ride in found {
     leg = route.last_leg(edit reader, ride) else continue
     if leg.container_at(time) is not none {
-      entries.push(Entry { item: ride.item, container, loading: ride.scans[0] })
+      entries.push(Entry {
+        item: ride.item,
+        container,
+        loading: ride.scans[0],
+        last_scan: leg.start,
+      })
     }
   }
 

@@ -21,6 +21,7 @@ pub type Query =
   | position(Label, Moment)
   | missing(Label)
   | contents(Container, Moment)
+  | short(Name, Span)
 
 pub type Request = report(time: Moment, event: Event) | ask(Query)
 
@@ -44,8 +45,12 @@ pub fn parse(line: [u8]) -> Request fails Refusal {
     ["MISSING", label] => :ask(:missing(parse_label(label)))
     ["CONTENTS", container] => :ask(:contents(parse_container(container), all_time.to))
     ["CONTENTS", container, at] => :ask(:contents(parse_container(container), parse_time(at)))
+    ["SHORT", depot, from, to] => {
+      span = parse_span(from, to)
+      :ask(:short(Name.of(depot) else fail Refusal.never_scanned, span))
+    }
     ["LOAD" | "UNLOAD" | "EMPTY" | "SEEN", ..] => fail Refusal.bad_arguments
-    ["TRACE" | "WHERE" | "MISSING" | "CONTENTS", ..] => fail Refusal.bad_arguments
+    ["TRACE" | "WHERE" | "MISSING" | "CONTENTS" | "SHORT", ..] => fail Refusal.bad_arguments
     else => fail Refusal.unknown_command
   }
 }

@@ -1,10 +1,11 @@
 // Answers tracers' questions. README.md describes the replies.
 import ./history { Reader }
 import ./legs { Exit, Leg, Sighting }
-import ./losses
+import ./losses { Loss }
 import ./manifests
 import ./protocol { Query, Refusal }
 import ./scans { Label, Scan, Span, all_time }
+import ./shortages
 import ./state { State }
 
 // Returns the whole reply, without its last line break.
@@ -14,6 +15,7 @@ pub fn answer(state: State, query: Query) -> Text {
     :position(label, time) => position(state, label, time)
     :missing(label) => missing(state, label)
     :contents(container, time) => contents(state, container, time)
+    :short(depot, span) => short(state, depot, span)
   }
 
   (["OK {lines.size}"] + lines).join("\n")
@@ -39,8 +41,10 @@ fn missing(state: State, label: Label) -> List<Text> {
   check_known(state, label)
   var reader = Reader(state)
   loss = losses.most_likely(edit reader, label) else return []
-  ["{loss.item} {departure(loss.container, loss.exit)}"]
+  [loss_line(loss)]
 }
+
+fn loss_line(loss: Loss) -> Text { "{loss.item} {departure(loss.container, loss.exit)}" }
 
 fn contents(state: State, container: Label, time: Moment) -> List<Text> {
   check_known(state, container)
@@ -48,6 +52,15 @@ fn contents(state: State, container: Label, time: Moment) -> List<Text> {
   manifests.everything_in(edit reader, container, time).map(
     entry => "{entry.item} in {entry.container} since {entry.loading.time} {entry.loading.depot}"
   )
+}
+
+fn short(state: State, depot: Str, span: Span) -> List<Text> {
+  if not state.has_heard_from(depot) { fail Refusal.never_scanned }
+  var reader = Reader.for_list(state)
+  shortages.at_depot(edit reader, depot, span).map(each => {
+    line = loss_line(each.loss)
+    if each.loss.item.kind is :parcel { line } else { "{line} parcels {each.parcels}" }
+  })
 }
 
 fn trace(state: State, label: Label, span: Span) -> List<Text> {

@@ -1,0 +1,78 @@
+// Lists the losses that came to light at a depot, and are still unsolved.
+import ./history { Reader }
+import ./losses { Loss }
+import ./manifests
+import ./protocol { Refusal }
+import ./rides { Route }
+import ./scans { Label, Scan, Span, all_time }
+
+// `parcels` is how many are missing with the item, or 1 if it's a parcel itself.
+pub data Shortage { loss: Loss, parcels: Int }
+
+// They're in the order of their evidence's time, and then of their labels.
+pub fn at_depot(edit reader: Reader, depot: Str, span: Span) -> List<Shortage> {
+  var found = List<Shortage>(), searched_until = Map<Label, Moment>()
+  for row in reader.state.possible_endings(depot, span) {
+    reader.count_reads(1)
+    scan = row.value()
+    container = scan.event.could_end_trip_of() else panic("only those are under this key")
+    if searched_until.get(container) is some(time) and scan.time <= time { continue }
+
+    visit = Span { from: scan.time, to: end_of_visit(edit reader, container, scan, span.to) }
+    searched_until[container] = visit.to
+    for loss in lost_from(edit reader, container, depot, visit) {
+      parcels = parcels_lost(edit reader, loss.item, loss)
+      if parcels > 0 { found.push(Shortage { loss, parcels }) }
+    }
+  }
+
+  found.sorted_by(each => (each.loss.exit.evidence.time, "{each.loss.item}"))
+}
+
+// The time of the container's last scan that could end a trip, from `first` until it's scanned at
+// another depot or `limit` passes. Searching a visit at a time leaves its life elsewhere unread.
+fn end_of_visit(edit reader: Reader, container: Label, first: Scan, limit: Moment) -> Moment {
+  var end = first.time
+  for row in reader.state.scans_from(container, first.time) {
+    reader.count_reads(1)
+    scan = row.value()
+    if scan.time > limit or (scan.time > first.time and scan.depot != first.depot) { break }
+    if scan.event.could_end_trip_of() == container { end = scan.time }
+  }
+
+  end
+}
+
+// The items whose trips in the container ended at the depot during the visit, and that haven't been
+// scanned since.
+fn lost_from(edit reader: Reader, container: Label, depot: Str, visit: Span) -> List<Loss> {
+  var unseen = rides.find(edit reader, container, Span { from: visit.from - 1us, to: visit.to })
+  unseen.retain(ride => ride.last_scan().time < visit.to)
+  if unseen.is_empty() { return [] }
+
+  route = Route(edit reader, container, unseen, visit.to)
+  var lost = List<Loss>()
+  for ride in unseen {
+    exit = route.last_leg(edit reader, ride)?.exit else continue
+    if exit.reason is :trip_ended(_)
+        and exit.evidence.depot == depot
+        and visit.has(exit.evidence.time) {
+      lost.push(Loss { item: ride.item, container, exit, is_astray: true })
+    }
+  }
+
+  lost
+}
+
+// How many parcels the loss stands for, of the item and everything that's still inside it.
+fn parcels_lost(edit reader: Reader, item: Label, loss: Loss) -> Int fails Refusal {
+  if item.kind is :parcel { return 1 }
+
+  var count = 0
+  for entry in manifests.directly_in(edit reader, item, all_time.to) {
+    // allow(may-not-terminate): each call is for a smaller kind of label, and there are four kinds.
+    if loss.explains(entry.last_scan) { count += parcels_lost(edit reader, entry.item, loss) }
+  }
+
+  count
+}
