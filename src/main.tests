@@ -141,6 +141,30 @@ test "an acknowledged scan survives a power failure" {
   })
 }
 
+test "a depot and a tracer get the same lists, before and after a restart" {
+  with_server(() => {
+    sign_in("LHR")
+    sign_in("BHX")
+    expect send("LHR", "LOAD 2027-02-01T08:00:00Z parcel:P cage:C") == "OK recorded"
+    expect send("LHR", "LOAD 2027-02-01T08:20:00Z cage:C truck:T") == "OK recorded"
+    expect send("BHX", "EMPTY 2027-02-01T10:30:00Z truck:T") == "OK recorded"
+
+    questions = "CONTENTS cage:C\nSHORT BHX 2027-02-01T00:00:00Z 2027-02-01T23:00:00Z"
+    evidence = "2027-02-01T10:30:00.000Z BHX"
+    lists = """
+      OK 1
+      parcel:P in cage:C since 2027-02-01T08:00:00.000Z LHR
+      OK 1
+      cage:C {evidence} left truck:T emptied by {evidence} EMPTY truck:T parcels 1
+      """
+    expect send("BHX", questions) == lists
+    power_loss()
+    start([])
+    sign_in("ann", "tracer")
+    expect send("ann", questions) == lists
+  })
+}
+
 test "a scan with the longest names is saved, and is the same after a restart" {
   name = "n".repeat(64)
   scan = "UNLOAD 2027-02-01T10:00:00.000001Z parcel:{name} truck:{name}"

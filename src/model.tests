@@ -427,6 +427,46 @@ fn check_contents(state: State, scans: [Scan], time: Moment, position: fn(Label)
   }
 }
 
+// `answers` has each label's reply to MISSING.
+fn expected_short(scans: [Scan], answers: [(Label, Text)], depot: Str, span: Span) -> Text {
+  var lines = List<(Moment, Text, Text)>()
+  for (item, answer) in answers {
+    line = answer.lines().get(1) else continue
+    [named, _, _, "left", _, "emptied" | "opened" | "refilled", "by", ..] =
+      line.words().list() else continue
+    evidence = scans.first_where(scan => line.ends_with(by(scan))) else panic("it's a scan")
+    is_unsolved = own_scans(scans, item).all(scan => scan.time < evidence.time)
+    is_here = evidence.depot == depot and span.from <= evidence.time <= span.to
+    if named != "{item}" or not is_here or not is_unsolved { continue }
+
+    parcels = answers.count(((other, same)) => other.kind is :parcel and same == answer)
+    suffix = if item.kind is :parcel { "" } else { " parcels {parcels}" }
+    if parcels > 0 { lines.push((evidence.time, "{item}", "{line}{suffix}")) }
+  }
+
+  reply(lines.sorted().map(line => line.2))
+}
+
+fn check_short(state: State, scans: [Scan], edit rng: random.Rng, missing: fn(Label) -> Text) {
+  answers = labels_in(scans).map(label => (label, missing(label)))
+  for depot in depots {
+    if scans.all(scan => scan.depot != depot) {
+      expect queries.answer(state, :short(depot, all_time)) fails :never_scanned
+      continue
+    }
+
+    spans = List.filled_by(4, _ => {
+      from = scans[rng.below(scans.size)].time
+      Span { from, to: from + 1m * rng.below(5) }
+    })
+
+    for span in spans + [all_time] {
+      expect queries.answer(state, :short(depot, span))
+        == expected_short(scans, answers, depot, span)
+    }
+  }
+}
+
 // ## The tests
 
 // The model always works out a whole life, so asking about short spans also tests that the server
@@ -434,6 +474,7 @@ fn check_contents(state: State, scans: [Scan], time: Moment, position: fn(Label)
 fn check_against_model(scans: [Scan], edit rng: random.Rng) {
   state = state_of(scans)
   lives = labels.map(label => life(scans, label))
+  check_short(state, scans, edit rng, label => expected_missing(lives, label))
   for time in List.filled_by(minutes, n => minute(n)) + [all_time.to] {
     check_contents(state, scans, time, label => expected_position(lives, label, time))
   }
@@ -509,6 +550,15 @@ test "CONTENTS never disagrees with WHERE, however often the bags are reused" (s
   }
 }
 
+test "SHORT has just the unsolved losses that MISSING gives, however often the bags are reused" (
+  seed: u64,
+) {
+  var rng = random.new(seed)
+  scans = random_scans_of_reused_bags(edit rng)
+  state = state_of(scans)
+  check_short(state, scans, edit rng, label => queries.answer(state, :missing(label)))
+}
+
 test "nothing is said to be astray inside a container that has since been scanned elsewhere" (
   seed: u64,
   is_ride: Bool,
@@ -558,4 +608,7 @@ test "no answer depends on the order of arrival, or on repeats" (seed: u64, has_
       expect queries.answer(first, query) == queries.answer(second, query)
     }
   }
+
+  query: Query = :short(scans[0].depot, all_time)
+  expect queries.answer(first, query) == queries.answer(second, query)
 }
