@@ -10,6 +10,9 @@ import ./trips { Trip }
 const max_reads = 500_000
 const max_list_reads = 3_000_000
 
+// Passing this many sightings down to an item takes about as long as one read.
+const passes_per_read = 8
+
 // The legs that cover a span, and the direct scan that ends the last of them. If there's no such
 // scan, the last leg is only followed to its first standing sighting after the span, or a little
 // further. `carrier` is what the label was still in when it came to the first leg.
@@ -45,11 +48,19 @@ pub fn History.sightings(take self) -> List<Sighting> {
 // Whether a label was still in its container when it came to its first scan at `time`.
 data Progress { time: Moment, is_inside: Bool }
 
+// Some of a truck's sightings.
+type Stretch { sightings: List<Sighting> }
+  claim legs.is_in_order(@sightings)
+
 // Reads the saved scans for one query.
 pub type Reader {
   pub readonly state: read State,
   reads_left: Size,
   progress: Map<Label, Progress> = Map(),  // How far each label's ride was last followed.
+
+  // What has been read of each truck, by the span asked for. Only a list keeps these, since it asks
+  // for the same ones again for every bag in a cage.
+  stretches: Map<(Label, Moment, Moment), Stretch>? = none,
 }
 
 pub fn Reader.new(state: State, limit: Size = max_reads) -> Reader {
@@ -57,13 +68,15 @@ pub fn Reader.new(state: State, limit: Size = max_reads) -> Reader {
 }
 
 pub fn Reader.for_list(state: State, limit: Size = max_list_reads) -> Reader {
-  Reader(state, limit)
+  Reader { state, reads_left: limit, stretches: Map() }
 }
 
 pub fn Reader.count_reads(edit self, count: Size) {
   if @reads_left < count { fail Refusal.too_many_scans }
   @reads_left -= count
 }
+
+pub fn Reader.count_passes(edit self, count: Size) { @count_reads(count / passes_per_read) }
 
 pub fn Reader.history(edit self, label: Label, span: Span) -> History fails Refusal {
   claim if succeeds { result.is_in_order() and result.stops_at(span.to) }
@@ -320,8 +333,7 @@ fn Reader.ride(edit self, item: Label, container: Label, scans: [Scan], to: Mome
     if (next?.time else to) > read_until {
       // Nobody knows yet how long the ride is, so each read covers twice as many legs as the last.
       read_until = if next is none { to } else { scans[min(2 * at + 1, scans.size - 1)].time }
-      span = Span { from: start.time, to: @trip_end(start, container, last_move, read_until) }
-      sightings = @history(container, span).sightings()
+      sightings = @sightings_for(start, container, last_move, read_until)
     }
 
     // The leg before has been through those at the time of `start`, and there may be thousands.
@@ -336,6 +348,33 @@ fn Reader.ride(edit self, item: Label, container: Label, scans: [Scan], to: Mome
   }
 
   ride
+}
+
+// The container's sightings for a leg or a ride from `start`, until its trip is over or `limit`.
+fn Reader.sightings_for(
+  edit self,
+  start: Scan,
+  container: Label,
+  last_move: Scan?,
+  limit: Moment,
+) -> List<Sighting> fails Refusal {
+  claim if succeeds { legs.is_in_order(result) }
+
+  // A truck's trip doesn't depend on where it began, or on a last move.
+  key = (container, start.time, limit)
+  if @stretches?.get(key) is some(known) {
+    sightings = copy known.sightings
+    @count_passes(sightings.size)
+    return sightings
+  }
+
+  span = Span { from: start.time, to: @trip_end(start, container, last_move, limit) }
+  sightings = @history(container, span).sightings()
+  if container.kind is :truck {
+    if edit @stretches is some(stretches) { stretches[key] = Stretch { sightings } }
+  }
+
+  sightings
 }
 
 // The time by which the container's own scans show that the trip was over, or else `limit`. This

@@ -1,4 +1,7 @@
-import ./helpers { ask, scanned, scanned_in_any_order, the_load }
+import ./helpers { ask, record, scanned, scanned_in_any_order, the_load }
+import ./scans { all_time }
+
+const truck = Label { kind: :truck, name: "T" }
 
 const c = "cage:C in truck:T since 08:20 LHR"
 const b = "bag:B in cage:C since 08:10 LHR"
@@ -77,11 +80,25 @@ test "a bad request for a manifest is refused" {
 
 test "whatever the limit on reading, a manifest is whole or refused" {
   state = scanned(the_load)
-  truck = Label { kind: :truck, name: "T" }
   sizes = List.filled_by(200, limit => {
     var reader = Reader.for_list(state, limit)
-    everything_in(edit reader, truck, scans.all_time.to).size catch :too_many_scans { -1 }
+    everything_in(edit reader, truck, all_time.to).size catch :too_many_scans { -1 }
   })
 
   expect sizes.is_sorted() and Set.of(sizes) == Set.of([-1, 6])
+}
+
+test "a truck's journey is read once for a cage, and not again for each bag in it" {
+  var state = scanned("09:00 LHR LOAD cage:C truck:T")
+  for n in 10..40 {
+    record(edit state, "08:00 LHR LOAD parcel:{n} bag:{n}\n08:{n} LHR LOAD bag:{n} cage:C")
+  }
+
+  for hour in 10..14 {
+    for minute in 10..60 { record(edit state, "{hour}:{minute} BHX SEEN truck:T") }
+  }
+
+  // Reading the truck's 200 scans for each of the 30 bags would take 12,000.
+  var reader = Reader.for_list(state, limit: 6_000)
+  expect everything_in(edit reader, truck, all_time.to).size == 61
 }

@@ -584,7 +584,7 @@ test "what a reader has already followed changes none of its answers" (seed: u64
   var rng = random.new(seed)
   state =
     state_of(if is_ride { random_scans_of_one_ride(edit rng) } else { random_scans(edit rng) })
-  var used = Reader(state)
+  var used = if each(true, false) { Reader(state) } else { Reader.for_list(state) }
   for _ in 0..60 {
     (label, time) = (labels[rng.below(labels.size)], minute(rng.below(minutes)))
     var fresh = Reader(state)

@@ -4,9 +4,6 @@ import ./history { Reader }
 import ./legs { Leg, Sighting }
 import ./scans { Label, Scan, Span }
 
-// Passing this many sightings down to an item takes about as long as one read.
-const passes_per_read = 8
-
 // `scans` are the item's own, from the LOAD that began the ride to the first one after the time
 // that's asked about.
 pub data Ride { item: Label, scans: List<Scan> }
@@ -97,7 +94,7 @@ pub fn Route.last_leg(self, edit reader: Reader, ride: Ride) -> Leg? {
     first = @count_until(if at == 0 { start.time - 1us } else { start.time })
     leg = legs.follow(item, start, @container, last_move, @sightings[first..], next, next_move)
     end = (leg.trip_end else next?.time).map(time => @count_until(time)) else @sightings.size
-    reader.count_reads((end - first) / passes_per_read)
+    reader.count_passes(end - first)
     if next is not some(found) or found.time > @to { return leg }
     if leg.exit is not none { break }
   }
