@@ -257,6 +257,11 @@ pub fn follow(
   leg
 }
 
+// Whether the container's EMPTY scans alone decide how a leg ends, and when the item is inside.
+pub fn only_emptyings_matter(item: Label, container: Label, next: Scan?) -> Bool {
+  container.kind is not :bag and (next is not some(found) or found.event.unloads(item, container))
+}
+
 // How many of the sightings fall within a leg that `next` ends.
 fn leg_size(sightings: [Sighting], next: Scan?) -> Size {
   sightings.partition_point(each => next is not some(found) or each.scan.time <= found.time)

@@ -1,7 +1,7 @@
 // Lists what's inside a container.
 import ./history { Reader }
 import ./protocol { Refusal }
-import ./rides { Route }
+import ./rides { Outcome, Route }
 import ./scans { Label, Scan, Span }
 
 // An item that's directly in `container`, the LOAD that put it there, and its last scan until then.
@@ -30,15 +30,8 @@ pub fn directly_in(edit reader: Reader, container: Label, time: Moment) -> List<
   route = Route(edit reader, container, found, time)
   var entries = List<Entry>()
   for ride in found {
-    leg = route.last_leg(edit reader, ride) else continue
-    if leg.container_at(time) is not none {
-      entries.push(Entry {
-        item: ride.item,
-        container,
-        loading: ride.scans[0],
-        last_scan: leg.start,
-      })
-    }
+    Outcome { is_inside: true, last_scan, .. } = route.outcome(edit reader, ride) else continue
+    entries.push(Entry { item: ride.item, container, loading: ride.scans[0], last_scan })
   }
 
   entries

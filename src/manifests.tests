@@ -1,5 +1,6 @@
 import ./helpers { ask, record, scanned, scanned_in_any_order, the_load }
 import ./scans { all_time }
+import ./state { State }
 
 const truck = Label { kind: :truck, name: "T" }
 
@@ -101,4 +102,24 @@ test "a truck's journey is read once for a cage, and not again for each bag in i
   // Reading the truck's 200 scans for each of the 30 bags would take 12,000.
   var reader = Reader.for_list(state, limit: 6_000)
   expect everything_in(edit reader, truck, all_time.to).size == 61
+}
+
+test "the work for a truck of loose parcels only grows with their number, unlike a bag's" {
+  var state = State.new()
+  for container in ["truck:T", "bag:B"] {
+    for n in 0..600 {
+      (time, pair) = ("{n / 60}:{(n % 60).zero_pad(2)}", "parcel:{container[0]}-{n} {container}")
+      record(edit state, "0{time} LHR LOAD {pair}")
+      if n % 2 == 0 { record(edit state, "1{time} BHX UNLOAD {pair}") }
+    }
+  }
+
+  loaded = state.last_scan(truck, before: all_time.to)?.time else panic("it was scanned")
+  time = loaded - 9h - 59m
+  var reader = Reader.for_list(state, limit: 5_000)
+  expect everything_in(edit reader, truck, time).size == 600
+
+  // Passing sightings down counts toward the limit, so a huge bag can't keep the server busy.
+  reader = Reader.for_list(state, limit: 5_000)
+  expect everything_in(edit reader, Label { kind: :bag, name: "B" }, time) fails :too_many_scans
 }

@@ -1,8 +1,8 @@
 // Finds what rode in a container. history.stet starts from one item and reads its container for it.
 // This starts from the container, and reads that just once for all of its items.
 import ./history { Reader }
-import ./legs { Leg, Sighting }
-import ./scans { Label, Scan, Span }
+import ./legs { Exit, Sighting }
+import ./scans { Label, Scan, Span, all_time }
 
 // `scans` are the item's own, from the LOAD that began the ride to the first one after the time
 // that's asked about.
@@ -68,7 +68,12 @@ fn ride_from(edit reader: Reader, item: Label, loading: Scan, to: Moment) -> Rid
 }
 
 // A container's sightings, as far as they're needed to follow some rides in it until `to`.
-pub type Route { container: Label, to: Moment, sightings: List<Sighting> }
+pub type Route {
+  container: Label,
+  to: Moment,
+  sightings: List<Sighting>,
+  emptyings: List<Sighting>,
+}
 
 // `rides` are in the order that they began.
 pub fn Route.new(edit reader: Reader, container: Label, rides: [Ride], to: Moment) -> Route {
@@ -80,28 +85,41 @@ pub fn Route.new(edit reader: Reader, container: Label, rides: [Ride], to: Momen
   for ride in rides { limit = max(limit, ride.last_scan().time) }
   until = reader.trip_end(latest, container, reader.state.last_move(container, latest.time), limit)
   span = Span { from: rides[0].scans[0].time, to: until }
-  Route { container, to, sightings: reader.history(container, span).sightings() }
+  sightings = reader.history(container, span).sightings()
+  emptyings = sightings.filter(each => each.scan.event is :empty(emptied) and emptied == container)
+  Route { container, to, sightings, emptyings }
 }
 
-// The item's leg at `to`. Returns none if its ride had ended before that leg.
-pub fn Route.last_leg(self, edit reader: Reader, ride: Ride) -> Leg? {
+// How a ride stands at the time that's asked about. `last_scan` is the item's own until then, and
+// `exit` is from the leg that it starts.
+pub data Outcome { last_scan: Scan, is_inside: Bool, exit: Exit? }
+
+// Returns none if the ride had ended by the item's last scan until `to`.
+pub fn Route.outcome(self, edit reader: Reader, ride: Ride) -> Outcome? {
   (item, scans) = (ride.item, ride.scans)
   is_bag = @container.kind is :bag
   last_move = if is_bag { reader.state.last_move(@container, before: scans[0].time) } else { none }
   next_move = if is_bag or scans.size == 1 { none } else { reader.state.next_move(item, scans[0]) }
   for at, start in scans {
+    // A truck may have thousands of loose parcels, each of which adds sightings for all the others.
     next = scans.get(at + 1)
-    first = @count_until(if at == 0 { start.time - 1us } else { start.time })
-    leg = legs.follow(item, start, @container, last_move, @sightings[first..], next, next_move)
-    end = (leg.trip_end else next?.time).map(time => @count_until(time)) else @sightings.size
-    reader.count_passes(end - first)
-    if next is not some(found) or found.time > @to { return leg }
+    known = if legs.only_emptyings_matter(item, @container, next) { @emptyings } else { @sightings }
+
+    // The leg before has been through those at the time of `start`.
+    sightings = known[count_until(known, if at == 0 { start.time - 1us } else { start.time })..]
+    leg = legs.follow(item, start, @container, last_move, sightings, next, next_move)
+    reader.count_passes(count_until(sightings, leg.trip_end else next?.time else all_time.to))
+    if next is not some(found) or found.time > @to {
+      is_inside = leg.container_at(@to) is not none
+      return Outcome { last_scan: start, is_inside, exit: leg.exit }
+    }
+
     if leg.exit is not none { break }
   }
 
   none
 }
 
-fn Route.count_until(self, time: Moment) -> Size {
-  @sightings.partition_point(each => each.scan.time <= time)
+fn count_until(sightings: [Sighting], time: Moment) -> Size {
+  sightings.partition_point(each => each.scan.time <= time)
 }

@@ -53,7 +53,7 @@ fn lost_from(edit reader: Reader, container: Label, depot: Str, visit: Span) -> 
   route = Route(edit reader, container, unseen, visit.to)
   var lost = List<Loss>()
   for ride in unseen {
-    exit = route.last_leg(edit reader, ride)?.exit else continue
+    exit = route.outcome(edit reader, ride)?.exit else continue
     if exit.reason is :trip_ended(_)
         and exit.evidence.depot == depot
         and visit.has(exit.evidence.time) {
