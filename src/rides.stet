@@ -11,11 +11,11 @@ pub data Ride { item: Label, scans: List<Scan> }
 pub fn Ride.last_scan(self) -> read Scan { @scans[@scans.size - 1] }
 
 // The rides in the container that may have been going on within the span, in the order that they
-// began. It leaves out an item that was loaded or unloaded again by the span's end.
+// began. It leaves out an item whose own scans show that it was out by the span's end.
 pub fn find(edit reader: Reader, container: Label, span: Span) -> List<Ride> {
   var rides = List<Ride>()
   for _, (item, loading) in reverse loadings(edit reader, container, span) {
-    if ride_from(edit reader, item, loading, span.to) is some(ride) { rides.push(ride) }
+    if ride_from(edit reader, item, container, loading, span.to) is some(ride) { rides.push(ride) }
   }
 
   rides
@@ -52,14 +52,22 @@ fn ends_earlier_trips(scan: Scan, container: Label, opening: Scan?) -> Bool {
       and (scan.depot != later.depot or scan.event.container_for(container) is not none))
 }
 
-// Returns none if the item was loaded or unloaded again by `to`.
-fn ride_from(edit reader: Reader, item: Label, loading: Scan, to: Moment) -> Ride? {
+// Returns none if the item was loaded or unloaded again by `to`, or was in a bag and scanned at
+// all.
+fn ride_from(
+  edit reader: Reader,
+  item: Label,
+  container: Label,
+  loading: Scan,
+  to: Moment,
+) -> Ride? {
   var scans = List<Scan>()
   for row in reader.state.scans_from(item, loading.time) {
     reader.count_reads(1)
     scan = row.value()
     if scans.is_empty() and scan != loading { continue }
-    if not scans.is_empty() and scan.time <= to and scan.event.moves(item) { return none }
+    is_out = not scans.is_empty() and (container.kind is :bag or scan.event.moves(item))
+    if is_out and scan.time <= to { return none }
     scans.push(scan)
     if scan.time > to { break }
   }

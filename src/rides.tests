@@ -26,6 +26,12 @@ test "a ride is found once, and not if its item has been moved since" {
   expect items(state, cage) == ["parcel:Seen", "parcel:Again"]
 }
 
+test "any scan of a parcel ends its ride in a bag" {
+  state =
+    scanned("08:00 LHR LOAD parcel:P bag:B\n08:00 LHR LOAD parcel:Q bag:B\n09:00 LHR SEEN parcel:P")
+  expect items(state, bag) == ["parcel:Q"]
+}
+
 test "a bag's earlier loads aren't read, whichever scan shows that they're over" {
   between = each("LHR EMPTY bag:B", "LHR LOAD bag:B cage:C", "BHX SEEN bag:B")
   var state = State.new()
