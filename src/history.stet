@@ -399,7 +399,7 @@ pub fn Reader.trip_end(
 
 // ## Terms for the claims
 
-spec fn is_sorted(scans: [Scan]) -> Bool {
+pub spec fn is_sorted(scans: [Scan]) -> Bool {
   every i in 0..scans.size {
     every j in i..scans.size { scans[i].time <= scans[j].time }
   }

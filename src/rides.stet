@@ -6,7 +6,8 @@ import ./scans { Label, Scan, Span, all_time }
 
 // `scans` are the item's own, from the LOAD that began the ride to the first one after the time
 // that's asked about.
-pub data Ride { item: Label, scans: List<Scan> }
+pub type Ride { pub readonly item: Label, pub readonly scans: List<Scan> }
+  claim history.is_sorted(@scans)
 
 pub fn Ride.last_scan(self) -> read Scan { @scans[@scans.size - 1] }
 
@@ -68,6 +69,7 @@ fn ride_from(
     if scans.is_empty() and scan != loading { continue }
     is_out = not scans.is_empty() and (container.kind is :bag or scan.event.moves(item))
     if is_out and scan.time <= to { return none }
+    if scans.last() is some(last) and last.time > scan.time { panic("the store is out of order") }
     scans.push(scan)
     if scan.time > to { break }
   }
@@ -82,6 +84,7 @@ pub type Route {
   sightings: List<Sighting>,
   emptyings: List<Sighting>,
 }
+  claim legs.is_in_order(@sightings) and legs.is_in_order(@emptyings)
 
 // `rides` are in the order that they began.
 pub fn Route.new(edit reader: Reader, container: Label, rides: [Ride], to: Moment) -> Route {
