@@ -3,7 +3,7 @@
 import ./scans { Label, Scan }
 import ./trips { Ending, Trip }
 
-part leg_terms, proofs/short_reads
+part leg_terms, proofs/short_reads, proofs/lists
 
 // A scan that places a label, by reading it or something that it's inside.
 pub data Sighting { scan: Scan, retracted_by: Scan? = none }

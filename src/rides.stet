@@ -3,6 +3,7 @@
 import ./history { Reader }
 import ./legs { Exit, Sighting }
 import ./scans { Label, Scan, Span, all_time }
+import ./trips
 
 // `scans` are the item's own, from the LOAD that began the ride to the first one after the time
 // that's asked about.
@@ -31,7 +32,7 @@ fn loadings(edit reader: Reader, container: Label, span: Span) -> List<(Label, S
     reader.count_reads(1)
     scan = row.value()
     if cutoff is some(time) and scan.time < time { break }
-    if scan.time <= span.from and ends_earlier_trips(scan, container, opening) {
+    if scan.time <= span.from and trips.ends_earlier_trips(scan, container, opening) {
       cutoff = scan.time
     }
 
@@ -42,15 +43,6 @@ fn loadings(edit reader: Reader, container: Label, span: Span) -> List<(Label, S
   }
 
   found
-}
-
-// Whether whatever was loaded before this scan is out by the time of `opening`, which is the next
-// time that a parcel went into the bag or came out of it. A bag that's scanned at two depots is
-// sealed for every earlier parcel, wherever that went in.
-fn ends_earlier_trips(scan: Scan, container: Label, opening: Scan?) -> Bool {
-  scan.event is :empty(_)
-    or (opening is some(later)
-      and (scan.depot != later.depot or scan.event.container_for(container) is not none))
 }
 
 // Returns none if the item was loaded or unloaded again by `to`, or was in a bag and scanned at

@@ -40,3 +40,12 @@ pub fn Trip.advance(edit self, scan: Scan, stands: Bool) -> Ending? {
     else => none
   }
 }
+
+// Whether everything that was loaded before one of the container's own scans is out by then, or by
+// `opening`, which is a later time that a parcel went into the bag or came out of it. A bag that's
+// scanned at two depots is sealed for every earlier parcel, wherever that went in.
+pub fn ends_earlier_trips(scan: Scan, container: Label, opening: Scan?) -> Bool {
+  (scan.event is :empty(emptied) and emptied == container)
+    or (opening is some(later)
+      and (scan.depot != later.depot or scan.event.container_for(container) is not none))
+}
