@@ -420,7 +420,7 @@ spec fn History.stops_at(self, to: Moment) -> Bool {
   (every leg in @legs { leg.start.time <= to }) and (@next is not some(scan) or scan.time > to)
 }
 
-spec fn loads(scan: Scan, label: Label) -> Label? {
+pub spec fn loads(scan: Scan, label: Label) -> Label? {
   if scan.event is :load(pair) and pair.item == label { pair.container } else { none }
 }
 

@@ -24,12 +24,29 @@ pub fn everything_in(edit reader: Reader, container: Label, time: Moment) -> Lis
 }
 
 pub fn directly_in(edit reader: Reader, container: Label, time: Moment) -> List<Entry> {
+  // **Nothing twice,** and nothing that wasn't loaded into this very container.
+  claim if succeeds {
+    every j, entry in result {
+      every i in 0..j { result[i].item != entry.item }
+    }
+  }
+
+  claim if succeeds {
+    every entry in result {
+      entry.container == container and history.loads(entry.loading, entry.item) == container
+    }
+  }
+
   found = rides.find(edit reader, container, Span { from: time, to: time })
   if found.is_empty() { return [] }
 
   route = Route(edit reader, container, found, time)
   var entries = List<Entry>()
-  for ride in found {
+  for at, ride in found {
+    invariant every entry in entries {
+      every i in at..found.size { found[i].item != entry.item }
+    }
+
     Outcome { is_inside: true, last_scan, .. } = route.outcome(edit reader, ride) else continue
     entries.push(Entry { item: ride.item, container, loading: ride.scans[0], last_scan })
   }

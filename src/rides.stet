@@ -8,15 +8,30 @@ import ./trips
 // `scans` are the item's own, from the LOAD that began the ride to the first one after the time
 // that's asked about.
 pub type Ride { pub readonly item: Label, pub readonly scans: List<Scan> }
-  claim history.is_sorted(@scans)
+  claim not @scans.is_empty() and history.is_sorted(@scans)
 
 pub fn Ride.last_scan(self) -> read Scan { @scans[@scans.size - 1] }
 
 // The rides in the container that may have been going on within the span, in the order that they
 // began. It leaves out an item whose own scans show that it was out by the span's end.
 pub fn find(edit reader: Reader, container: Label, span: Span) -> List<Ride> {
+  claim if succeeds {
+    every j, ride in result {
+      every i in 0..j { result[i].item != ride.item }
+    }
+  }
+
+  claim if succeeds {
+    every ride in result { history.loads(ride.scans[0], ride.item) == container }
+  }
+
   var rides = List<Ride>()
-  for _, (item, loading) in reverse loadings(edit reader, container, span) {
+  found = loadings(edit reader, container, span)
+  for at, (item, loading) in reverse found {
+    invariant every ride in rides {
+      every i in 0..at { found[i].0 != ride.item }
+    }
+
     if ride_from(edit reader, item, container, loading, span.to) is some(ride) { rides.push(ride) }
   }
 
@@ -26,9 +41,23 @@ pub fn find(edit reader: Reader, container: Label, span: Span) -> List<Ride> {
 // Each item whose latest scan with the container is a LOAD, and that LOAD, latest first. This reads
 // back until the container's own scans show that every earlier trip was over before the span.
 fn loadings(edit reader: Reader, container: Label, span: Span) -> List<(Label, Scan)> {
+  claim if succeeds {
+    every j, each in result {
+      every i in 0..j { result[i].0 != each.0 }
+    }
+  }
+
+  claim if succeeds {
+    every each in result { history.loads(each.1, each.0) == container }
+  }
+
   var found = List<(Label, Scan)>(), met = Set<Label>()
   var opening: Scan? = none, cutoff: Moment? = none
   for row in reader.state.scans_until(container, span.to) {
+    invariant every j, each in found {
+      met.has(each.0) and every i in 0..j { found[i].0 != each.0 }
+    }
+
     reader.count_reads(1)
     scan = row.value()
     if cutoff is some(time) and scan.time < time { break }
@@ -54,6 +83,8 @@ fn ride_from(
   loading: Scan,
   to: Moment,
 ) -> Ride? {
+  claim if succeeds and result is some(ride) { ride.item == item and ride.scans[0] == loading }
+
   var scans = List<Scan>()
   for row in reader.state.scans_from(item, loading.time) {
     reader.count_reads(1)
@@ -66,13 +97,14 @@ fn ride_from(
     if scan.time > to { break }
   }
 
+  if scans.is_empty() { panic("a LOAD is saved under its item too") }
   Ride { item, scans }
 }
 
 // A container's sightings, as far as they're needed to follow some rides in it until `to`.
 pub type Route {
   container: Label,
-  to: Moment,
+  pub readonly to: Moment,
   sightings: List<Sighting>,
   emptyings: List<Sighting>,
 }
@@ -81,6 +113,7 @@ pub type Route {
 // `rides` are in the order that they began.
 pub fn Route.new(edit reader: Reader, container: Label, rides: [Ride], to: Moment) -> Route {
   require not rides.is_empty()
+  claim if succeeds { result.to == to }
 
   // Once the last trip to begin is over, so are the others.
   latest = rides[rides.size - 1].scans[0]
@@ -99,6 +132,11 @@ pub data Outcome { last_scan: Scan, is_inside: Bool, exit: Exit? }
 
 // Returns none if the ride had ended by the item's last scan until `to`.
 pub fn Route.outcome(self, edit reader: Reader, ride: Ride) -> Outcome? {
+  // A trip only ends after the last scan of an item that isn't scanned again.
+  claim if succeeds and result?.exit is some(exit) and ride.scans[ride.scans.size - 1].time <= @to {
+    every scan in ride.scans { scan.time < exit.evidence.time }
+  }
+
   (item, scans) = (ride.item, ride.scans)
   is_bag = @container.kind is :bag
   last_move = if is_bag { reader.state.last_move(@container, before: scans[0].time) } else { none }

@@ -11,16 +11,25 @@ pub data Shortage { loss: Loss, parcels: Int }
 
 // They're in the order of their evidence's time, and then of their labels.
 pub fn at_depot(edit reader: Reader, depot: Str, span: Span) -> List<Shortage> {
+  claim if succeeds {
+    every each in result { came_to_light(each.loss, depot, span) and each.parcels > 0 }
+  }
+
   var found = List<Shortage>(), searched_until = Map<Label, Moment>()
   for row in reader.state.possible_endings(depot, span) {
+    invariant every each in found { came_to_light(each.loss, depot, span) and each.parcels > 0 }
+
     reader.count_reads(1)
     scan = row.value()
+    if not span.has(scan.time) { panic("the index is out of order") }
     container = scan.event.could_end_trip_of() else panic("only those are under this key")
     if searched_until.get(container) is some(time) and scan.time <= time { continue }
 
     visit = Span { from: scan.time, to: end_of_visit(edit reader, container, scan, span.to) }
     searched_until[container] = visit.to
     for loss in lost_from(edit reader, container, depot, visit) {
+      invariant every each in found { came_to_light(each.loss, depot, span) and each.parcels > 0 }
+
       parcels = parcels_lost(edit reader, loss.item, loss)
       if parcels > 0 { found.push(Shortage { loss, parcels }) }
     }
@@ -32,6 +41,8 @@ pub fn at_depot(edit reader: Reader, depot: Str, span: Span) -> List<Shortage> {
 // The time of the container's last scan that could end a trip, from `first` until it's scanned at
 // another depot or `limit` passes. Searching a visit at a time leaves its life elsewhere unread.
 fn end_of_visit(edit reader: Reader, container: Label, first: Scan, limit: Moment) -> Moment {
+  claim if succeeds { result <= max(first.time, limit) }
+
   var end = first.time
   for row in reader.state.scans_from(container, first.time) {
     reader.count_reads(1)
@@ -46,6 +57,22 @@ fn end_of_visit(edit reader: Reader, container: Label, first: Scan, limit: Momen
 // The items whose trips in the container ended at the depot during the visit, and that haven't been
 // scanned since.
 fn lost_from(edit reader: Reader, container: Label, depot: Str, visit: Span) -> List<Loss> {
+  claim if succeeds {
+    every loss in result { came_to_light(loss, depot, visit) }
+  }
+
+  // **No wasted search.** Every scan that was read of a listed item is earlier than the evidence.
+  claim if succeeds {
+    any rides.find(_, _, _) returned found {
+      every loss in result {
+        any ride in found {
+          ride.item == loss.item
+            and every scan in ride.scans { scan.time < loss.exit.evidence.time }
+        }
+      }
+    }
+  }
+
   var unseen = rides.find(edit reader, container, Span { from: visit.from - 1us, to: visit.to })
   unseen.retain(ride => ride.last_scan().time < visit.to)
   if unseen.is_empty() { return [] }
@@ -75,4 +102,12 @@ fn parcels_lost(edit reader: Reader, item: Label, loss: Loss) -> Int fails Refus
   }
 
   count
+}
+
+// ## Terms for the claims
+
+spec fn came_to_light(loss: Loss, depot: Str, span: Span) -> Bool {
+  loss.exit.reason is :trip_ended(_)
+    and loss.exit.evidence.depot == depot
+    and span.from <= loss.exit.evidence.time <= span.to
 }
