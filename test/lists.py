@@ -1,0 +1,96 @@
+#!/usr/bin/env python3
+"""Times CONTENTS of a full truck, and SHORT over 50,000 scans, after the same truck, cages and bags
+have made earlier trips. slow/lists.sh sets TRIPS to 100, which makes a store of two million scans.
+MISSED names the kinds of scan that those trips went without."""
+import os
+
+from harness import Client, report, stamp, start_server
+
+TRIPS = int(os.environ.get("TRIPS", "5"))
+MISSED = os.environ.get("MISSED", "emptyings,unloadings").split(",")
+PARCELS, BAGS, CAGES = 10_000, 300, 20
+
+
+def at(trip, second):
+    return stamp(trip * 86_400 + second)
+
+
+def packing(trip):
+    """What goes into what on that trip, and when. The bags change cages from trip to trip."""
+    parcels = [(f"parcel:{trip}-{n}", f"bag:{n * BAGS // PARCELS}", n) for n in range(PARCELS)]
+    bags = [(f"bag:{n}", f"cage:{(n + trip) % CAGES}", 11_000 + n) for n in range(BAGS)]
+    cages = [(f"cage:{n}", "truck:T", 12_000 + n) for n in range(CAGES)]
+    return parcels, bags, cages
+
+
+def outward(trip):
+    loads = sum(packing(trip), [])
+    return {
+        "LHR": [f"LOAD {at(trip, second)} {item} {outer}" for item, outer, second in loads],
+        "BHX": [f"SEEN {at(trip, 13_000 + n)} truck:T" for n in range(200)],
+    }
+
+
+def is_lost(n):
+    return n % 100 == 7
+
+
+def arrival(trip):
+    """One parcel in a hundred doesn't come out at MAN, and then the truck drives back."""
+    parcels, bags, cages = packing(trip)
+    scans = [f"SEEN {at(trip, 20_000)} truck:T"]
+    if "unloadings" not in MISSED:
+        for second, level in [(21_000, cages), (22_000, bags)]:
+            scans += [f"UNLOAD {at(trip, second)} {item} {outer}" for item, outer, _ in level]
+    for item, bag, n in parcels:
+        if not is_lost(n):
+            scans.append(f"UNLOAD {at(trip, 30_000 + n)} {item} {bag}")
+    if "emptyings" not in MISSED:
+        emptied = ["truck:T"] + [item for item, _, _ in cages + bags]
+        scans += [f"EMPTY {at(trip, 50_000)} {container}" for container in emptied]
+    return {"MAN": scans, "LHR": [f"SEEN {at(trip, 80_000)} truck:T"]}
+
+
+def manifest(trip):
+    inside = {}
+    for item, outer, second in sorted(sum(packing(trip), [])):
+        inside.setdefault(outer, []).append((item, at(trip, second)))
+
+    def lines(container):
+        for item, time in inside.get(container, []):
+            yield f"{item} in {container} since {time} LHR"
+            yield from lines(item)
+
+    return list(lines("truck:T"))
+
+
+def shortages(trip):
+    """Each lost parcel's line, whose evidence is the first parcel to come out of its bag."""
+    parcels, _, _ = packing(trip)
+    openings = {}
+    for item, bag, n in parcels:
+        if not is_lost(n):
+            openings.setdefault(bag, (at(trip, 30_000 + n), item))
+    for item, bag, n in parcels:
+        if is_lost(n):
+            time, first = openings[bag]
+            yield f"{item} {time} MAN left {bag} opened by {time} MAN UNLOAD {first} {bag}"
+
+
+server = start_server()
+try:
+    for trip in range(TRIPS):
+        report(outward(trip))
+        report(arrival(trip))
+    report(outward(TRIPS))
+
+    tracer = Client("tracer", "ann")
+    assert tracer.ask_briskly("CONTENTS truck:T") == manifest(TRIPS)
+    assert tracer.ask_briskly(f"CONTENTS truck:T {at(TRIPS - 2, 14_000)}") == manifest(TRIPS - 2)
+
+    span = f"{at(TRIPS - 5, 0)} {at(TRIPS, 80_000)}"
+    lost = [line for trip in range(TRIPS - 5, TRIPS) for line in shortages(trip)]
+    assert len(lost) == 500 and tracer.ask_briskly(f"SHORT MAN {span}") == lost
+    assert tracer.ask_briskly(f"SHORT LHR {span}") == []
+finally:
+    server.kill()
