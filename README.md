@@ -10,6 +10,8 @@ A TCP server that collects depots' loading scans, and works out where parcels ha
 
 DEPOTS and TRACERS list `name:token` pairs. Make real tokens from 16 random bytes. The connection isn't encrypted, so keep it on a private network or in a tunnel.
 
+The first start on data from before CONTENTS and SHORT indexes its scans by depot, which takes a few seconds for two million.
+
 In another terminal, run this in bash. The truck reaches BHX, but the bag turns up back at LHR:
 
     talk() { exec 3<> /dev/tcp/127.0.0.1/9000; printf '%s\n' "$@" >&3; timeout 1 cat <&3; }
@@ -42,6 +44,8 @@ A request is a line of words. The first is `LOGIN depot TOKEN` or `LOGIN tracer 
 | `TRACE label [from to]` | Its movements in time order. Each is `time depot`, and then `seen SCAN`, `assumed SCAN`, `retracted SCAN by …` or `left CONTAINER REASON by …`. After `by` comes the scan that's the evidence. Of a run of assumed sightings at one depot, only the first is shown |
 | `WHERE label [time]` | Where it was last seen or assumed, and then `in CONTAINER` for each level, once all the scans with that time are done. There are none if it hadn't been scanned by then |
 | `MISSING label` | One, `ITEM time depot left CONTAINER REASON by …`, for where it most likely left its last container. If it's still assumed inside one that went astray, ITEM is that one. But a container that has a direct scan later than the evidence, and at another depot than the evidence, has moved on, so what's inside it gets its own `guess`. There are none if it was never in a container |
+| `CONTENTS container [time]` | `ITEM in CONTAINER since time depot` for everything inside, at any depth, which is every label whose WHERE has `in` that container. CONTAINER is what the item is directly in, and the time and the depot are those of its latest LOAD until then. Things directly in one container are sorted by the bytes of their labels, and each is followed at once by its own contents |
+| `SHORT depot from to` | The MISSING line of each unsolved loss that came to light at that depot in that span, both ends included. They're sorted by the evidence's time, and then by label |
 
 | REASON | Meaning |
 |-|-|
@@ -51,7 +55,9 @@ A request is a line of words. The first is `LOGIN depot TOKEN` or `LOGIN tracer 
 | `found_elsewhere` | It was scanned where its container wasn't |
 | `guess` | Nothing shows that it's out. This is where its neighbors last came out, or else where it was last scanned |
 
-A refusal is `ERR` and one of `unknown_command`, `bad_arguments`, `bad_label`, `bad_time`, `does_not_fit`, `not_a_container`, `not_a_depot`, `never_scanned`, `future_time` (over an hour ahead) or `too_many_scans` (the query would make over 500,000 reads, so ask about a shorter or an earlier time, or see below). The server closes the connection after `login_first`, `bad_token`, `line_too_long` (over 1,024 bytes) and `unavailable`, and after ten silent minutes. The largest trace takes about 750 MB to build, and a query that the server hasn't the memory for has its connection reset.
+**SHORT lists an item** if its MISSING line names the item itself as `emptied`, `opened` or `refilled`, the evidence was scanned at that depot within the span, and the item has no direct scan at the evidence's time or later, anywhere. So **a loss isn't listed until its container is emptied, opened or refilled**, and it goes on the list of the depot that did that, even if the item left elsewhere. A bag's or a cage's line ends with `parcels N`, which counts the parcels whose own MISSING gives that line. They get no lines of their own, and a bag or a cage with none is left out.
+
+A refusal is `ERR` and one of `unknown_command`, `bad_arguments`, `bad_label`, `bad_time`, `does_not_fit`, `not_a_container`, `not_a_depot`, `never_scanned` (no scan names the label, or the depot has never sent one), `future_time` (over an hour ahead) or `too_many_scans` (the query would make over 500,000 reads, or 3,000,000 for CONTENTS or SHORT, so ask about a shorter or an earlier time, or see below). The server closes the connection after `login_first`, `bad_token`, `line_too_long` (over 1,024 bytes) and `unavailable`, and after ten silent minutes. The largest trace or list takes about 750 MB to build, and a query that the server hasn't the memory for has its connection reset.
 
 **A very long ride is refused** as `too_many_scans`. That happens when something is never scanned off a truck that never gets an EMPTY, so that all of the truck's later scans pass down to it. It also befalls what's inside, including parcels that go in before the bag or cage is next moved. WHERE and MISSING read the ride again for each level, so they're refused sooner. These are roughly the most scans of the truck that are answered, and scans of the bag or the cage during the ride count too:
 
@@ -62,6 +68,12 @@ A refusal is `ERR` and one of `unknown_command`, `bad_arguments`, `bad_label`, `
 | A parcel in a bag in that cage | 62,000 | 83,000 | 250,000 |
 
 A late UNLOAD or EMPTY ends the ride, and the refusals with it. Give it the time when the thing really came off, since the ride is still read up to that time.
+
+**A list is given whole or refused,** and is never cut short. Toward its 3,000,000 reads, passing eight of a container's sightings down to an item counts as one read. In a store of two million scans, CONTENTS of a truck with 10,000 parcels in 300 bags takes about a second or less, and so does SHORT over 50,000 scans. A list is refused at roughly these sizes:
+
+- 7,000 parcels in one bag.
+- 7,000 loose parcels in a cage or a truck that are each next SEEN, or 800,000 that aren't scanned again.
+- 600,000 scans of a truck while it carries one bag in a cage.
 
 ## What it infers
 Each scan is a direct scan of every label that it names. From a LOAD on, the item is assumed to be wherever its container is seen or assumed, until one of these:
@@ -108,18 +120,26 @@ The proofs cover calls that return, and take the store's word for what it does.
 
 **MISSING.** A container is only named for something inside it if none of the container's scans that were read is later than the evidence and at another depot.
 
+**The lists.** Given the scans that were read from the store:
+- What's found directly in one container has no item twice, and each item comes with a LOAD of it into that container.
+- Each loss that SHORT lists is `emptied`, `opened` or `refilled`, has its evidence at that depot and within the span, and has a count of at least one parcel. Each scan that was read of the item, from its LOAD on, is earlier than the evidence.
+- Two shortcuts are sound for a single leg. An item that went into a container before the scan at which a list stops reading back, and isn't scanned meanwhile, is out by that scan or by the bag's later opening or refill. And an item in a cage or a truck, which isn't scanned again or is next unloaded from it, leaves in the same way if it's only followed through that container's EMPTY scans.
+
+None of that says that a list is complete, which is only tested.
+
 **Saving.**
 - A line only becomes a scan for a depot, under the name that it signed in with. A depot's scan that parses is only turned down before saving if it's over an hour ahead.
 - The replies to a batch are only made once a change to the store has recorded its scans, and has succeeded.
 - A scan that's `recorded` is saved under each label that it names, and a `duplicate` changes nothing. A saved scan is never changed or removed, which is also checked on every write.
 
 ## What's only checked or tested
-That the store gives a label's scans in time order is checked as they're read. So is that the last scan before a time really is earlier, and that a label which comes to the first of them in a container isn't moved by that one.
+That the store gives a label's scans in time order is checked as they're read. So is that the last scan before a time really is earlier, and that a label which comes to the first of them in a container isn't moved by that one. SHORT checks that each scan which the index gives it is within the span.
 
 The rest is only tested:
 - **Reading enough.** That a query reads the right scans, the last loading and the next LOAD or UNLOAD from the store, finds whether an earlier ride is still going on, and hands each leg enough of the right container's sightings. So that a whole answer from a short read equals one from a full read is tested, though the step for one leg is proved.
 - **Some rules of inference.** The order of scans with the same time, what else a scan retracts after the trip has ended, and the rest of MISSING's choice of item, and its guess.
+- **The rest of the lists.** That CONTENTS agrees with WHERE and has no item twice across its containers. That SHORT agrees with MISSING, leaves out no loss, counts the parcels rightly, and reads every scan that would solve a loss. Their order, the index by depot, and that scans from before the index count.
 - **Arrival.** That its order makes no difference, and how a scan's keys are made: that it's found again under each label, and that two different scans are never taken for duplicates.
 - **The edges.** Parsing, sign-in, the wording of replies, the limits, and that acknowledged scans survive a crash or a power failure.
 
-Whole replies to TRACE, with and without a span, WHERE and MISSING are compared with a plain model that reads every scan, on scans that often tie and contradict each other. Positions and nesting are also held against a simulated network of real freight, where loadings, unloadings and trucks' arrivals may be missed.
+Whole replies to TRACE, with and without a span, WHERE, MISSING, CONTENTS and SHORT are compared with a plain model that reads every scan, on scans that often tie and contradict each other. Positions and nesting are also held against a simulated network of real freight, where loadings, unloadings and trucks' arrivals may be missed. slow/lists.sh, which is run by hand, times both lists in stores of two million scans.
