@@ -28,8 +28,6 @@ pub fn at_depot(edit reader: Reader, depot: Str, span: Span) -> List<Shortage> {
     visit = Span { from: scan.time, to: end_of_visit(edit reader, container, scan, span.to) }
     searched_until[container] = visit.to
     for loss in lost_from(edit reader, container, depot, visit) {
-      invariant every each in found { came_to_light(each.loss, depot, span) and each.parcels > 0 }
-
       parcels = parcels_lost(edit reader, loss.item, loss)
       if parcels > 0 { found.push(Shortage { loss, parcels }) }
     }

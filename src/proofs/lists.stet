@@ -28,6 +28,7 @@ pub proof fn nothing_earlier_is_still_inside(
         is none
   }
 
+  // The trip is over by then, wherever it began.
   prove not trip_lasts(start, container, last_move, sightings, until + 1)
 }
 
@@ -54,6 +55,8 @@ pub proof fn emptyings_give_the_same_exit(
 
   ends_at_its_first_emptying(item, start, container, last_move, sightings, next, next_move)
   ends_at_its_first_emptying(item, start, container, last_move, emptyings, next, next_move)
+
+  // Both legs end at their first EMPTY, and that's the same scan.
   prove first_emptying(start, container, emptyings, next)
     == first_emptying(start, container, sightings, next)
 }
