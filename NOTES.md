@@ -1,24 +1,29 @@
 # Notes
 
 ## Open questions about the spec
-None.
+The ticket for VOID leaves two cases open. Rule 5 decides both for now.
+- **What if a VOID arrives before its scan?** It gets `OK voided`, and the scan has no effect when it comes. So a VOID with a slip in it also gets `OK voided`, and withdraws nothing that was sent.
+- **Can a withdrawn scan be put back?** No. Sending it again can't be told from a late repeat, so it stays withdrawn. A depot that withdrew the wrong scan has to send it with another time.
 
 ## Rules that must always hold
 1. A direct scan always outranks an inferred position.
 2. Nothing is ever inside itself, or in two containers at once.
 3. A reused bag never passes its new journeys on to the parcels it carried before.
 4. A parcel is assumed to go wherever its containers go, until a scan says otherwise. What that scan contradicts is retracted.
-5. It makes no difference how late, in what order or how many times scans arrive.
-6. A scan that was acknowledged is never lost.
+5. It makes no difference how late, in what order or how many times scans and VOIDs arrive.
+6. A scan or a VOID that was acknowledged is never lost. A scan counts until its depot withdraws it.
 7. A missed scan of a bag coming off at its destination doesn't cost its next parcels their journey, once the mistaken movements are retracted.
 8. An item that's next scanned off the cage or truck it went into is never taken out of it on the way just because the container had no scan at a new stop.
 9. MISSING never says that an item went astray inside a container that has since been scanned at another depot.
 10. CONTENTS and WHERE never disagree about what's inside what, and no list has an item twice.
 11. SHORT never lists something that has since been scanned, and never leaves out a loss that meets its rules.
 12. A list is given whole or refused, and is never cut short.
+13. A withdrawn scan has no effect on any answer.
+14. A depot can only withdraw a scan of its own, and only the one that it names.
 
 ## Other rules that a user would notice
-- Scans are kept for good and can't be withdrawn. A mistake is corrected by scanning again.
+- Scans are kept for good. A withdrawn one stays on disk, but no query shows it, and it doesn't count toward `too_many_scans`.
+- A VOID doesn't change the reply to its scan, which is `OK recorded` the first time that it arrives and `OK duplicate` after that.
 - Scans of one label with the same time are taken in this order: unloads from the outside in, EMPTY, SEEN, and loads from the inside out. Any tie that's left goes by spelling, so of two loads at one moment, the container that sorts last wins.
 - A sighting only passes down. A parcel's scan says nothing about where its bag or its neighbors are, unless it names the bag.
 - Once something is out of a container, only a LOAD puts it back. An UNLOAD with no LOAD before it infers nothing about the time before.
