@@ -1,5 +1,5 @@
-// The saved data, which is the scans and nothing else. No inference is stored, so a late scan
-// never has any to undo.
+// The saved data, which is the scans and their VOIDs. No inference is stored, so a late scan or a
+// VOID never has any to undo.
 import server/saved_state
 import server/store
 import ./scans { Label, Scan, Span }
@@ -29,6 +29,12 @@ pub type State {
   scans: ScanTable<ScanIndexes> = store.Table(),
   // Each load and unload again, under its item, so that the latest is found without a search.
   moves: ScanTable<store.NoIndexes> = store.Table(),
+
+  // Queries only read the tables above. These two have a scan under its `id`.
+  // Each scan that a VOID has named, which may not have arrived yet.
+  voids: ScanTable<store.NoIndexes> = store.Table(),
+  // Those of them that have arrived, which are kept here and not in `scans` or `moves`.
+  withdrawn: ScanTable<store.NoIndexes> = store.Table(),
 }
 
 pub State is store.Tables
@@ -39,10 +45,15 @@ pub fn State.new() -> State { State {} }
 
 pub State is saved_state.Stored {
   fn rules(before: State, after: State, edit tx: saved_state.Tx) {
-    scans_are_fixed = after.scans.all_old_rows(before.scans, _ => false)
-      and after.moves.all_old_rows(before.moves, _ => false)
-    is_kept = tx.keeps_rule("a scan is never changed or removed", scans_are_fixed)
-    proved require is_kept
+    only_voids_remove = after.scans.all_old_rows(before.scans, scan => after.has_void_for(scan))
+      and after.moves.all_old_rows(before.moves, scan => after.has_void_for(scan))
+    scans_are_kept = tx.keeps_rule("only its own VOID disturbs a scan", only_voids_remove)
+    proved require scans_are_kept
+
+    voids_are_fixed = after.voids.all_old_rows(before.voids, _ => false)
+      and after.withdrawn.all_old_rows(before.withdrawn, _ => false)
+    voids_are_kept = tx.keeps_rule("a withdrawal is never changed or removed", voids_are_fixed)
+    proved require voids_are_kept
   }
 }
 
@@ -50,16 +61,36 @@ fn key(label: Label, scan: Scan) -> Key {
   ("{label}", scan.time, scan.event.tie_rank(), "{scan.event} {scan.depot}")
 }
 
-pub type Receipt = recorded | duplicate
+// A scan's key under the first label that it names.
+fn id(scan: Scan) -> Key { key(scan.event.labels()[0], scan) }
+
+fn State.has_void_for(self, scan: Scan) -> Bool { @voids.get(id(scan)) == scan }
+
+pub type Receipt = recorded | voided | duplicate
 
 pub fn State.record(edit self, scan: Scan) -> Receipt {
-  // **Nothing is lost.**
-  claim result is :duplicate or @holds(scan)
+  // **Nothing is lost.** A scan is only set aside if its own VOID came first.
+  claim result is :duplicate or if @is_voided(scan) { @has_set_aside(scan) } else { @holds(scan) }
   claim keeps_rows(old @scans, @scans) and keeps_rows(old @moves, @moves)
+  claim identical(@voids, old @voids) and keeps_rows(old @withdrawn, @withdrawn)
+
+  // **Withdrawn for good.** Sending it again, or late, changes nothing that a query reads.
+  claim if @is_voided(scan) {
+    identical(@scans, old @scans) and identical(@moves, old @moves)
+  }
 
   // **Repeats.** A scan is only turned away if its key is taken, and then nothing changes.
-  claim (result is :duplicate) == (old @scans.row(key(scan.event.labels()[0], scan)) is not none)
+  claim result is not :voided
+  claim (result is :duplicate)
+    == ((if @is_voided(scan) { old @withdrawn.row(id(scan)) } else { old @scans.row(id(scan)) })
+      is not none)
   claim if result is :duplicate { identical(self, old self) }
+
+  if @has_void_for(scan) {
+    if @withdrawn.has(id(scan)) { return :duplicate }
+    @withdrawn.insert(id(scan), scan)
+    return :recorded
+  }
 
   keys = scan.event.labels().map(label => key(label, scan))
   if @scans.has(keys[0]) { return :duplicate }
@@ -68,11 +99,32 @@ pub fn State.record(edit self, scan: Scan) -> Receipt {
   :recorded
 }
 
+// The VOID is saved even if its scan hasn't arrived, so that their order makes no difference.
+pub fn State.withdraw(edit self, scan: Scan) -> Receipt {
+  if @has_void_for(scan) { return :duplicate }
+  @voids.insert(id(scan), scan)
+  if @scans.has(id(scan)) { @withdrawn.insert(id(scan), scan) }
+  for label in scan.event.labels() { remove_row(edit @scans, key(label, scan), scan) }
+  if scan.event is :load(pair) | :unload(pair) {
+    remove_row(edit @moves, key(pair.item, scan), scan)
+  }
+
+  :voided
+}
+
+fn remove_row<By: store.Indexes<Key, Scan>>(edit rows: ScanTable<By>, at: Key, scan: Scan) {
+  saved = rows.get(at) else return
+  if saved != scan { panic("two scans have the same key") }
+  rows.remove(at)
+}
+
 // Returns a receipt for each scan.
 pub fn State.record_all(edit self, scans: [Scan]) -> List<Receipt> {
   claim keeps_rows(old @scans, @scans) and keeps_rows(old @moves, @moves)
   claim result.size == scans.size
-  claim every at, scan in scans { result[at] is :duplicate or @holds(scan) }
+  claim every at, scan in scans {
+    result[at] is :duplicate or @holds(scan) or @has_set_aside(scan)
+  }
 
   var receipts = List<Receipt>()
   for done, scan in scans {
@@ -80,7 +132,9 @@ pub fn State.record_all(edit self, scans: [Scan]) -> List<Receipt> {
     invariant keeps_rows(old @scans, @scans) and keeps_rows(old @moves, @moves)
 
     invariant receipts.size == done
-    invariant every at in 0..done { receipts[at] is :duplicate or @holds(scans[at]) }
+    invariant every at in 0..done {
+      receipts[at] is :duplicate or @holds(scans[at]) or @has_set_aside(scans[at])
+    }
 
     receipts.push(@record(scan))
   }
@@ -154,6 +208,12 @@ spec fn State.holds(self, scan: Scan) -> Bool {
     :empty(container) => @scans.row(key(container, scan)) == scan
     :seen(label) => @scans.row(key(label, scan)) == scan
   }
+}
+
+spec fn State.is_voided(self, scan: Scan) -> Bool { @voids.row(id(scan)) == scan }
+
+spec fn State.has_set_aside(self, scan: Scan) -> Bool {
+  @is_voided(scan) and @withdrawn.row(id(scan)) == scan
 }
 
 spec fn keeps_rows<By: store.Indexes<Key, Scan>>(

@@ -78,6 +78,42 @@ test "a depot's scans are found by their time, once each" (seed: u64, count: Few
   }
 }
 
+test "VOIDs leave the rows of a store that was never sent their scans" (
+  seed: u64,
+  count: FewScans,
+) {
+  var rng = random.new(seed), state = State.new(), sent = List<Scan>(), voided = List<Scan>()
+  for _ in 0..2 * count {
+    // Most are a scan that has come up before, or differ from one in a single part.
+    other = random_scan(edit rng)
+    known = rng.choice(sent + voided) else other
+    scan = match rng.below(6) {
+      0 => other
+      1 => Scan { ..known, time: other.time }
+      2 => Scan { ..known, depot: other.depot }
+      3 => Scan { ..known, event: other.event }
+      else => known
+    }
+
+    if rng.chance(0.3) {
+      expect state.withdraw(scan) == if voided.has(scan) { :duplicate } else { :voided }
+      voided.push_unique(scan)
+    } else {
+      expect state.record(scan) == if sent.has(scan) { :duplicate } else { :recorded }
+      sent.push_unique(scan)
+    }
+  }
+
+  var clean = State.new()
+  for scan in sent {
+    if not voided.has(scan) { _ = clean.record(scan) }
+  }
+
+  expect state.scans.all().to_list() == clean.scans.all().to_list()
+  expect state.moves.all().to_list() == clean.moves.all().to_list()
+  expect state.scans.all_by(it => it.depot).keys() == clean.scans.all_by(it => it.depot).keys()
+}
+
 test "two scans aren't taken for one when a container's name and a depot's could run together" {
   var state = State.new()
   for (bag, depot) in [("A", "BC"), ("AB", "C")] {
@@ -91,22 +127,50 @@ test "two scans aren't taken for one when a container's name and a depot's could
   }
 }
 
-test "a change that removes or alters a saved scan is refused" {
-  bag = Label { kind: :bag, name: "B" }
-  pair = Pair { item: bag, container: Label { kind: :cage, name: "C" } }
-  scan = Scan { time: Moment.epoch(), depot: "LHR", event: :load(pair) }
-  var before = State.new()
-  _ = before.record(scan)
+const bag_b = Label { kind: :bag, name: "B" }
 
-  var after = copy before, tx = saved_state.fake_tx("", Moment.epoch())
-  altered = Scan { ..scan, depot: "BHX" }
+const a_loading = Scan {
+  time: Moment.epoch(),
+  depot: "LHR",
+  event: :load(Pair { item: bag_b, container: Label { kind: :cage, name: "C" } }),
+}
+
+fn breaks_a_rule(before: State, after: State) -> Bool {
+  var tx = saved_state.fake_tx("", Moment.epoch())
+  saved_state.run_rules(before, after, edit tx)
+  tx.broken_rule is not none
+}
+
+test "a change that removes or alters a saved scan is refused, even with another depot's VOID" {
+  var before = State.new()
+  _ = before.record(a_loading)
+
+  var after = copy before
+  altered = Scan { ..a_loading, depot: "BHX" }
+  if each(false, true) { _ = after.withdraw(altered) }
   match each(0..4) {
-    0 => after.scans.remove(key(bag, scan))
-    1 => after.moves.remove(key(bag, scan))
-    2 => after.scans.put(key(bag, scan), altered)
-    else => after.moves.put(key(bag, scan), altered)
+    0 => after.scans.remove(key(bag_b, a_loading))
+    1 => after.moves.remove(key(bag_b, a_loading))
+    2 => after.scans.put(key(bag_b, a_loading), altered)
+    else => after.moves.put(key(bag_b, a_loading), altered)
   }
 
-  saved_state.run_rules(before, after, edit tx)
-  expect tx.broken_rule is not none
+  expect breaks_a_rule(before, after)
+}
+
+test "a change that removes or alters a withdrawal is refused" {
+  var before = State.new()
+  _ = before.record(a_loading)
+  _ = before.withdraw(a_loading)
+
+  var after = copy before
+  altered = Scan { ..a_loading, depot: "BHX" }
+  match each(0..4) {
+    0 => after.voids.remove(id(a_loading))
+    1 => after.withdrawn.remove(id(a_loading))
+    2 => after.voids.put(id(a_loading), altered)
+    else => after.withdrawn.put(id(a_loading), altered)
+  }
+
+  expect breaks_a_rule(before, after)
 }
