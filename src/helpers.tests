@@ -20,7 +20,7 @@ pub fn record(edit state: State, log: Str) {
   for line in log.lines() {
     words = line.words().list()
     request = with_full_times("{words[2]} {words[0]} {words[3..].join(" ")}")
-    :report(time, event) = protocol.parse(request) else panic("not a scan")
+    :report(:record, time, event) = protocol.parse(request) else panic("not a scan")
     _ = state.record(Scan { time, depot: Name.of(words[1]) else panic("not a depot"), event })
   }
 }

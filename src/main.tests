@@ -216,6 +216,51 @@ test "when depots report and a tracer asks at once, the tracer sees a state that
   })
 }
 
+const the_load = """
+  LOAD 2027-02-01T08:00:00Z parcel:P bag:B
+  LOAD 2027-02-01T08:10:00Z bag:B truck:T
+  """
+const the_arrival = "SEEN 2027-02-01T10:00:00Z truck:T"
+
+fn send_the_load() {
+  for depot in ["LHR", "BHX"] { sign_in(depot) }
+  expect send("LHR", the_load) == "OK recorded\nOK recorded"
+  expect send("BHX", the_arrival) == "OK recorded"
+}
+
+test "a wrong scan is put right on the spot, without waiting for replies" {
+  with_server(() => {
+    send_the_load()
+    loading = "LOAD 2027-02-01T08:01:00Z parcel:Q"
+    expect send("LHR", "{loading} bag:W\nVOID {loading} bag:W\n{loading} bag:B")
+      == "OK recorded\nOK voided\nOK recorded"
+    expect send("LHR", "WHERE parcel:Q")
+      == "OK 3\n2027-02-01T10:00:00.000Z BHX assumed SEEN truck:T\nin bag:B\nin truck:T"
+    expect send("LHR", "CONTENTS bag:W") == "ERR never_scanned"
+  })
+}
+
+test "a VOID that's refused, or is another depot's, withdraws nothing" {
+  with_server(() => {
+    send_the_load()
+    sign_in("ann", "tracer")
+    expect send("ann", "VOID {the_arrival}") == "ERR not_a_depot"
+    for rest in ["", " WHERE truck:T", " VOID {the_arrival}", " SEEN 2027-02-01T10:00:00Z"] {
+      expect send("BHX", "VOID{rest}") == "ERR bad_arguments"
+    }
+
+    expect send("BHX", "VOID SEEN noon truck:T") == "ERR bad_time"
+    expect send("BHX", "VOID LOAD 2027-02-01T10:00:00Z truck:T bag:B") == "ERR does_not_fit"
+    expect send("BHX", "VOID SEEN 2027-03-01T10:30:00Z truck:T") == "ERR future_time"
+    expect send("LHR", "VOID {the_arrival}") == "OK voided"
+    expect send("ann", "TRACE truck:T") == """
+      OK 2
+      2027-02-01T08:10:00.000Z LHR seen LOAD bag:B truck:T
+      2027-02-01T10:00:00.000Z BHX seen SEEN truck:T
+      """
+  })
+}
+
 const a_loading = "LOAD 2027-02-01T10:00:00Z parcel:P bag:B"
 
 fn check_loading_is_whole_or_absent(reply: Str) {

@@ -1,7 +1,7 @@
 // Parses a line into a request. README.md describes the protocol.
 import time
 import ./access { Role }
-import ./scans { Container, Event, Kind, Label, Name, Pair, Span, all_time }
+import ./scans { Action, Container, Event, Kind, Label, Name, Pair, Span, all_time }
 
 // Why a request was turned down. The reply is `ERR` and the case's name.
 pub type Refusal =
@@ -23,7 +23,7 @@ pub type Query =
   | contents(Container, Moment)
   | short(Name, Span)
 
-pub type Request = report(time: Moment, event: Event) | ask(Query)
+pub type Request = report(action: Action, time: Moment, event: Event) | ask(Query)
 
 // Returns the role and the token, if the line is a LOGIN.
 pub fn parse_login(line: [u8]) -> (Role, Text)? {
@@ -33,11 +33,10 @@ pub fn parse_login(line: [u8]) -> (Role, Text)? {
 
 pub fn parse(line: [u8]) -> Request fails Refusal {
   text = line.utf8() else fail Refusal.unknown_command
-  match text.words().list() {
-    ["LOAD", at, item, into] => :report(parse_time(at), :load(parse_pair(item, into)))
-    ["UNLOAD", at, item, from] => :report(parse_time(at), :unload(parse_pair(item, from)))
-    ["EMPTY", at, container] => :report(parse_time(at), :empty(parse_container(container)))
-    ["SEEN", at, label] => :report(parse_time(at), :seen(parse_label(label)))
+  words = text.words().list()
+  match words {
+    ["LOAD" | "UNLOAD" | "EMPTY" | "SEEN", ..] => parse_report(:record, words)
+    ["VOID", ..] => parse_report(:withdraw, words[1..])
     ["TRACE", label] => :ask(:trace(parse_label(label), all_time))
     ["TRACE", label, from, to] => :ask(:trace(parse_label(label), parse_span(from, to)))
     ["WHERE", label] => :ask(:position(parse_label(label), all_time.to))
@@ -49,9 +48,18 @@ pub fn parse(line: [u8]) -> Request fails Refusal {
       span = parse_span(from, to)
       :ask(:short(Name.of(depot) else fail Refusal.never_scanned, span))
     }
-    ["LOAD" | "UNLOAD" | "EMPTY" | "SEEN", ..] => fail Refusal.bad_arguments
     ["TRACE" | "WHERE" | "MISSING" | "CONTENTS" | "SHORT", ..] => fail Refusal.bad_arguments
     else => fail Refusal.unknown_command
+  }
+}
+
+fn parse_report(action: Action, words: [Str]) -> Request {
+  match words {
+    ["LOAD", at, item, into] => :report(action, parse_time(at), :load(parse_pair(item, into)))
+    ["UNLOAD", at, item, from] => :report(action, parse_time(at), :unload(parse_pair(item, from)))
+    ["EMPTY", at, container] => :report(action, parse_time(at), :empty(parse_container(container)))
+    ["SEEN", at, label] => :report(action, parse_time(at), :seen(parse_label(label)))
+    else => fail Refusal.bad_arguments
   }
 }
 

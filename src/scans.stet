@@ -87,6 +87,10 @@ pub fn Event.tie_rank(self) -> Int {
 // `time` is when the scanner read the label, and not when the server heard of it.
 pub data Scan { time: Moment, depot: Name, event: Event }
 
+// What a depot asks for: that one of its scans be recorded, or that it be withdrawn.
+pub type Action = record | withdraw
+pub data Report { action: Action, scan: Scan }
+
 // A stretch of time, including both ends.
 pub data Span { from: Moment, to: Moment }
 

@@ -2,7 +2,7 @@
 // VOID never has any to undo.
 import server/saved_state
 import server/store
-import ./scans { Label, Scan, Span }
+import ./scans { Label, Report, Scan, Span }
 
 // A label, a time, a tie rank and the rest of the scan. So a label's scans lie together, in an
 // order that doesn't depend on when they arrived, and a scan that's sent twice is only kept once.
@@ -118,25 +118,24 @@ fn remove_row<By: store.Indexes<Key, Scan>>(edit rows: ScanTable<By>, at: Key, s
   rows.remove(at)
 }
 
-// Returns a receipt for each scan.
-pub fn State.record_all(edit self, scans: [Scan]) -> List<Receipt> {
-  claim keeps_rows(old @scans, @scans) and keeps_rows(old @moves, @moves)
-  claim result.size == scans.size
-  claim every at, scan in scans {
-    result[at] is :duplicate or @holds(scan) or @has_set_aside(scan)
-  }
+// Returns a receipt for each report.
+pub fn State.apply_all(edit self, reports: [Report]) -> List<Receipt> {
+  claim @keeps_all_of(old self)
+  claim result.size == reports.size
+  claim every at, report in reports { @has_done(report, result[at]) }
 
   var receipts = List<Receipt>()
-  for done, scan in scans {
-    // No scan of the batch disturbs a row that an earlier one, or an earlier batch, saved.
-    invariant keeps_rows(old @scans, @scans) and keeps_rows(old @moves, @moves)
+  for done, report in reports {
+    // Only a VOID disturbs a row that an earlier report, or an earlier batch, saved.
+    invariant @keeps_all_of(old self)
 
     invariant receipts.size == done
-    invariant every at in 0..done {
-      receipts[at] is :duplicate or @holds(scans[at]) or @has_set_aside(scans[at])
-    }
+    invariant every at in 0..done { @has_done(reports[at], receipts[at]) }
 
-    receipts.push(@record(scan))
+    receipts.push(match report.action {
+      :record => @record(report.scan)
+      :withdraw => @withdraw(report.scan)
+    })
   }
 
   receipts
@@ -214,6 +213,33 @@ spec fn State.is_voided(self, scan: Scan) -> Bool { @voids.row(id(scan)) == scan
 
 spec fn State.has_set_aside(self, scan: Scan) -> Bool {
   @is_voided(scan) and @withdrawn.row(id(scan)) == scan
+}
+
+spec fn State.has_done(self, report: Report, receipt: Receipt) -> Bool {
+  match report.action {
+    :record => receipt is :duplicate or @holds(report.scan) or @has_set_aside(report.scan)
+    :withdraw => @is_voided(report.scan)
+  }
+}
+
+// Whether every row is as it was, apart from those of scans that have been withdrawn.
+spec fn State.keeps_all_of(self, before: State) -> Bool {
+  keeps_rows(before.voids, @voids)
+    and keeps_rows(before.withdrawn, @withdrawn)
+    and @keeps_unless_voided(before.scans, @scans)
+    and @keeps_unless_voided(before.moves, @moves)
+}
+
+spec fn State.keeps_unless_voided<By: store.Indexes<Key, Scan>>(
+  self,
+  before: ScanTable<By>,
+  after: ScanTable<By>,
+) -> Bool {
+  every each: Key {
+    before.row(each) is not some(scan)
+      or identical(after.row(each), before.row(each))
+      or @is_voided(scan)
+  }
 }
 
 spec fn keeps_rows<By: store.Indexes<Key, Scan>>(

@@ -1,4 +1,4 @@
-// Handles one connection. A scan is acknowledged only once it's safely on disk.
+// Handles one connection. A scan or a VOID is acknowledged only once it's safely on disk.
 import error
 import net
 import server/listener
@@ -8,7 +8,7 @@ import server/store
 import ./access { Accounts, Caller }
 import ./protocol { Query, Refusal }
 import ./queries
-import ./scans { Scan }
+import ./scans { Report, Scan }
 import ./state { Receipt, State, database }
 
 const max_line_size = 1_024
@@ -24,7 +24,7 @@ pub const options: listener.Options = listener.Options {
 }
 
 // What one line asks of the server, once it has been checked.
-type Step = save(Scan) | answer(Query) | refuse(Refusal)
+type Step = save(Report) | answer(Query) | refuse(Refusal)
 
 pub fn handle_connection(edit connection: listener.Connection, accounts: Accounts) {
   caller = sign_in(edit connection, accounts) else return
@@ -67,8 +67,8 @@ fn sign_in(edit connection: listener.Connection, accounts: Accounts) -> Caller? 
 }
 
 // Waits for one line, and adds those that have already arrived behind it, so that a depot's backlog
-// doesn't cost a write to the disk for each scan. A query ends the batch, so that it sees the scans
-// before it and none after it.
+// doesn't cost a write to the disk for each scan. A query ends the batch, so that it sees the
+// reports before it and none after it.
 fn read_batch(edit connection: listener.Connection, caller: Caller) -> List<Step> {
   var steps = List<Step>()
   loop {
@@ -81,38 +81,39 @@ fn read_batch(edit connection: listener.Connection, caller: Caller) -> List<Step
 }
 
 fn check_line(caller: Caller, line: [u8], now: Moment) -> Step fails Refusal {
-  // Only a depot's scan is saved, under its own name, and it's only refused for a clock that's over
-  // an hour ahead.
-  claim if protocol.parse(line) returns request and request is :report(time, event) {
+  // Only a depot's scan or VOID is saved, under its own name, and it's only refused for a clock
+  // that's over an hour ahead.
+  claim if protocol.parse(line) returns request and request is :report(action, time, event) {
     if caller.role is :depot and time - now <= 1h {
-      succeeds and result == :save(Scan { time, depot: caller.name, event })
+      succeeds
+        and result == :save(Report { action, scan: Scan { time, depot: caller.name, event } })
     } else {
       fails
     }
   }
 
-  claim if succeeds and result is :save(_) { protocol.parse(line) is :report(_, _) }
+  claim if succeeds and result is :save(_) { protocol.parse(line) is :report(_, _, _) }
 
   match protocol.parse(line) {
     :ask(query) => :answer(query)
-    :report(time, event) => {
+    :report(action, time, event) => {
       if caller.role is not :depot { fail Refusal.not_a_depot }
       if time > now + max_clock_lead { fail Refusal.future_time }
-      :save(Scan { time, depot: caller.name, event })
+      :save(Report { action, scan: Scan { time, depot: caller.name, event } })
     }
   }
 }
 
 // Returns a reply for each step.
 fn run_batch(steps: [Step]) -> Text fails error.Error {
-  // There's no reply unless every scan in the batch went to the store, and that succeeded.
+  // There's no reply unless every report in the batch went to the store, and that succeeded.
   claim if succeeds {
-    any save(scans) returned _ {
-      every step in steps { step is not :save(scan) or scans.has(scan) }
+    any save(reports) returned _ {
+      every step in steps { step is not :save(report) or reports.has(report) }
     }
   }
 
-  receipts = save(steps.filter_map(step => if step is :save(scan) { scan } else { none }))
+  receipts = save(steps.filter_map(step => if step is :save(report) { report } else { none }))
   var replies = "", saved = 0
   for step in steps {
     match step {
@@ -130,20 +131,20 @@ fn run_batch(steps: [Step]) -> Text fails error.Error {
   replies
 }
 
-fn save(scans: [Scan]) -> List<Receipt> {
-  claim if succeeds and not scans.is_empty() {
+fn save(reports: [Report]) -> List<Receipt> {
+  claim if succeeds and not reports.is_empty() {
     any saved_state.Database<State>.change<List<Receipt>>(_, _) returned receipts {
       receipts == result
     }
   }
 
-  // That change recorded these very scans, and its receipts are theirs.
-  claim if succeeds and not scans.is_empty() {
-    any State.record_all(_, given) returned receipts { given == scans and receipts == result }
+  // That change applied these very reports, and its receipts are theirs.
+  claim if succeeds and not reports.is_empty() {
+    any State.apply_all(_, given) returned receipts { given == reports and receipts == result }
   }
 
-  if scans.is_empty() { return [] }
-  database.change(rules.no_caller(), (state, _) => state.record_all(scans))
+  if reports.is_empty() { return [] }
+  database.change(rules.no_caller(), (state, _) => state.apply_all(reports))
 }
 
 fn answer(query: Query) -> Text {
