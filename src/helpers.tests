@@ -2,8 +2,8 @@
 import random
 import ./protocol
 import ./queries
-import ./scans { Name, Scan }
-import ./state { State }
+import ./scans { Name, Report, Scan }
+import ./state { Receipt, State }
 
 const day = "2027-02-01T"
 
@@ -15,13 +15,18 @@ fn with_full_times(line: Str) -> Text {
     .join(" ")
 }
 
+// Takes a depot's line, as in "VOID SEEN 10:00 truck:T".
+pub fn send(edit state: State, depot: Str, line: Str) -> Receipt {
+  :report(action, time, event) = protocol.parse(with_full_times(line)) else panic("not a report")
+  scan = Scan { time, depot: Name.of(depot) else panic("not a depot"), event }
+  state.apply_all([Report { action, scan }])[0]
+}
+
 // Each line of `log` is a time, a depot and an event, as in "10:00 LHR LOAD parcel:P bag:B".
 pub fn record(edit state: State, log: Str) {
   for line in log.lines() {
     words = line.words().list()
-    request = with_full_times("{words[2]} {words[0]} {words[3..].join(" ")}")
-    :report(:record, time, event) = protocol.parse(request) else panic("not a scan")
-    _ = state.record(Scan { time, depot: Name.of(words[1]) else panic("not a depot"), event })
+    _ = send(edit state, words[1], "{words[2]} {words[0]} {words[3..].join(" ")}")
   }
 }
 

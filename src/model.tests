@@ -5,7 +5,7 @@ import ./history { Reader }
 import ./losses
 import ./protocol { Query }
 import ./queries
-import ./scans { Container, Event, Kind, Label, Name, Pair, Scan, Span, all_time }
+import ./scans { Container, Event, Kind, Label, Name, Pair, Report, Scan, Span, all_time }
 import ./state { State }
 
 const minutes = 24
@@ -471,8 +471,7 @@ fn check_short(state: State, scans: [Scan], edit rng: random.Rng, missing: fn(La
 
 // The model always works out a whole life, so asking about short spans also tests that the server
 // reads enough on either side of them.
-fn check_against_model(scans: [Scan], edit rng: random.Rng) {
-  state = state_of(scans)
+fn check_against_model(state: State, scans: [Scan], edit rng: random.Rng) {
   lives = labels.map(label => life(scans, label))
   check_short(state, scans, edit rng, label => expected_missing(lives, label))
   for time in List.filled_by(minutes, n => minute(n)) + [all_time.to] {
@@ -514,31 +513,57 @@ fn check_against_model(scans: [Scan], edit rng: random.Rng) {
 test "traces, positions and losses agree with the model" (seed: u64) {
   var rng = random.new(seed)
   scans = random_scans(edit rng)
-  check_against_model(scans, edit rng)
+  check_against_model(state_of(scans), scans, edit rng)
 }
 
 test "scans that share a moment agree with the model" (seed: u64) {
   var rng = random.new(seed)
   scans = random_tied_scans(edit rng)
-  check_against_model(scans, edit rng)
+  check_against_model(state_of(scans), scans, edit rng)
 }
 
 test "a bag that's filled while its containers move agrees with the model" (seed: u64) {
   var rng = random.new(seed)
   scans = random_scans_of_one_bag(edit rng)
-  check_against_model(scans, edit rng)
+  check_against_model(state_of(scans), scans, edit rng)
 }
 
 test "a ride of many legs agrees with the model" (seed: u64) {
   var rng = random.new(seed)
   scans = random_scans_of_one_ride(edit rng)
-  check_against_model(scans, edit rng)
+  check_against_model(state_of(scans), scans, edit rng)
 }
 
 test "a ride that ends in an unloading agrees with the model" (seed: u64) {
   var rng = random.new(seed)
   scans = random_scans_of_a_vouched_ride(edit rng)
-  check_against_model(scans, edit rng)
+  check_against_model(state_of(scans), scans, edit rng)
+}
+
+// The model is only given the scans that no VOID names, whenever that arrived.
+test "every answer is as if the withdrawn scans had never been made" (seed: u64, is_ride: Bool) {
+  var rng = random.new(seed)
+  scans = if is_ride { random_scans_of_a_vouched_ride(edit rng) } else { random_scans(edit rng) }
+  voids = rng.sample(scans, scans.size / 4).map(scan => match rng.below(6) {
+    0 => Scan { ..scan, depot: depots[rng.below(depots.size)] }
+    1 => Scan { ..scan, time: scan.time + 1us }
+    else => scan
+  })
+
+  var reports = scans.map(scan => Report { action: :record, scan })
+    + voids.map(scan => Report { action: :withdraw, scan })
+  reports += rng.sample(reports, reports.size / 2)
+  rng.shuffle(edit reports)
+  var state = State.new()
+  _ = state.apply_all(reports)
+
+  standing = scans.filter(scan => not voids.has(scan))
+  check_against_model(state, standing, edit rng)
+  for label in labels {
+    if own_scans(standing, label).is_empty() {
+      expect queries.answer(state, :trace(label, all_time)) fails :never_scanned
+    }
+  }
 }
 
 test "CONTENTS never disagrees with WHERE, however often the bags are reused" (seed: u64) {
