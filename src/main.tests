@@ -329,3 +329,36 @@ test "whatever fails while a scan is sent twice at once, it isn't called a dupli
     if replies.any(reply => reply.starts_with("OK")) { expect receipt == "OK LHR\nOK duplicate" }
   })
 }
+
+test "when a scan and its VOID are each sent twice at once, the scan ends up withdrawn" {
+  with_server(() => {
+    for i in 0..4 {
+      expect send("scanner-{i}", "LOGIN depot {token("LHR")}") == "OK LHR"
+    }
+
+    lines: List<Text> = [a_loading, "VOID {a_loading}"]
+    replies = simulate(only: [], () => tasks.map_index(4, i => send("scanner-{i}", lines[i % 2])))
+    expect [replies[0], replies[2]].sorted() == ["OK duplicate", "OK recorded"]
+    expect [replies[1], replies[3]].sorted() == ["OK duplicate", "OK voided"]
+    expect send("scanner-0", "TRACE bag:B") == "ERR never_scanned"
+  })
+}
+
+test "whatever fails, a scan is withdrawn for both its labels or neither, and an OK is for good" {
+  with_server(() => {
+    sign_in("LHR")
+    expect send("LHR", a_loading) == "OK recorded"
+    reply = simulate(() => send("LHR", "VOID {a_loading}"))
+
+    power_loss()
+    start([])
+    expect send("again", "LOGIN depot {token("LHR")}\n{a_loading}") == "OK LHR\nOK duplicate"
+    trace = send("again", "TRACE parcel:P")
+    is_withdrawn = trace == "ERR never_scanned"
+    is_kept = trace == "OK 1\n2027-02-01T10:00:00.000Z LHR seen LOAD parcel:P bag:B"
+    expect is_withdrawn or (is_kept and not reply.starts_with("OK"))
+    expect send("again", "TRACE bag:B") == trace
+    expect send("again", "VOID {a_loading}")
+      == if is_withdrawn { "OK duplicate" } else { "OK voided" }
+  })
+}
