@@ -86,13 +86,13 @@ pub fn State.record(edit self, scan: Scan) -> Receipt {
       is not none)
   claim if result is :duplicate { identical(self, old self) }
 
-  if @has_void_for(scan) {
-    if @withdrawn.has(id(scan)) { return :duplicate }
-    @withdrawn.insert(id(scan), scan)
+  keys = scan.event.labels().map(label => key(label, scan))
+  if @voids.get(keys[0]) == scan {
+    if @withdrawn.has(keys[0]) { return :duplicate }
+    @withdrawn.insert(keys[0], scan)
     return :recorded
   }
 
-  keys = scan.event.labels().map(label => key(label, scan))
   if @scans.has(keys[0]) { return :duplicate }
   for each_key in keys { @scans.insert(each_key, scan) }
   if scan.event is :load(pair) | :unload(pair) { @moves.insert(key(pair.item, scan), scan) }

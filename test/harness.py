@@ -57,7 +57,7 @@ class Client:
         return reply
 
 
-def report(backlogs):
+def report(backlogs, receipt="recorded"):
     """Has every depot send its backlog at once, and waits until all of it is acknowledged."""
     began = time.time()
     clients = {depot: Client("depot", depot) for depot in backlogs}
@@ -65,5 +65,5 @@ def report(backlogs):
         threading.Thread(target=clients[depot].send, args=(lines,), daemon=True).start()
     for depot, lines in backlogs.items():
         for _ in lines:
-            assert (reply := clients[depot].read()) == "OK recorded", reply
+            assert (reply := clients[depot].read()) == f"OK {receipt}", reply
     print(f"{sum(map(len, backlogs.values()))} scans took {time.time() - began:.1f} s")

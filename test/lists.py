@@ -1,7 +1,8 @@
 #!/usr/bin/env python3
 """Times CONTENTS of a full truck, and SHORT over 50,000 scans, after the same truck, cages and bags
 have made earlier trips. slow/lists.sh sets TRIPS to 100, which makes a store of two million scans.
-MISSED names the kinds of scan that those trips went without."""
+MISSED names the kinds of scan that those trips went without. It then times both again, once
+20,000 wrong scans of those containers have been sent and withdrawn."""
 import os
 
 from harness import Client, report, stamp, start_server
@@ -77,13 +78,15 @@ def shortages(trip):
             yield f"{item} {time} MAN left {bag} opened by {time} MAN UNLOAD {first} {bag}"
 
 
-server = start_server()
-try:
-    for trip in range(TRIPS):
-        report(outward(trip))
-        report(arrival(trip))
-    report(outward(TRIPS))
+def mistakes(trip):
+    """Refills every bag, unloads every cage and empties the truck, and sights it 3,000 times."""
+    scans = [f"LOAD {at(trip, 13_500)} parcel:wrong-{n} bag:{n}" for n in range(BAGS)]
+    scans += [f"UNLOAD {at(trip, 13_600)} cage:{n} truck:T" for n in range(CAGES)]
+    scans.append(f"EMPTY {at(trip, 13_700)} truck:T")
+    return scans + [f"SEEN {at(trip, 14_000 + n)} truck:T" for n in range(3_000)]
 
+
+def check_lists():
     tracer = Client("tracer", "ann")
     assert tracer.ask_briskly("CONTENTS truck:T") == manifest(TRIPS)
     assert tracer.ask_briskly(f"CONTENTS truck:T {at(TRIPS - 2, 14_000)}") == manifest(TRIPS - 2)
@@ -92,5 +95,19 @@ try:
     lost = [line for trip in range(TRIPS - 5, TRIPS) for line in shortages(trip)]
     assert len(lost) == 500 and tracer.ask_briskly(f"SHORT MAN {span}") == lost
     assert tracer.ask_briskly(f"SHORT LHR {span}") == []
+
+
+server = start_server()
+try:
+    for trip in range(TRIPS):
+        report(outward(trip))
+        report(arrival(trip))
+    report(outward(TRIPS))
+    check_lists()
+
+    wrong = [line for trip in range(TRIPS - 5, TRIPS + 1) for line in mistakes(trip)]
+    report({"BHX": wrong})
+    report({"BHX": [f"VOID {line}" for line in wrong]}, receipt="voided")
+    check_lists()
 finally:
     server.kill()
