@@ -54,6 +54,11 @@ pub State is saved_state.Stored {
       and after.withdrawn.all_old_rows(before.withdrawn, _ => false)
     voids_are_kept = tx.keeps_rule("a withdrawal is never changed or removed", voids_are_fixed)
     proved require voids_are_kept
+
+    // **A withdrawn scan has no effect,** since it's in no row that a query reads.
+    if not tx.skips_proof {
+      proved require if before.is_valid() { after.is_valid() }
+    }
   }
 }
 
@@ -75,6 +80,7 @@ pub fn State.record(edit self, scan: Scan) -> Receipt {
   claim identical(@voids, old @voids) and keeps_rows(old @withdrawn, @withdrawn)
 
   // **Withdrawn for good.** Sending it again, or late, changes nothing that a query reads.
+  claim if (old self).is_valid() { @is_valid() }
   claim if @is_voided(scan) {
     identical(@scans, old @scans) and identical(@moves, old @moves)
   }
@@ -101,6 +107,19 @@ pub fn State.record(edit self, scan: Scan) -> Receipt {
 
 // The VOID is saved even if its scan hasn't arrived, so that their order makes no difference.
 pub fn State.withdraw(edit self, scan: Scan) -> Receipt {
+  // **It's withdrawn,** and set aside if it had arrived.
+  claim @is_voided(scan)
+  claim if (old self).is_valid() { @is_valid() }
+  claim if result is :voided and (old self).holds(scan) { @has_set_aside(scan) }
+
+  // **Only the one that's named.** No other scan gains a VOID or loses a row, and none is added.
+  claim @voids.differs_only_at(old @voids, id(scan)) and @keeps_all_of(old self)
+  claim only_loses(old @scans, @scans, scan) and only_loses(old @moves, @moves, scan)
+
+  // **Repeats** change nothing.
+  claim result == if (old self).is_voided(scan) { :duplicate } else { :voided }
+  claim if result is :duplicate { identical(self, old self) }
+
   if @has_void_for(scan) { return :duplicate }
   @voids.insert(id(scan), scan)
   if @scans.has(id(scan)) { @withdrawn.insert(id(scan), scan) }
@@ -121,13 +140,28 @@ fn remove_row<By: store.Indexes<Key, Scan>>(edit rows: ScanTable<By>, at: Key, s
 // Returns a receipt for each report.
 pub fn State.apply_all(edit self, reports: [Report]) -> List<Receipt> {
   claim @keeps_all_of(old self)
+  claim if (old self).is_valid() { @is_valid() }
   claim result.size == reports.size
   claim every at, report in reports { @has_done(report, result[at]) }
+
+  // A scan is only withdrawn by a report that asks for just that.
+  claim every each: Key {
+    @voids.row(each) is not some(scan)
+      or old @voids.row(each) == scan
+      or reports.has(Report { action: :withdraw, scan })
+  }
 
   var receipts = List<Receipt>()
   for done, report in reports {
     // Only a VOID disturbs a row that an earlier report, or an earlier batch, saved.
     invariant @keeps_all_of(old self)
+
+    invariant if (old self).is_valid() { @is_valid() }
+    invariant every each: Key {
+      @voids.row(each) is not some(scan)
+        or old @voids.row(each) == scan
+        or reports.has(Report { action: :withdraw, scan })
+    }
 
     invariant receipts.size == done
     invariant every at in 0..done { @has_done(reports[at], receipts[at]) }
@@ -215,6 +249,29 @@ spec fn State.has_set_aside(self, scan: Scan) -> Bool {
   @is_voided(scan) and @withdrawn.row(id(scan)) == scan
 }
 
+// Whether each row that a query reads is where a VOID would look for it, and has had no VOID.
+spec fn State.is_valid(self) -> Bool {
+  (every each: Key {
+    @scans.row(each) is not some(scan) or (is_key_of(each, scan) and not @is_voided(scan))
+  })
+    and every each: Key {
+      @moves.row(each) is not some(scan)
+        or (scan.event is :load(pair) | :unload(pair)
+          and each == key(pair.item, scan)
+          and not @is_voided(scan))
+    }
+}
+
+pub proof fn a_new_state_is_valid() { claim State.new().is_valid() }
+
+spec fn is_key_of(at: Key, scan: Scan) -> Bool {
+  match scan.event {
+    :load(pair) | :unload(pair) => at == key(pair.item, scan) or at == key(pair.container, scan)
+    :empty(container) => at == key(container, scan)
+    :seen(label) => at == key(label, scan)
+  }
+}
+
 spec fn State.has_done(self, report: Report, receipt: Receipt) -> Bool {
   match report.action {
     :record => receipt is :duplicate or @holds(report.scan) or @has_set_aside(report.scan)
@@ -239,6 +296,17 @@ spec fn State.keeps_unless_voided<By: store.Indexes<Key, Scan>>(
     before.row(each) is not some(scan)
       or identical(after.row(each), before.row(each))
       or @is_voided(scan)
+  }
+}
+
+spec fn only_loses<By: store.Indexes<Key, Scan>>(
+  before: ScanTable<By>,
+  after: ScanTable<By>,
+  scan: Scan,
+) -> Bool {
+  every each: Key {
+    identical(after.row(each), before.row(each))
+      or (before.row(each) == scan and after.row(each) is none)
   }
 }
 
