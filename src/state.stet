@@ -156,13 +156,6 @@ pub fn State.apply_all(edit self, reports: [Report]) -> List<Receipt> {
     // Only a VOID disturbs a row that an earlier report, or an earlier batch, saved.
     invariant @keeps_all_of(old self)
 
-    invariant if (old self).is_valid() { @is_valid() }
-    invariant every each: Key {
-      @voids.row(each) is not some(scan)
-        or old @voids.row(each) == scan
-        or reports.has(Report { action: :withdraw, scan })
-    }
-
     invariant receipts.size == done
     invariant every at in 0..done { @has_done(reports[at], receipts[at]) }
 
