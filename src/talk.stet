@@ -106,10 +106,12 @@ fn check_line(caller: Caller, line: [u8], now: Moment) -> Step fails Refusal {
 
 // Returns a reply for each step.
 fn run_batch(steps: [Step]) -> Text fails error.Error {
-  // There's no reply unless every report in the batch went to the store, and that succeeded.
+  // There's no reply unless every report in the batch went to the store, with no others, and that
+  // succeeded.
   claim if succeeds {
     any save(reports) returned _ {
-      every step in steps { step is not :save(report) or reports.has(report) }
+      (every step in steps { step is not :save(report) or reports.has(report) })
+        and every report in reports { steps.has(:save(report)) }
     }
   }
 
