@@ -1,6 +1,6 @@
 # Parcels inside bags inside trucks
 
-A TCP server that collects depots' loading scans, and works out where parcels have been from the containers around them. Scans may come late, twice or out of order. Only the scans are saved, and every answer is worked out from them afresh, so a new scan corrects the past as well as the present.
+A TCP server that collects depots' loading scans, and works out where parcels have been from the containers around them. Scans may come late, twice or out of order. A depot can withdraw a wrong one. Only the scans and their withdrawals are saved, and every answer is worked out from them afresh, so either corrects the past as well as the present.
 
 ## Running it
 
@@ -10,7 +10,7 @@ A TCP server that collects depots' loading scans, and works out where parcels ha
 
 DEPOTS and TRACERS list `name:token` pairs. Make real tokens from 16 random bytes. The connection isn't encrypted, so keep it on a private network or in a tunnel.
 
-The first start on data from before CONTENTS and SHORT indexes its scans by depot, which takes a few seconds for two million.
+The first start on data from before CONTENTS and SHORT indexes its scans by depot, which takes a few seconds for two million. Once a VOID has been saved, a server from before VOID refuses the data.
 
 In another terminal, run this in bash. The truck reaches BHX, but the bag turns up back at LHR:
 
@@ -37,6 +37,12 @@ A request is a line of words. The first is `LOGIN depot TOKEN` or `LOGIN tracer 
 
     LOAD time item container      UNLOAD time item container      EMPTY time container      SEEN time label
 
+**A depot withdraws a wrong scan** by sending `VOID` and then the scan, as in `VOID LOAD time item container`. That withdraws its own scan with that verb, time and labels, and no other. Times match by the moment that they mean, however they're written. The reply is `OK voided`, or `OK duplicate` if the depot has already withdrawn that scan, once that's on disk. A VOID can go among the scans without waiting, and is refused just as its scan would be. If no scan's verb follows it, that's `bad_arguments`.
+
+All five queries then answer as if the scan had never been made, about earlier times too. So a label or a depot that has only withdrawn scans is `never_scanned`.
+
+**A VOID is for good, and may arrive before its scan.** So `OK voided` doesn't show that the scan was ever sent, and a VOID with a slip in it leaves the wrong scan standing. TRACE shows whether it has gone. A withdrawn scan that's sent late, or again, gets its usual reply and has no effect. To put one back, send it with another time, which may differ by a microsecond.
+
 **Tracers and depots ask.** The reply is `OK n`, and then n lines.
 
 | Query | Lines |
@@ -57,7 +63,7 @@ A request is a line of words. The first is `LOGIN depot TOKEN` or `LOGIN tracer 
 
 **SHORT lists an item** if its MISSING line names the item itself as `emptied`, `opened` or `refilled`, the evidence was scanned at that depot within the span, and the item has no direct scan at the evidence's time or later, anywhere. So **a loss isn't listed until its container is emptied, opened or refilled**, and it goes on the list of the depot that did that, even if the item left elsewhere. A bag's or a cage's line ends with `parcels N`, which counts the parcels whose own MISSING gives that line. They get no lines of their own, and a bag or a cage with none is left out.
 
-A refusal is `ERR` and one of `unknown_command`, `bad_arguments`, `bad_label`, `bad_time`, `does_not_fit`, `not_a_container`, `not_a_depot`, `never_scanned` (no scan names the label, or the depot has never sent one), `future_time` (over an hour ahead) or `too_many_scans` (the query would make over 500,000 reads, or 3,000,000 for CONTENTS or SHORT, so ask about a shorter or an earlier time, or see below). The server closes the connection after `login_first`, `bad_token`, `line_too_long` (over 1,024 bytes) and `unavailable`, and after ten silent minutes. The largest trace or list takes about 750 MB to build, and a query that the server hasn't the memory for has its connection reset.
+A refusal is `ERR` and one of `unknown_command`, `bad_arguments`, `bad_label`, `bad_time`, `does_not_fit`, `not_a_container`, `not_a_depot`, `never_scanned` (no scan names the label, or the depot has never sent one, leaving out those that are withdrawn), `future_time` (over an hour ahead) or `too_many_scans` (the query would make over 500,000 reads, or 3,000,000 for CONTENTS or SHORT, so ask about a shorter or an earlier time, or see below). The server closes the connection after `login_first`, `bad_token`, `line_too_long` (over 1,024 bytes) and `unavailable`, and after ten silent minutes. The largest trace or list takes about 750 MB to build, and a query that the server hasn't the memory for has its connection reset.
 
 **A very long ride is refused** as `too_many_scans`. That happens when something is never scanned off a truck that never gets an EMPTY, so that all of the truck's later scans pass down to it. It also befalls what's inside, including parcels that go in before the bag or cage is next moved. WHERE and MISSING read the ride again for each level, so they're refused sooner. These are roughly the most scans of the truck that are answered, and scans of the bag or the cage during the ride count too:
 
@@ -74,6 +80,8 @@ A late UNLOAD or EMPTY ends the ride, and the refusals with it. Give it the time
 - 7,000 parcels in one bag.
 - 7,000 loose parcels in a cage or a truck that are each next SEEN, or 800,000 that aren't scanned again.
 - 600,000 scans of a truck while it carries one bag in a cage.
+
+Withdrawn scans don't count toward either limit. But a query has to step over them until the store next merges its files, so a great many can slow it for a while. With up to 200,000 withdrawn from that very truck and its cages, those two lists still take under a second if the bags and cages were scanned off on earlier trips. If they never were, and never emptied, 40,000 or more can make CONTENTS take 3 seconds, and SHORT 4 to 7.
 
 ## What it infers
 Each scan is a direct scan of every label that it names. From a LOAD on, the item is assumed to be wherever its container is seen or assumed, until one of these:
@@ -128,9 +136,14 @@ The proofs cover calls that return, and take the store's word for what it does.
 None of that says that a list is complete, which is only tested.
 
 **Saving.**
-- A line only becomes a scan for a depot, under the name that it signed in with. A depot's scan that parses is only turned down before saving if it's over an hour ahead.
-- The replies to a batch are only made once a change to the store has recorded its scans, and has succeeded.
-- A scan that's `recorded` is saved under each label that it names, and a `duplicate` changes nothing. A saved scan is never changed or removed, which is also checked on every write.
+- A line only becomes a scan or a VOID for a depot, under the name that it signed in with. A depot's scan or VOID that parses is only turned down before saving if it's over an hour ahead.
+- The replies to a batch are only made once a change to the store has taken its scans and VOIDs, and no others, and has succeeded.
+- A scan that's `recorded` is saved under each label that it names, or set aside if it has been withdrawn, and a `duplicate` changes nothing. A saved scan is only changed or removed if there's a VOID for that very scan, and a saved VOID never is. Both are also checked on every write.
+
+**Withdrawing.**
+- A VOID is saved, and is a `duplicate` just when it had been already. No scan is withdrawn without one.
+- A withdrawn scan is in none of the rows that queries read, whether it arrives before its VOID, after it or both. That's proved of a store that starts empty, and only tested for scans that an earlier server saved. That the answers are then as if it had never been made is only tested.
+- A VOID leaves every other scan's rows as they were. That rests on a check, made on every call, that a row which it's about to remove holds the very scan that it names.
 
 ## What's only checked or tested
 That the store gives a label's scans in time order is checked as they're read. So is that the last scan before a time really is earlier, and that a label which comes to the first of them in a container isn't moved by that one. SHORT checks that each scan which the index gives it is within the span.
@@ -138,8 +151,8 @@ That the store gives a label's scans in time order is checked as they're read. S
 The rest is only tested:
 - **Reading enough.** That a query reads the right scans, the last loading and the next LOAD or UNLOAD from the store, finds whether an earlier ride is still going on, and hands each leg enough of the right container's sightings. So that a whole answer from a short read equals one from a full read is tested, though the step for one leg is proved.
 - **Some rules of inference.** The order of scans with the same time, what else a scan retracts after the trip has ended, and the rest of MISSING's choice of item, and its guess.
-- **The rest of the lists.** That CONTENTS agrees with WHERE and has no item twice across its containers. That SHORT agrees with MISSING, leaves out no loss, counts the parcels rightly, and reads every scan that would solve a loss. Their order, the index by depot, and that scans from before the index count.
+- **The rest of the lists.** That CONTENTS agrees with WHERE and has no item twice across its containers. That SHORT agrees with MISSING, leaves out no loss, counts the parcels rightly, and reads every scan that would solve a loss. Their order, the index by depot, that a withdrawn scan leaves it, and that scans from before the index count.
 - **Arrival.** That its order makes no difference, and how a scan's keys are made: that it's found again under each label, and that two different scans are never taken for duplicates.
-- **The edges.** Parsing, sign-in, the wording of replies, the limits, and that acknowledged scans survive a crash or a power failure.
+- **The edges.** Parsing, sign-in, the wording of replies, the limits, and that acknowledged scans and VOIDs survive a crash or a power failure.
 
-Whole replies to TRACE, with and without a span, WHERE, MISSING, CONTENTS and SHORT are compared with a plain model that reads every scan, on scans that often tie and contradict each other. Positions and nesting are also held against a simulated network of real freight, where loadings, unloadings and trucks' arrivals may be missed. slow/lists.sh, which is run by hand, times both lists in stores of two million scans.
+Whole replies to TRACE, with and without a span, WHERE, MISSING, CONTENTS and SHORT are compared with a plain model that reads every scan, on scans that often tie and contradict each other. Where some are withdrawn, the model is never given those. Positions and nesting are also held against a simulated network of real freight, where loadings, unloadings and trucks' arrivals may be missed. slow/lists.sh, which is run by hand, times both lists in stores of two million scans, before and after 20,000 VOIDs.
