@@ -104,55 +104,59 @@ Scans can't tell those two stories apart for certain, so either guess can be wro
 A bag that's tipped out with no scan and sent back empty looks like one that's still full, until it's refilled. An EMPTY scan settles that, however late it's sent.
 
 ## What's proved
-The proofs cover calls that return, and take the store's word for what it does.
+The proofs cover the steps below, each on the scans that it's given. **No whole reply is proved.** Reading the right scans for each step, and turning the results into a reply's lines, are only tested. The proofs also cover only calls that return, and take the store's word for what it does.
 
-**A leg** is the stretch from one direct scan of an item in a container to its next. Given that container's sightings and its last loading, and the item's next LOAD or UNLOAD:
-- Nothing is assumed at or beyond the moment of either direct scan. Unless the next one unloads it from that container, the item isn't inferred to have left at one depot just as it was scanned at another. Each assumption is one of the container's sightings. One that was retracted for the container stays retracted, and any other can only be retracted by the item's next scan.
-- Loading or unloading the item takes it out of the container that it was in. However it leaves, that's no earlier than the leg's start and no later than its next scan, and no later movement stands.
-- If the item turns up at a depot on its assumed route, other than in an unloading from that container, a movement only stands if the container was at that depot then or afterward.
+**A leg** is an item's time in a container, from one direct scan of the item to its next.
+- Movements are only assumed between those two scans, and each is one of the container's sightings. One that was retracted for the container stays retracted, and any other can only be retracted by the item's next scan.
+- The item isn't inferred to have left at one depot just as it was scanned at another, unless that scan unloads it from the container.
+- Loading or unloading the item takes it out of the container that it was in. However it leaves, that's within the leg, and no later movement stands.
+- If the item turns up at a depot on its assumed route, a movement only stands if the container was at that depot then or afterward. An unloading from that container is the exception.
 - If the trip hasn't ended by the item's next scan:
-  - A scan that agrees retracts nothing. It leaves the item inside, unless it moves it or the container is a bag.
-  - A scan that disagrees, at a depot that the container has moved on from, takes the item out at that depot. The movements that led to an earlier visit there are kept.
-  - A scan at a depot that the container hadn't reached and isn't next seen at retracts the whole leg, and takes the item out where the leg began. The exceptions are an unloading from that container, and a ride that's vouched for, where the scan agrees.
-- No sighting passes down from the refill of a sealed bag onward, or from after an opening or an EMPTY, and the item is out from that very moment. It's inside until then, unless it most likely left earlier. Loading a bag, or a sighting elsewhere that stands, always seals it.
-- If the item isn't scanned again, every sighting passes down until the trip ends. If it does end, the item left at the last place that stands, with the scan that ended it as the evidence.
-- A parcel that isn't scanned again stays in a bag that was last loaded at another depot, whatever is retracted, as long as the bag isn't emptied, loaded again or sighted elsewhere by a scan that stands.
-- The leg is the same if the container's sightings are only read to the trip's end, or to one that stands after the item's next scan. An item's last leg is the same up to any time, if they're read to one that stands after that time.
+  - A scan that agrees retracts nothing. The item stays inside, unless the scan loads or unloads it, or the container is a bag.
+  - A scan that disagrees, at a depot that the container has moved on from, takes the item out at that depot. The movements that led there are kept.
+  - A scan at a depot that the container hadn't reached, and isn't next seen at, retracts the whole leg and takes the item out where the leg began. But it agrees if it unloads the item from that container, or the ride is vouched for.
+- An EMPTY, or the opening or refill of a sealed bag, takes the item out from that very moment. No later sighting passes down, and nor does the refill. The item is inside until then, unless it most likely left earlier.
+- Loading a bag into something always seals it, and so does a sighting elsewhere that stands.
+- If the item isn't scanned again, every sighting passes down until the trip ends. It then left at the last place that stands, and the scan that ended the trip is the evidence.
+- A parcel that isn't scanned again stays in a bag that was last loaded at another depot, whatever is retracted. That lasts until the bag is emptied, loaded again or sighted elsewhere by a scan that stands.
 
-**Joining the legs.** Given the scans of a label that were read from the store, and whether it was still in its container at the first of them:
-- They're read from no later than the start of the time asked about, and each one up to its end starts a leg. The legs are in time order and don't overlap.
-- The label is only ever in the container that its latest move loaded it into. It stays there from leg to leg until it's found to have left, and nothing is assumed while it's in none.
-- In a ride that its next LOAD or UNLOAD vouches for, the label is only `found_elsewhere` at the depot where it's said to have left, or once the trip has ended. That holds even if the UNLOAD is after the time asked about.
+**Joining the legs.**
+- Each scan that was read of a label, up to the end of the time asked about, starts a leg. The legs are in time order and don't overlap. That no scan is skipped in the reading is only tested.
+- A label is only ever in the container that its latest LOAD or UNLOAD put it into. It stays there from leg to leg until it's found to have left, and nothing is assumed while it's in none.
+- In a ride that's vouched for, a label is only `found_elsewhere` at the depot where it's said to have left, or once the trip has ended. That holds even if the UNLOAD is after the time asked about.
 - A container's legs are turned into sightings for its contents with nothing added, lost or revived.
-- The containers that are worked out for WHERE are each of a larger kind than the last, so nothing is inside itself. None is left out: each is what the one before is in at that time, and the last is in nothing. Within a leg, the assumed place is the latest until then that stands.
+- Nothing is inside itself, since each container that's worked out for WHERE is of a larger kind than the last. No level is left out, and the assumed place is the leg's latest that stands until then.
 
-**MISSING.** A container is only named for something inside it if none of the container's scans that were read is later than the evidence and at another depot.
+**MISSING** doesn't name a container as astray if a scan of it that was read is later than the evidence and at another depot. That it reads all of those scans is only tested.
 
-**The lists.** Given the scans that were read from the store:
-- What's found directly in one container has no item twice, and each item comes with a LOAD of it into that container.
-- Each loss that SHORT lists is `emptied`, `opened` or `refilled`, has its evidence at that depot and within the span, and has a count of at least one parcel. Each scan that was read of the item, from its LOAD on, is earlier than the evidence.
-- Two shortcuts are sound for a single leg. An item that went into a container before the scan at which a list stops reading back, and isn't scanned meanwhile, is out by that scan or by the bag's later opening or refill. And an item in a cage or a truck, which isn't scanned again or is next unloaded from it, leaves in the same way if it's only followed through that container's EMPTY scans.
+**The lists.**
+- No item is found twice directly in one container, and each comes with a LOAD of it into that container. That it's still inside is only tested.
+- Each loss that SHORT lists is `emptied`, `opened` or `refilled`, has its evidence at that depot and within the span, and counts at least one parcel.
+- SHORT finds no loss for an item if a scan of it that was read is as late as the evidence. That it reads all of those scans is only tested.
 
-None of that says that a list is complete, which is only tested.
+An empty list would meet all three. That a list is complete is only tested.
 
-**Saving.**
-- A line only becomes a scan or a VOID for a depot, under the name that it signed in with. A depot's scan or VOID that parses is only turned down before saving if it's over an hour ahead.
-- The replies to a batch are only made once a change to the store has taken its scans and VOIDs, and no others, and has succeeded.
-- A scan that's `recorded` is saved under each label that it names, or set aside if it has been withdrawn, and a `duplicate` changes nothing. A saved scan is only changed or removed if there's a VOID for that very scan, and a saved VOID never is. Both are also checked on every write.
+**Shortcuts.** Queries read only part of a container's life, and these reasons for that are proved for a single leg. That the queries really stop reading at these points is only tested.
+- A leg is the same if the container's sightings are only read to the trip's end, or to one that stands after the item's next scan. An item's last leg is the same up to any time, if they're read to one that stands after that time.
+- An item that isn't scanned meanwhile is out once its container has had an EMPTY. It's also out once its bag is opened or refilled, after being loaded into something or scanned at another depot. So a list needn't look further back.
+- Only the EMPTY scans of a cage or a truck decide how an item leaves it, if the item isn't scanned again or is next unloaded from it.
 
-**Withdrawing.**
-- A VOID is saved, and is a `duplicate` just when it had been already. No scan is withdrawn without one.
-- A withdrawn scan is in none of the rows that queries read, whether it arrives before its VOID, after it or both. That's proved of a store that starts empty, and only tested for scans that an earlier server saved. That the answers are then as if it had never been made is only tested.
-- A VOID leaves every other scan's rows as they were. That rests on a check, made on every call, that a row which it's about to remove holds the very scan that it names.
+**Saving and withdrawing.**
+- Only a depot's line becomes a scan or a VOID, and it's under the name that the depot signed in with. If it parses, it's only turned down before saving when it's over an hour ahead.
+- Scans and VOIDs only get replies once the store has taken them, and no others, and has succeeded.
+- A new scan is saved under each label that it names, or set aside if it has been withdrawn. A VOID is saved too, and a repeat of either changes nothing. That each line gets the right one of `recorded`, `voided` and `duplicate` is only tested.
+- A saved scan is only changed or removed if there's a VOID for that very scan, and a saved VOID never is. Both are also checked on every write.
+- A VOID leaves every other scan as it was. That rests on a check, made on every call, that what it's about to remove is the very scan that it names.
+- A withdrawn scan is in neither of the tables that queries read, whether it arrives before its VOID, after it or both. That's proved of a store that started empty under this server, and only tested for one from before VOID. That the answers are then as if the scan had never been made is only tested.
 
 ## What's only checked or tested
 That the store gives a label's scans in time order is checked as they're read. So is that the last scan before a time really is earlier, and that a label which comes to the first of them in a container isn't moved by that one. SHORT checks that each scan which the index gives it is within the span.
 
 The rest is only tested:
-- **Reading enough.** That a query reads the right scans, the last loading and the next LOAD or UNLOAD from the store, finds whether an earlier ride is still going on, and hands each leg enough of the right container's sightings. So that a whole answer from a short read equals one from a full read is tested, though the step for one leg is proved.
+- **Reading enough.** That a query reads the right scans, the last loading and the next LOAD or UNLOAD from the store, finds whether an earlier ride is still going on, and hands each leg enough of the right container's sightings.
 - **Some rules of inference.** The order of scans with the same time, what else a scan retracts after the trip has ended, and the rest of MISSING's choice of item, and its guess.
-- **The rest of the lists.** That CONTENTS agrees with WHERE and has no item twice across its containers. That SHORT agrees with MISSING, leaves out no loss, counts the parcels rightly, and reads every scan that would solve a loss. Their order, the index by depot, that a withdrawn scan leaves it, and that scans from before the index count.
+- **The rest of the lists.** That CONTENTS agrees with WHERE and has no item twice across its containers. That SHORT agrees with MISSING and counts the parcels rightly. Their order, the index by depot, that a withdrawn scan leaves it, and that scans from before the index count.
 - **Arrival.** That its order makes no difference, and how a scan's keys are made: that it's found again under each label, and that two different scans are never taken for duplicates.
-- **The edges.** Parsing, sign-in, the wording of replies, the limits, and that acknowledged scans and VOIDs survive a crash or a power failure.
+- **The edges.** Parsing, sign-in, which lines a reply shows and how they're worded, the limits, and that acknowledged scans and VOIDs survive a crash or a power failure.
 
 Whole replies to TRACE, with and without a span, WHERE, MISSING, CONTENTS and SHORT are compared with a plain model that reads every scan, on scans that often tie and contradict each other. Where some are withdrawn, the model is never given those. Positions and nesting are also held against a simulated network of real freight, where loadings, unloadings and trucks' arrivals may be missed. slow/lists.sh, which is run by hand, times both lists in stores of two million scans, before and after 20,000 VOIDs.
