@@ -1,5 +1,44 @@
 # Reviews
 
+## 2027-01-09, of 1d87458 (a second look at the same code)
+One bug was found: more ordinary loads are refused, and these have no loose parcels. No answer broke a written rule, and no acknowledged scan was lost. The first two cases for the owner matter most, since they mislead with no warning.
+
+### Bug: both lists are refused after a few weeks of daily trips with no EMPTY scans
+Each input starts with no scans. On day k, counted from 0, with times in seconds from midnight:
+1. At i, LHR loads `parcel:k-i` into the day's bag number i × 300 / 10,000, rounded down, for i in 0 to 9,999.
+2. At 11,000 + j, LHR loads the day's bag j into the day's cage (j + k) mod 20, for j in 0 to 299.
+3. At 12,000 + c, LHR loads the day's cage c onto `truck:T`, for c in 0 to 19.
+4. From 13,000, BHX sights the truck 200 times, a second apart. **The queries are asked here.**
+5. At 20,000, MAN sights the truck. At 30,000 + i it unloads parcel i from its bag, unless i mod 100 is 7.
+6. At 80,000, LHR sights the truck.
+
+So bags and cages are scanned in but not off, much as SPEC.md describes. `SHORT MAN` is asked for the five days before, which have 49,505 scans there. README.md says that such a truck, and SHORT over 50,000 scans, each take about a second in a store of two million.
+
+| Bags and cages | Right answer | **`ERR too_many_scans`** |
+|-|-|-|
+| Seven sets, one for each day of the week. The day's bag j is `bag:N` for N = (300k + j) mod 2,100, and its cage c is `cage:N` for N = (20k + c) mod 140 | SHORT has 500 lines. CONTENTS has 12,240, as on days 6 to 24, which includes the other days' empty bags and cages | SHORT from day 15, with 317,000 scans in the store. `CONTENTS truck:T` from day 25 |
+| The same `bag:j` and `cage:c` every day. The cages stay on the truck, so step 3 is only done on day 0 | SHORT has 500 lines, and CONTENTS 10,320 | CONTENTS from day 46, and SHORT from day 47 |
+
+Both stayed refused on every later day that was tried. Neither is README.md's "very long ride": the truck has under 10,000 scans in all, and WHERE of a parcel on it is answered at once. SHORT still works a day at a time, but the loaded truck has no manifest. The ticket for the lists (b7b85f2) asked for 100 such trips, "with or without EMPTY scans".
+
+### For the owner to decide
+Each of these follows the written rules, but could hurt a user.
+- **Reusing a bag where it was last filled wipes out its last journey.** Take `08:00 LHR LOAD parcel:P bag:B`, the same for `parcel:L`, `08:10 LHR LOAD bag:B truck:T`, `10:00 BHX SEEN truck:T`, `12:00 MAN SEEN truck:T`, `12:10 MAN SEEN parcel:P` and `12:30 MAN EMPTY truck:T`. All is as expected. The bag then goes home unscanned, and LHR sends `22:00 LOAD parcel:Q bag:B`. Now P's trace says that it left the bag at LHR at 08:00, and retracts BHX and MAN, though P's own scan shows that it arrived. `CONTENTS truck:T 11:00` is empty, and L's loss moves from MAN's list to LHR's.
+- **A late UNLOAD from the old truck takes a cage off its new one.** After `08:00 LHR LOAD parcel:P cage:C` and `08:20 LHR LOAD cage:C truck:T`, BHX sends `10:05 LOAD cage:C truck:U` and `10:06 UNLOAD cage:C truck:T`, as two scanners whose clocks differ might. U's manifest is empty, P stays at BHX when U reaches MAN, and U's EMPTY there puts nothing on a shortage list.
+- **A bag that vanishes after it's scanned off is on no list.** After `08:00 LHR LOAD parcel:P bag:B`, `08:10 LHR LOAD bag:B truck:T` and `12:00 MAN UNLOAD bag:B truck:T`, `MISSING parcel:P` guesses LHR, though WHERE says MAN.
+- **A loose parcel that's sighted just before its cage's EMPTY is listed as short.** That's so for `12:05 MAN SEEN parcel:P` and `12:10 MAN EMPTY cage:C`, until P is scanned again.
+- **A cage that's scanned just before its truck, on a second call at a depot, is taken to have stayed behind on the first.** No scan need be missed, and its later UNLOAD doesn't mend that.
+- **A full truck's manifest is refused at 2,200 sightings,** and answered at 2,100. That's steps 1 to 3 above, and then a sighting every 30 seconds for 18 hours. README.md's only figure for a truck's scans is 600,000, for one bag.
+- **One full cage that's never scanned off costs its truck every later manifest from day 154,** if the truck gets no EMPTY, even when all else is scanned off. The truck has about 37,000 scans by then. A late UNLOAD mends it.
+
+### What was tried, on the built server
+- **Sizes.** The lists' own load over 100 trips, in a dozen other ways of working: pooled and single-use bags, cages loaded first, checks on board, a sorter in place of UNLOAD, and missed unloadings. With reused bags and cages that are all or nearly all scanned off, both lists took about a second or less. So they did with random labels in four million scans, and after 206,400 scans were withdrawn and sent again, SHORT over all of those took 2.8 s.
+- **The largest lists.** 740,000 lines with the longest labels took 7 s. The server peaked at 1.1 GB, where README.md says about 750 MB.
+- **Callers.** Thirty heavy lists, at once or in a row, never delayed a depot's reply by over 0.02 s. Also 3,000 connections at once, a half-closed one, a line in two pieces, a line that's too long amid a backlog, and a depot that doesn't read its replies.
+- **Data.** Writes that fail at three file sizes, and the folder moved or replaced while in use, each gave `unavailable` and lost nothing that was acknowledged. A folder that's deleted, or tables that are damaged, while in use also give `unavailable`.
+- **Versions.** Kills during the first indexing lost nothing, and nor did going back to either earlier server, adding scans and coming forward again. Both refuse data that has a VOID.
+- **Rules.** README.md's rules were read against the code, and tried on stories made by hand. No random histories were run, since the last review did that.
+
 ## 2027-01-09, of 2ddac91 (after VOID)
 One bug was found: both lists refuse ordinary loads. No wrong answer, lost scan or panic was found.
 
