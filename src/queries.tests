@@ -1,4 +1,4 @@
-import ./helpers { ask, record, scanned }
+import ./helpers { ask, record, scanned, scanned_in_any_order }
 
 // ## Direct scans
 
@@ -494,6 +494,57 @@ test "a retracted movement seals a bag that was last loaded where it was filled"
   expect ask(state, "MISSING parcel:Q")
     == "OK 1\nparcel:Q 10:00 LHR left bag:B refilled by 18:00 LHR LOAD parcel:R bag:B"
   expect not ask(state, "TRACE parcel:Q").contains("GLA")
+}
+
+// ## A bag that comes home
+
+// The bag's truck is emptied at MAN, and the bag goes home to LHR with no scan.
+const refilled_at_home = """
+  08:00 LHR LOAD parcel:P bag:B
+  08:00 LHR LOAD parcel:L bag:B
+  08:10 LHR LOAD bag:B truck:T
+  10:00 BHX SEEN truck:T
+  12:00 MAN SEEN truck:T
+  12:10 MAN SEEN parcel:P
+  12:30 MAN EMPTY truck:T
+  22:00 LHR LOAD parcel:Q bag:B
+  """
+
+test "refilling a bag at home ends its last journey, and doesn't erase it" {
+  state = scanned_in_any_order("{refilled_at_home}\n23:00 GLA SEEN bag:B")
+  expect ask(state, "TRACE parcel:P") == """
+    OK 5
+    08:00 LHR seen LOAD parcel:P bag:B
+    10:00 BHX assumed SEEN truck:T
+    12:00 MAN assumed SEEN truck:T
+    12:10 MAN left bag:B found_outside by 12:10 MAN SEEN parcel:P
+    12:10 MAN seen SEEN parcel:P
+    """
+  expect ask(state, "CONTENTS truck:T 11:00") == """
+    OK 3
+    bag:B in truck:T since 08:10 LHR
+    parcel:L in bag:B since 08:00 LHR
+    parcel:P in bag:B since 08:00 LHR
+    """
+  expect ask(state, "WHERE parcel:L") == "OK 1\n12:30 MAN assumed EMPTY truck:T"
+  expect ask(state, "MISSING bag:B")
+    == "OK 1\nbag:B 12:30 MAN left truck:T emptied by 12:30 MAN EMPTY truck:T"
+  expect ask(state, "SHORT MAN 00:00 23:00") == "OK 0"
+  expect ask(state, "SHORT LHR 00:00 23:00")
+    == "OK 1\nparcel:L 12:30 MAN left bag:B refilled by 22:00 LHR LOAD parcel:Q bag:B"
+}
+
+test "a bag still stayed behind, unless it's refilled where it was loaded and after the EMPTY" {
+  refill = "22:00 LHR LOAD parcel:Q bag:B"
+  (line, changed, place, evidence) = each(
+    ("12:30 MAN EMPTY truck:T\n", "", "08:10 LHR", refill),
+    ("12:30 MAN EMPTY", "22:00 MAN EMPTY", "08:10 LHR", refill),
+    ("LOAD parcel:Q", "SEEN", "08:10 LHR", "22:00 LHR SEEN bag:B"),
+    ("22:00 LHR", "22:00 BHX", "10:00 BHX", "22:00 BHX LOAD parcel:Q bag:B"),
+    ("10:00 BHX SEEN truck:T", "09:00 LHR SEEN bag:B", "09:00 LHR", refill),
+  )
+  expect ask(scanned_in_any_order(refilled_at_home.replace(line, changed)), "MISSING bag:B")
+    == "OK 1\nbag:B {place} left truck:T found_elsewhere by {evidence}"
 }
 
 // ## Positions
