@@ -79,6 +79,15 @@ spec fn has_called(start: Scan, sightings: [Sighting], found: Scan) -> Bool {
   }
 }
 
+// Whether the item is a bag that `start` loads, and `found` fills it at the same depot.
+spec fn is_refilled_at_home(item: Label, start: Scan, found: Scan) -> Bool {
+  item.kind is :bag
+    and start.event is :load(pair)
+    and pair.item == item
+    and fills(found, item)
+    and found.depot == start.depot
+}
+
 // Whether the first sighting that stands after `found` is at its depot.
 spec fn calls_next(sightings: [Sighting], found: Scan) -> Bool {
   sightings.first_where(each => each.retracted_by is none and each.scan.time > found.time)

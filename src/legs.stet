@@ -92,6 +92,18 @@ pub fn follow(
     if visits(result, found.depot) { all_lead_to(result.assumed, sightings, found) }
   }
 
+  // **No erased journey.** If an EMPTY ended a bag's ride before it was refilled at home, the leg
+  // is just what it would be with no refill.
+  claim every at in 0..sightings.size {
+    if next is some(found)
+        and is_refilled_at_home(item, start, found)
+        and sightings[at].scan.time < found.time
+        and trip_lasts(start, container, last_move, sightings, at)
+        and not trip_lasts(start, container, last_move, sightings, at + 1) {
+      ends_at(result, container, sightings, at)
+    }
+  }
+
   // If the container has moved on from that depot, the item left it there.
   claim if next is some(found)
       and lasts_until(start, container, last_move, sightings, found)

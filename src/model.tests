@@ -74,6 +74,26 @@ fn random_scans_of_one_bag(edit rng: random.Rng) -> List<Scan> {
   })
 }
 
+// Sends one bag out again and again from a depot that mostly fills it, while its containers are
+// seen and emptied anywhere.
+fn random_scans_of_round_trips(edit rng: random.Rng) -> List<Scan> {
+  (bag, cage, truck) = (labels[2], labels[4], labels[5])
+  List.filled_by(minutes, at => {
+    container = if rng.chance(0.3) { cage } else { truck }
+    event: Event = match if rng.chance(0.15) { 4 } else { at % 4 } {
+      0 => :load(Pair { item: labels[rng.below(2)], container: bag })
+      1 => :load(Pair { item: bag, container })
+      2 => :seen(container)
+      3 => :empty(Container(container))
+      else => random_event(edit rng)
+    }
+
+    is_away = at % 4 >= 2 or rng.chance(0.15)
+    depot = depots[if is_away { rng.below(depots.size) } else { 0 }]
+    Scan { time: minute(at + if rng.chance(0.2) { 1 } else { 0 }), depot, event }
+  })
+}
+
 // Packs one nest, and then scans its levels again and again as it travels. The server reads a ride
 // of many legs in pieces, and among all the labels a ride hardly ever has more than two.
 fn random_scans_of_one_ride(edit rng: random.Rng) -> List<Scan> {
@@ -267,6 +287,15 @@ fn leg(
       points,
       Departure { place: ended?.place else found, reason: "unloaded", evidence: found },
     )
+  }
+
+  if item.kind is :bag
+      and "{start.event}" == "LOAD {item} {container}"
+      and "{found.event}".starts_with("LOAD parcel:")
+      and found.depot == start.depot
+      and ended is some(emptying)
+      and emptying.evidence.time < found.time {
+    return (points, ended)
   }
 
   arrival = outer.first_where(point => point.scan.time > found.time and point.stands())
@@ -525,6 +554,12 @@ test "scans that share a moment agree with the model" (seed: u64) {
 test "a bag that's filled while its containers move agrees with the model" (seed: u64) {
   var rng = random.new(seed)
   scans = random_scans_of_one_bag(edit rng)
+  check_against_model(state_of(scans), scans, edit rng)
+}
+
+test "a bag that goes out and comes home agrees with the model" (seed: u64) {
+  var rng = random.new(seed)
+  scans = random_scans_of_round_trips(edit rng)
   check_against_model(state_of(scans), scans, edit rng)
 }
 

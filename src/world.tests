@@ -2,7 +2,7 @@
 // Unlike the model in model.tests, this knows nothing of the rules of inference.
 import random
 import ./history { Reader }
-import ./scans { Event, Kind, Label, Name, Pair, Scan, all_time }
+import ./scans { Container, Event, Kind, Label, Name, Pair, Scan, all_time }
 import ./state { State }
 
 const depots: List<Name> = ["A", "B", "C"]
@@ -190,6 +190,17 @@ fn World.receive(edit self, edit rng: random.Rng, bag: Int) {
   @tip_out(bag)
 }
 
+// Each parcel is said to be where it really was at that time, and in just what it really was in.
+fn check_parcels(state: State, then: World) {
+  for i, thing in then.things {
+    if thing.label.kind is not :parcel { continue }
+    var reader = Reader(state)
+    leg = reader.leg_at(thing.label, then.now) else panic("it was loaded")
+    expect (leg.assumed_at(then.now) else leg.start).depot == thing.depot
+    expect reader.containers_at(thing.label, then.now) == then.labels(then.containers(i))
+  }
+}
+
 test "whichever unloadings are missed, a parcel makes its own journey and no later one" (
   seed: u64,
   scans_parcels_out: Bool,
@@ -205,16 +216,44 @@ test "whichever unloadings are missed, a parcel makes its own journey and no lat
   }
 
   state = world.report(edit rng)
-  for arrival in arrivals {
-    for i, thing in arrival.things {
-      if thing.label.kind is not :parcel { continue }
-      var reader = Reader(state)
-      leg = reader.leg_at(thing.label, arrival.now) else panic("it was loaded")
-      expect (leg.assumed_at(arrival.now) else leg.start).depot == thing.depot
-      truth = arrival.containers(i).map(outer => arrival.things[outer].label)
-      expect reader.containers_at(thing.label, arrival.now) == truth
+  for arrival in arrivals { check_parcels(state, arrival) }
+}
+
+// ## Bags that go home
+// One bag is filled at home and shipped, again and again. Its cage or truck is emptied at the far
+// end, where its parcels may be sighted, and it goes home with no scan.
+
+test "a parcel's journey stands, however often its bag goes home unscanned and is refilled" (
+  seed: u64,
+) {
+  var rng = random.new(seed), world = World { things: [], scans_parcels_out: false }
+  var stops = List<World>()
+  bag = world.add(:bag, "A")
+  for _ in 0..4 {
+    world.fill(edit rng, bag, last_truck: none)
+    truck = world.ship(edit rng, bag)
+    stops.push(World { ..world, scans: [] })
+    for _ in 0..rng.below(3) {
+      world.drive_away(edit rng, truck, from: world.things[truck].depot)
+      stops.push(World { ..world, scans: [] })
     }
+
+    world.now += 1m
+    for i in 0..world.things.size {
+      if world.things[i].inside == bag and rng.chance(0.5) {
+        world.scan(i, :seen(world.things[i].label))
+      }
+    }
+
+    world.now += 1m
+    outer = world.containers(bag)[0]
+    world.scan(outer, :empty(Container(world.things[outer].label)))
+    world.tip_out(bag)
+    world.things[bag] = Thing { label: world.things[bag].label, depot: "A" }
   }
+
+  state = world.report(edit rng)
+  for stop in stops { check_parcels(state, stop) }
 }
 
 // ## Missed loadings and arrivals
