@@ -9,7 +9,7 @@ The ticket for VOID leaves two cases open. Rule 5 decides both for now.
 1. A direct scan always outranks an inferred position.
 2. Nothing is ever inside itself, or in two containers at once.
 3. A reused bag never passes its new journeys on to the parcels it carried before.
-4. A parcel is assumed to go wherever its containers go, until a scan says otherwise. What that scan contradicts is retracted.
+4. A parcel is assumed to go wherever its containers go, until a scan says otherwise. What that scan contradicts is retracted. Refilling a bag where it was loaded, after an EMPTY ended its ride, contradicts nothing.
 5. It makes no difference how late, in what order or how many times scans and VOIDs arrive.
 6. A scan or a VOID that was acknowledged is never lost. A scan counts until its depot withdraws it.
 7. A missed scan of a bag coming off at its destination doesn't cost its next parcels their journey, once the mistaken movements are retracted.

@@ -94,6 +94,8 @@ Each scan is a direct scan of every label that it names. From a LOAD on, the ite
 
 Until there's such an UNLOAD, a cage that's scanned on board where its truck's arrival was missed is taken off the truck, because scans can't tell that from a misloading.
 
+**A bag that comes home keeps its journey.** Take a bag that's loaded into a cage or a truck, and whose next direct scan is a parcel's LOAD into it at that same depot. If an EMPTY of that container ended its ride at an earlier time, the refill retracts nothing, and the bag left as `emptied`. The refill still ends its old parcels' trip. Any other scan of the bag is held against its ride as above, so a SEEN at home before the refill still retracts the journey. Scans can't tell this story from a bag that was left behind and then refilled, whose old parcels are given a journey that they never made.
+
 Whether a **retracted** sighting seals a bag for a parcel depends on where the bag was last loaded into its container, before the parcel went in:
 
 - **At a different depot** from the one where the parcel went in. It doesn't seal the bag, whichever scan retracted it. The bag most likely came off at its destination with no scan, and was being filled while its container went on.

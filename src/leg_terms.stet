@@ -44,6 +44,10 @@ spec fn leaves_in_time(leg: Leg, next: Scan?) -> Bool {
       and (next is not some(found) or exit.place.time <= found.time))
 }
 
+spec fn leaves_by_trip_end(leg: Leg) -> Bool {
+  leg.trip_end is not some(end) or (leg.exit is some(exit) and exit.place.time <= end)
+}
+
 spec fn exit_yields_to(leg: Leg, found: Scan) -> Bool {
   leg.exit is not some(exit)
     or exit.place.time != found.time
@@ -86,6 +90,10 @@ spec fn is_refilled_at_home(item: Label, start: Scan, found: Scan) -> Bool {
     and pair.item == item
     and fills(found, item)
     and found.depot == start.depot
+}
+
+spec fn comes_home(item: Label, leg: Leg, found: Scan) -> Bool {
+  is_refilled_at_home(item, leg.start, found) and leg.trip_end is some(end) and end < found.time
 }
 
 // Whether the first sighting that stands after `found` is at its depot.

@@ -87,8 +87,11 @@ pub fn follow(
   claim nothing_stands_after_exit(result)
 
   // **Retraction.** If the item turns up at a depot on its assumed route, and isn't being unloaded,
-  // the only movements that still stand are those that led the container there.
-  claim if next is some(found) and not unpacks(found, container) {
+  // the only movements that still stand are those that led the container there. A bag that has come
+  // home is the exception.
+  claim if next is some(found)
+      and not unpacks(found, container)
+      and not comes_home(item, result, found) {
     if visits(result, found.depot) { all_lead_to(result.assumed, sightings, found) }
   }
 
@@ -260,6 +263,13 @@ pub fn follow(
       }
     }
 
+    prove every at in 0..end {
+      if trip_lasts(start, container, last_move, sightings, at)
+          and not trip_lasts(start, container, last_move, sightings, at + 1) {
+        ends_at(leg, container, sightings, at)
+      }
+    }
+
     // A bag may have been reused on the way, so coming out of one says nothing about the ride.
     is_vouched =
       container.kind is not :bag and next_move is some(move) and move.event.unloads(item, container)
@@ -288,7 +298,7 @@ fn carry(start: Scan, container: Label, last_move: Scan?, sightings: [Sighting])
   claim is_in_order(result.assumed)
   claim result.exit is not some(exit) or is_place_of(result, exit.place)
   claim result.exit is not some(exit) or exit.place.depot == last_depot(start, result.assumed)
-  claim nothing_stands_after_exit(result)
+  claim nothing_stands_after_exit(result) and leaves_by_trip_end(result)
   claim (result.exit is none) == trip_lasts(start, container, last_move, sightings, sightings.size)
   claim passes_down(start, container, last_move, sightings, result.assumed)
   claim stops_in_time(start, container, last_move, sightings, result.assumed)
@@ -360,6 +370,7 @@ fn Leg.end_with(
   proved require is_in_order(@assumed)
     and leaves_in_time(self, found)
     and nothing_stands_after_exit(self)
+    and leaves_by_trip_end(self)
   proved require @start.time <= found.time
     and every each in @assumed { @start.time < each.scan.time <= found.time }
   claim @start == old @start and @container == old @container and @trip_end == old @trip_end
@@ -369,8 +380,15 @@ fn Leg.end_with(
   }
 
   claim if is_move(found, item) or old @exit is not none { @exit is not none }
-  claim if not unpacks(found, container) and visits(self, found.depot) {
+  claim if not unpacks(found, container)
+      and not comes_home(item, self, found)
+      and visits(self, found.depot) {
     all_lead_to(@assumed, old @assumed, found)
+  }
+
+  claim if comes_home(item, self, found)
+      and every each in old @assumed { each.scan.time < found.time } {
+    self == old self
   }
 
   claim every each in @assumed {
@@ -387,6 +405,7 @@ fn Leg.end_with(
   }
 
   claim if not (is_move(found, item) and unpacks(found, container))
+      and not comes_home(item, self, found)
       and visits(old self, found.depot)
       and last_depot(@start, old @assumed) != found.depot {
     @exit is some(exit) and exit.reason is :found_elsewhere and exit.place.depot == found.depot
@@ -420,12 +439,12 @@ fn Leg.end_with(
     found,
     item,
     container,
-    (old self).first_contradicted(found, later, is_vouched),
+    (old self).first_contradicted(found, item, later, is_vouched),
   )
 
   if found.event.unloads(item, container) {
     @exit = Exit { place: @exit?.place else found, reason: :unloaded, evidence: found }
-  } else if @first_contradicted(found, later, is_vouched) is some(first) {
+  } else if @first_contradicted(found, item, later, is_vouched) is some(first) {
     for edit each in @assumed[first..] {
       if each.stands() { each.retracted_by = found }
     }
@@ -441,8 +460,14 @@ fn Leg.end_with(
 }
 
 // Returns where the assumptions begin to be wrong, or none if the direct scan agrees with them.
-fn Leg.first_contradicted(self, found: Scan, later: [Sighting], is_vouched: Bool) -> Size? {
-  if @last_place().depot == found.depot { return none }
+fn Leg.first_contradicted(
+  self,
+  found: Scan,
+  item: Label,
+  later: [Sighting],
+  is_vouched: Bool,
+) -> Size? {
+  if @last_place().depot == found.depot or @has_come_home(item, found) { return none }
 
   // If the container had been there, the item most likely stayed behind on its last visit.
   visit = @assumed.find_last_where(each => each.stands() and each.scan.depot == found.depot)
@@ -461,4 +486,15 @@ fn Leg.first_contradicted(self, found: Scan, later: [Sighting], is_vouched: Bool
   // shows that the item ever travelled with it.
   arrival = later.first_where(each => each.stands())
   if arrival is some(sighting) and sighting.scan.depot == found.depot { none } else { 0 }
+}
+
+// Whether `found` refills a bag where it was loaded, after an EMPTY ended its ride. Empty bags are
+// sent home with no scan, so that doesn't show that it stayed behind.
+fn Leg.has_come_home(self, item: Label, found: Scan) -> Bool {
+  is_refill = item.kind is :bag and found.event is :load(pair) and pair.container == item
+  is_refill
+    and @start.event.container_for(item) is not none
+    and @start.depot == found.depot
+    and @trip_end is some(end)
+    and end < found.time
 }

@@ -33,8 +33,8 @@ pub proof fn a_short_read_gives_the_same_leg(
   prove leg == carry(start, container, last_move, short[..short_end])
   if next is some(found) {
     is_vouched = vouches(next_move, item, container)
-    prove leg.first_contradicted(found, short[short_end..], is_vouched)
-      == leg.first_contradicted(found, sightings[end..], is_vouched)
+    prove leg.first_contradicted(found, item, short[short_end..], is_vouched)
+      == leg.first_contradicted(found, item, sightings[end..], is_vouched)
   }
 }
 
