@@ -66,6 +66,43 @@ test "when two depots empty a bag at one moment, the loss is only on one list" {
   expect ask(state, "SHORT MAN {all_day}") == "OK 0"
 }
 
+// A sorter at MAN sights one of the cage's two parcels as it comes off.
+const the_sorting = """
+  08:00 LHR LOAD parcel:P cage:C
+  08:01 LHR LOAD parcel:L cage:C
+  08:10 LHR LOAD cage:C truck:T
+  12:00 MAN SEEN truck:T
+  12:05 MAN SEEN parcel:P
+  """
+
+test "a parcel that the depot has just sighted isn't short, though MISSING says that it was emptied" {
+  state = scanned_in_any_order("{the_sorting}\n12:30 MAN EMPTY cage:C")
+  left = "12:30 MAN left cage:C emptied by 12:30 MAN EMPTY cage:C"
+  expect ask(state, "SHORT MAN {all_day}") == "OK 1\nparcel:L {left}"
+  expect ask(state, "MISSING parcel:P") == "OK 1\nparcel:P {left}"
+}
+
+test "a cage's line doesn't count the parcels that the depot has just sighted" {
+  var state = scanned_in_any_order("{the_sorting}\n12:30 MAN EMPTY truck:T")
+  expect ask(state, "SHORT MAN {all_day}")
+    == "OK 1\ncage:C 12:30 MAN left truck:T emptied by 12:30 MAN EMPTY truck:T parcels 1"
+  record(edit state, "12:06 MAN SEEN parcel:L")
+  expect ask(state, "SHORT MAN {all_day}") == "OK 0"
+}
+
+test "a parcel that has moved since the depot sighted it is still short" {
+  state = scanned_in_any_order(
+    "{the_sorting}\n14:00 GLA SEEN truck:T\n16:00 MAN SEEN truck:T\n16:30 MAN EMPTY cage:C"
+  )
+  left = "16:30 MAN left cage:C emptied by 16:30 MAN EMPTY cage:C"
+  expect ask(state, "SHORT MAN {all_day}") == "OK 2\nparcel:L {left}\nparcel:P {left}"
+}
+
+test "a movement that's retracted doesn't put a sighted parcel back on the list" {
+  state = scanned_in_any_order("{the_sorting}\n14:00 GLA SEEN truck:T\n16:30 MAN EMPTY cage:C")
+  expect ask(state, "SHORT MAN {all_day}") == ask(state, "MISSING parcel:L")
+}
+
 test "a bad request for a shortage list is refused" {
   state = scanned(the_load)
   expect ask(state, "SHORT {each("GLA", "bhx", "BH", "B/X")} {all_day}") fails Refusal.never_scanned
