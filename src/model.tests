@@ -136,6 +136,29 @@ fn random_scans_of_a_vouched_ride(edit rng: random.Rng) -> List<Scan> {
   scans
 }
 
+// Sights two loose parcels along a route that often doubles back, and then empties a container.
+fn random_scans_of_a_sorting(edit rng: random.Rng) -> List<Scan> {
+  (cage, truck) = (labels[4], labels[5])
+  packing: List<Event> = [
+    :load(Pair { item: labels[0], container: cage }),
+    :load(Pair { item: labels[1], container: if rng.chance(0.5) { cage } else { truck } }),
+    :load(Pair { item: cage, container: truck }),
+  ]
+  count = rng.between(6, 12)
+  var depot = depots[0]
+  List.filled_by(count, at => {
+    if at < 3 { return Scan { time: minute(0), depot, event: packing[at] } }
+    if at == count - 1 {
+      emptied = Container(if rng.chance(0.5) { cage } else { truck })
+      return Scan { time: minute(at - rng.below(2)), depot: depots[1], event: :empty(emptied) }
+    }
+
+    sighted = [labels[0], labels[1], cage, truck, truck][rng.below(5)]
+    if sighted == truck { depot = depots[rng.between(1, 2)] }
+    Scan { time: minute(at - rng.below(2)), depot, event: :seen(sighted) }
+  })
+}
+
 // Fills, ships and opens three bags again and again, each time with new parcels. A container has
 // hardly any items among so few labels as the others use, and the lists follow them together.
 fn random_scans_of_reused_bags(edit rng: random.Rng) -> List<Scan> {
@@ -456,6 +479,13 @@ fn check_contents(state: State, scans: [Scan], time: Moment, position: fn(Label)
   }
 }
 
+// Whether the last direct scan is a SEEN at the depot, and no later movement elsewhere stands.
+fn has_just_arrived(whole: Life, depot: Str) -> Bool {
+  last = whole.points.last_where(point => point.is_direct)?.scan else return false
+  later = whole.points.filter(point => point.scan.time > last.time and point.stands())
+  last.event is :seen(_) and last.depot == depot and later.all(point => point.scan.depot == depot)
+}
+
 // `answers` has each label's reply to MISSING.
 fn expected_short(scans: [Scan], answers: [(Label, Text)], depot: Str, span: Span) -> Text {
   var lines = List<(Moment, Text, Text)>()
@@ -468,7 +498,10 @@ fn expected_short(scans: [Scan], answers: [(Label, Text)], depot: Str, span: Spa
     is_here = evidence.depot == depot and span.from <= evidence.time <= span.to
     if named != "{item}" or not is_here or not is_unsolved { continue }
 
-    parcels = answers.count(((other, same)) => other.kind is :parcel and same == answer)
+    parcels = answers.count(((other, same)) => {
+      other.kind is :parcel and same == answer and not has_just_arrived(life(scans, other), depot)
+    })
+
     suffix = if item.kind is :parcel { "" } else { " parcels {parcels}" }
     if parcels > 0 { lines.push((evidence.time, "{item}", "{line}{suffix}")) }
   }
@@ -572,6 +605,12 @@ test "a ride of many legs agrees with the model" (seed: u64) {
 test "a ride that ends in an unloading agrees with the model" (seed: u64) {
   var rng = random.new(seed)
   scans = random_scans_of_a_vouched_ride(edit rng)
+  check_against_model(state_of(scans), scans, edit rng)
+}
+
+test "parcels that are sighted before an EMPTY agree with the model" (seed: u64) {
+  var rng = random.new(seed)
+  scans = random_scans_of_a_sorting(edit rng)
   check_against_model(state_of(scans), scans, edit rng)
 }
 

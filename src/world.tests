@@ -3,6 +3,7 @@
 import random
 import ./history { Reader }
 import ./scans { Container, Event, Kind, Label, Name, Pair, Scan, all_time }
+import ./shortages
 import ./state { State }
 
 const depots: List<Name> = ["A", "B", "C"]
@@ -254,6 +255,42 @@ test "a parcel's journey stands, however often its bag goes home unscanned and i
 
   state = world.report(edit rng)
   for stop in stops { check_parcels(state, stop) }
+}
+
+// ## Sorting
+// A truck of loose parcels goes from stop to stop. Some parcels are checked on board, and some are
+// lost after that. At the last stop a sorter sights all that come off, and then there's an EMPTY.
+
+test "a shortage list counts just the parcels that didn't arrive" (seed: u64, has_cage: Bool) {
+  var rng = random.new(seed), world = World { things: [], scans_parcels_out: false }
+  truck = world.add(:truck, "A")
+  holder = if has_cage { world.add(:cage, "A") } else { truck }
+  if has_cage { world.put_in(holder, truck) }
+  parcels = List.filled_by(8, _ => world.add(:parcel, "A"))
+  for parcel in parcels { world.put_in(parcel, holder) }
+  for _ in 0..rng.between(1, 4) {
+    world.now += 1m
+    for parcel in parcels {
+      if world.things[parcel].inside is none { continue }
+      if rng.chance(0.3) { world.scan(parcel, :seen(world.things[parcel].label)) }
+      if rng.chance(0.2) { world.things[parcel].inside = none }
+    }
+
+    world.drive_away(edit rng, truck, from: world.things[truck].depot)
+  }
+
+  world.now += 1m
+  arrived = parcels.filter(parcel => world.things[parcel].inside is not none)
+  for parcel in arrived { world.scan(parcel, :seen(world.things[parcel].label)) }
+  world.now += 1m
+  emptied = each(holder, truck)
+  world.scan(emptied, :empty(Container(world.things[emptied].label)))
+
+  state = world.report(edit rng)
+  var reader = Reader.for_list(state)
+  listed = shortages.at_depot(edit reader, world.things[truck].depot, all_time)
+  expect listed.sum(line => line.parcels) == parcels.size - arrived.size
+  expect listed.all(line => not world.labels(arrived).has(line.loss.item))
 }
 
 // ## Missed loadings and arrivals
