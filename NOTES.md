@@ -16,7 +16,7 @@ The ticket for VOID leaves two cases open. Rule 5 decides both for now.
 8. An item that's next scanned off the cage or truck it went into is never taken out of it on the way just because the container had no scan at a new stop.
 9. MISSING never says that an item went astray inside a container that has since been scanned at another depot.
 10. CONTENTS and WHERE never disagree about what's inside what, and no list has an item twice.
-11. SHORT never lists something that has since been scanned, and never leaves out a loss that meets its rules.
+11. SHORT never lists something that has since been scanned, or a parcel that the depot last sighted and that hasn't moved since. It leaves out no other loss that meets its rules.
 12. A list is given whole or refused, and is never cut short.
 13. A withdrawn scan has no effect on any answer.
 14. A depot can only withdraw a scan of its own, and only the one that it names.

@@ -63,6 +63,8 @@ All five queries then answer as if the scan had never been made, about earlier t
 
 **SHORT lists an item** if its MISSING line names the item itself as `emptied`, `opened` or `refilled`, the evidence was scanned at that depot within the span, and the item has no direct scan at the evidence's time or later, anywhere. So **a loss isn't listed until its container is emptied, opened or refilled**, and it goes on the list of the depot that did that, even if the item left elsewhere. A bag's or a cage's line ends with `parcels N`, which counts the parcels whose own MISSING gives that line. They get no lines of their own, and a bag or a cage with none is left out.
 
+**A parcel that has just arrived isn't short.** SHORT neither lists nor counts a parcel whose last direct scan is a SEEN at the depot asked about, if no later movement at another depot stands for it. So a sorter may sight loose parcels before their truck's EMPTY. MISSING still calls such a parcel `emptied`.
+
 A refusal is `ERR` and one of `unknown_command`, `bad_arguments`, `bad_label`, `bad_time`, `does_not_fit`, `not_a_container`, `not_a_depot`, `never_scanned` (no scan names the label, or the depot has never sent one, leaving out those that are withdrawn), `future_time` (over an hour ahead) or `too_many_scans` (the query would make over 500,000 reads, or 3,000,000 for CONTENTS or SHORT, so ask about a shorter or an earlier time, or see below). The server closes the connection after `login_first`, `bad_token`, `line_too_long` (over 1,024 bytes) and `unavailable`, and after ten silent minutes. The largest trace or list takes about 750 MB to build, and a query that the server hasn't the memory for has its connection reset.
 
 **A very long ride is refused** as `too_many_scans`. That happens when something is never scanned off a truck that never gets an EMPTY, so that all of the truck's later scans pass down to it. It also befalls what's inside, including parcels that go in before the bag or cage is next moved. WHERE and MISSING read the ride again for each level, so they're refused sooner. These are roughly the most scans of the truck that are answered, and scans of the bag or the cage during the ride count too:

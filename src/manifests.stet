@@ -4,8 +4,8 @@ import ./protocol { Refusal }
 import ./rides { Outcome, Route }
 import ./scans { Label, Scan, Span }
 
-// An item that's directly in `container`, the LOAD that put it there, and its last scan until then.
-pub data Entry { item: Label, container: Label, loading: Scan, last_scan: Scan }
+// An item that's directly in `container`, and the LOAD that put it there.
+pub data Entry { item: Label, container: Label, loading: Scan }
 
 // Everything that's inside at any depth. Each item is followed by its own contents.
 pub fn everything_in(edit reader: Reader, container: Label, time: Moment) -> List<Entry>
@@ -23,7 +23,7 @@ pub fn everything_in(edit reader: Reader, container: Label, time: Moment) -> Lis
   entries
 }
 
-pub fn directly_in(edit reader: Reader, container: Label, time: Moment) -> List<Entry> {
+fn directly_in(edit reader: Reader, container: Label, time: Moment) -> List<Entry> {
   // **Nothing twice,** and nothing that wasn't loaded into this very container.
   claim if succeeds {
     every j, entry in result {
@@ -47,8 +47,8 @@ pub fn directly_in(edit reader: Reader, container: Label, time: Moment) -> List<
       every i in at..found.size { found[i].item != entry.item }
     }
 
-    Outcome { is_inside: true, last_scan, .. } = route.outcome(edit reader, ride) else continue
-    entries.push(Entry { item: ride.item, container, loading: ride.scans[0], last_scan })
+    Outcome { is_inside: true, .. } = route.outcome(edit reader, ride) else continue
+    entries.push(Entry { item: ride.item, container, loading: ride.scans[0] })
   }
 
   entries

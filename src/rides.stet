@@ -161,6 +161,19 @@ pub fn Route.outcome(self, edit reader: Reader, ride: Ride) -> Outcome? {
   none
 }
 
+// Whether the last scan of an item that's still on its ride by then is a SEEN at the depot, and no
+// later movement at another depot stands for it.
+pub fn Route.has_arrived(self, edit reader: Reader, ride: Ride, depot: Str) -> Bool {
+  start = ride.last_scan()
+  if start.event is not :seen(_) or start.depot != depot { return false }
+
+  // A scan takes a parcel out of a bag, so this is no bag, and its last move doesn't matter.
+  sightings = @sightings[count_until(@sightings, start.time)..]
+  leg = legs.follow(ride.item, start, @container, none, sightings, none, none)
+  reader.count_passes(leg.assumed.size)
+  leg.assumed.all(each => each.scan.depot == depot or not each.stands())
+}
+
 fn count_until(sightings: [Sighting], time: Moment) -> Size {
   sightings.partition_point(each => each.scan.time <= time)
 }

@@ -1,9 +1,8 @@
 // Lists the losses that came to light at a depot, and are still unsolved.
 import ./history { Reader }
 import ./losses { Loss }
-import ./manifests
 import ./protocol { Refusal }
-import ./rides { Route }
+import ./rides { Outcome, Ride, Route }
 import ./scans { Label, Scan, Span, all_time }
 
 // `parcels` is how many are missing with the item, or 1 if it's a parcel itself.
@@ -27,10 +26,7 @@ pub fn at_depot(edit reader: Reader, depot: Str, span: Span) -> List<Shortage> {
 
     visit = Span { from: scan.time, to: end_of_visit(edit reader, container, scan, span.to) }
     searched_until[container] = visit.to
-    for loss in lost_from(edit reader, container, depot, visit) {
-      parcels = parcels_lost(edit reader, loss.item, loss)
-      if parcels > 0 { found.push(Shortage { loss, parcels }) }
-    }
+    found.append(lost_from(edit reader, container, depot, visit))
   }
 
   found.sorted_by(each => (each.loss.exit.evidence.time, "{each.loss.item}"))
@@ -54,18 +50,18 @@ fn end_of_visit(edit reader: Reader, container: Label, first: Scan, limit: Momen
 
 // The items whose trips in the container ended at the depot during the visit, and that haven't been
 // scanned since.
-fn lost_from(edit reader: Reader, container: Label, depot: Str, visit: Span) -> List<Loss> {
+fn lost_from(edit reader: Reader, container: Label, depot: Str, visit: Span) -> List<Shortage> {
   claim if succeeds {
-    every loss in result { came_to_light(loss, depot, visit) }
+    every each in result { came_to_light(each.loss, depot, visit) and each.parcels > 0 }
   }
 
   // **No wasted search.** Every scan that was read of a listed item is earlier than the evidence.
   claim if succeeds {
     any rides.find(_, _, _) returned found {
-      every loss in result {
+      every each in result {
         any ride in found {
-          ride.item == loss.item
-            and every scan in ride.scans { scan.time < loss.exit.evidence.time }
+          ride.item == each.loss.item
+            and every scan in ride.scans { scan.time < each.loss.exit.evidence.time }
         }
       }
     }
@@ -76,27 +72,39 @@ fn lost_from(edit reader: Reader, container: Label, depot: Str, visit: Span) -> 
   if unseen.is_empty() { return [] }
 
   route = Route(edit reader, container, unseen, visit.to)
-  var lost = List<Loss>()
+  var lost = List<Shortage>()
   for ride in unseen {
     exit = route.outcome(edit reader, ride)?.exit else continue
     if exit.reason is :trip_ended(_)
         and exit.evidence.depot == depot
         and visit.has(exit.evidence.time) {
-      lost.push(Loss { item: ride.item, container, exit, is_astray: true })
+      loss = Loss { item: ride.item, container, exit, is_astray: true }
+      parcels = parcels_lost(edit reader, route, ride, loss)
+      if parcels > 0 { lost.push(Shortage { loss, parcels }) }
     }
   }
 
   lost
 }
 
-// How many parcels the loss stands for, of the item and everything that's still inside it.
-fn parcels_lost(edit reader: Reader, item: Label, loss: Loss) -> Int fails Refusal {
-  if item.kind is :parcel { return 1 }
+// How many parcels the loss stands for, of the ride's item and everything that's still inside it.
+fn parcels_lost(edit reader: Reader, route: Route, ride: Ride, loss: Loss) -> Int fails Refusal {
+  if ride.item.kind is :parcel {
+    // A sorter sights parcels as they come off, before their container gets its EMPTY.
+    return if route.has_arrived(edit reader, ride, loss.exit.evidence.depot) { 0 } else { 1 }
+  }
 
+  inner_rides = rides.find(edit reader, ride.item, Span { from: all_time.to, to: all_time.to })
+  if inner_rides.is_empty() { return 0 }
+
+  inner_route = Route(edit reader, ride.item, inner_rides, all_time.to)
   var count = 0
-  for entry in manifests.directly_in(edit reader, item, all_time.to) {
+  for inner in inner_rides {
+    Outcome { is_inside: true, last_scan, .. } =
+      inner_route.outcome(edit reader, inner) else continue
+
     // allow(may-not-terminate): each call is for a smaller kind of label, and there are four kinds.
-    if loss.explains(entry.last_scan) { count += parcels_lost(edit reader, entry.item, loss) }
+    if loss.explains(last_scan) { count += parcels_lost(edit reader, inner_route, inner, loss) }
   }
 
   count
