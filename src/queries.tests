@@ -1,4 +1,4 @@
-import ./helpers { ask, record, scanned, scanned_in_any_order }
+import ./helpers { ask, record, scanned, scanned_in_any_order, send }
 
 // ## Direct scans
 
@@ -545,6 +545,84 @@ test "a bag still stayed behind, unless it's refilled where it was loaded and af
   )
   expect ask(scanned_in_any_order(refilled_at_home.replace(line, changed)), "MISSING bag:B")
     == "OK 1\nbag:B {place} left truck:T found_elsewhere by {evidence}"
+}
+
+// ## On first, then off
+
+// BHX scans the cage onto its new truck, and then off its old one.
+const transfer = """
+  08:00 LHR LOAD parcel:P cage:C
+  08:20 LHR LOAD cage:C truck:T
+  10:05 BHX LOAD cage:C truck:U
+  10:06 BHX UNLOAD cage:C truck:T
+  12:00 MAN SEEN truck:U
+  """
+
+const on_new_truck = """
+  OK 2
+  cage:C in truck:U since 10:05 BHX
+  parcel:P in cage:C since 08:00 LHR
+  """
+
+test "an UNLOAD from the old truck doesn't take a cage off its new one" {
+  var state = scanned_in_any_order(transfer)
+  expect ask(state, "CONTENTS truck:U") == on_new_truck
+  expect ask(state, "CONTENTS truck:T") == "OK 0"
+  expect ask(state, "WHERE parcel:P")
+    == "OK 3\n12:00 MAN assumed SEEN truck:U\nin cage:C\nin truck:U"
+  expect ask(state, "TRACE cage:C 10:06 23:00")
+    == "OK 2\n10:06 BHX seen UNLOAD cage:C truck:T\n12:00 MAN assumed SEEN truck:U"
+  expect not ask(state, "TRACE cage:C").contains("left truck:U")
+
+  record(edit state, "12:30 MAN EMPTY truck:U")
+  line = "cage:C 12:30 MAN left truck:U emptied by 12:30 MAN EMPTY truck:U"
+  expect ask(state, "MISSING parcel:P") == "OK 1\n{line}"
+  expect ask(state, "SHORT MAN 00:00 23:00") == "OK 1\n{line} parcels 1"
+}
+
+test "the UNLOAD from the new truck still vouches for the ride" {
+  state = scanned_in_any_order("{transfer}\n11:00 GLA SEEN cage:C\n12:10 MAN UNLOAD cage:C truck:U")
+  expect ask(state, "WHERE cage:C 12:00") == "OK 2\n12:00 MAN assumed SEEN truck:U\nin truck:U"
+  expect ask(state, "CONTENTS truck:U 12:00") == on_new_truck
+}
+
+test "only an UNLOAD from the old truck, at that depot and within ten minutes, is passed over" {
+  (unloading, contents) = each(
+    ("10:15 BHX UNLOAD cage:C truck:T", on_new_truck),
+    ("10:16 BHX UNLOAD cage:C truck:T", "OK 0"),
+    ("10:06 GLA UNLOAD cage:C truck:T", "OK 0"),
+    ("10:06 BHX UNLOAD cage:C truck:U", "OK 0"),
+    ("10:06 BHX UNLOAD cage:C truck:V", "OK 0"),
+  )
+  state = scanned_in_any_order(transfer.replace("10:06 BHX UNLOAD cage:C truck:T", unloading))
+  expect ask(state, "CONTENTS truck:U") == contents
+}
+
+test "an UNLOAD counts again once the LOAD onto the old truck is withdrawn" {
+  var state = scanned_in_any_order(transfer)
+  _ = send(edit state, "LHR", "VOID LOAD 08:20 cage:C truck:T")
+  expect ask(state, "CONTENTS truck:U") == "OK 0"
+}
+
+test "an UNLOAD that's passed over still opens the bag that it names, but not for a move to a bag" {
+  (container, contents) =
+    each(("cage:C", "OK 1\nparcel:P in cage:C since 10:05 BHX"), ("bag:C", "OK 0"))
+  state = scanned_in_any_order("""
+    08:00 LHR LOAD parcel:P bag:B
+    08:00 LHR LOAD parcel:L bag:B
+    10:05 BHX LOAD parcel:P {container}
+    10:06 BHX UNLOAD parcel:P bag:B
+    """)
+  expect ask(state, "CONTENTS {container}") == contents
+  expect ask(state, "MISSING parcel:L")
+    == "OK 1\nparcel:L 10:06 BHX left bag:B opened by 10:06 BHX UNLOAD parcel:P bag:B"
+}
+
+test "an UNLOAD that's passed over is still a direct scan, which outranks the new truck's" {
+  state =
+    scanned_in_any_order(transfer.replace("10:06 BHX", "10:10 BHX") + "\n10:07 GLA SEEN truck:U")
+  expect ask(state, "MISSING cage:C")
+    == "OK 1\ncage:C 10:05 BHX left truck:U found_elsewhere by 10:10 BHX UNLOAD cage:C truck:T"
 }
 
 // ## Positions
