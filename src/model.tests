@@ -136,6 +136,32 @@ fn random_scans_of_a_vouched_ride(edit rng: random.Rng) -> List<Scan> {
   scans
 }
 
+// Moves a few items from container to container, and often scans one off its last container some
+// minutes afterward, once or more.
+fn random_scans_of_transfers(edit rng: random.Rng) -> List<Scan> {
+  var scans = List<Scan>(), depot = depots[0]
+  for at in 0..minutes {
+    if rng.chance(0.1) { depot = depots[rng.below(depots.size)] }
+    item = labels[[0, 2, 4][rng.below(3)]]
+    larger = labels.filter(label => item.fits_in(label))
+    pair = Pair { item, container: larger[rng.below(larger.size)] }
+    if rng.chance(0.5) {
+      scans.push(Scan { time: minute(at), depot, event: random_event(edit rng) })
+      continue
+    }
+
+    last = scans.last_where(scan => scan.event is :load(each) and each.item == item)
+    scans.push(Scan { time: minute(at), depot, event: :load(pair) })
+    some(:load(left)) = last?.event else continue
+    for _ in 0..rng.below(3) {
+      time = minute(at + [0, 1, 1, 2, 3, 10, 11][rng.below(7)])
+      scans.push(Scan { time, depot, event: :unload(left) })
+    }
+  }
+
+  scans
+}
+
 // Sights two loose parcels along a route that often doubles back, and then empties a container.
 fn random_scans_of_a_sorting(edit rng: random.Rng) -> List<Scan> {
   (cage, truck) = (labels[4], labels[5])
@@ -227,6 +253,23 @@ fn own_scans(scans: [Scan], label: Label) -> List<Scan> {
   own
 }
 
+// Whether one of the label's own scans counts as loading or unloading it.
+fn is_move(own: [Scan], scan: Scan, label: Label) -> Bool {
+  if not "{scan.event}".starts_with("UNLOAD {label} ") {
+    return "{scan.event}".starts_with("LOAD {label} ")
+  }
+
+  earlier = own[..own.find(scan) else panic("it's one of them")]
+  loadings = earlier.filter(each => "{each.event}".starts_with("LOAD {label} "))
+  [before, latest] = loadings.last_items(2) else return true
+  is_passed_over = "UN{latest.event}" != "{scan.event}"
+    and not "{latest.event}".starts_with("LOAD {label} bag:")
+    and latest.depot == scan.depot
+    and scan.time - latest.time <= 10m
+    and "UN{before.event}" == "{scan.event}"
+  not is_passed_over
+}
+
 fn life(scans: [Scan], label: Label) -> Life {
   own = own_scans(scans, label)
   var whole = Life {}, inside: Label? = none
@@ -237,11 +280,13 @@ fn life(scans: [Scan], label: Label) -> Life {
     next = own.get(at + 1)
     outer = life(scans, container).points
     (passed, ended) = trip(scan, container, outer, next?.time else all_time.to)
-    move = own[at + 1..].first_where(later => "{later.event}".contains("LOAD {label} "))
+    move = own[at + 1..].first_where(later => is_move(own, later, label))
     is_vouched = container.kind is :cage | :truck
       and move is some(unloading)
       and "{unloading.event}" == "UNLOAD {label} {container}"
-    (points, departure) = leg(label, scan, container, outer, passed, ended, next, is_vouched)
+    is_moved = next is some(found) and is_move(own, found, label)
+    (points, departure) =
+      leg(label, scan, container, outer, passed, ended, next, is_vouched, is_moved)
     last = next.map(found => found.time - 1us) else all_time.to
     for point in points {
       if point.scan.time <= last {
@@ -302,6 +347,7 @@ fn leg(
   ended: Departure?,
   next: Scan?,
   is_vouched: Bool,
+  is_moved: Bool,
 ) -> (List<Point>, Departure?) {
   route = [start] + points.filter(point => point.stands()).map(point => point.scan)
   found = next else return (points, ended)
@@ -341,7 +387,7 @@ fn leg(
     )
   }
 
-  is_out = container.kind is :bag or "{found.event}".contains("LOAD {item} ")
+  is_out = container.kind is :bag or is_moved
   if ended is not none or not is_out { return (points, ended) }
   (points, Departure { place: found, reason: "found_outside", evidence: found })
 }
@@ -410,7 +456,7 @@ fn is_scanned_elsewhere(whole: Life, after: Scan) -> Bool {
 fn expected_loss(lives: [Life], item: Label) -> Loss? {
   whole = life_of(lives, item)
   own = whole.points.filter(point => point.is_direct).map(point => point.scan)
-  move = try own.last_where(scan => "{scan.event}".contains("LOAD {item} "))
+  move = try own.last_where(scan => is_move(own, scan, item))
   if move.event is :unload(pair) {
     departure = Departure { place: move, reason: "unloaded", evidence: move }
     return Loss { item, container: pair.container, departure }
@@ -611,6 +657,12 @@ test "a ride that ends in an unloading agrees with the model" (seed: u64) {
 test "parcels that are sighted before an EMPTY agree with the model" (seed: u64) {
   var rng = random.new(seed)
   scans = random_scans_of_a_sorting(edit rng)
+  check_against_model(state_of(scans), scans, edit rng)
+}
+
+test "items that are scanned on and then off agree with the model" (seed: u64) {
+  var rng = random.new(seed)
+  scans = random_scans_of_transfers(edit rng)
   check_against_model(state_of(scans), scans, edit rng)
 }
 

@@ -2,6 +2,7 @@
 // Unlike the model in model.tests, this knows nothing of the rules of inference.
 import random
 import ./history { Reader }
+import ./manifests
 import ./scans { Container, Event, Kind, Label, Name, Pair, Scan, all_time }
 import ./shortages
 import ./state { State }
@@ -255,6 +256,49 @@ test "a parcel's journey stands, however often its bag goes home unscanned and i
 
   state = world.report(edit rng)
   for stop in stops { check_parcels(state, stop) }
+}
+
+// ## Transfers
+// At each stop, one level of a nest moves to a new cage or truck. Its UNLOAD may be stamped before
+// its LOAD, or up to ten minutes after.
+
+test "whichever of a transfer's scans comes first, the freight goes on with its new truck" (
+  seed: u64,
+) {
+  var rng = random.new(seed), world = World { things: [], scans_parcels_out: true }
+  var stops = List<(World, Int)>()
+  nest = Kind.all.map(kind => world.add(kind, "A"))
+  for level in 0..3 { world.put_in(nest[level], nest[level + 1]) }
+  var truck = nest[3]
+  world.drive_away(edit rng, truck, from: "A")
+  for _ in 0..5 {
+    levels = [nest[0]] + world.containers(nest[0])
+    level = rng.below(levels.size - 1)
+    (item, old_truck, depot) = (levels[level], truck, world.things[truck].depot)
+    truck = world.add(:truck, depot)
+    needs_cage = world.things[item].label.kind is not :cage and rng.chance(0.5)
+    container = if needs_cage { world.add(:cage, depot) } else { truck }
+    if needs_cage { world.put_in(container, truck) }
+
+    loaded_at = world.now + 10m
+    world.now = loaded_at + 1m * rng.between(-5, 10)
+    world.unload(item, levels[level + 1])
+    world.now = loaded_at
+    world.put_in(item, container)
+    world.now += 10m
+    world.drive_away(edit rng, old_truck, from: depot)
+    world.drive_away(edit rng, truck, from: depot)
+    stops.push((World { ..world, scans: [] }, truck))
+  }
+
+  state = world.report(edit rng)
+  for (stop, carrier) in stops {
+    check_parcels(state, stop)
+    var reader = Reader.for_list(state)
+    listed = manifests.everything_in(edit reader, stop.things[carrier].label, stop.now)
+    aboard = [nest[0]] + stop.containers(nest[0]).filter(each => each != carrier)
+    expect listed.map(entry => entry.item) == stop.labels(aboard).reversed()
+  }
 }
 
 // ## Sorting
