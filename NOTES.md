@@ -35,5 +35,7 @@ The ticket for VOID leaves two cases open. Rule 5 decides both for now.
 - A container has only moved on if its scan has a later time than the evidence, so one at the same moment doesn't count. Once it has, coming back to the evidence's depot doesn't make it astray again.
 - Loading an item again into the container that it's in starts a new ride, and its trace has a `left` line for the old one.
 - If an item's last move is an UNLOAD, MISSING gives that scan, even if its container's trip had ended earlier.
+- A late UNLOAD can disagree with the ride, as any direct scan can. So if the new truck was seen at another depot in those ten minutes, the item stayed behind.
+- Only LOADs decide whether an UNLOAD is late, whatever other UNLOADs came between. A LOAD with the very same time comes after it.
 - A label sorts by its whole text, so bags come before cages, and cages before parcels.
 - SHORT for a word that couldn't be a depot's name is `never_scanned`, like any other depot that has sent nothing. A bad span is refused first.

@@ -96,6 +96,13 @@ Each scan is a direct scan of every label that it names. From a LOAD on, the ite
 
 Until there's such an UNLOAD, a cage that's scanned on board where its truck's arrival was missed is taken off the truck, because scans can't tell that from a misloading.
 
+**An UNLOAD from the old truck doesn't take a cage off its new one.** An UNLOAD of any item is *late*, and doesn't count as unloading it, if both of these hold:
+
+- The item's latest earlier LOAD was into a different container, which is a cage or a truck, at the same depot and at most ten minutes before.
+- Its LOAD before that one was into the container that the UNLOAD names.
+
+It's then just a direct scan of the item, which stays inside as it would for a SEEN. Every rule about the item's last or next LOAD or UNLOAD passes over it, including MISSING's and vouching. For the container that it names it's an UNLOAD like any other, so it can open a bag. Scans can't tell this story from a cage that really was taken off its new truck, and scanned with the wrong truck's label. That cage is assumed to ride on until another scan says otherwise.
+
 **A bag that comes home keeps its journey.** Take a bag that's loaded into a cage or a truck, and whose next direct scan is a parcel's LOAD into it at that same depot. If an EMPTY of that container ended its ride at an earlier time, the refill retracts nothing, and the bag left as `emptied`. The refill still ends its old parcels' trip. Any other scan of the bag is held against its ride as above, so a SEEN at home before the refill still retracts the journey. Scans can't tell this story from a bag that was left behind and then refilled, whose old parcels are given a journey that they never made.
 
 Whether a **retracted** sighting seals a bag for a parcel depends on where the bag was last loaded into its container, before the parcel went in:

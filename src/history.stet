@@ -1,6 +1,7 @@
 // Works out a label's legs from the saved scans, by first working out its containers'. Bags and
 // trucks are used for years, so it reads only the stretch of their lives that matters.
 import ./legs { Leg, Sighting }
+import ./moves
 import ./protocol { Refusal }
 import ./scans { Label, Scan, Span, all_time }
 import ./state { State }
@@ -95,7 +96,8 @@ pub fn Reader.history(edit self, label: Label, span: Span) -> History fails Refu
     }
   }
 
-  // **One container.** It's only ever inside what its latest move loaded it into.
+  // **One container.** It's only ever inside what it was last loaded into, and not once it has been
+  // unloaded from that.
   claim if succeeds {
     every at, leg in result.legs {
       leg.container is not some(outer)
@@ -104,7 +106,7 @@ pub fn Reader.history(edit self, label: Label, span: Span) -> History fails Refu
   }
 
   claim if succeeds and result.carrier is some(outer) {
-    any State.last_move(_, asked, until) returned move {
+    any moves.last(_, asked, until) returned move {
       asked == label
         and until == span.from
         and move is some(loading)
@@ -120,7 +122,7 @@ pub fn Reader.history(edit self, label: Label, span: Span) -> History fails Refu
 
   from = @state.last_scan(label, before: span.from)?.time else span.from
   var carrier: Label? = none
-  if @state.last_move(label, before: span.from) is some(move)
+  if moves.last(edit self, label, before: span.from) is some(move)
       and move.event.container_for(label) is some(container)
       and move.time < from
       and @stays_inside(label, container, Span { from: move.time, to: from }) {
@@ -166,7 +168,7 @@ fn Reader.stays_inside(edit self, label: Label, container: Label, span: Span) ->
 fn Reader.join(edit self, label: Label, carrier: Label?, scans: [Scan], to: Moment) -> History
     fails Refusal {
   proved require is_sorted(scans) and (carrier is not some(outer) or label.fits_in(outer))
-  require carrier is none or not scans[0].event.moves(label)
+  require carrier is not some(outer) or not scans[0].event.ends_ride(label, outer)
   claim if succeeds { result.is_in_order() and result.stops_at(to) }
   claim if succeeds {
     result.carrier == carrier and are_joined(label, carrier, result.legs)
@@ -289,8 +291,11 @@ fn Reader.ride(edit self, item: Label, container: Label, scans: [Scan], to: Mome
   proved require is_sorted(scans)
     and scans.first() is some(start)
     and start.time <= to
-    and (loads(start, item) == container or not legs.is_move(start, item))
-  claim if succeeds { are_legs_of(result, scans) and is_one_ride(item, result) }
+    and (loads(start, item) == container or not legs.ends_ride(start, item, container))
+  claim if succeeds {
+    are_legs_of(result, scans) and is_one_ride(item, container, result)
+  }
+
   claim if succeeds {
     result.last() is some(last)
       and (last.exit is not none or scans.get(result.size) is not some(next) or next.time > to)
@@ -300,33 +305,37 @@ fn Reader.ride(edit self, item: Label, container: Label, scans: [Scan], to: Mome
     every leg in result { leg.container == container and leg.start.time <= to }
   }
 
-  // The item's next move vouches for every leg, whether it's among the scans or comes after them.
+  // The item's next move vouches for every leg, and the ride doesn't go on past it.
   claim if succeeds {
-    match scans[1..].first_where(scan => legs.is_move(scan, item)) {
-      some(move) => honors(result, move, item, container)
-      none => any State.next_move(_, asked, after) returned move {
-        asked == item and after == scans[0] and honors(result, move, item, container)
-      }
+    any moves.next(_, asked, inside, own) returned move {
+      asked == item
+        and inside == container
+        and own == scans
+        and honors(result, move, item, container)
+        and every at in 1..result.size { move != result[at].start }
     }
   }
 
   // Only a bag's trip depends on this, and a ride in a bag has just one leg.
   last_move = if container.kind is :bag {
-    @state.last_move(container, before: scans[0].time)
+    moves.last(edit self, container, before: scans[0].time)
   } else {
     none
   }
 
-  // This may come long after `to`, and then only the store has it.
-  next_move = scans[1..].first_where(scan => scan.event.moves(item))
-    else @state.next_move(item, after: scans[0])
+  next_move = moves.next(edit self, item, container, scans)
   var ride = List<Leg>(), sightings = List<Sighting>(), read_until = all_time.from
   for at, start in scans {
     invariant ride.size == at and are_legs_of(ride, scans) and legs.is_in_order(sightings)
 
+    invariant honors(ride, next_move, item, container)
+    invariant every i in 1..at { next_move != ride[i].start }
+
     // The ride only goes on from a leg with no exit, and a move would have made one.
     invariant ride.last() is not some(last)
-      or (last.exit is none and (at == scans.size or not legs.is_move(scans[at], item)))
+      or (last.exit is none
+        and (at == scans.size
+          or (not legs.ends_ride(scans[at], item, container) and next_move != scans[at])))
 
     if start.time > to { break }
     next = scans.get(at + 1)
@@ -425,7 +434,7 @@ pub spec fn loads(scan: Scan, label: Label) -> Label? {
 }
 
 // Whether only a LOAD puts the label in a container, it stays there from leg to leg until an exit,
-// every move has an exit, and nothing is assumed while it's in no container.
+// every LOAD or UNLOAD from it has an exit, and nothing is assumed while it's in no container.
 spec fn are_joined(label: Label, carrier: Label?, found: [Leg]) -> Bool {
   every at, leg in found {
     kept = if at == 0 {
@@ -437,15 +446,16 @@ spec fn are_joined(label: Label, carrier: Label?, found: [Leg]) -> Bool {
     }
 
     leg.container == (loads(leg.start, label) else kept)
-      and (kept is none or not legs.is_move(leg.start, label))
+      and (kept is not some(outer) or not legs.ends_ride(leg.start, label, outer))
       and (leg.container is not none or (leg.assumed.size == 0 and leg.exit is none))
   }
 }
 
-// Whether each leg but the first follows one with no exit, and doesn't start with a move.
-spec fn is_one_ride(item: Label, found: [Leg]) -> Bool {
+// Whether each leg but the first follows one with no exit, and doesn't start with a scan that ends
+// it.
+spec fn is_one_ride(item: Label, container: Label, found: [Leg]) -> Bool {
   every at in 1..found.size {
-    found[at - 1].exit is none and not legs.is_move(found[at].start, item)
+    found[at - 1].exit is none and not legs.ends_ride(found[at].start, item, container)
   }
 }
 
@@ -467,7 +477,7 @@ spec fn was_last_loaded_into(
   carrier: Label?,
   found: [Leg],
 ) -> Bool {
-  container == match found.last_where(leg => legs.is_move(leg.start, label)) {
+  container == match found.last_where(leg => legs.ends_ride(leg.start, label, container)) {
     some(move) => loads(move.start, label)
     none => carrier
   }

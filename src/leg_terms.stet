@@ -14,6 +14,16 @@ pub spec fn is_move(scan: Scan, item: Label) -> Bool {
   scan.event is :load(pair) | :unload(pair) and pair.item == item
 }
 
+// Whether the scan loads the item into anything, or unloads it from this very container.
+pub spec fn ends_ride(scan: Scan, item: Label, container: Label) -> Bool {
+  is_move(scan, item) and (scan.event is :load(_) or unpacks(scan, container))
+}
+
+// An UNLOAD from another container takes the item out too, unless `next_move` passes over it.
+spec fn takes_out(found: Scan, item: Label, container: Label, next_move: Scan?) -> Bool {
+  ends_ride(found, item, container) or next_move == found
+}
+
 spec fn empties(scan: Scan, container: Label) -> Bool {
   scan.event is :empty(emptied) and emptied == container
 }

@@ -53,7 +53,8 @@ pub fn Leg.container_at(self, time: Moment) -> Label? {
 // Works out one leg of an item that starts it inside `container`. `sightings` are the container's,
 // in order, from the time of `start` on, and `last_move` is its last load or unload before then.
 // Those at that very time only matter in a bag, which they may seal. `next` is the item's next
-// direct scan, and `next_move` is its next load or unload, however far off that is.
+// direct scan, and `next_move` is its next load or unload, however far off that is. Both moves pass
+// over a late UNLOAD, so one of those is just a direct scan here.
 pub fn follow(
   item: Label,
   start: Scan,
@@ -78,7 +79,9 @@ pub fn follow(
 
   // **One container.** Going into a container, or coming out of one, takes the item out of this
   // one.
-  claim if next is some(found) and is_move(found, item) { result.exit is not none }
+  claim if next is some(found) and takes_out(found, item, container, next_move) {
+    result.exit is not none
+  }
 
   // It leaves after it went in and no later than its next scan, so its stays can't overlap.
   claim leaves_in_time(result, next)
@@ -135,7 +138,7 @@ pub fn follow(
       and lasts_until(start, container, last_move, sightings, found)
       and agrees(item, start, container, sightings, found, next_move) {
     result.assumed == route(start, sightings, found).filter(each => each.scan.time < found.time)
-      and if container.kind is :bag or is_move(found, item) {
+      and if container.kind is :bag or takes_out(found, item, container, next_move) {
         result.exit?.place == found
       } else {
         result.exit is none
@@ -146,7 +149,7 @@ pub fn follow(
   // leaves on the way if the trip ends, or if it stayed behind where the container had been.
   claim if vouches(next_move, item, container)
       and next is some(found)
-      and not is_move(found, item)
+      and not takes_out(found, item, container, next_move)
       and lasts_until(start, container, last_move, sightings, found) {
     result.exit is not some(exit)
       or (exit.place.depot == found.depot and has_called(start, sightings, found))
@@ -273,7 +276,8 @@ pub fn follow(
     // A bag may have been reused on the way, so coming out of one says nothing about the ride.
     is_vouched =
       container.kind is not :bag and next_move is some(move) and move.event.unloads(item, container)
-    leg.end_with(found, item, container, sightings[end..], is_vouched)
+    is_moved = found.event.ends_ride(item, container) or next_move == found
+    leg.end_with(found, item, container, sightings[end..], is_vouched, is_moved)
   }
 
   leg
@@ -358,7 +362,8 @@ fn Leg.last_place(self) -> Scan {
 }
 
 // Holds what was assumed against the direct scan that ends the leg. `later` has the container's
-// sightings after that, and `is_vouched` says that an unloading vouches for the ride.
+// sightings after that. `is_vouched` says that an unloading vouches for the ride, and `is_moved`
+// that the scan counts as loading or unloading the item.
 fn Leg.end_with(
   edit self,
   found: Scan,
@@ -366,6 +371,7 @@ fn Leg.end_with(
   container: Label,
   later: [Sighting],
   is_vouched: Bool,
+  is_moved: Bool,
 ) {
   proved require is_in_order(@assumed)
     and leaves_in_time(self, found)
@@ -379,7 +385,7 @@ fn Leg.end_with(
     exit_yields_to(self, found)
   }
 
-  claim if is_move(found, item) or old @exit is not none { @exit is not none }
+  claim if is_moved or old @exit is not none { @exit is not none }
   claim if not unpacks(found, container)
       and not comes_home(item, self, found)
       and visits(self, found.depot) {
@@ -416,11 +422,13 @@ fn Leg.end_with(
         or last_depot(@start, old @assumed) == found.depot
         or (not visits(old self, found.depot) and (is_vouched or begins_at(later, found.depot)))) {
     @assumed == (old @assumed).filter(each => each.scan.time < found.time)
-      and if container.kind is :bag or is_move(found, item) {
-        @exit?.place == found
-      } else {
-        @exit is none
-      }
+      and if container.kind is :bag
+          or is_moved
+          or (is_move(found, item) and unpacks(found, container)) {
+            @exit?.place == found
+          } else {
+            @exit is none
+          }
   }
 
   claim every there in old @assumed {
@@ -440,6 +448,7 @@ fn Leg.end_with(
     item,
     container,
     (old self).first_contradicted(found, item, later, is_vouched),
+    is_moved,
   )
 
   if found.event.unloads(item, container) {
@@ -450,7 +459,7 @@ fn Leg.end_with(
     }
 
     @exit = Exit { place: @last_place(), reason: :found_elsewhere, evidence: found }
-  } else if @exit is none and (container.kind is :bag or found.event.moves(item)) {
+  } else if @exit is none and (container.kind is :bag or is_moved) {
     // A label can be read in a cage or on a truck, but not through a bag.
     @exit = Exit { place: found, reason: :found_outside, evidence: found }
   }

@@ -1,6 +1,7 @@
 // Says where a missing item most likely left its container.
 import ./history { Reader }
 import ./legs { Exit, Leg }
+import ./moves
 import ./protocol { Refusal }
 import ./scans { Label, Scan, Span, all_time }
 
@@ -19,7 +20,7 @@ pub fn most_likely(edit reader: Reader, item: Label) -> Loss? fails Refusal {
     }
   }
 
-  move = try reader.state.last_move(item, before: all_time.to)
+  move = try moves.last(edit reader, item, before: all_time.to)
   if move.event is :unload(pair) {
     exit = Exit { place: move, reason: :unloaded, evidence: move }
     return Loss { item, container: pair.container, exit }

@@ -2,12 +2,13 @@
 // This starts from the container, and reads that just once for all of its items.
 import ./history { Reader }
 import ./legs { Exit, Sighting }
+import ./moves
 import ./scans { Label, Scan, Span, all_time }
 import ./trips
 
 // `scans` are the item's own, from the LOAD that began the ride to the first one after the time
-// that's asked about.
-pub type Ride { pub readonly item: Label, pub readonly scans: List<Scan> }
+// that's asked about. `next_move` is only looked up for a ride in a cage or a truck.
+pub type Ride { pub readonly item: Label, pub readonly scans: List<Scan>, next_move: Scan? }
   claim not @scans.is_empty() and history.is_sorted(@scans)
 
 pub fn Ride.last_scan(self) -> read Scan { @scans[@scans.size - 1] }
@@ -85,20 +86,24 @@ fn ride_from(
 ) -> Ride? {
   claim if succeeds and result is some(ride) { ride.item == item and ride.scans[0] == loading }
 
-  var scans = List<Scan>()
+  var scans = List<Scan>(), next_move: Scan? = none
   for row in reader.state.scans_from(item, loading.time) {
     reader.count_reads(1)
     scan = row.value()
     if scans.is_empty() and scan != loading { continue }
-    is_out = not scans.is_empty() and (container.kind is :bag or scan.event.moves(item))
-    if is_out and scan.time <= to { return none }
     if scans.last() is some(last) and last.time > scan.time { panic("the store is out of order") }
     scans.push(scan)
+    if scans.size == 2 {
+      if container.kind is not :bag { next_move = moves.next(edit reader, item, container, scans) }
+      way_out = if container.kind is :bag { scan } else { next_move }
+      if way_out is some(last) and last.time <= to { return none }
+    }
+
     if scan.time > to { break }
   }
 
   if scans.is_empty() { panic("a LOAD is saved under its item too") }
-  Ride { item, scans }
+  Ride { item, scans, next_move }
 }
 
 // A container's sightings, as far as they're needed to follow some rides in it until `to`.
@@ -119,7 +124,8 @@ pub fn Route.new(edit reader: Reader, container: Label, rides: [Ride], to: Momen
   latest = rides[rides.size - 1].scans[0]
   var limit = to
   for ride in rides { limit = max(limit, ride.last_scan().time) }
-  until = reader.trip_end(latest, container, reader.state.last_move(container, latest.time), limit)
+  last_move = moves.last(edit reader, container, before: latest.time)
+  until = reader.trip_end(latest, container, last_move, limit)
   span = Span { from: rides[0].scans[0].time, to: until }
   sightings = reader.history(container, span).sightings()
   emptyings = sightings.filter(each => each.scan.event is :empty(emptied) and emptied == container)
@@ -139,8 +145,7 @@ pub fn Route.outcome(self, edit reader: Reader, ride: Ride) -> Outcome? {
 
   (item, scans) = (ride.item, ride.scans)
   is_bag = @container.kind is :bag
-  last_move = if is_bag { reader.state.last_move(@container, before: scans[0].time) } else { none }
-  next_move = if is_bag or scans.size == 1 { none } else { reader.state.next_move(item, scans[0]) }
+  last_move = if is_bag { moves.last(edit reader, @container, before: scans[0].time) } else { none }
   for at, start in scans {
     // A truck may have thousands of loose parcels, each of which adds sightings for all the others.
     next = scans.get(at + 1)
@@ -148,7 +153,7 @@ pub fn Route.outcome(self, edit reader: Reader, ride: Ride) -> Outcome? {
 
     // The leg before has been through those at the time of `start`.
     sightings = known[count_until(known, if at == 0 { start.time - 1us } else { start.time })..]
-    leg = legs.follow(item, start, @container, last_move, sightings, next, next_move)
+    leg = legs.follow(item, start, @container, last_move, sightings, next, ride.next_move)
     reader.count_passes(count_until(sightings, leg.trip_end else next?.time else all_time.to))
     if next is not some(found) or found.time > @to {
       is_inside = leg.container_at(@to) is not none

@@ -59,6 +59,12 @@ pub fn Event.unloads(self, item: Label, container: Label) -> Bool {
   self is :unload(pair) and pair.item == item and pair.container == container
 }
 
+// Whether this loads the item anew or unloads it from the container, either of which takes it out.
+// An UNLOAD from another container may not, as moves.stet explains.
+pub fn Event.ends_ride(self, item: Label, container: Label) -> Bool {
+  @container_for(item) is not none or @unloads(item, container)
+}
+
 // What this loads the item into, if anything.
 pub fn Event.container_for(self, item: Label) -> Label? {
   if self is :load(pair) and pair.item == item { pair.container } else { none }

@@ -74,6 +74,13 @@ fn lost_from(edit reader: Reader, container: Label, depot: Str, visit: Span) -> 
   route = Route(edit reader, container, unseen, visit.to)
   var lost = List<Shortage>()
   for ride in unseen {
+    invariant every each in lost {
+      any earlier in unseen {
+        earlier.item == each.loss.item
+          and every scan in earlier.scans { scan.time < each.loss.exit.evidence.time }
+      }
+    }
+
     exit = route.outcome(edit reader, ride)?.exit else continue
     if exit.reason is :trip_ended(_)
         and exit.evidence.depot == depot

@@ -188,15 +188,26 @@ pub fn State.last_scan(self, label: Label, before: Moment) -> Scan? {
   scan
 }
 
-// The last time that the label was loaded into something or unloaded from something.
+// The label's last LOAD or UNLOAD. These four have every one, so the rules ask moves.stet, which
+// passes over a late UNLOAD.
 pub fn State.last_move(self, label: Label, before: Moment) -> Scan? {
   last_row(@moves, label, before)
 }
 
-// The label's first load or unload after one of its own scans, which may be at the same time.
 pub fn State.next_move(self, label: Label, after: Scan) -> Scan? {
-  var later = @moves.all().under("{label}").after(key(label, after))
+  var later = @moves_after(label, after)
   (try later.next()).value()
+}
+
+// The label's loads and unloads, from the latest back.
+pub fn State.moves_before(self, label: Label, time: Moment) -> store.Iter<Key, Scan, store.OnDisk> {
+  name = "{label}"
+  @moves.all().under(name).before((name, time)).reversed()
+}
+
+// The label's loads and unloads after one of its own scans, which may be at the same time.
+pub fn State.moves_after(self, label: Label, scan: Scan) -> store.Iter<Key, Scan, store.OnDisk> {
+  @moves.all().under("{label}").after(key(label, scan))
 }
 
 pub fn State.has_heard_from(self, depot: Str) -> Bool {

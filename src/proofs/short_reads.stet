@@ -149,6 +149,7 @@ spec fn held_against(
   item: Label,
   container: Label,
   contradicted: Size?,
+  is_moved: Bool,
 ) -> Leg {
   var after = leg
   if is_move(found, item) and unpacks(found, container) {
@@ -160,7 +161,7 @@ spec fn held_against(
     })
 
     after.exit = Exit { place: after.last_place(), reason: :found_elsewhere, evidence: found }
-  } else if leg.exit is none and (container.kind is :bag or is_move(found, item)) {
+  } else if leg.exit is none and (container.kind is :bag or is_moved) {
     after.exit = Exit { place: found, reason: :found_outside, evidence: found }
   }
 
