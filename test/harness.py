@@ -54,6 +54,7 @@ class Client:
         began = time.time()
         reply = self.ask(query)
         assert (took := time.time() - began) < 5, f"{query} took {took:.1f} s"
+        print(f"{query} took {took:.2f} s")
         return reply
 
 
