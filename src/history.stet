@@ -5,6 +5,7 @@ import ./moves
 import ./protocol { Refusal }
 import ./scans { Label, Scan, Span, all_time }
 import ./state { State }
+import ./timelines { Timeline }
 import ./trips { Trip }
 
 // The most scans that a query about one label may read, and the most that a list may.
@@ -49,9 +50,8 @@ pub fn History.sightings(take self) -> List<Sighting> {
 // Whether a label was still in its container when it came to its first scan at `time`.
 data Progress { time: Moment, is_inside: Bool }
 
-// Some of a truck's sightings.
-type Stretch { sightings: List<Sighting> }
-  claim legs.is_in_order(@sightings)
+// A truck's scans in one hour of the clock, and the time of its first scan after that.
+data Hour { timeline: Timeline, next: Moment? }
 
 // Reads the saved scans for one query.
 pub type Reader {
@@ -59,9 +59,8 @@ pub type Reader {
   reads_left: Size,
   progress: Map<Label, Progress> = Map(),  // How far each label's ride was last followed.
 
-  // What has been read of each truck, by the span asked for. Only a list keeps these, since it asks
-  // for the same ones again for every bag in a cage.
-  stretches: Map<(Label, Moment, Moment), Stretch>? = none,
+  // What a list has read of each truck, by the hour's start. It needs the same for every bag.
+  hours: Map<(Label, Moment), Hour> = Map(),
 }
 
 pub fn Reader.new(state: State, limit: Size = max_reads) -> Reader {
@@ -69,7 +68,7 @@ pub fn Reader.new(state: State, limit: Size = max_reads) -> Reader {
 }
 
 pub fn Reader.for_list(state: State, limit: Size = max_list_reads) -> Reader {
-  Reader { state, reads_left: limit, stretches: Map() }
+  Reader { state, reads_left: limit }
 }
 
 pub fn Reader.count_reads(edit self, count: Size) {
@@ -79,7 +78,10 @@ pub fn Reader.count_reads(edit self, count: Size) {
 
 pub fn Reader.count_passes(edit self, count: Size) { @count_reads(count / passes_per_read) }
 
-pub fn Reader.history(edit self, label: Label, span: Span) -> History fails Refusal {
+// With `marks`, the legs have the same exits, but leave out the sightings that don't matter to the
+// label or to anything inside it that was only scanned at those times. See `Timeline.outline`.
+pub fn Reader.history(edit self, label: Label, span: Span, marks: [Moment]? = none) -> History
+    fails Refusal {
   claim if succeeds { result.is_in_order() and result.stops_at(span.to) }
   claim if succeeds { are_joined(label, result.carrier, result.legs) }
 
@@ -125,12 +127,12 @@ pub fn Reader.history(edit self, label: Label, span: Span) -> History fails Refu
   if moves.last(edit self, label, before: span.from) is some(move)
       and move.event.container_for(label) is some(container)
       and move.time < from
-      and @stays_inside(label, container, Span { from: move.time, to: from }) {
+      and @stays_inside(label, container, Span { from: move.time, to: from }, marks) {
     carrier = container
   }
 
   scans = @direct_scans(label, Span { from, to: span.to }, enough: none)
-  joined = @join(label, carrier, scans, span.to)
+  joined = @join(label, carrier, scans, span.to, marks)
   prove every at, leg in joined.legs {
     leg.container is not some(outer)
       or was_last_loaded_into(label, outer, carrier, joined.legs[..at + 1])
@@ -143,8 +145,13 @@ pub fn Reader.history(edit self, label: Label, span: Span) -> History fails Refu
 
 // Whether the label's ride lasts from its loading, which begins the span, to its scan that ends it.
 // The ride may have ended years before that, so this goes in pieces, and stops once it's out.
-fn Reader.stays_inside(edit self, label: Label, container: Label, span: Span) -> Bool
-    fails Refusal {
+fn Reader.stays_inside(
+  edit self,
+  label: Label,
+  container: Label,
+  span: Span,
+  marks: [Moment]?,
+) -> Bool fails Refusal {
   proved require label.fits_in(container)
 
   var progress = Progress { time: span.from, is_inside: true }, piece_size = 4
@@ -154,7 +161,7 @@ fn Reader.stays_inside(edit self, label: Label, container: Label, span: Span) ->
     scans = @direct_scans(label, rest, enough: piece_size)
     time = scans[scans.size - 1].time
     carrier = if progress.time > span.from { container } else { none }
-    piece = @join(label, carrier, scans, to: time - 1us)
+    piece = @join(label, carrier, scans, to: time - 1us, marks)
     last = piece.legs[piece.legs.size - 1]
     progress = Progress { time, is_inside: last.container is not none and last.exit is none }
     piece_size *= 8
@@ -165,8 +172,14 @@ fn Reader.stays_inside(edit self, label: Label, container: Label, span: Span) ->
 }
 
 // Makes a leg of each of the label's scans until `to`. It comes to the first of them in `carrier`.
-fn Reader.join(edit self, label: Label, carrier: Label?, scans: [Scan], to: Moment) -> History
-    fails Refusal {
+fn Reader.join(
+  edit self,
+  label: Label,
+  carrier: Label?,
+  scans: [Scan],
+  to: Moment,
+  marks: [Moment]?,
+) -> History fails Refusal {
   proved require is_sorted(scans) and (carrier is not some(outer) or label.fits_in(outer))
   require carrier is not some(outer) or not scans[0].event.ends_ride(label, outer)
   claim if succeeds { result.is_in_order() and result.stops_at(to) }
@@ -195,7 +208,7 @@ fn Reader.join(edit self, label: Label, carrier: Label?, scans: [Scan], to: Mome
     kept = if found.is_empty() { carrier } else { none }
     if (rest[0].event.container_for(label) else kept) is some(container) {
       // allow(may-not-terminate): each call is for a larger kind of label, and there are four kinds.
-      found.append(@ride(label, container, rest, to))
+      found.append(@ride(label, container, rest, to, marks))
     } else {
       found.push(Leg { start: rest[0] })
     }
@@ -212,7 +225,7 @@ pub fn Reader.leg_at(edit self, label: Label, time: Moment) -> Leg? {
 
   // It's the leg of the label's last scan until then, so an assumption never hides a direct scan.
   claim if succeeds {
-    any Reader.history(_, asked, span) returned whole {
+    any Reader.history(_, asked, span, _) returned whole {
       asked == label
         and span == Span { from: time, to: time }
         and result == whole.legs.last()
@@ -286,8 +299,14 @@ fn Reader.direct_scans(edit self, label: Label, span: Span, enough: Int?) -> Lis
 
 // The item's legs from `scans[0]`, which loads it or finds it still inside, until it leaves the
 // container or `to` passes.
-fn Reader.ride(edit self, item: Label, container: Label, scans: [Scan], to: Moment) -> List<Leg>
-    fails Refusal {
+fn Reader.ride(
+  edit self,
+  item: Label,
+  container: Label,
+  scans: [Scan],
+  to: Moment,
+  marks: [Moment]?,
+) -> List<Leg> fails Refusal {
   proved require is_sorted(scans)
     and scans.first() is some(start)
     and start.time <= to
@@ -341,8 +360,13 @@ fn Reader.ride(edit self, item: Label, container: Label, scans: [Scan], to: Mome
     next = scans.get(at + 1)
     if (next?.time else to) > read_until {
       // Nobody knows yet how long the ride is, so each read covers twice as many legs as the last.
-      read_until = if next is none { to } else { scans[min(2 * at + 1, scans.size - 1)].time }
-      sightings = @sightings_for(start, container, last_move, read_until)
+      covered = scans[at..].first_items(at + 2)
+      read_until = if next is none { to } else { covered[covered.size - 1].time }
+      sightings = if marks is some(inner) and container.kind is not :bag {
+        @outline_for(container, covered, read_until, inner)
+      } else {
+        @sightings_for(start, container, last_move, read_until, marks)
+      }
     }
 
     // The leg before has been through those at the time of `start`, and there may be thousands.
@@ -366,24 +390,67 @@ fn Reader.sightings_for(
   container: Label,
   last_move: Scan?,
   limit: Moment,
+  marks: [Moment]?,
 ) -> List<Sighting> fails Refusal {
   claim if succeeds { legs.is_in_order(result) }
 
-  // A truck's trip doesn't depend on where it began, or on a last move.
-  key = (container, start.time, limit)
-  if @stretches?.get(key) is some(known) {
-    sightings = copy known.sightings
-    @count_passes(sightings.size)
-    return sightings
-  }
-
   span = Span { from: start.time, to: @trip_end(start, container, last_move, limit) }
-  sightings = @history(container, span).sightings()
-  if container.kind is :truck {
-    if edit @stretches is some(stretches) { stretches[key] = Stretch { sightings } }
+  @history(container, span, marks).sightings()
+}
+
+// An outline of the same, for an item in a cage or a truck that has these scans until `limit`.
+// `inner` are the marks for what's inside the item.
+fn Reader.outline_for(
+  edit self,
+  container: Label,
+  scans: [Scan],
+  limit: Moment,
+  inner: [Moment],
+) -> List<Sighting> fails Refusal {
+  require not scans.is_empty()
+  claim if succeeds { legs.is_in_order(result) }
+
+  span = Span { from: scans[0].time, to: limit }
+  marks = (scans.map(scan => scan.time) + timelines.within(inner, span)).sorted()
+  if container.kind is :truck { return @truck_outline(container, span, marks) }
+
+  sightings = @sightings_for(scans[0], container, none, limit, marks)
+  @count_passes(sightings.size)
+  Timeline(container, sightings).outline(span, marks)
+}
+
+// A truck is in nothing, so its own scans are all its sightings, and a list reads them only once.
+fn Reader.truck_outline(edit self, truck: Label, span: Span, marks: [Moment]) -> List<Sighting> {
+  claim if succeeds { legs.is_in_order(result) }
+
+  var found = List<Sighting>(), next: Moment? = span.from
+  while next is some(time) {
+    key = (truck, Moment.from_seconds(time.micros().floor_div(1h.micros()) * 1h.seconds()))
+    if not @hours.has(key) { @hours[key] = @read_hour(truck, key.1) }
+    hour = @hours.get(key) else panic("it was just read")
+    outline = hour.timeline.outline(span, marks)
+    is_over = hour.timeline.emptied_after(span.from) is not none
+      or (outline.last() is some(last) and last.scan.time > span.to)
+    next = if is_over { none } else { hour.next }
+    if found.last() is some(last)
+        and outline.first() is some(first)
+        and last.scan.time > first.scan.time {
+      panic("the store is out of order")
+    }
+
+    @count_passes(passes_per_read + outline.size)
+    found.append(outline)
   }
 
-  sightings
+  found
+}
+
+fn Reader.read_hour(edit self, truck: Label, from: Moment) -> Hour {
+  span = Span { from, to: from + 1h - 1us }
+  scans = @direct_scans(truck, span, enough: none)
+  count = scans.partition_point(scan => scan.time <= span.to)
+  timeline = Timeline(truck, scans[..count].map(scan => Sighting { scan }))
+  Hour { timeline, next: scans.get(count)?.time }
 }
 
 // The time by which the container's own scans show that the trip was over, or else `limit`. This

@@ -15,7 +15,7 @@ pub fn most_likely(edit reader: Reader, item: Label) -> Loss? fails Refusal {
   // than the evidence and at another depot.
   claim if succeeds and result is some(loss) { loss.item == item or loss.is_astray }
   claim if succeeds and result is some(loss) and loss.is_astray {
-    any Reader.history(_, asked, span) returned whole {
+    any Reader.history(_, asked, span, _) returned whole {
       asked == loss.item and span.to == all_time.to and stays_at(loss.exit.evidence, whole.legs)
     }
   }

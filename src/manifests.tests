@@ -89,6 +89,14 @@ test "whatever the limit on reading, a manifest is whole or refused" {
   expect sizes.is_sorted() and Set.of(sizes) == Set.of([-1, 6])
 }
 
+test "a parcel is inside its bag until the truck's very last scan before the bag is refilled" {
+  var state = scanned(the_load)
+  for minute in 10..60 { record(edit state, "10:{minute} BHX SEEN truck:T") }
+  record(edit state, "10:15 BHX SEEN bag:B\n10:30 BHX LOAD parcel:N bag:B\n10:40 BHX SEEN bag:B")
+  expect ask(state, "CONTENTS bag:B 10:29") == "OK 2\n{p}\n{q}"
+  expect ask(state, "SHORT BHX 10:00 11:00").contains("parcel:P 10:29 BHX left bag:B refilled")
+}
+
 test "a truck's journey is read once for a cage, and not again for each bag in it" {
   var state = scanned("09:00 LHR LOAD cage:C truck:T")
   for n in 10..40 {

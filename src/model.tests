@@ -2,6 +2,7 @@
 // contradictory scans. The model reads every scan every time, and calls none of the real inference.
 import random
 import ./history { Reader }
+import ./legs { Leg }
 import ./losses
 import ./protocol { Query }
 import ./queries
@@ -210,6 +211,25 @@ fn random_scans_of_reused_bags(edit rng: random.Rng) -> List<Scan> {
   }
 
   scans
+}
+
+// Spreads the scans over some hours on both sides of 1970, and sights the cage and the trucks many
+// times at each of their stops. The lists leave most of those out, and read them an hour at a time.
+fn crowded(edit rng: random.Rng, scans: [Scan]) -> List<Scan> {
+  spread = scans.map(scan => Scan { ..scan, time: minute(scan.time.seconds() / 10 - 60) })
+  var crowd = List<Scan>()
+  for container in labels[4..] {
+    if rng.chance(if container.kind is :cage { 0.6 } else { 0.1 }) { continue }
+    var depot = depots[0]
+    for at in -30..3 * minutes - 30 {
+      if rng.chance(0.08) { depot = depots[rng.below(depots.size)] }
+      if rng.chance(0.7) {
+        crowd.push(Scan { time: minute(2 * at), depot, event: :seen(container) })
+      }
+    }
+  }
+
+  spread + crowd
 }
 
 fn state_of(scans: [Scan]) -> State {
@@ -708,6 +728,33 @@ test "SHORT has just the unsolved losses that MISSING gives, however often the b
   scans = random_scans_of_reused_bags(edit rng)
   state = state_of(scans)
   check_short(state, scans, edit rng, label => queries.answer(state, :missing(label)))
+}
+
+test "the lists agree with WHERE and MISSING, however crowded the stops are" (seed: u64) {
+  var rng = random.new(seed)
+  sparse = match each(0..5) {
+    0 => random_scans(edit rng)
+    1 => random_scans_of_a_vouched_ride(edit rng)
+    2 => random_scans_of_one_bag(edit rng)
+    3 => random_scans_of_a_sorting(edit rng)
+    else => random_scans_of_reused_bags(edit rng)
+  }
+
+  scans = crowded(edit rng, sparse)
+  state = state_of(scans)
+  check_short(state, scans, edit rng, label => queries.answer(state, :missing(label)))
+  for time in List.filled_by(6, _ => minute(rng.between(-60, 90))) + [all_time.to] {
+    check_contents(state, scans, time, label => queries.answer(state, :position(label, time)))
+  }
+
+  // The lists show little of the legs behind them, so compare those too.
+  for label in labels {
+    var reader = Reader(state)
+    whole = reader.history(label, all_time).legs
+    outlined = reader.history(label, all_time, marks: []).legs
+    expect outlined.map(leg => Leg { ..leg, assumed: [] })
+      == whole.map(leg => Leg { ..leg, assumed: [] })
+  }
 }
 
 test "nothing is said to be astray inside a container that has since been scanned elsewhere" (

@@ -4,6 +4,7 @@ import ./history { Reader }
 import ./legs { Exit, Sighting }
 import ./moves
 import ./scans { Label, Scan, Span, all_time }
+import ./timelines { Timeline, count_until }
 import ./trips
 
 // `scans` are the item's own, from the LOAD that began the ride to the first one after the time
@@ -107,13 +108,7 @@ fn ride_from(
 }
 
 // A container's sightings, as far as they're needed to follow some rides in it until `to`.
-pub type Route {
-  container: Label,
-  pub readonly to: Moment,
-  sightings: List<Sighting>,
-  emptyings: List<Sighting>,
-}
-  claim legs.is_in_order(@sightings) and legs.is_in_order(@emptyings)
+pub type Route { container: Label, pub readonly to: Moment, timeline: Timeline }
 
 // `rides` are in the order that they began.
 pub fn Route.new(edit reader: Reader, container: Label, rides: [Ride], to: Moment) -> Route {
@@ -122,14 +117,15 @@ pub fn Route.new(edit reader: Reader, container: Label, rides: [Ride], to: Momen
 
   // Once the last trip to begin is over, so are the others.
   latest = rides[rides.size - 1].scans[0]
-  var limit = to
-  for ride in rides { limit = max(limit, ride.last_scan().time) }
+  marks = rides.flat_map(ride => ride.scans.map(scan => scan.time)).sorted()
   last_move = moves.last(edit reader, container, before: latest.time)
-  until = reader.trip_end(latest, container, last_move, limit)
+  until = reader.trip_end(latest, container, last_move, limit: max(to, marks[marks.size - 1]))
   span = Span { from: rides[0].scans[0].time, to: until }
-  sightings = reader.history(container, span).sightings()
-  emptyings = sightings.filter(each => each.scan.event is :empty(emptied) and emptied == container)
-  Route { container, to, sightings, emptyings }
+  Route {
+    container,
+    to,
+    timeline: Timeline(container, reader.history(container, span, marks).sightings()),
+  }
 }
 
 // How a ride stands at the time that's asked about. `last_scan` is the item's own until then, and
@@ -149,10 +145,14 @@ pub fn Route.outcome(self, edit reader: Reader, ride: Ride) -> Outcome? {
   for at, start in scans {
     // A truck may have thousands of loose parcels, each of which adds sightings for all the others.
     next = scans.get(at + 1)
-    known = if legs.only_emptyings_matter(item, @container, next) { @emptyings } else { @sightings }
+    sightings = if is_bag {
+      @timeline.sightings[count_until(@timeline.sightings, start.time - 1us)..]
+    } else if next is some(found) and not legs.only_emptyings_matter(item, @container, next) {
+      @timeline.outline(Span { from: start.time, to: found.time }, marks: [])[..]
+    } else {
+      @timeline.emptyings[count_until(@timeline.emptyings, start.time)..]
+    }
 
-    // The leg before has been through those at the time of `start`.
-    sightings = known[count_until(known, if at == 0 { start.time - 1us } else { start.time })..]
     leg = legs.follow(item, start, @container, last_move, sightings, next, ride.next_move)
     reader.count_passes(count_until(sightings, leg.trip_end else next?.time else all_time.to))
     if next is not some(found) or found.time > @to {
@@ -173,12 +173,8 @@ pub fn Route.has_arrived(self, edit reader: Reader, ride: Ride, depot: Str) -> B
   if start.event is not :seen(_) or start.depot != depot { return false }
 
   // A scan takes a parcel out of a bag, so this is no bag, and its last move doesn't matter.
-  sightings = @sightings[count_until(@sightings, start.time)..]
+  sightings = @timeline.outline(Span { from: start.time, to: @to }, marks: [])
+  reader.count_passes(sightings.size)
   leg = legs.follow(ride.item, start, @container, none, sightings, none, none)
-  reader.count_passes(leg.assumed.size)
   leg.assumed.all(each => each.scan.depot == depot or not each.stands())
-}
-
-fn count_until(sightings: [Sighting], time: Moment) -> Size {
-  sightings.partition_point(each => each.scan.time <= time)
 }

@@ -59,6 +59,10 @@ pub fn Event.unloads(self, item: Label, container: Label) -> Bool {
   self is :unload(pair) and pair.item == item and pair.container == container
 }
 
+pub fn Event.empties(self, container: Label) -> Bool {
+  self is :empty(emptied) and emptied == container
+}
+
 // Whether this loads the item anew or unloads it from the container, either of which takes it out.
 // An UNLOAD from another container may not, as moves.stet explains.
 pub fn Event.ends_ride(self, item: Label, container: Label) -> Bool {
