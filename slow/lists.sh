@@ -5,8 +5,15 @@ top=$(cd "$(dirname "$0")/.." && pwd)
 folder=$(mktemp -d)
 trap 'rm -rf "$folder"' EXIT
 cd "$folder"
-for missed in nothing emptyings emptyings,unloadings; do
+run() {
   rm -rf data
-  PROGRAM="$top/tmp/main" PORT="${PORT:-9000}" TRIPS=100 MISSED=$missed "$top/test/lists.py" > log
-  echo "passed, with $missed missed"
-done
+  PROGRAM="$top/tmp/main" PORT="${PORT:-9000}" TRIPS=100 SETS=$1 MISSED=$2 "$top/test/lists.py" > log
+  grep -v scans log
+  echo "passed, with $1 sets and $2 missed"
+}
+
+run 1 nothing
+run 1 emptyings
+run 1 emptyings,unloadings
+run 7 emptyings,unloadings
+run 1 emptyings,unloadings,reloadings

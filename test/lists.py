@@ -1,7 +1,8 @@
 #!/usr/bin/env python3
 """Times CONTENTS of a full truck, and SHORT over 50,000 scans, after the same truck, cages and bags
 have made earlier trips. slow/lists.sh sets TRIPS to 100, which makes a store of two million scans.
-MISSED names the kinds of scan that those trips went without. It then times both again, once
+MISSED names the kinds of scan that those trips went without, where `reloadings` means that the cages
+stay on the truck. SETS is how many sets of bags and cages take turns. It then times both again, once
 20,000 wrong scans of those containers have been sent and withdrawn."""
 import os
 
@@ -9,6 +10,7 @@ from harness import Client, report, stamp, start_server
 
 TRIPS = int(os.environ.get("TRIPS", "5"))
 MISSED = os.environ.get("MISSED", "emptyings,unloadings").split(",")
+SETS = int(os.environ.get("SETS", "1"))
 PARCELS, BAGS, CAGES = 10_000, 300, 20
 
 
@@ -18,14 +20,17 @@ def at(trip, second):
 
 def packing(trip):
     """What goes into what on that trip, and when. The bags change cages from trip to trip."""
-    parcels = [(f"parcel:{trip}-{n}", f"bag:{n * BAGS // PARCELS}", n) for n in range(PARCELS)]
-    bags = [(f"bag:{n}", f"cage:{(n + trip) % CAGES}", 11_000 + n) for n in range(BAGS)]
-    cages = [(f"cage:{n}", "truck:T", 12_000 + n) for n in range(CAGES)]
+    bag = lambda n: f"bag:{BAGS * (trip % SETS) + n}"
+    cage = lambda n: f"cage:{CAGES * (trip % SETS) + n}"
+    days_aboard = trip - trip % SETS if "reloadings" in MISSED else 0
+    parcels = [(f"parcel:{trip}-{n}", bag(n * BAGS // PARCELS), n) for n in range(PARCELS)]
+    bags = [(bag(n), cage((n + trip) % CAGES), 11_000 + n) for n in range(BAGS)]
+    cages = [(cage(n), "truck:T", 12_000 + n - days_aboard * 86_400) for n in range(CAGES)]
     return parcels, bags, cages
 
 
 def outward(trip):
-    loads = sum(packing(trip), [])
+    loads = [load for load in sum(packing(trip), []) if load[2] >= 0]
     return {
         "LHR": [f"LOAD {at(trip, second)} {item} {outer}" for item, outer, second in loads],
         "BHX": [f"SEEN {at(trip, 13_000 + n)} truck:T" for n in range(200)],
@@ -53,12 +58,16 @@ def arrival(trip):
 
 
 def manifest(trip):
+    """The other sets' bags and cages are still aboard, if nothing ever scans them off."""
     inside = {}
-    for item, outer, second in sorted(sum(packing(trip), [])):
-        inside.setdefault(outer, []).append((item, at(trip, second)))
+    are_kept = "unloadings" in MISSED and "emptyings" in MISSED
+    for day in range(max(trip - SETS + 1, 0) if are_kept else trip, trip + 1):
+        parcels, bags, cages = packing(day)
+        for item, outer, second in (parcels if day == trip else []) + bags + cages:
+            inside.setdefault(outer, []).append((item, at(day, second)))
 
     def lines(container):
-        for item, time in inside.get(container, []):
+        for item, time in sorted(inside.get(container, [])):
             yield f"{item} in {container} since {time} LHR"
             yield from lines(item)
 
@@ -80,8 +89,9 @@ def shortages(trip):
 
 def mistakes(trip):
     """Refills every bag, unloads every cage and empties the truck, and sights it 3,000 times."""
-    scans = [f"LOAD {at(trip, 13_500)} parcel:wrong-{n} bag:{n}" for n in range(BAGS)]
-    scans += [f"UNLOAD {at(trip, 13_600)} cage:{n} truck:T" for n in range(CAGES)]
+    _, bags, cages = packing(trip)
+    scans = [f"LOAD {at(trip, 13_500)} parcel:wrong-{n} {bag[0]}" for n, bag in enumerate(bags)]
+    scans += [f"UNLOAD {at(trip, 13_600)} {cage} truck:T" for cage, _, _ in cages]
     scans.append(f"EMPTY {at(trip, 13_700)} truck:T")
     return scans + [f"SEEN {at(trip, 14_000 + n)} truck:T" for n in range(3_000)]
 
