@@ -65,3 +65,50 @@ test "whatever a truck carries and however often it's scanned, a list takes a fe
   expect log.contents(arrival, limit) == bagged.size + freight.size
   expect log.parcels_short(all_time, limit) == bags
 }
+
+// Nothing is scanned off and nothing is emptied, so the truck's and the cages' whole lives matter.
+test "after weeks of trips, a list only reads the old ones' cages and truck, a few times over" (
+  seed: u64,
+) {
+  var rng = random.new(seed), log = Log {}
+  (sets, cages_stay_aboard) = (each(1, 3), each(true, false))
+  (days, bags, parcels) = (rng.between(40, 50), 12, 3)
+  var day_starts = List<Moment>(), arrival = log.now, lasting_scans = 0
+  for day in 0..days {
+    day_starts.push(log.now)
+    set = day % sets
+    cages = List.filled_by(2, n => label(:cage, 2 * set + n))
+    bagged = List.filled_by(bags * parcels, n => Pair {
+      item: label(:parcel, day * bags * parcels + n),
+      container: label(:bag, set * bags + n / parcels),
+    })
+
+    for pair in bagged { log.scan("LHR", :load(pair)) }
+    before = log.count
+    var numbers = List.filled_by(bags, n => set * bags + n)
+    rng.shuffle(edit numbers)
+    for at, n in numbers {
+      log.scan("LHR", :load(Pair { item: label(:bag, n), container: cages[at % 2] }))
+    }
+
+    if day < sets or not cages_stay_aboard {
+      for cage in cages {
+        log.scan("LHR", :load(Pair { item: cage, container: truck }))
+      }
+    }
+
+    for _ in 0..5 { log.scan("BHX", :seen(truck)) }
+    log.scan("MAN", :seen(truck))
+    lasting_scans += log.count - before + 1
+    arrival = log.now
+    for n, pair in bagged {
+      if n % parcels != 0 { log.scan("MAN", :unload(pair)) }
+    }
+
+    log.scan("LHR", :seen(truck))
+  }
+
+  limit = Size(6 * lasting_scans + 20 * 3 * log.count / days)
+  expect log.contents(arrival, limit) == sets * (2 + bags) + bags * parcels
+  expect log.parcels_short(Span { from: day_starts[days - 3], to: log.now }, limit) == 3 * bags
+}
