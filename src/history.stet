@@ -47,8 +47,9 @@ pub fn History.sightings(take self) -> List<Sighting> {
   sightings
 }
 
-// Whether a label was still in its container when it came to its first scan at `time`.
-data Progress { time: Moment, is_inside: Bool }
+// How far a ride has been followed. The label was still inside when it came to its first scan at
+// `time`, and if the ride `is_over`, it wasn't at any later one.
+data Progress { time: Moment, is_over: Bool }
 
 // A truck's scans in one hour of the clock, and the time of its first scan after that.
 data Hour { timeline: Timeline, next: Moment? }
@@ -57,7 +58,8 @@ data Hour { timeline: Timeline, next: Moment? }
 pub type Reader {
   pub readonly state: read State,
   reads_left: Size,
-  progress: Map<Label, Progress> = Map(),  // How far each label's ride was last followed.
+  // By a ride's label and the time that it began.
+  progress: Map<(Label, Moment), Progress> = Map(),
 
   // What a list has read of each truck, by the hour's start. It needs the same for every bag.
   hours: Map<(Label, Moment), Hour> = Map(),
@@ -154,21 +156,23 @@ fn Reader.stays_inside(
 ) -> Bool fails Refusal {
   proved require label.fits_in(container)
 
-  var progress = Progress { time: span.from, is_inside: true }, piece_size = 4
-  if @progress.get(label) is some(known) and span.from < known.time <= span.to { progress = known }
-  while progress.is_inside and progress.time < span.to {
+  key = (label, span.from)
+  var progress = @progress.get(key) else Progress { time: span.from, is_over: false }
+  var piece_size = 4
+  while not progress.is_over and progress.time < span.to {
     rest = Span { from: progress.time, to: span.to - 1us }
     scans = @direct_scans(label, rest, enough: piece_size)
     time = scans[scans.size - 1].time
     carrier = if progress.time > span.from { container } else { none }
     piece = @join(label, carrier, scans, to: time - 1us, marks)
-    last = piece.legs[piece.legs.size - 1]
-    progress = Progress { time, is_inside: last.container is not none and last.exit is none }
+    last = piece.legs.last_where(leg => leg.container is not none) else panic("it began inside")
+    is_over = last.exit is not none
+    progress = Progress { time: if is_over { last.start.time } else { time }, is_over }
     piece_size *= 8
   }
 
-  @progress[label] = progress
-  progress.is_inside
+  @progress[key] = progress
+  span.to <= progress.time
 }
 
 // Makes a leg of each of the label's scans until `to`. It comes to the first of them in `carrier`.
