@@ -377,6 +377,7 @@ fn Leg.end_with(
     and leaves_in_time(self, found)
     and nothing_stands_after_exit(self)
     and leaves_by_trip_end(self)
+  proved require is_moved or not ends_ride(found, item, container)
   proved require @start.time <= found.time
     and every each in @assumed { @start.time < each.scan.time <= found.time }
   claim @start == old @start and @container == old @container and @trip_end == old @trip_end
@@ -422,13 +423,7 @@ fn Leg.end_with(
         or last_depot(@start, old @assumed) == found.depot
         or (not visits(old self, found.depot) and (is_vouched or begins_at(later, found.depot)))) {
     @assumed == (old @assumed).filter(each => each.scan.time < found.time)
-      and if container.kind is :bag
-          or is_moved
-          or (is_move(found, item) and unpacks(found, container)) {
-            @exit?.place == found
-          } else {
-            @exit is none
-          }
+      and if container.kind is :bag or is_moved { @exit?.place == found } else { @exit is none }
   }
 
   claim every there in old @assumed {
