@@ -782,11 +782,13 @@ test "what a reader has already followed changes none of its answers" (seed: u64
   var rng = random.new(seed)
   state =
     state_of(if is_ride { random_scans_of_one_ride(edit rng) } else { random_scans(edit rng) })
-  var used = if each(true, false) { Reader(state) } else { Reader.for_list(state) }
+  var used = Reader(state)
+  marks: List<Moment>? = if each(true, false) { none } else { [] }
   for _ in 0..60 {
     (label, time) = (labels[rng.below(labels.size)], minute(rng.below(minutes)))
+    span = Span { from: time, to: time }
     var fresh = Reader(state)
-    expect used.leg_at(label, time) == fresh.leg_at(label, time)
+    expect used.history(label, span, marks) == fresh.history(label, span, marks)
   }
 }
 

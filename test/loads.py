@@ -84,11 +84,25 @@ def check_sorter(day):
     check_shortages(day, lost, "emptied")
 
 
+def check_many_sightings(day):
+    """A full truck may be sighted again and again, but not at too many stops."""
+    parcels = bagged("G", 10_200, 34)
+    bags = [(f"bag:G-{n}", f"cage:G-{n % 20}") for n in range(300)]
+    load = parcels + bags + [(f"cage:G-{n}", "truck:G") for n in range(20)]
+    sightings = [f"SEEN {stamp(day + 3 * HOUR + 30 * n)} truck:G" for n in range(22_400)]
+    report({"LHR": step("LOAD", day, load), "BHX": sightings[:20_000]})
+    check_manifest("CONTENTS truck:G", load)
+
+    report({"MAN": sightings[20_000::2], "BHX": sightings[20_001::2]})
+    assert Client("tracer", "ann").ask("CONTENTS truck:G") == "too_many_scans"
+
+
 server = start_server()
 try:
     check_bags_and_loose_parcels(0)
     check_last_in_first_out(DAY)
     check_three_trucks(2 * DAY)
     check_sorter(3 * DAY)
+    check_many_sightings(4 * DAY)
 finally:
     server.kill()
