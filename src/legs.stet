@@ -54,7 +54,7 @@ pub fn Leg.container_at(self, time: Moment) -> Label? {
 // in order, from the time of `start` on, and `last_move` is its last load or unload before then.
 // Those at that very time only matter in a bag, which they may seal. `next` is the item's next
 // direct scan, and `next_move` is its next load or unload, however far off that is. Both moves pass
-// over a late UNLOAD, so one of those is just a direct scan here.
+// over a trailing UNLOAD, so one of those is just a direct scan here.
 pub fn follow(
   item: Label,
   start: Scan,

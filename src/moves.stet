@@ -1,5 +1,5 @@
 // Finds an item's last or next move, which is a scan that loads or unloads it. A depot may scan it
-// onto its new truck just before it scans it off the old one, and that late UNLOAD is no move.
+// onto its new truck just before it scans it off the old one, and that trailing UNLOAD is no move.
 import ./history { Reader }
 import ./legs
 import ./scans { Label, Scan }
@@ -11,7 +11,7 @@ const max_lag = 10m
 data Transfer { loading: Scan, from: Label }
 
 // `scan` is one of the item's own, from after `loading` and before its next LOAD.
-fn Transfer.is_late_unloading(self, scan: Scan) -> Bool {
+fn Transfer.is_trailed_by(self, scan: Scan) -> Bool {
   :load(pair) = @loading.event else return false
   scan.event.unloads(pair.item, @from)
     and pair.container != @from
@@ -25,7 +25,7 @@ pub fn last(edit reader: Reader, item: Label, before: Moment) -> Scan? {
   transfer = transfer_finished_by(edit reader, item, move) else return move
   for row in reader.state.moves_before(item, before) {
     reader.count_reads(1)
-    if not transfer.is_late_unloading(row.value()) { return row.value() }
+    if not transfer.is_trailed_by(row.value()) { return row.value() }
   }
 
   panic("the transfer has a LOAD")
@@ -39,11 +39,9 @@ pub fn next(edit reader: Reader, item: Label, container: Label, scans: [Scan]) -
   // Only an UNLOAD from another container is ever passed over.
   claim if succeeds {
     match scans[1..].first_where(scan => legs.is_move(scan, item)) {
-      some(move) => result == move or may_be_late(move, item, container)
+      some(move) => result == move or may_trail(move, item, container)
       none => any State.next_move(_, asked, after) returned move {
-        asked == item
-          and after == scans[0]
-          and (result == move or may_be_late(move, item, container))
+        asked == item and after == scans[0] and (result == move or may_trail(move, item, container))
       }
     }
   }
@@ -54,13 +52,13 @@ pub fn next(edit reader: Reader, item: Label, container: Label, scans: [Scan]) -
   transfer = transfer_finished_by(edit reader, item, move) else return move
   for row in reader.state.moves_after(item, scans[0]) {
     reader.count_reads(1)
-    if not transfer.is_late_unloading(row.value()) { return row.value() }
+    if not transfer.is_trailed_by(row.value()) { return row.value() }
   }
 
   none
 }
 
-// Returns none unless the scan is a late UNLOAD.
+// Returns none unless the scan is a trailing UNLOAD.
 fn transfer_finished_by(edit reader: Reader, item: Label, scan: Scan) -> Transfer? {
   if scan.event is not :unload(_) { return none }
 
@@ -73,7 +71,7 @@ fn transfer_finished_by(edit reader: Reader, item: Label, scan: Scan) -> Transfe
     container = move.event.container_for(item) else continue
     if latest is some(loading) {
       transfer = Transfer { loading, from: container }
-      return if transfer.is_late_unloading(scan) { transfer } else { none }
+      return if transfer.is_trailed_by(scan) { transfer } else { none }
     }
 
     latest = move
@@ -84,6 +82,6 @@ fn transfer_finished_by(edit reader: Reader, item: Label, scan: Scan) -> Transfe
 
 // ## Terms for the claims
 
-spec fn may_be_late(move: Scan?, item: Label, container: Label) -> Bool {
+spec fn may_trail(move: Scan?, item: Label, container: Label) -> Bool {
   move is some(scan) and not legs.ends_ride(scan, item, container)
 }

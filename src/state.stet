@@ -189,7 +189,7 @@ pub fn State.last_scan(self, label: Label, before: Moment) -> Scan? {
 }
 
 // The label's last LOAD or UNLOAD. These four have every one, so the rules ask moves.stet, which
-// passes over a late UNLOAD.
+// passes over a trailing UNLOAD.
 pub fn State.last_move(self, label: Label, before: Moment) -> Scan? {
   last_row(@moves, label, before)
 }
