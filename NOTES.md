@@ -1,9 +1,8 @@
 # Notes
 
 ## Open questions about the spec
-The ticket for VOID leaves two cases open. Rule 5 decides both for now.
-- **What if a VOID arrives before its scan?** It gets `OK voided`, and the scan has no effect when it comes. So a VOID with a slip in it also gets `OK voided`, and withdraws nothing that was sent.
-- **Can a withdrawn scan be put back?** No. Sending it again can't be told from a late repeat, so it stays withdrawn. A depot that withdrew the wrong scan has to send it with another time.
+- **Does an item stay inside after a trailing UNLOAD, even if its new truck was seen at another depot in those ten minutes?** Not for now. The UNLOAD is a direct scan, which by rule 1 outranks the truck's, so the item stayed behind.
+- **Has a bag come home if it had a trailing UNLOAD between its LOAD and its refill?** Not for now. That UNLOAD is its next direct scan, so the refill retracts its journey.
 
 ## Rules that must always hold
 1. A direct scan always outranks an inferred position.
@@ -35,7 +34,6 @@ The ticket for VOID leaves two cases open. Rule 5 decides both for now.
 - A container has only moved on if its scan has a later time than the evidence, so one at the same moment doesn't count. Once it has, coming back to the evidence's depot doesn't make it astray again.
 - Loading an item again into the container that it's in starts a new ride, and its trace has a `left` line for the old one.
 - If an item's last move is an UNLOAD, MISSING gives that scan, even if its container's trip had ended earlier.
-- A late UNLOAD can disagree with the ride, as any direct scan can. So if the new truck was seen at another depot in those ten minutes, the item stayed behind.
-- Only LOADs decide whether an UNLOAD is late, whatever other UNLOADs came between. A LOAD with the very same time comes after it.
+- Only LOADs decide whether an UNLOAD is trailing, whatever other UNLOADs came between. A LOAD with the very same time comes after it.
 - A label sorts by its whole text, so bags come before cages, and cages before parcels.
 - SHORT for a word that couldn't be a depot's name is `never_scanned`, like any other depot that has sent nothing. A bad span is refused first.

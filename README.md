@@ -41,7 +41,7 @@ A request is a line of words. The first is `LOGIN depot TOKEN` or `LOGIN tracer 
 
 All five queries then answer as if the scan had never been made, about earlier times too. So a label or a depot that has only withdrawn scans is `never_scanned`.
 
-**A VOID is for good, and may arrive before its scan.** So `OK voided` doesn't show that the scan was ever sent, and a VOID with a slip in it leaves the wrong scan standing. TRACE shows whether it has gone. A withdrawn scan that's sent late, or again, gets its usual reply and has no effect. To put one back, send it with another time, which may differ by a microsecond.
+**A VOID is for good, and may arrive before its scan.** So `OK voided` doesn't show that the scan was ever sent, and a VOID with a slip in it leaves the wrong scan standing. TRACE shows whether it has gone. A withdrawn scan that's sent late, or again, gets its usual reply and has no effect. To put one back, send it with another time, which may differ by a microsecond. **That can change a tie,** since scans with the same time are taken in the order that the work would be done. If a parcel's LOAD had the same time as its bag's LOAD onto a truck, a microsecond later it refills a sealed bag, and the bag's other parcels are reported lost. A microsecond earlier keeps those two in order.
 
 **Tracers and depots ask.** The reply is `OK n`, and then n lines.
 
@@ -65,7 +65,9 @@ All five queries then answer as if the scan had never been made, about earlier t
 
 **A parcel that has just arrived isn't short.** SHORT neither lists nor counts a parcel whose last direct scan is a SEEN at the depot asked about, if no later movement at another depot stands for it. So a sorter may sight loose parcels before their truck's EMPTY. MISSING still calls such a parcel `emptied`.
 
-A refusal is `ERR` and one of `unknown_command`, `bad_arguments`, `bad_label`, `bad_time`, `does_not_fit`, `not_a_container`, `not_a_depot`, `never_scanned` (no scan names the label, or the depot has never sent one, leaving out those that are withdrawn), `future_time` (over an hour ahead) or `too_many_scans` (the query would make over 500,000 reads, or 3,000,000 for CONTENTS or SHORT, so ask about a shorter or an earlier time, or see below). The server closes the connection after `login_first`, `bad_token`, `line_too_long` (over 1,024 bytes) and `unavailable`, and after ten silent minutes. The largest trace or list takes about 750 MB to build, and a query that the server hasn't the memory for has its connection reset.
+A refusal is `ERR` and one of `unknown_command`, `bad_arguments`, `bad_label`, `bad_time`, `does_not_fit`, `not_a_container`, `not_a_depot`, `never_scanned` (no scan names the label, or the depot has never sent one, leaving out those that are withdrawn), `future_time` (over an hour ahead) or `too_many_scans` (the query would make over 500,000 reads, or 3,000,000 for CONTENTS or SHORT, so ask about a shorter or an earlier time, or see below). The server closes the connection after `login_first`, `bad_token`, `line_too_long` (over 1,024 bytes) and `unavailable`, and after ten silent minutes.
+
+**Memory.** A list of an ordinary load takes about 100 MB or less. With the longest labels, the largest trace takes about 750 MB, and the longest list 1.6 GB. A list that follows a truck through two million stops takes 3 GB. Those are for each query that's running, and one that the server hasn't the memory for has its connection reset.
 
 **A very long ride is refused** as `too_many_scans`. That happens when something is never scanned off a truck that never gets an EMPTY, so that all of the truck's later scans pass down to it. It also befalls what's inside, including parcels that go in before the bag or cage is next moved. WHERE and MISSING read the ride again for each level, so they're refused sooner. These are roughly the most scans of the truck that are answered, and scans of the bag or the cage during the ride count too:
 
@@ -77,26 +79,37 @@ A refusal is `ERR` and one of `unknown_command`, `bad_arguments`, `bad_label`, `
 
 A late UNLOAD or EMPTY ends the ride, and the refusals with it. Give it the time when the thing really came off, since the ride is still read up to that time.
 
-**A list is given whole or refused,** and is never cut short. Toward its 3,000,000 reads, passing eight of a container's sightings down to an item counts as one read. In a store of two million scans, CONTENTS of a truck with 10,000 parcels in 300 bags takes about a second or less, and so does SHORT over 50,000 scans. A list is refused at roughly these sizes:
+**A list is given whole or refused,** and is never cut short. Toward its 3,000,000 reads, passing eight of a container's sightings down to an item counts as one read, but a list skips most of those in the middle of a stop. A *stop* is a run of sightings at one depot, and a *full truck* has 10,000 parcels in 300 bags in 20 cages.
 
-- 7,000 parcels in one bag.
-- 7,000 loose parcels in a cage or a truck that are each next SEEN, or 800,000 that aren't scanned again.
-- 600,000 scans of a truck while it carries one bag in a cage.
+After 100 daily trips, in a store of two million scans, CONTENTS of a full truck takes about a second, and so does SHORT over 50,000 scans. That holds whether or not the bags and cages are ever scanned off or emptied, if the bags are loaded for each trip. Both are still answered after 1,000 trips. A list that's near the limit takes from 1 to 11 seconds, and it's refused at roughly these sizes:
 
-Withdrawn scans don't count toward either limit. But a query has to step over them until the store next merges its files, so a great many can slow it for a while. With up to 200,000 withdrawn from that very truck and its cages, those two lists still take under a second if the bags and cages were scanned off on earlier trips. If they never were, and never emptied, 40,000 or more can make CONTENTS take 3 seconds, and SHORT 4 to 7.
+| Load | Refused at |
+|-|-|
+| A full truck that's sighted again and again | 700,000 sightings a second apart, 400,000 that are 30 seconds apart, or 9,000 an hour apart |
+| A full truck that keeps changing depot | 1,000 stops, or 2,200 if each has just one sighting |
+| A full truck whose cages are scanned on the way | 4,000 scans of each cage |
+| Cages or a truck that never get an EMPTY | 3,000,000 scans of them in all, since a manifest reads back to each one's last EMPTY. If 10,000 loose parcels are scanned in and out of the same cages each day, that's day 150 |
+| A full truck each day, whose bags are refilled without ever leaving their cages | Day 45, for CONTENTS |
+| One bag | 7,000 parcels |
+| One cage | 1,700 bags, or 300 bags and 4,000 loose parcels |
+| Loose parcels | 1,000,000, or 750,000 that are each next SEEN. For 10,000 of those, 2,300 stops before they're SEEN |
+
+An EMPTY for a time when a cage or a truck really was empty, however late it's sent, spares its later manifests all that came before.
+
+Withdrawn scans don't count toward either limit. But a query has to step over them until the store next merges its files, so a great many can slow it for a while. With up to 200,000 withdrawn from that very truck and its cages, those two lists still take under a second if the bags and cages were scanned off on earlier trips. If they never were, and never emptied, that many can make CONTENTS take 2 seconds, and SHORT 3 or 4.
 
 ## What it infers
 Each scan is a direct scan of every label that it names. From a LOAD on, the item is assumed to be wherever its container is seen or assumed, until one of these:
 
 - **The container's trip ends.** A cage's or a truck's only ends with an EMPTY. A bag's also ends when a parcel goes in or comes out after it was sealed, which is when it was loaded into something or sighted at another depot (for a retracted sighting, see below). So topping up a sealed bag counts as reuse. The item most likely left at the last place that it was assumed. A refill's depot isn't passed on.
-- **The item is loaded or unloaded,** or it's in a bag and is scanned at all.
-- **A direct scan of the item disagrees.** It agrees if it unloads the item from that container, or is at the depot where the item was last assumed. Otherwise, if the item had been at that depot since its last direct scan, it stayed behind on the last visit, and the later movements are retracted. If it hadn't, they're all retracted, unless the container's next sighting is at that depot too, or an unloading vouches for the ride, or its trip had already ended at a place that's earlier than the scan.
+- **The item is loaded or unloaded,** other than by a trailing UNLOAD (see below), or it's in a bag and is scanned at all.
+- **A direct scan of the item disagrees.** It agrees if it unloads the item from that container, or is at the depot where the item was last assumed. Otherwise, if the item had been at that depot since its last direct scan, it stayed behind on the last visit, and the later movements are retracted. If it hadn't, they're all retracted, unless the container's next sighting is at that depot too, or an unloading vouches for the ride, or its trip had already ended at a place that's earlier than the scan. The refill of a bag that has come home always agrees (see below).
 
 **An unloading vouches for a ride** in a cage or a truck, if the item's own next LOAD or UNLOAD is an UNLOAD from that container. A scan of the item at a depot where it hadn't been since its last direct scan then agrees: nothing is retracted, the item stays inside, and later sightings pass down to it and its contents. That holds however late the UNLOAD arrives, and for questions about the time before it. It undoes nothing else. An item that turns up where it had been still stayed behind, an EMPTY still ends the ride, and a parcel's ride in a bag is never vouched for, since the bag may have been reused.
 
 Until there's such an UNLOAD, a cage that's scanned on board where its truck's arrival was missed is taken off the truck, because scans can't tell that from a misloading.
 
-**An UNLOAD from the old truck doesn't take a cage off its new one.** An UNLOAD of any item is *late*, and doesn't count as unloading it, if both of these hold:
+**An UNLOAD from the old truck doesn't take a cage off its new one.** An UNLOAD of any item is *trailing*, and doesn't count as unloading it, if both of these hold:
 
 - The item's latest earlier LOAD was into a different container, which is a cage or a truck, at the same depot and at most ten minutes before.
 - Its LOAD before that one was into the container that the UNLOAD names.
@@ -120,10 +133,11 @@ The proofs cover the steps below, each on the scans that it's given. **No whole 
 **A leg** is an item's time in a container, from one direct scan of the item to its next.
 - Movements are only assumed between those two scans, and each is one of the container's sightings. One that was retracted for the container stays retracted, and any other can only be retracted by the item's next scan.
 - The item isn't inferred to have left at one depot just as it was scanned at another, unless that scan unloads it from the container.
-- Loading or unloading the item takes it out of the container that it was in. However it leaves, that's within the leg, and no later movement stands.
-- If the item turns up at a depot on its assumed route, a movement only stands if the container was at that depot then or afterward. An unloading from that container is the exception.
+- Loading the item, or unloading it from that container, takes it out. So does an UNLOAD from another container, if that's given as its next move. However it leaves, that's within the leg, and no later movement stands.
+- If the item turns up at a depot on its assumed route, a movement only stands if the container was at that depot then or afterward. The exceptions are an unloading from that container, and the refill of a bag that has come home.
+- If an EMPTY ended a bag's ride before it was refilled at home, the leg is just what it would be with no refill.
 - If the trip hasn't ended by the item's next scan:
-  - A scan that agrees retracts nothing. The item stays inside, unless the scan loads or unloads it, or the container is a bag.
+  - A scan that agrees retracts nothing. The item stays inside, unless the scan is one that takes it out as above, or the container is a bag.
   - A scan that disagrees, at a depot that the container has moved on from, takes the item out at that depot. The movements that led there are kept.
   - A scan at a depot that the container hadn't reached, and isn't next seen at, retracts the whole leg and takes the item out where the leg began. But it agrees if it unloads the item from that container, or the ride is vouched for.
 - An EMPTY, or the opening or refill of a sealed bag, takes the item out from that very moment. No later sighting passes down, and nor does the refill. The item is inside until then, unless it most likely left earlier.
@@ -133,9 +147,10 @@ The proofs cover the steps below, each on the scans that it's given. **No whole 
 
 **Joining the legs.**
 - Each scan that was read of a label, up to the end of the time asked about, starts a leg. The legs are in time order and don't overlap. That no scan is skipped in the reading is only tested.
-- A label is only ever in the container that its latest LOAD or UNLOAD put it into. It stays there from leg to leg until it's found to have left, and nothing is assumed while it's in none.
-- In a ride that's vouched for, a label is only `found_elsewhere` at the depot where it's said to have left, or once the trip has ended. That holds even if the UNLOAD is after the time asked about.
-- A container's legs are turned into sightings for its contents with nothing added, lost or revived.
+- A label is only ever in the container that its latest LOAD put it into, and not once it has been unloaded from that. It stays there from leg to leg until it's found to have left, and nothing is assumed while it's in none.
+- Finding its next move only ever passes over an UNLOAD from another container, and the ride doesn't go on past that move. That just the trailing ones are passed over, there and in finding its last move, is only tested.
+- In a ride that its next move vouches for, a label is only `found_elsewhere` at the depot where it's said to have left, or once the trip has ended. That holds even if the UNLOAD is after the time asked about.
+- A container's legs are turned into sightings for its contents with nothing added, lost or revived. A list then skips some of those, and that this changes nothing is only tested.
 - Nothing is inside itself, since each container that's worked out for WHERE is of a larger kind than the last. No level is left out, and the assumed place is the leg's latest that stands until then.
 
 **MISSING** doesn't name a container as astray if a scan of it that was read is later than the evidence and at another depot. That it reads all of those scans is only tested.
@@ -145,7 +160,7 @@ The proofs cover the steps below, each on the scans that it's given. **No whole 
 - Each loss that SHORT lists is `emptied`, `opened` or `refilled`, has its evidence at that depot and within the span, and counts at least one parcel.
 - SHORT finds no loss for an item if a scan of it that was read is as late as the evidence. That it reads all of those scans is only tested.
 
-An empty list would meet all three. That a list is complete is only tested.
+An empty list would meet all three. That a list is complete is only tested, and so is that SHORT leaves out a parcel that has just arrived.
 
 **Shortcuts.** Queries read only part of a container's life, and these reasons for that are proved for a single leg. That the queries really stop reading at these points is only tested.
 - A leg is the same if the container's sightings are only read to the trip's end, or to one that stands after the item's next scan. An item's last leg is the same up to any time, if they're read to one that stands after that time.
@@ -161,13 +176,13 @@ An empty list would meet all three. That a list is complete is only tested.
 - A withdrawn scan is in neither of the tables that queries read, whether it arrives before its VOID, after it or both. That's proved of a store that started empty under this server, and only tested for one from before VOID. That the answers are then as if the scan had never been made is only tested.
 
 ## What's only checked or tested
-That the store gives a label's scans in time order is checked as they're read. So is that the last scan before a time really is earlier, and that a label which comes to the first of them in a container isn't moved by that one. SHORT checks that each scan which the index gives it is within the span.
+That the store gives a label's scans in time order is checked as they're read. So is that the last scan before a time really is earlier, and that a label which comes to the first of them in a container isn't loaded, or unloaded from it, by that one. SHORT checks that each scan which the index gives it is within the span.
 
 The rest is only tested:
-- **Reading enough.** That a query reads the right scans, the last loading and the next LOAD or UNLOAD from the store, finds whether an earlier ride is still going on, and hands each leg enough of the right container's sightings.
-- **Some rules of inference.** The order of scans with the same time, what else a scan retracts after the trip has ended, and the rest of MISSING's choice of item, and its guess.
+- **Reading enough.** That a query reads the right scans, the last loading and the next LOAD or UNLOAD from the store, finds whether an earlier ride is still going on, and hands each leg enough of the right container's sightings. That a list's work keeps in step with the scans that it's about.
+- **Some rules of inference.** The order of scans with the same time, which UNLOADs are trailing, what else a scan retracts after the trip has ended, and the rest of MISSING's choice of item, and its guess.
 - **The rest of the lists.** That CONTENTS agrees with WHERE and has no item twice across its containers. That SHORT agrees with MISSING and counts the parcels rightly. Their order, the index by depot, that a withdrawn scan leaves it, and that scans from before the index count.
 - **Arrival.** That its order makes no difference, and how a scan's keys are made: that it's found again under each label, and that two different scans are never taken for duplicates.
 - **The edges.** Parsing, sign-in, which lines a reply shows and how they're worded, the limits, and that acknowledged scans and VOIDs survive a crash or a power failure.
 
-Whole replies to TRACE, with and without a span, WHERE, MISSING, CONTENTS and SHORT are compared with a plain model that reads every scan, on scans that often tie and contradict each other. Where some are withdrawn, the model is never given those. Positions and nesting are also held against a simulated network of real freight, where loadings, unloadings and trucks' arrivals may be missed. slow/lists.sh, which is run by hand, times both lists in stores of two million scans, before and after 20,000 VOIDs.
+Whole replies to TRACE, with and without a span, WHERE, MISSING, CONTENTS and SHORT are compared with a plain model that reads every scan, on scans that often tie and contradict each other. Where some are withdrawn, the model is never given those. Positions, nesting and shortages are also held against a simulated network of real freight, where loadings, unloadings and trucks' arrivals may be missed, an UNLOAD may trail its LOAD, and bags go home unscanned. test/loads.py times both lists on crowded trucks. slow/lists.sh, which is run by hand, times them after 100 trips, before and after 20,000 VOIDs. Most of the sizes at which a list is refused were only measured by hand.
