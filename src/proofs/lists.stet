@@ -108,7 +108,6 @@ proof fn ends_at_its_first_emptying(
     prove first_emptying(start, container, sightings, next) is none
   } else {
     prove first_emptying(start, container, sightings, next) == during[at].scan
-    prove ends_at(leg, container, during, at)
     prove leg.assumed.last() == during[at]
   }
 
