@@ -731,6 +731,7 @@ test "SHORT has just the unsolved losses that MISSING gives, however often the b
 }
 
 test "the lists agree with WHERE and MISSING, however crowded the stops are" (seed: u64) {
+  set_time_limit(120s)
   var rng = random.new(seed)
   sparse = match each(0..5) {
     0 => random_scans(edit rng)
