@@ -44,7 +44,10 @@ test "an outline has the same stops between any two marks, until the trip ends" 
   marks = List.filled_by(5, _ => second(rng.below(70))).sorted()
   span = Span { from: marks[0], to: marks[4] }
   outline = Timeline(cage, whole).outline(span, marks[1..4])
-  expect outline == whole.filter(each => outline.has(each))
+  var rest = whole[..]
+  for each in outline {
+    rest = rest[(rest.find(each) else panic("made up or out of order")) + 1..]
+  }
 
   ending = whole.first_where(each => each.scan.time > span.from and each.scan.event is :empty(_))
   expect ending is not some(last) or last.scan.time > span.to or outline.has(last)
