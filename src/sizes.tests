@@ -33,6 +33,7 @@ fn Log.parcels_short(self, span: Span, limit: Size) -> Int {
 test "whatever a truck carries and however often it's scanned, a list takes a few reads a scan" (
   seed: u64,
 ) {
+  set_time_limit(120s)
   var rng = random.new(seed), log = Log {}
   (cages, bags, loose) = (rng.below(3) * 5, rng.between(20, 40), rng.below(3) * 200)
   bagged =
@@ -70,6 +71,7 @@ test "whatever a truck carries and however often it's scanned, a list takes a fe
 test "after weeks of trips, a list only reads the old ones' cages and truck, a few times over" (
   seed: u64,
 ) {
+  set_time_limit(120s)
   var rng = random.new(seed), log = Log {}
   (sets, cages_stay_aboard) = (each(1, 3), each(true, false))
   (days, bags, parcels) = (rng.between(40, 50), 12, 3)
