@@ -39,6 +39,16 @@ test "a scan is recorded once, and the same words from another depot are another
   })
 }
 
+test "a time's digits beyond the microsecond are dropped" {
+  with_server(() => {
+    sign_in("LHR")
+    expect send("LHR", "SEEN 2026-05-04T10:00:00.0000011Z truck:T") == "OK recorded"
+    expect send("LHR", "SEEN 2026-05-04T10:00:00.0000019Z truck:T") == "OK duplicate"
+    expect send("LHR", "VOID SEEN 2026-05-04T10:00:00.000001Z truck:T") == "OK voided"
+    expect send("LHR", "WHERE truck:T") == "ERR never_scanned"
+  })
+}
+
 test "a caller who doesn't sign in is cut off, and nothing of theirs is recorded" {
   with_server(() => {
     for (first_line, refusal) in [(a_scan, "login_first"), ("LOGIN depot guess", "bad_token")] {

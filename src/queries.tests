@@ -159,6 +159,21 @@ test "loading a bag into a second cage takes it out of the first" {
   expect ask(state, "TRACE parcel:P 12:30 23:00") == "OK 1\n15:00 BRS assumed SEEN cage:D"
 }
 
+test "loading a cage again onto the same truck starts a new ride" {
+  state = scanned_in_any_order("""
+    08:00 LHR LOAD cage:C truck:T
+    10:00 BHX SEEN truck:T
+    10:05 BHX LOAD cage:C truck:T
+    """)
+  expect ask(state, "TRACE cage:C") == """
+    OK 4
+    08:00 LHR seen LOAD cage:C truck:T
+    10:00 BHX assumed SEEN truck:T
+    10:05 BHX left truck:T found_outside by 10:05 BHX LOAD cage:C truck:T
+    10:05 BHX seen LOAD cage:C truck:T
+    """
+}
+
 test "a direct scan outranks a sighting of the truck at the same moment" {
   state = scanned("{packed}\n12:00 LHR SEEN cage:C\n14:00 MAN SEEN truck:T")
   expect ask(state, "TRACE cage:C 12:00 23:00") == "OK 1\n12:00 LHR seen SEEN cage:C"
@@ -547,6 +562,39 @@ test "a bag still stayed behind, unless it's refilled where it was loaded and af
     == "OK 1\nbag:B {place} left truck:T found_elsewhere by {evidence}"
 }
 
+test "a bag in a cage only comes home if that cage is emptied" {
+  (emptied, answer) = each(
+    ("cage:C", "12:30 MAN left cage:C emptied by 12:30 MAN EMPTY cage:C"),
+    ("truck:T", "08:10 LHR left cage:C found_elsewhere by 22:00 LHR LOAD parcel:Q bag:B"),
+  )
+  state = scanned_in_any_order("""
+    08:00 LHR LOAD parcel:P bag:B
+    08:05 LHR LOAD bag:B cage:C
+    08:10 LHR LOAD cage:C truck:T
+    12:00 MAN SEEN truck:T
+    12:30 MAN EMPTY {emptied}
+    22:00 LHR LOAD parcel:Q bag:B
+    """)
+  expect ask(state, "MISSING bag:B") == "OK 1\nbag:B {answer}"
+}
+
+test "a bag doesn't come home if it has a trailing UNLOAD between its LOAD and its refill" {
+  var state = scanned_in_any_order("""
+    08:00 LHR LOAD parcel:P bag:B
+    08:05 LHR LOAD bag:B truck:U
+    08:10 LHR LOAD bag:B truck:T
+    08:11 LHR UNLOAD bag:B truck:U
+    12:30 MAN EMPTY truck:T
+    22:00 LHR LOAD parcel:Q bag:B
+    """)
+  expect ask(state, "MISSING bag:B")
+    == "OK 1\nbag:B 08:11 LHR left truck:T found_elsewhere by 22:00 LHR LOAD parcel:Q bag:B"
+
+  _ = send(edit state, "LHR", "VOID UNLOAD 08:11 bag:B truck:U")
+  expect ask(state, "MISSING bag:B")
+    == "OK 1\nbag:B 12:30 MAN left truck:T emptied by 12:30 MAN EMPTY truck:T"
+}
+
 // ## On first, then off
 
 // BHX scans the cage onto its new truck, and then off its old one.
@@ -578,6 +626,39 @@ test "an UNLOAD from the old truck doesn't take a cage off its new one" {
   line = "cage:C 12:30 MAN left truck:U emptied by 12:30 MAN EMPTY truck:U"
   expect ask(state, "MISSING parcel:P") == "OK 1\n{line}"
   expect ask(state, "SHORT MAN 00:00 23:00") == "OK 1\n{line} parcels 1"
+}
+
+test "an UNLOAD at the very moment of the new LOAD comes before it" {
+  state = scanned_in_any_order(transfer.replace("10:06", "10:05"))
+  expect ask(state, "TRACE cage:C 10:00 23:00") == """
+    OK 3
+    10:05 BHX seen UNLOAD cage:C truck:T
+    10:05 BHX seen LOAD cage:C truck:U
+    12:00 MAN assumed SEEN truck:U
+    """
+}
+
+test "with a trailing UNLOAD, it's the new LOAD that takes the cage off its old truck" {
+  state = scanned_in_any_order(transfer)
+  expect ask(state, "TRACE cage:C 10:00 23:00") == """
+    OK 4
+    10:05 BHX left truck:T found_outside by 10:05 BHX LOAD cage:C truck:U
+    10:05 BHX seen LOAD cage:C truck:U
+    10:06 BHX seen UNLOAD cage:C truck:T
+    12:00 MAN assumed SEEN truck:U
+    """
+  expect ask(state, "MISSING cage:C")
+    == "OK 1\ncage:C 10:06 BHX left truck:U guess by 10:06 BHX UNLOAD cage:C truck:T"
+}
+
+test "a repeated UNLOAD is trailing too, until ten minutes after the LOAD" {
+  var state = scanned_in_any_order("{transfer}\n10:14 BHX UNLOAD cage:C truck:T")
+  expect ask(state, "WHERE cage:C") == "OK 2\n12:00 MAN assumed SEEN truck:U\nin truck:U"
+
+  record(edit state, "10:16 BHX UNLOAD cage:C truck:T")
+  expect ask(state, "WHERE cage:C") == "OK 1\n10:16 BHX seen UNLOAD cage:C truck:T"
+  expect ask(state, "MISSING cage:C")
+    == "OK 1\ncage:C 10:16 BHX left truck:T unloaded by 10:16 BHX UNLOAD cage:C truck:T"
 }
 
 test "the UNLOAD from the new truck still vouches for the ride" {

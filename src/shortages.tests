@@ -35,6 +35,17 @@ test "a cage that doesn't come off has one line, which counts the parcels that h
   expect ask(state, "SHORT BHX {all_day}") == "OK 0"
 }
 
+test "a parcel that's unloaded after its cage's EMPTY left by that UNLOAD, and isn't short" {
+  var state = scanned_in_any_order("08:00 LHR LOAD parcel:P cage:C\n10:00 BHX EMPTY cage:C")
+  expect ask(state, "SHORT BHX {all_day}")
+    == "OK 1\nparcel:P 10:00 BHX left cage:C emptied by 10:00 BHX EMPTY cage:C"
+
+  record(edit state, "12:00 MAN UNLOAD parcel:P cage:C")
+  expect ask(state, "SHORT BHX {all_day}") == "OK 0"
+  expect ask(state, "MISSING parcel:P")
+    == "OK 1\nparcel:P 12:00 MAN left cage:C unloaded by 12:00 MAN UNLOAD parcel:P cage:C"
+}
+
 test "a refill brings a loss to light at its own depot, and not where the parcel left" {
   state = scanned_in_any_order("""
     08:00 LHR LOAD parcel:P bag:B

@@ -80,6 +80,19 @@ test "a scan stays withdrawn if it arrives after its VOID, or is sent again" {
   }
 }
 
+test "a scan that's put back a microsecond later comes after those that it tied with" {
+  (time, items) =
+    each(("08:09:59.999999", "bag:B parcel:P parcel:Q"), ("08:10:00.000001", "bag:B parcel:Q"))
+  var state = scanned_in_any_order("""
+    08:00 LHR LOAD parcel:P bag:B
+    08:10 LHR LOAD parcel:Q bag:B
+    08:10 LHR LOAD bag:B truck:T
+    """)
+  expect send(edit state, "LHR", "VOID LOAD 08:10 parcel:Q bag:B") == :voided
+  expect send(edit state, "LHR", "LOAD 2027-02-01T{time}Z parcel:Q bag:B") == :recorded
+  expect ask(state, "CONTENTS truck:T").lines()[1..].map(line => line.cut(' ').0).join(" ") == items
+}
+
 test "withdrawn scans don't count toward the limit on reading" {
   var state = scanned(the_load)
   for minute in 10..60 { record(edit state, "11:{minute} MAN SEEN truck:T") }
