@@ -10,16 +10,17 @@ spec fn unpacks(scan: Scan, container: Label) -> Bool {
   scan.event is :unload(pair) and pair.container == container
 }
 
-pub spec fn is_move(scan: Scan, item: Label) -> Bool {
+pub spec fn loads_or_unloads(scan: Scan, item: Label) -> Bool {
   scan.event is :load(pair) | :unload(pair) and pair.item == item
 }
 
 // Whether the scan loads the item into anything, or unloads it from this very container.
 pub spec fn ends_ride(scan: Scan, item: Label, container: Label) -> Bool {
-  is_move(scan, item) and (scan.event is :load(_) or unpacks(scan, container))
+  loads_or_unloads(scan, item) and (scan.event is :load(_) or unpacks(scan, container))
 }
 
-// An UNLOAD from another container takes the item out too, unless `next_move` passes over it.
+// An UNLOAD from another container takes the item out too, unless it's trailing, and so isn't
+// `next_move`.
 spec fn takes_out(found: Scan, item: Label, container: Label, next_move: Scan?) -> Bool {
   ends_ride(found, item, container) or next_move == found
 }
@@ -117,7 +118,7 @@ spec fn calls_next(sightings: [Sighting], found: Scan) -> Bool {
 pub spec fn vouches(next_move: Scan?, item: Label, container: Label) -> Bool {
   container.kind is not :bag
     and next_move is some(move)
-    and is_move(move, item)
+    and loads_or_unloads(move, item)
     and unpacks(move, container)
 }
 
@@ -139,7 +140,7 @@ spec fn agrees(
   found: Scan,
   next_move: Scan?,
 ) -> Bool {
-  (is_move(found, item) and unpacks(found, container))
+  (loads_or_unloads(found, item) and unpacks(found, container))
     or last_depot(start, route(start, sightings, found)) == found.depot
     or (not has_called(start, sightings, found)
       and (calls_next(sightings, found) or vouches(next_move, item, container)))

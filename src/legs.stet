@@ -51,10 +51,10 @@ pub fn Leg.container_at(self, time: Moment) -> Label? {
 }
 
 // Works out one leg of an item that starts it inside `container`. `sightings` are the container's,
-// in order, from the time of `start` on, and `last_move` is its last load or unload before then.
-// Those at that very time only matter in a bag, which they may seal. `next` is the item's next
-// direct scan, and `next_move` is its next load or unload, however far off that is. Both moves pass
-// over a trailing UNLOAD, so one of those is just a direct scan here.
+// in order, from the time of `start` on, and `last_move` is its last move before then. Those at
+// that very time only matter in a bag, which they may seal. `next` is the item's next direct scan,
+// and `next_move` is its next move, however far off that is. A trailing UNLOAD isn't a move (see
+// moves.stet), so it's just a direct scan here.
 pub fn follow(
   item: Label,
   start: Scan,
@@ -411,7 +411,7 @@ fn Leg.end_with(
       and every each in @assumed { each.retracted_by is not none }
   }
 
-  claim if not (is_move(found, item) and unpacks(found, container))
+  claim if not (loads_or_unloads(found, item) and unpacks(found, container))
       and not comes_home(item, self, found)
       and visits(old self, found.depot)
       and last_depot(@start, old @assumed) != found.depot {
@@ -419,7 +419,7 @@ fn Leg.end_with(
   }
 
   claim if old @exit is none
-      and ((is_move(found, item) and unpacks(found, container))
+      and ((loads_or_unloads(found, item) and unpacks(found, container))
         or last_depot(@start, old @assumed) == found.depot
         or (not visits(old self, found.depot) and (is_vouched or begins_at(later, found.depot)))) {
     @assumed == (old @assumed).filter(each => each.scan.time < found.time)

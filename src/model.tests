@@ -273,7 +273,7 @@ fn own_scans(scans: [Scan], label: Label) -> List<Scan> {
   own
 }
 
-// Whether one of the label's own scans counts as loading or unloading it.
+// Whether one of the label's own scans loads it, or is an UNLOAD of it that isn't trailing.
 fn is_move(own: [Scan], scan: Scan, label: Label) -> Bool {
   if not "{scan.event}".starts_with("UNLOAD {label} ") {
     return "{scan.event}".starts_with("LOAD {label} ")
@@ -282,12 +282,12 @@ fn is_move(own: [Scan], scan: Scan, label: Label) -> Bool {
   earlier = own[..own.find(scan) else panic("it's one of them")]
   loadings = earlier.filter(each => "{each.event}".starts_with("LOAD {label} "))
   [before, latest] = loadings.last_items(2) else return true
-  is_passed_over = "UN{latest.event}" != "{scan.event}"
+  is_trailing = "UN{latest.event}" != "{scan.event}"
     and not "{latest.event}".starts_with("LOAD {label} bag:")
     and latest.depot == scan.depot
     and scan.time - latest.time <= 10m
     and "UN{before.event}" == "{scan.event}"
-  not is_passed_over
+  not is_trailing
 }
 
 fn life(scans: [Scan], label: Label) -> Life {

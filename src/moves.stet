@@ -1,5 +1,6 @@
-// Finds an item's last or next move, which is a scan that loads or unloads it. A depot may scan it
-// onto its new truck just before it scans it off the old one, and that trailing UNLOAD is no move.
+// Finds an item's last or next move. A move is a LOAD of the item, or an UNLOAD of it that isn't
+// trailing. A depot may scan it onto its new truck just before it scans it off the old one, and
+// that UNLOAD is trailing. Names that include those say "load or unload" in place of "move".
 import ./history { Reader }
 import ./legs
 import ./scans { Label, Scan }
@@ -21,9 +22,9 @@ fn Transfer.is_trailed_by(self, scan: Scan) -> Bool {
 }
 
 pub fn last(edit reader: Reader, item: Label, before: Moment) -> Scan? {
-  move = try reader.state.last_move(item, before)
-  transfer = transfer_finished_by(edit reader, item, move) else return move
-  for row in reader.state.moves_before(item, before) {
+  latest = try reader.state.last_load_or_unload(item, before)
+  transfer = transfer_finished_by(edit reader, item, latest) else return latest
+  for row in reader.state.loads_and_unloads_before(item, before) {
     reader.count_reads(1)
     if not transfer.is_trailed_by(row.value()) { return row.value() }
   }
@@ -38,19 +39,21 @@ pub fn next(edit reader: Reader, item: Label, container: Label, scans: [Scan]) -
 
   // Only an UNLOAD from another container is ever passed over.
   claim if succeeds {
-    match scans[1..].first_where(scan => legs.is_move(scan, item)) {
-      some(move) => result == move or may_trail(move, item, container)
-      none => any State.next_move(_, asked, after) returned move {
-        asked == item and after == scans[0] and (result == move or may_trail(move, item, container))
+    match scans[1..].first_where(scan => legs.loads_or_unloads(scan, item)) {
+      some(own) => result == own or may_trail(own, item, container)
+      none => any State.next_load_or_unload(_, asked, after) returned saved {
+        asked == item
+          and after == scans[0]
+          and (result == saved or may_trail(saved, item, container))
       }
     }
   }
 
-  move = try (scans[1..].first_where(scan => scan.event.moves(item))
-    else reader.state.next_move(item, after: scans[0]))
-  if move.event.ends_ride(item, container) { return move }
-  transfer = transfer_finished_by(edit reader, item, move) else return move
-  for row in reader.state.moves_after(item, scans[0]) {
+  first = try (scans[1..].first_where(scan => scan.event.loads_or_unloads(item))
+    else reader.state.next_load_or_unload(item, after: scans[0]))
+  if first.event.ends_ride(item, container) { return first }
+  transfer = transfer_finished_by(edit reader, item, first) else return first
+  for row in reader.state.loads_and_unloads_after(item, scans[0]) {
     reader.count_reads(1)
     if not transfer.is_trailed_by(row.value()) { return row.value() }
   }
@@ -64,17 +67,17 @@ fn transfer_finished_by(edit reader: Reader, item: Label, scan: Scan) -> Transfe
 
   // A LOAD with the same time as an UNLOAD comes after it.
   var latest: Scan? = none
-  for row in reader.state.moves_before(item, scan.time) {
-    move = row.value()
-    if latest is none and move.time + max_lag < scan.time { break }
+  for row in reader.state.loads_and_unloads_before(item, scan.time) {
+    earlier = row.value()
+    if latest is none and earlier.time + max_lag < scan.time { break }
     reader.count_reads(1)
-    container = move.event.container_for(item) else continue
+    container = earlier.event.container_for(item) else continue
     if latest is some(loading) {
       transfer = Transfer { loading, from: container }
       return if transfer.is_trailed_by(scan) { transfer } else { none }
     }
 
-    latest = move
+    latest = earlier
   }
 
   none
@@ -82,6 +85,6 @@ fn transfer_finished_by(edit reader: Reader, item: Label, scan: Scan) -> Transfe
 
 // ## Terms for the claims
 
-spec fn may_trail(move: Scan?, item: Label, container: Label) -> Bool {
-  move is some(scan) and not legs.ends_ride(scan, item, container)
+spec fn may_trail(found: Scan?, item: Label, container: Label) -> Bool {
+  found is some(scan) and not legs.ends_ride(scan, item, container)
 }

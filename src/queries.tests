@@ -667,7 +667,7 @@ test "the UNLOAD from the new truck still vouches for the ride" {
   expect ask(state, "CONTENTS truck:U 12:00") == on_new_truck
 }
 
-test "only an UNLOAD from the old truck, at that depot and within ten minutes, is passed over" {
+test "only an UNLOAD from the old truck, at that depot and within ten minutes, is trailing" {
   (unloading, contents) = each(
     ("10:15 BHX UNLOAD cage:C truck:T", on_new_truck),
     ("10:16 BHX UNLOAD cage:C truck:T", "OK 0"),
@@ -685,7 +685,7 @@ test "an UNLOAD counts again once the LOAD onto the old truck is withdrawn" {
   expect ask(state, "CONTENTS truck:U") == "OK 0"
 }
 
-test "an UNLOAD that's passed over still opens the bag that it names, but not for a move to a bag" {
+test "a trailing UNLOAD still opens the bag that it names, but not for a move to a bag" {
   (container, contents) =
     each(("cage:C", "OK 1\nparcel:P in cage:C since 10:05 BHX"), ("bag:C", "OK 0"))
   state = scanned_in_any_order("""
@@ -699,7 +699,7 @@ test "an UNLOAD that's passed over still opens the bag that it names, but not fo
     == "OK 1\nparcel:L 10:06 BHX left bag:B opened by 10:06 BHX UNLOAD parcel:P bag:B"
 }
 
-test "an UNLOAD that's passed over is still a direct scan, which outranks the new truck's" {
+test "a trailing UNLOAD is still a direct scan, which outranks the new truck's" {
   state =
     scanned_in_any_order(transfer.replace("10:06 BHX", "10:10 BHX") + "\n10:07 GLA SEEN truck:U")
   expect ask(state, "MISSING cage:C")

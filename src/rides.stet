@@ -76,8 +76,7 @@ fn loadings(edit reader: Reader, container: Label, span: Span) -> List<(Label, S
   found
 }
 
-// Returns none if the item was loaded or unloaded again by `to`, or was in a bag and scanned at
-// all.
+// Returns none if the item had its next move by `to`, or was in a bag and scanned at all.
 fn ride_from(
   edit reader: Reader,
   item: Label,

@@ -51,7 +51,7 @@ pub fn Event.labels(self) -> List<Label> {
 }
 
 // Whether this loads the item into something, or unloads it from something.
-pub fn Event.moves(self, item: Label) -> Bool {
+pub fn Event.loads_or_unloads(self, item: Label) -> Bool {
   self is :load(pair) | :unload(pair) and pair.item == item
 }
 

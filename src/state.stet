@@ -27,7 +27,8 @@ ScanIndexes is store.Indexes<Key, Scan> {
 pub type State {
   // A scan has a row under each label that it names.
   scans: ScanTable<ScanIndexes> = store.Table(),
-  // Each load and unload again, under its item, so that the latest is found without a search.
+  // Each load and unload again, under its item, so that the latest is found without a search. The
+  // name is part of the saved data. It has trailing UNLOADs too, though those aren't moves.
   moves: ScanTable<store.NoIndexes> = store.Table(),
 
   // Queries only read the tables above. These two have a scan under its `id`.
@@ -188,25 +189,33 @@ pub fn State.last_scan(self, label: Label, before: Moment) -> Scan? {
   scan
 }
 
-// The label's last LOAD or UNLOAD. These four have every one, so the rules ask moves.stet, which
-// passes over a trailing UNLOAD.
-pub fn State.last_move(self, label: Label, before: Moment) -> Scan? {
+// The label's last LOAD or UNLOAD. These four include trailing UNLOADs, so the rules of inference
+// ask moves.stet instead.
+pub fn State.last_load_or_unload(self, label: Label, before: Moment) -> Scan? {
   last_row(@moves, label, before)
 }
 
-pub fn State.next_move(self, label: Label, after: Scan) -> Scan? {
-  var later = @moves_after(label, after)
+pub fn State.next_load_or_unload(self, label: Label, after: Scan) -> Scan? {
+  var later = @loads_and_unloads_after(label, after)
   (try later.next()).value()
 }
 
 // The label's loads and unloads, from the latest back.
-pub fn State.moves_before(self, label: Label, time: Moment) -> store.Iter<Key, Scan, store.OnDisk> {
+pub fn State.loads_and_unloads_before(
+  self,
+  label: Label,
+  time: Moment,
+) -> store.Iter<Key, Scan, store.OnDisk> {
   name = "{label}"
   @moves.all().under(name).before((name, time)).reversed()
 }
 
 // The label's loads and unloads after one of its own scans, which may be at the same time.
-pub fn State.moves_after(self, label: Label, scan: Scan) -> store.Iter<Key, Scan, store.OnDisk> {
+pub fn State.loads_and_unloads_after(
+  self,
+  label: Label,
+  scan: Scan,
+) -> store.Iter<Key, Scan, store.OnDisk> {
   @moves.all().under("{label}").after(key(label, scan))
 }
 
@@ -236,7 +245,8 @@ fn last_row<By: store.Indexes<Key, Scan>>(
 
 // ## Terms for the claims
 
-// Whether the scan is saved under each label that it names, and as a move if it's one.
+// Whether the scan is saved under each label that it names, and in `moves` if it's a LOAD or an
+// UNLOAD.
 spec fn State.holds(self, scan: Scan) -> Bool {
   match scan.event {
     :load(pair) | :unload(pair) => @scans.row(key(pair.item, scan)) == scan

@@ -41,11 +41,11 @@ test "the store agrees with a plain list of scans" (seed: u64) {
 
     earlier = saved.filter(scan => scan.time < time)
     expect state.last_scan(bag, before: time) == earlier.last()
-    expect state.last_move(bag, before: time)
+    expect state.last_load_or_unload(bag, before: time)
       == earlier.last_where(scan => "{scan.event}".contains("LOAD {bag} "))
 
     for at, after in saved {
-      expect state.next_move(bag, after)
+      expect state.next_load_or_unload(bag, after)
         == saved[at + 1..].first_where(scan => "{scan.event}".contains("LOAD {bag} "))
     }
   }

@@ -16,7 +16,7 @@ pub type Trip {
   pub readonly is_sealed: Bool = false,
 }
 
-// `last_move` is the container's own last load or unload before the time of `start`.
+// `last_move` is the container's own last move before the time of `start`.
 pub fn Trip.new(start: Scan, container: Label, last_move: Scan?) -> Trip {
   came_from_elsewhere =
     last_move is some(move) and move.event is :load(_) and move.depot != start.depot

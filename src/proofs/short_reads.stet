@@ -152,7 +152,7 @@ spec fn held_against(
   is_moved: Bool,
 ) -> Leg {
   var after = leg
-  if is_move(found, item) and unpacks(found, container) {
+  if loads_or_unloads(found, item) and unpacks(found, container) {
     after.exit = Exit { place: leg.exit?.place else found, reason: :unloaded, evidence: found }
   } else if contradicted is some(first) and first <= leg.assumed.size {
     after.assumed = leg.assumed[..first] + leg.assumed[first..].map(each => Sighting {
