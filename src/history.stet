@@ -3,17 +3,11 @@
 import ./legs { Leg, Sighting }
 import ./moves
 import ./protocol { Refusal }
+import ./reads { Reader }
+import ./scan_terms { is_sorted, loads }
 import ./scans { Label, Scan, Span, all_time }
 import ./state { State }
 import ./timelines { Timeline }
-import ./trips { Trip }
-
-// The most scans that a query about one label may read, and the most that a list may.
-const max_reads = 500_000
-const max_list_reads = 3_000_000
-
-// Passing this many sightings down to an item takes about as long as one read.
-const passes_per_read = 8
 
 // The legs that cover a span, and the direct scan that ends the last of them. If there's no such
 // scan, the last leg is only followed to its first standing sighting after the span, or a little
@@ -54,10 +48,9 @@ data Progress { time: Moment, is_over: Bool }
 // A truck's scans in one hour of the clock, and the time of its first scan after that.
 data Hour { timeline: Timeline, next: Moment? }
 
-// Reads the saved scans for one query.
-pub type Reader {
-  pub readonly state: read State,
-  reads_left: Size,
+// Works out histories for one query, and remembers what it would otherwise work out again.
+pub type Tracker {
+  pub reader: Reader,
   // By a ride's label and the time that it began.
   progress: Map<(Label, Moment), Progress> = Map(),
 
@@ -65,24 +58,13 @@ pub type Reader {
   hours: Map<(Label, Moment), Hour> = Map(),
 }
 
-pub fn Reader.new(state: State, limit: Size = max_reads) -> Reader {
-  Reader { state, reads_left: limit }
+pub fn Tracker.new(state: State, limit: Size = reads.max_reads) -> Tracker {
+  Tracker { reader: Reader(state, limit) }
 }
-
-pub fn Reader.for_list(state: State, limit: Size = max_list_reads) -> Reader {
-  Reader { state, reads_left: limit }
-}
-
-pub fn Reader.count_reads(edit self, count: Size) {
-  if @reads_left < count { fail Refusal.too_many_scans }
-  @reads_left -= count
-}
-
-pub fn Reader.count_passes(edit self, count: Size) { @count_reads(count / passes_per_read) }
 
 // With `marks`, the legs have the same exits, but leave out the sightings that don't matter to the
 // label or to anything inside it that was only scanned at those times. See `Timeline.outline`.
-pub fn Reader.history(edit self, label: Label, span: Span, marks: [Moment]? = none) -> History
+pub fn Tracker.history(edit self, label: Label, span: Span, marks: [Moment]? = none) -> History
     fails Refusal {
   claim if succeeds { result.is_in_order() and result.stops_at(span.to) }
   claim if succeeds { are_joined(label, result.carrier, result.legs) }
@@ -124,16 +106,16 @@ pub fn Reader.history(edit self, label: Label, span: Span, marks: [Moment]? = no
     }
   }
 
-  from = @state.last_scan(label, before: span.from)?.time else span.from
+  from = @reader.state.last_scan(label, before: span.from)?.time else span.from
   var carrier: Label? = none
-  if moves.last(edit self, label, before: span.from) is some(move)
+  if moves.last(edit @reader, label, before: span.from) is some(move)
       and move.event.container_for(label) is some(container)
       and move.time < from
       and @stays_inside(label, container, Span { from: move.time, to: from }, marks) {
     carrier = container
   }
 
-  scans = @direct_scans(label, Span { from, to: span.to }, enough: none)
+  scans = @reader.direct_scans(label, Span { from, to: span.to }, enough: none)
   joined = @join(label, carrier, scans, span.to, marks)
   prove every at, leg in joined.legs {
     leg.container is not some(outer)
@@ -147,7 +129,7 @@ pub fn Reader.history(edit self, label: Label, span: Span, marks: [Moment]? = no
 
 // Whether the label's ride lasts from its loading, which begins the span, to its scan that ends it.
 // The ride may have ended years before that, so this goes in pieces, and stops once it's out.
-fn Reader.stays_inside(
+fn Tracker.stays_inside(
   edit self,
   label: Label,
   container: Label,
@@ -161,7 +143,7 @@ fn Reader.stays_inside(
   var piece_size = 4
   while not progress.is_over and progress.time < span.to {
     rest = Span { from: progress.time, to: span.to - 1us }
-    scans = @direct_scans(label, rest, enough: piece_size)
+    scans = @reader.direct_scans(label, rest, enough: piece_size)
     time = scans[scans.size - 1].time
     carrier = if progress.time > span.from { container } else { none }
     piece = @join(label, carrier, scans, to: time - 1us, marks)
@@ -176,7 +158,7 @@ fn Reader.stays_inside(
 }
 
 // Makes a leg of each of the label's scans until `to`. It comes to the first of them in `carrier`.
-fn Reader.join(
+fn Tracker.join(
   edit self,
   label: Label,
   carrier: Label?,
@@ -222,14 +204,14 @@ fn Reader.join(
 }
 
 // Returns none if the label hadn't been scanned by then.
-pub fn Reader.leg_at(edit self, label: Label, time: Moment) -> Leg? {
+pub fn Tracker.leg_at(edit self, label: Label, time: Moment) -> Leg? {
   claim if succeeds and result is some(leg) and leg.container is some(outer) {
     label.kind.size < outer.kind.size
   }
 
   // It's the leg of the label's last scan until then, so an assumption never hides a direct scan.
   claim if succeeds {
-    any Reader.history(_, asked, span, _) returned whole {
+    any Tracker.history(_, asked, span, _) returned whole {
       asked == label
         and span == Span { from: time, to: time }
         and result == whole.legs.last()
@@ -242,7 +224,7 @@ pub fn Reader.leg_at(edit self, label: Label, time: Moment) -> Leg? {
 }
 
 // Everything that the label is inside, from the innermost outward.
-pub fn Reader.containers_at(edit self, label: Label, time: Moment) -> List<Label> {
+pub fn Tracker.containers_at(edit self, label: Label, time: Moment) -> List<Label> {
   // **No loops.** Each container is of a larger kind than everything that's inside it.
   claim if succeeds {
     every outer in result { label.kind.size < outer.kind.size }
@@ -255,7 +237,7 @@ pub fn Reader.containers_at(edit self, label: Label, time: Moment) -> List<Label
   // **No level is left out.** Each is what the one before it is in, and the last is in nothing.
   claim if succeeds {
     every level, inside in [label] + result {
-      any Reader.leg_at(_, asked, at) returned leg {
+      any Tracker.leg_at(_, asked, at) returned leg {
         asked == inside and at == time and is_inside(leg, time, result.get(level))
       }
     }
@@ -269,7 +251,7 @@ pub fn Reader.containers_at(edit self, label: Label, time: Moment) -> List<Label
     invariant every each in containers { label.kind.size < each.kind.size }
 
     invariant every level, each in containers {
-      any Reader.leg_at(_, asked, at) returned leg {
+      any Tracker.leg_at(_, asked, at) returned leg {
         asked == ([label] + containers)[level] and at == time and is_inside(leg, time, each)
       }
     }
@@ -281,29 +263,9 @@ pub fn Reader.containers_at(edit self, label: Label, time: Moment) -> List<Label
   containers
 }
 
-// The scans in the span, and the first one after it. Once there are `enough`, the first scan of a
-// later moment is the last.
-fn Reader.direct_scans(edit self, label: Label, span: Span, enough: Int?) -> List<Scan> {
-  claim if succeeds { is_sorted(result) }
-  claim State.scans_from(_, label, span.from) called
-
-  var scans = List<Scan>()
-  for row in @state.scans_from(label, span.from) {
-    @count_reads(1)
-    scan = row.value()
-    previous = scans.last()?.time else scan.time
-    if previous > scan.time { panic("the store is out of order") }
-    has_enough = enough is some(count) and scans.size >= count and previous < scan.time
-    scans.push(scan)
-    if scan.time > span.to or has_enough { break }
-  }
-
-  scans
-}
-
 // The item's legs from `scans[0]`, which loads it or finds it still inside, until it leaves the
 // container or `to` passes.
-fn Reader.ride(
+fn Tracker.ride(
   edit self,
   item: Label,
   container: Label,
@@ -341,12 +303,12 @@ fn Reader.ride(
 
   // Only a bag's trip depends on this, and a ride in a bag has just one leg.
   last_move = if container.kind is :bag {
-    moves.last(edit self, container, before: scans[0].time)
+    moves.last(edit @reader, container, before: scans[0].time)
   } else {
     none
   }
 
-  next_move = moves.next(edit self, item, container, scans)
+  next_move = moves.next(edit @reader, item, container, scans)
   var ride = List<Leg>(), sightings = List<Sighting>(), read_until = all_time.from
   for at, start in scans {
     invariant ride.size == at and are_legs_of(ride, scans) and legs.is_in_order(sightings)
@@ -388,7 +350,7 @@ fn Reader.ride(
 }
 
 // The container's sightings for a leg or a ride from `start`, until its trip is over or `limit`.
-fn Reader.sightings_for(
+fn Tracker.sightings_for(
   edit self,
   start: Scan,
   container: Label,
@@ -398,13 +360,13 @@ fn Reader.sightings_for(
 ) -> List<Sighting> fails Refusal {
   claim if succeeds { legs.is_in_order(result) }
 
-  span = Span { from: start.time, to: @trip_end(start, container, last_move, limit) }
+  span = Span { from: start.time, to: @reader.trip_end(start, container, last_move, limit) }
   @history(container, span, marks).sightings()
 }
 
 // An outline of the same, for an item in a cage or a truck that has these scans until `limit`.
 // `inner` are the marks for what's inside the item.
-fn Reader.outline_for(
+fn Tracker.outline_for(
   edit self,
   container: Label,
   scans: [Scan],
@@ -419,12 +381,12 @@ fn Reader.outline_for(
   if container.kind is :truck { return @truck_outline(container, span, marks) }
 
   sightings = @sightings_for(scans[0], container, none, limit, marks)
-  @count_passes(sightings.size)
+  @reader.count_passes(sightings.size)
   Timeline(container, sightings).outline(span, marks)
 }
 
 // A truck is in nothing, so its own scans are all its sightings, and a list reads them only once.
-fn Reader.truck_outline(edit self, truck: Label, span: Span, marks: [Moment]) -> List<Sighting> {
+fn Tracker.truck_outline(edit self, truck: Label, span: Span, marks: [Moment]) -> List<Sighting> {
   claim if succeeds { legs.is_in_order(result) }
 
   var found = List<Sighting>(), next: Moment? = span.from
@@ -442,48 +404,24 @@ fn Reader.truck_outline(edit self, truck: Label, span: Span, marks: [Moment]) ->
       panic("the store is out of order")
     }
 
-    @count_passes(passes_per_read + outline.size)
+    // Looking up an hour takes time even if it has been read before, and adds no sightings.
+    @reader.count_reads(1)
+    @reader.count_passes(outline.size)
     found.append(outline)
   }
 
   found
 }
 
-fn Reader.read_hour(edit self, truck: Label, from: Moment) -> Hour {
+fn Tracker.read_hour(edit self, truck: Label, from: Moment) -> Hour {
   span = Span { from, to: from + 1h - 1us }
-  scans = @direct_scans(truck, span, enough: none)
+  scans = @reader.direct_scans(truck, span, enough: none)
   count = scans.partition_point(scan => scan.time <= span.to)
   timeline = Timeline(truck, scans[..count].map(scan => Sighting { scan }))
   Hour { timeline, next: scans.get(count)?.time }
 }
 
-// The time by which the container's own scans show that the trip was over, or else `limit`. This
-// only saves reading the container's later life, since `legs.follow` finds the ending for itself.
-pub fn Reader.trip_end(
-  edit self,
-  start: Scan,
-  container: Label,
-  last_move: Scan?,
-  limit: Moment,
-) -> Moment {
-  var trip = Trip(start, container, last_move)
-  for row in @state.scans_from(container, start.time) {
-    @count_reads(1)
-    scan = row.value()
-    if scan.time >= limit { break }
-    if trip.advance(scan, stands: true) is not none { return scan.time }
-  }
-
-  limit
-}
-
 // ## Terms for the claims
-
-pub spec fn is_sorted(scans: [Scan]) -> Bool {
-  every i in 0..scans.size {
-    every j in i..scans.size { scans[i].time <= scans[j].time }
-  }
-}
 
 // Whether the legs start at the first scans, one each, and each keeps to the time before the next.
 spec fn are_legs_of(found: [Leg], scans: [Scan]) -> Bool {
@@ -498,10 +436,6 @@ spec fn History.is_in_order(self) -> Bool {
 
 spec fn History.stops_at(self, to: Moment) -> Bool {
   (every leg in @legs { leg.start.time <= to }) and (@next is not some(scan) or scan.time > to)
-}
-
-pub spec fn loads(scan: Scan, label: Label) -> Label? {
-  if scan.event is :load(pair) and pair.item == label { pair.container } else { none }
 }
 
 // Whether only a LOAD puts the label in a container, it stays there from leg to leg until an exit,

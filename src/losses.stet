@@ -1,5 +1,5 @@
 // Says where a missing item most likely left its container.
-import ./history { Reader }
+import ./history { Tracker }
 import ./legs { Exit, Leg }
 import ./moves
 import ./protocol { Refusal }
@@ -10,24 +10,24 @@ import ./scans { Label, Scan, Span, all_time }
 pub data Loss { item: Label, container: Label, exit: Exit, is_astray: Bool = false }
 
 // Returns none if the item was never in a container.
-pub fn most_likely(edit reader: Reader, item: Label) -> Loss? fails Refusal {
+pub fn most_likely(edit tracker: Tracker, item: Label) -> Loss? fails Refusal {
   // **No wasted search.** A container is only named if none of its scans that were read is later
   // than the evidence and at another depot.
   claim if succeeds and result is some(loss) { loss.item == item or loss.is_astray }
   claim if succeeds and result is some(loss) and loss.is_astray {
-    any Reader.history(_, asked, span, _) returned whole {
+    any Tracker.history(_, asked, span, _) returned whole {
       asked == loss.item and span.to == all_time.to and stays_at(loss.exit.evidence, whole.legs)
     }
   }
 
-  move = try moves.last(edit reader, item, before: all_time.to)
+  move = try moves.last(edit tracker.reader, item, before: all_time.to)
   if move.event is :unload(pair) {
     exit = Exit { place: move, reason: :unloaded, evidence: move }
     return Loss { item, container: pair.container, exit }
   }
 
   // A span that had the loading itself would take in the leg that led up to it.
-  since_loading = reader.history(item, Span { from: move.time + 1us, to: all_time.to })
+  since_loading = tracker.history(item, Span { from: move.time + 1us, to: all_time.to })
   leg = since_loading.legs.last_where(each => each.container is not none)
     else panic("it was loaded")
   container = leg.container else panic("that's how the leg was chosen")
@@ -38,7 +38,7 @@ pub fn most_likely(edit reader: Reader, item: Label) -> Loss? fails Refusal {
 
   // The item is still assumed to be inside, so perhaps it's the container that went astray.
   // allow(may-not-terminate): each call is for a larger kind of label, and there are four kinds.
-  if most_likely(edit reader, container) is some(outer) and outer.explains(leg.start) {
+  if most_likely(edit tracker, container) is some(outer) and outer.explains(leg.start) {
     return outer
   }
 

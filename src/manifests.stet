@@ -1,29 +1,30 @@
 // Lists what's inside a container.
-import ./history { Reader }
+import ./history { Tracker }
 import ./protocol { Refusal }
 import ./rides { Outcome, Route }
+import ./scan_terms { loads }
 import ./scans { Label, Scan, Span }
 
 // An item that's directly in `container`, and the LOAD that put it there.
 pub data Entry { item: Label, container: Label, loading: Scan }
 
 // Everything that's inside at any depth. Each item is followed by its own contents.
-pub fn everything_in(edit reader: Reader, container: Label, time: Moment) -> List<Entry>
+pub fn everything_in(edit tracker: Tracker, container: Label, time: Moment) -> List<Entry>
     fails Refusal {
   var entries = List<Entry>()
-  for entry in directly_in(edit reader, container, time).sorted_by(each => "{each.item}") {
+  for entry in directly_in(edit tracker, container, time).sorted_by(each => "{each.item}") {
     entries.push(entry)
 
     // allow(may-not-terminate): each call is for a smaller kind of label, and there are four kinds.
     if entry.item.kind is not :parcel {
-      entries.append(everything_in(edit reader, entry.item, time))
+      entries.append(everything_in(edit tracker, entry.item, time))
     }
   }
 
   entries
 }
 
-fn directly_in(edit reader: Reader, container: Label, time: Moment) -> List<Entry> {
+fn directly_in(edit tracker: Tracker, container: Label, time: Moment) -> List<Entry> {
   // **Nothing twice,** and nothing that wasn't loaded into this very container.
   claim if succeeds {
     every j, entry in result {
@@ -33,21 +34,21 @@ fn directly_in(edit reader: Reader, container: Label, time: Moment) -> List<Entr
 
   claim if succeeds {
     every entry in result {
-      entry.container == container and history.loads(entry.loading, entry.item) == container
+      entry.container == container and loads(entry.loading, entry.item) == container
     }
   }
 
-  found = rides.find(edit reader, container, Span { from: time, to: time })
+  found = rides.find(edit tracker.reader, container, Span { from: time, to: time })
   if found.is_empty() { return [] }
 
-  route = Route(edit reader, container, found, time)
+  route = Route(edit tracker, container, found, time)
   var entries = List<Entry>()
   for at, ride in found {
     invariant every entry in entries {
       every i in at..found.size { found[i].item != entry.item }
     }
 
-    Outcome { is_inside: true, .. } = route.outcome(edit reader, ride) else continue
+    Outcome { is_inside: true, .. } = route.outcome(edit tracker.reader, ride) else continue
     entries.push(Entry { item: ride.item, container, loading: ride.scans[0] })
   }
 

@@ -82,8 +82,8 @@ test "a bad request for a manifest is refused" {
 test "whatever the limit on reading, a manifest is whole or refused" {
   state = scanned(the_load)
   sizes = List.filled_by(200, limit => {
-    var reader = Reader.for_list(state, limit)
-    everything_in(edit reader, truck, all_time.to).size catch :too_many_scans { -1 }
+    var tracker = Tracker(state, limit)
+    everything_in(edit tracker, truck, all_time.to).size catch :too_many_scans { -1 }
   })
 
   expect sizes.is_sorted() and Set.of(sizes) == Set.of([-1, 6])
@@ -108,8 +108,8 @@ test "a truck's journey is read once for a cage, and not again for each bag in i
   }
 
   // Reading the truck's 200 scans for each of the 30 bags would take 12,000.
-  var reader = Reader.for_list(state, limit: 6_000)
-  expect everything_in(edit reader, truck, all_time.to).size == 61
+  var tracker = Tracker(state, limit: 6_000)
+  expect everything_in(edit tracker, truck, all_time.to).size == 61
 }
 
 test "the work for a truck of loose parcels only grows with their number, unlike a bag's" {
@@ -124,10 +124,10 @@ test "the work for a truck of loose parcels only grows with their number, unlike
 
   loaded = state.last_scan(truck, before: all_time.to)?.time else panic("it was scanned")
   time = loaded - 9h - 59m
-  var reader = Reader.for_list(state, limit: 5_000)
-  expect everything_in(edit reader, truck, time).size == 600
+  var tracker = Tracker(state, limit: 5_000)
+  expect everything_in(edit tracker, truck, time).size == 600
 
   // Passing sightings down counts toward the limit, so a huge bag can't keep the server busy.
-  reader = Reader.for_list(state, limit: 5_000)
-  expect everything_in(edit reader, Label { kind: :bag, name: "B" }, time) fails :too_many_scans
+  tracker = Tracker(state, limit: 5_000)
+  expect everything_in(edit tracker, Label { kind: :bag, name: "B" }, time) fails :too_many_scans
 }

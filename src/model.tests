@@ -1,7 +1,7 @@
 // Compares the real answers with a slow model of README.md's rules, on arbitrary and often
 // contradictory scans. The model reads every scan every time, and calls none of the real inference.
 import random
-import ./history { Reader }
+import ./history { Tracker }
 import ./legs { Leg }
 import ./losses
 import ./protocol { Query }
@@ -608,8 +608,8 @@ fn check_against_model(state: State, scans: [Scan], edit rng: random.Rng) {
 
   for index, label in labels {
     if lives[index].points.is_empty() { continue }
-    var reader = Reader(state), points = List<Point>()
-    for at, each_leg in reader.history(label, all_time).legs {
+    var tracker = Tracker(state), points = List<Point>()
+    for at, each_leg in tracker.history(label, all_time).legs {
       points.push(Point { scan: each_leg.start, leg: at, is_direct: true })
       for each in each_leg.assumed {
         points.push(Point {
@@ -750,9 +750,9 @@ test "the lists agree with WHERE and MISSING, however crowded the stops are" (se
 
   // The lists show little of the legs behind them, so compare those too.
   for label in labels {
-    var reader = Reader(state)
-    whole = reader.history(label, all_time).legs
-    outlined = reader.history(label, all_time, marks: []).legs
+    var tracker = Tracker(state)
+    whole = tracker.history(label, all_time).legs
+    outlined = tracker.history(label, all_time, marks: []).legs
     expect outlined.map(leg => Leg { ..leg, assumed: [] })
       == whole.map(leg => Leg { ..leg, assumed: [] })
   }
@@ -766,29 +766,29 @@ test "nothing is said to be astray inside a container that has since been scanne
   scans = if is_ride { random_scans_of_one_ride(edit rng) } else { random_scans(edit rng) }
   state = state_of(scans)
   for label in labels {
-    var reader = Reader(state)
-    loss = losses.most_likely(edit reader, label) else continue
+    var tracker = Tracker(state)
+    loss = losses.most_likely(edit tracker, label) else continue
     if loss.item == label { continue }
 
     // That goes for the containers between the item and the one that's named, too.
     evidence = loss.exit.evidence
-    for container in reader.containers_at(label, all_time.to) + [loss.item] {
+    for container in tracker.containers_at(label, all_time.to) + [loss.item] {
       later = own_scans(scans, container).filter(scan => scan.time > evidence.time)
       expect later.all(scan => scan.depot == evidence.depot)
     }
   }
 }
 
-test "what a reader has already followed changes none of its answers" (seed: u64, is_ride: Bool) {
+test "what a tracker has already followed changes none of its answers" (seed: u64, is_ride: Bool) {
   var rng = random.new(seed)
   state =
     state_of(if is_ride { random_scans_of_one_ride(edit rng) } else { random_scans(edit rng) })
-  var used = Reader(state)
+  var used = Tracker(state)
   marks: List<Moment>? = if each(true, false) { none } else { [] }
   for _ in 0..60 {
     (label, time) = (labels[rng.below(labels.size)], minute(rng.below(minutes)))
     span = Span { from: time, to: time }
-    var fresh = Reader(state)
+    var fresh = Tracker(state)
     expect used.history(label, span, marks) == fresh.history(label, span, marks)
   }
 }

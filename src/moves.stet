@@ -1,8 +1,8 @@
 // Finds an item's last or next move. A move is a LOAD of the item, or an UNLOAD of it that isn't
 // trailing. A depot may scan it onto its new truck just before it scans it off the old one, and
 // that UNLOAD is trailing. Names that include those say "load or unload" in place of "move".
-import ./history { Reader }
 import ./legs
+import ./reads { Reader }
 import ./scans { Label, Scan }
 import ./state { State }
 

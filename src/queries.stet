@@ -1,9 +1,10 @@
 // Answers tracers' questions. README.md describes the replies.
-import ./history { Reader }
+import ./history { Tracker }
 import ./legs { Exit, Leg, Sighting }
 import ./losses { Loss }
 import ./manifests
 import ./protocol { Query, Refusal }
+import ./reads
 import ./scans { Label, Scan, Span, all_time }
 import ./shortages
 import ./state { State }
@@ -27,20 +28,20 @@ fn check_known(state: State, label: Label) {
 
 fn position(state: State, label: Label, time: Moment) -> List<Text> {
   check_known(state, label)
-  var reader = Reader(state)
-  leg = reader.leg_at(label, time) else return []
+  var tracker = Tracker(state)
+  leg = tracker.leg_at(label, time) else return []
   place = match leg.assumed_at(time) {
     some(scan) => movement("assumed", scan)
     none => movement("seen", leg.start)
   }
 
-  [place] + reader.containers_at(label, time).map(container => "in {container}")
+  [place] + tracker.containers_at(label, time).map(container => "in {container}")
 }
 
 fn missing(state: State, label: Label) -> List<Text> {
   check_known(state, label)
-  var reader = Reader(state)
-  loss = losses.most_likely(edit reader, label) else return []
+  var tracker = Tracker(state)
+  loss = losses.most_likely(edit tracker, label) else return []
   [loss_line(loss)]
 }
 
@@ -48,16 +49,16 @@ fn loss_line(loss: Loss) -> Text { "{loss.item} {departure(loss.container, loss.
 
 fn contents(state: State, container: Label, time: Moment) -> List<Text> {
   check_known(state, container)
-  var reader = Reader.for_list(state)
-  manifests.everything_in(edit reader, container, time).map(
+  var tracker = Tracker(state, limit: reads.max_list_reads)
+  manifests.everything_in(edit tracker, container, time).map(
     entry => "{entry.item} in {entry.container} since {entry.loading.time} {entry.loading.depot}"
   )
 }
 
 fn short(state: State, depot: Str, span: Span) -> List<Text> {
   if not state.has_heard_from(depot) { fail Refusal.never_scanned }
-  var reader = Reader.for_list(state)
-  shortages.at_depot(edit reader, depot, span).map(each => {
+  var tracker = Tracker(state, limit: reads.max_list_reads)
+  shortages.at_depot(edit tracker, depot, span).map(each => {
     line = loss_line(each.loss)
     if each.loss.item.kind is :parcel { line } else { "{line} parcels {each.parcels}" }
   })
@@ -65,8 +66,8 @@ fn short(state: State, depot: Str, span: Span) -> List<Text> {
 
 fn trace(state: State, label: Label, span: Span) -> List<Text> {
   check_known(state, label)
-  var reader = Reader(state)
-  reader.history(label, span).legs.flat_map(leg => trace_lines(leg, span))
+  var tracker = Tracker(state)
+  tracker.history(label, span).legs.flat_map(leg => trace_lines(leg, span))
 }
 
 // Every direct scan has a line, but an assumed one only if it shows a movement.

@@ -1,8 +1,10 @@
 // Finds what rode in a container. history.stet starts from one item and reads its container for it.
 // This starts from the container, and reads that just once for all of its items.
-import ./history { Reader }
+import ./history { Tracker }
 import ./legs { Exit, Sighting }
 import ./moves
+import ./reads { Reader }
+import ./scan_terms { is_sorted, loads }
 import ./scans { Label, Scan, Span, all_time }
 import ./timelines { Timeline, count_until }
 import ./trips
@@ -10,7 +12,7 @@ import ./trips
 // `scans` are the item's own, from the LOAD that began the ride to the first one after the time
 // that's asked about. `next_move` is only looked up for a ride in a cage or a truck.
 pub type Ride { pub readonly item: Label, pub readonly scans: List<Scan>, next_move: Scan? }
-  claim not @scans.is_empty() and history.is_sorted(@scans)
+  claim not @scans.is_empty() and is_sorted(@scans)
 
 pub fn Ride.last_scan(self) -> read Scan { @scans[@scans.size - 1] }
 
@@ -24,7 +26,7 @@ pub fn find(edit reader: Reader, container: Label, span: Span) -> List<Ride> {
   }
 
   claim if succeeds {
-    every ride in result { history.loads(ride.scans[0], ride.item) == container }
+    every ride in result { loads(ride.scans[0], ride.item) == container }
   }
 
   var rides = List<Ride>()
@@ -50,7 +52,7 @@ fn loadings(edit reader: Reader, container: Label, span: Span) -> List<(Label, S
   }
 
   claim if succeeds {
-    every each in result { history.loads(each.1, each.0) == container }
+    every each in result { loads(each.1, each.0) == container }
   }
 
   var found = List<(Label, Scan)>(), met = Set<Label>()
@@ -110,20 +112,21 @@ fn ride_from(
 pub type Route { container: Label, pub readonly to: Moment, timeline: Timeline }
 
 // `rides` are in the order that they began.
-pub fn Route.new(edit reader: Reader, container: Label, rides: [Ride], to: Moment) -> Route {
+pub fn Route.new(edit tracker: Tracker, container: Label, rides: [Ride], to: Moment) -> Route {
   require not rides.is_empty()
   claim if succeeds { result.to == to }
 
   // Once the last trip to begin is over, so are the others.
   latest = rides[rides.size - 1].scans[0]
   marks = rides.flat_map(ride => ride.scans.map(scan => scan.time)).sorted()
-  last_move = moves.last(edit reader, container, before: latest.time)
-  until = reader.trip_end(latest, container, last_move, limit: max(to, marks[marks.size - 1]))
+  last_move = moves.last(edit tracker.reader, container, before: latest.time)
+  until =
+    tracker.reader.trip_end(latest, container, last_move, limit: max(to, marks[marks.size - 1]))
   span = Span { from: rides[0].scans[0].time, to: until }
   Route {
     container,
     to,
-    timeline: Timeline(container, reader.history(container, span, marks).sightings()),
+    timeline: Timeline(container, tracker.history(container, span, marks).sightings()),
   }
 }
 

@@ -1,7 +1,8 @@
 // Lists the losses that came to light at a depot, and are still unsolved.
-import ./history { Reader }
+import ./history { Tracker }
 import ./losses { Loss }
 import ./protocol { Refusal }
+import ./reads { Reader }
 import ./rides { Outcome, Ride, Route }
 import ./scans { Label, Scan, Span, all_time }
 
@@ -9,24 +10,28 @@ import ./scans { Label, Scan, Span, all_time }
 pub data Shortage { loss: Loss, parcels: Int }
 
 // They're in the order of their evidence's time, and then of their labels.
-pub fn at_depot(edit reader: Reader, depot: Str, span: Span) -> List<Shortage> {
+pub fn at_depot(edit tracker: Tracker, depot: Str, span: Span) -> List<Shortage> {
   claim if succeeds {
     every each in result { came_to_light(each.loss, depot, span) and each.parcels > 0 }
   }
 
   var found = List<Shortage>(), searched_until = Map<Label, Moment>()
-  for row in reader.state.possible_endings(depot, span) {
+  for row in tracker.reader.state.possible_endings(depot, span) {
     invariant every each in found { came_to_light(each.loss, depot, span) and each.parcels > 0 }
 
-    reader.count_reads(1)
+    tracker.reader.count_reads(1)
     scan = row.value()
     if not span.has(scan.time) { panic("the index is out of order") }
     container = scan.event.could_end_trip_of() else panic("only those are under this key")
     if searched_until.get(container) is some(time) and scan.time <= time { continue }
 
-    visit = Span { from: scan.time, to: end_of_visit(edit reader, container, scan, span.to) }
+    visit = Span {
+      from: scan.time,
+      to: end_of_visit(edit tracker.reader, container, scan, span.to),
+    }
+
     searched_until[container] = visit.to
-    found.append(lost_from(edit reader, container, depot, visit))
+    found.append(lost_from(edit tracker, container, depot, visit))
   }
 
   found.sorted_by(each => (each.loss.exit.evidence.time, "{each.loss.item}"))
@@ -50,7 +55,7 @@ fn end_of_visit(edit reader: Reader, container: Label, first: Scan, limit: Momen
 
 // The items whose trips in the container ended at the depot during the visit, and that haven't been
 // scanned since.
-fn lost_from(edit reader: Reader, container: Label, depot: Str, visit: Span) -> List<Shortage> {
+fn lost_from(edit tracker: Tracker, container: Label, depot: Str, visit: Span) -> List<Shortage> {
   claim if succeeds {
     every each in result { came_to_light(each.loss, depot, visit) and each.parcels > 0 }
   }
@@ -67,11 +72,12 @@ fn lost_from(edit reader: Reader, container: Label, depot: Str, visit: Span) -> 
     }
   }
 
-  var unseen = rides.find(edit reader, container, Span { from: visit.from - 1us, to: visit.to })
+  var unseen =
+    rides.find(edit tracker.reader, container, Span { from: visit.from - 1us, to: visit.to })
   unseen.retain(ride => ride.last_scan().time < visit.to)
   if unseen.is_empty() { return [] }
 
-  route = Route(edit reader, container, unseen, visit.to)
+  route = Route(edit tracker, container, unseen, visit.to)
   var lost = List<Shortage>()
   for ride in unseen {
     invariant every each in lost {
@@ -81,12 +87,12 @@ fn lost_from(edit reader: Reader, container: Label, depot: Str, visit: Span) -> 
       }
     }
 
-    exit = route.outcome(edit reader, ride)?.exit else continue
+    exit = route.outcome(edit tracker.reader, ride)?.exit else continue
     if exit.reason is :trip_ended(_)
         and exit.evidence.depot == depot
         and visit.has(exit.evidence.time) {
       loss = Loss { item: ride.item, container, exit, is_astray: true }
-      parcels = parcels_lost(edit reader, route, ride, loss)
+      parcels = parcels_lost(edit tracker, route, ride, loss)
       if parcels > 0 { lost.push(Shortage { loss, parcels }) }
     }
   }
@@ -95,23 +101,30 @@ fn lost_from(edit reader: Reader, container: Label, depot: Str, visit: Span) -> 
 }
 
 // How many parcels the loss stands for, of the ride's item and everything that's still inside it.
-fn parcels_lost(edit reader: Reader, route: Route, ride: Ride, loss: Loss) -> Int fails Refusal {
+fn parcels_lost(edit tracker: Tracker, route: Route, ride: Ride, loss: Loss) -> Int fails Refusal {
   if ride.item.kind is :parcel {
     // A sorter sights parcels as they come off, before their container gets its EMPTY.
-    return if route.has_arrived(edit reader, ride, loss.exit.evidence.depot) { 0 } else { 1 }
+    return if route.has_arrived(edit tracker.reader, ride, loss.exit.evidence.depot) {
+      0
+    } else {
+      1
+    }
   }
 
-  inner_rides = rides.find(edit reader, ride.item, Span { from: all_time.to, to: all_time.to })
+  inner_rides =
+    rides.find(edit tracker.reader, ride.item, Span { from: all_time.to, to: all_time.to })
   if inner_rides.is_empty() { return 0 }
 
-  inner_route = Route(edit reader, ride.item, inner_rides, all_time.to)
+  inner_route = Route(edit tracker, ride.item, inner_rides, all_time.to)
   var count = 0
   for inner in inner_rides {
     Outcome { is_inside: true, last_scan, .. } =
-      inner_route.outcome(edit reader, inner) else continue
+      inner_route.outcome(edit tracker.reader, inner) else continue
 
     // allow(may-not-terminate): each call is for a smaller kind of label, and there are four kinds.
-    if loss.explains(last_scan) { count += parcels_lost(edit reader, inner_route, inner, loss) }
+    if loss.explains(last_scan) {
+      count += parcels_lost(edit tracker, inner_route, inner, loss)
+    }
   }
 
   count

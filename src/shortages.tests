@@ -124,8 +124,8 @@ test "a bad request for a shortage list is refused" {
 test "whatever the limit on reading, a shortage list is whole or refused" {
   state = scanned(emptied)
   counts = List.filled_by(200, limit => {
-    var reader = Reader.for_list(state, limit)
-    at_depot(edit reader, "BHX", all_time).sum(each => each.parcels) catch :too_many_scans { -1 }
+    var tracker = Tracker(state, limit)
+    at_depot(edit tracker, "BHX", all_time).sum(each => each.parcels) catch :too_many_scans { -1 }
   })
 
   expect counts.is_sorted() and Set.of(counts) == Set.of([-1, 4])
@@ -138,6 +138,6 @@ test "a bag's life between two visits to a depot isn't read" {
   }
 
   record(edit state, "20:10 LHR LOAD parcel:Q bag:B\n20:20 BHX EMPTY bag:B")
-  var reader = Reader.for_list(state, limit: 40)
-  expect at_depot(edit reader, "BHX", all_time).size == 2
+  var tracker = Tracker(state, limit: 40)
+  expect at_depot(edit tracker, "BHX", all_time).size == 2
 }

@@ -1,7 +1,7 @@
 // Checks that the work for a list keeps in step with the scans that it's about, on every mix of
 // freight. test/ times the full sizes, and here a small limit on reading stands in for them.
 import random
-import ./history { Reader }
+import ./history { Tracker }
 import ./manifests
 import ./scans { Container, Event, Kind, Label, Name, Pair, Scan, Span, all_time }
 import ./shortages
@@ -21,13 +21,13 @@ fn Log.scan(edit self, depot: Name, event: Event) {
 fn label(kind: Kind, number: Int) -> Label { Label { kind, name: Name("{number}") } }
 
 fn Log.contents(self, time: Moment, limit: Size) -> Size {
-  var reader = Reader.for_list(@state, limit)
-  manifests.everything_in(edit reader, truck, time).size
+  var tracker = Tracker(@state, limit)
+  manifests.everything_in(edit tracker, truck, time).size
 }
 
 fn Log.parcels_short(self, span: Span, limit: Size) -> Int {
-  var reader = Reader.for_list(@state, limit)
-  shortages.at_depot(edit reader, "MAN", span).sum(line => line.parcels)
+  var tracker = Tracker(@state, limit)
+  shortages.at_depot(edit tracker, "MAN", span).sum(line => line.parcels)
 }
 
 test "whatever a truck carries and however often it's scanned, a list takes a few reads a scan" (

@@ -1,6 +1,6 @@
 // What the queries answer once a scan has been withdrawn.
 import ./helpers { ask, record, scanned, scanned_in_any_order, send }
-import ./history { Reader }
+import ./history { Tracker }
 import ./manifests
 import ./protocol { Refusal }
 import ./scans { Label, all_time }
@@ -97,10 +97,10 @@ test "withdrawn scans don't count toward the limit on reading" {
   var state = scanned(the_load)
   for minute in 10..60 { record(edit state, "11:{minute} MAN SEEN truck:T") }
   truck = Label { kind: :truck, name: "T" }
-  var before = Reader.for_list(state, limit: 40)
+  var before = Tracker(state, limit: 40)
   expect manifests.everything_in(edit before, truck, all_time.to) fails :too_many_scans
 
   for minute in 10..60 { _ = send(edit state, "MAN", "VOID SEEN 11:{minute} truck:T") }
-  var after = Reader.for_list(state, limit: 40)
+  var after = Tracker(state, limit: 40)
   expect manifests.everything_in(edit after, truck, all_time.to).size == 2
 }

@@ -1,7 +1,7 @@
 // Moves real freight around a small network, and holds the answers against what really happened.
 // Unlike the model in model.tests, this knows nothing of the rules of inference.
 import random
-import ./history { Reader }
+import ./history { Tracker }
 import ./manifests
 import ./scans { Container, Event, Kind, Label, Name, Pair, Scan, all_time }
 import ./shortages
@@ -103,12 +103,12 @@ test "when everything is scanned, every position and nesting is the true one" (s
   (state, past) = run(seed, scans_parcels_out: true)
   for world in past {
     for i, thing in world.things {
-      var reader = Reader(state)
-      leg = reader.leg_at(thing.label, world.now) else continue
+      var tracker = Tracker(state)
+      leg = tracker.leg_at(thing.label, world.now) else continue
       expect (leg.assumed_at(world.now) else leg.start).depot == thing.depot
       expect leg.assumed.all(each => each.stands())
       truth = world.containers(i).map(outer => world.things[outer].label)
-      expect reader.containers_at(thing.label, world.now) == truth
+      expect tracker.containers_at(thing.label, world.now) == truth
     }
   }
 }
@@ -117,8 +117,8 @@ test "a tipped-out parcel is never assumed to travel with the bag's next load" (
   (state, past) = run(seed, scans_parcels_out: false)
   for world in past {
     for thing in world.things {
-      var reader = Reader(state)
-      bag = reader.leg_at(thing.label, world.now)?.container_at(world.now) else continue
+      var tracker = Tracker(state)
+      bag = tracker.leg_at(thing.label, world.now)?.container_at(world.now) else continue
       if bag.kind is not :bag or thing.inside is not none { continue }
 
       // The server thinks that the parcel is still inside, which is fair only until a refill.
@@ -196,10 +196,10 @@ fn World.receive(edit self, edit rng: random.Rng, bag: Int) {
 fn check_parcels(state: State, then: World) {
   for i, thing in then.things {
     if thing.label.kind is not :parcel { continue }
-    var reader = Reader(state)
-    leg = reader.leg_at(thing.label, then.now) else panic("it was loaded")
+    var tracker = Tracker(state)
+    leg = tracker.leg_at(thing.label, then.now) else panic("it was loaded")
     expect (leg.assumed_at(then.now) else leg.start).depot == thing.depot
-    expect reader.containers_at(thing.label, then.now) == then.labels(then.containers(i))
+    expect tracker.containers_at(thing.label, then.now) == then.labels(then.containers(i))
   }
 }
 
@@ -294,8 +294,8 @@ test "whichever of a transfer's scans comes first, the freight goes on with its 
   state = world.report(edit rng)
   for (stop, carrier) in stops {
     check_parcels(state, stop)
-    var reader = Reader.for_list(state)
-    listed = manifests.everything_in(edit reader, stop.things[carrier].label, stop.now)
+    var tracker = Tracker(state)
+    listed = manifests.everything_in(edit tracker, stop.things[carrier].label, stop.now)
     aboard = [nest[0]] + stop.containers(nest[0]).filter(each => each != carrier)
     expect listed.map(entry => entry.item) == stop.labels(aboard).reversed()
   }
@@ -331,8 +331,8 @@ test "a shortage list counts just the parcels that didn't arrive" (seed: u64, ha
   world.scan(emptied, :empty(Container(world.things[emptied].label)))
 
   state = world.report(edit rng)
-  var reader = Reader.for_list(state)
-  listed = shortages.at_depot(edit reader, world.things[truck].depot, all_time)
+  var tracker = Tracker(state)
+  listed = shortages.at_depot(edit tracker, world.things[truck].depot, all_time)
   expect listed.sum(line => line.parcels) == parcels.size - arrived.size
   expect listed.all(line => not world.labels(arrived).has(line.loss.item))
 }
@@ -362,14 +362,14 @@ fn World.labels(self, things: [Int]) -> List<Label> { things.map(i => @things[i]
 
 // Each place in the thing's leg is a true one, and so is each container that it's said to be in.
 fn check_nothing_is_made_up(state: State, past: [World], world: World, thing: Int) {
-  var reader = Reader(state)
-  leg = reader.leg_at(world.things[thing].label, world.now) else return
+  var tracker = Tracker(state)
+  leg = tracker.leg_at(world.things[thing].label, world.now) else return
   for each in leg.assumed {
     then = past.first_where(earlier => earlier.now == each.scan.time) else panic("no such minute")
     expect each.scan.depot == then.things[thing].depot
   }
 
-  containers = reader.containers_at(world.things[thing].label, world.now)
+  containers = tracker.containers_at(world.things[thing].label, world.now)
   expect containers == world.labels(world.containers(thing)).first_items(containers.size)
 }
 
@@ -379,10 +379,10 @@ fn check_nothing_is_dropped(state: State, heard: [Scan], world: World, thing: In
   known = world.labels(world.scanned_containers(thing, heard))
   news = heard.last_where(scan => scan.event.labels().any(each => each == label or known.has(each)))
     else return
-  var reader = Reader(state)
-  leg = reader.leg_at(label, world.now) else panic("it was scanned")
+  var tracker = Tracker(state)
+  leg = tracker.leg_at(label, world.now) else panic("it was scanned")
   expect (leg.assumed_at(world.now) else leg.start).time >= news.time
-  expect reader.containers_at(label, world.now).first_items(known.size) == known
+  expect tracker.containers_at(label, world.now).first_items(known.size) == known
 }
 
 test "when loadings and arrivals are missed, nothing is made up and nothing is dropped" (
@@ -431,10 +431,10 @@ test "whichever scans are missed, a parcel arrives in its bag and doesn't go on 
     refill = scans.first_where(scan => scan.event is :load(pair) and pair.item.kind is :parcel)
     if refill is some(first) {
       for parcel in last_load {
-        var reader = Reader(state)
-        leg = reader.leg_at(world.things[parcel].label, world.now) else continue
+        var tracker = Tracker(state)
+        leg = tracker.leg_at(world.things[parcel].label, world.now) else continue
         expect leg.assumed.all(each => each.scan.time < first.time)
-        expect reader.containers_at(world.things[parcel].label, world.now).is_empty()
+        expect tracker.containers_at(world.things[parcel].label, world.now).is_empty()
       }
     }
 
@@ -464,12 +464,12 @@ test "whichever arrivals are missed, a cage that's scanned at every stop and the
   state = world.report(edit rng)
   for stop in stops {
     for thing in nest[..3] {
-      var reader = Reader(state)
+      var tracker = Tracker(state)
       label = stop.things[thing].label
-      leg = reader.leg_at(label, stop.now) else panic("it was loaded")
+      leg = tracker.leg_at(label, stop.now) else panic("it was loaded")
       expect (leg.assumed_at(stop.now) else leg.start).depot == stop.things[thing].depot
       expect leg.assumed.all(each => each.stands())
-      expect reader.containers_at(label, stop.now) == stop.labels(stop.containers(thing))
+      expect tracker.containers_at(label, stop.now) == stop.labels(stop.containers(thing))
     }
   }
 }
