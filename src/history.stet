@@ -203,66 +203,6 @@ fn Tracker.join(
   History { carrier, legs: found, next: scans.get(leg_count) }
 }
 
-// Returns none if the label hadn't been scanned by then.
-pub fn Tracker.leg_at(edit self, label: Label, time: Moment) -> Leg? {
-  claim if succeeds and result is some(leg) and leg.container is some(outer) {
-    label.kind.size < outer.kind.size
-  }
-
-  // It's the leg of the label's last scan until then, so an assumption never hides a direct scan.
-  claim if succeeds {
-    any Tracker.history(_, asked, span, _) returned whole {
-      asked == label
-        and span == Span { from: time, to: time }
-        and result == whole.legs.last()
-        and whole.stops_at(time)
-    }
-  }
-
-  var found = @history(label, Span { from: time, to: time })
-  found.legs.pop()
-}
-
-// Everything that the label is inside, from the innermost outward.
-pub fn Tracker.containers_at(edit self, label: Label, time: Moment) -> List<Label> {
-  // **No loops.** Each container is of a larger kind than everything that's inside it.
-  claim if succeeds {
-    every outer in result { label.kind.size < outer.kind.size }
-  }
-
-  claim if succeeds {
-    every i in 1..result.size { result[i - 1].kind.size < result[i].kind.size }
-  }
-
-  // **No level is left out.** Each is what the one before it is in, and the last is in nothing.
-  claim if succeeds {
-    every level, inside in [label] + result {
-      any Tracker.leg_at(_, asked, at) returned leg {
-        asked == inside and at == time and is_inside(leg, time, result.get(level))
-      }
-    }
-  }
-
-  var containers = List<Label>(), inner = label
-  while @leg_at(inner, time)?.container_at(time) is some(outer) {
-    invariant inner == (containers.last() else label) and label.kind.size <= inner.kind.size
-
-    // So the label itself is never among its containers.
-    invariant every each in containers { label.kind.size < each.kind.size }
-
-    invariant every level, each in containers {
-      any Tracker.leg_at(_, asked, at) returned leg {
-        asked == ([label] + containers)[level] and at == time and is_inside(leg, time, each)
-      }
-    }
-
-    containers.push(outer)
-    inner = outer
-  }
-
-  containers
-}
-
 // The item's legs from `scans[0]`, which loads it or finds it still inside, until it leaves the
 // container or `to` passes.
 fn Tracker.ride(
@@ -434,7 +374,7 @@ spec fn History.is_in_order(self) -> Bool {
   every at, leg in @legs { legs.keeps_to_its_time(leg, @end_of(at)) }
 }
 
-spec fn History.stops_at(self, to: Moment) -> Bool {
+pub spec fn History.stops_at(self, to: Moment) -> Bool {
   (every leg in @legs { leg.start.time <= to }) and (@next is not some(scan) or scan.time > to)
 }
 
@@ -468,12 +408,6 @@ spec fn is_one_ride(item: Label, container: Label, found: [Leg]) -> Bool {
 spec fn honors(found: [Leg], next_move: Scan?, item: Label, container: Label) -> Bool {
   not legs.vouches(next_move, item, container)
     or every leg in found { legs.is_never_off_route(leg) }
-}
-
-spec fn is_inside(leg: Leg?, time: Moment, container: Label?) -> Bool {
-  has_left = (leg?.exit is some(exit) and exit.place.time < time)
-    or (leg?.trip_end is some(end) and end <= time)
-  container == if has_left { none } else { leg?.container }
 }
 
 spec fn was_last_loaded_into(

@@ -1,5 +1,6 @@
 import ./helpers { record, scanned }
 import ./losses
+import ./positions { containers_at, leg_at }
 
 const parcel = Label { kind: :parcel, name: "P" }
 
@@ -29,11 +30,11 @@ test "a late UNLOAD or EMPTY ends a ride that was too long to read" {
   var state = scanned("00:05 LHR LOAD parcel:P cage:C\n00:10 LHR LOAD cage:C truck:T")
   record_all_day(edit state, "MAN SEEN truck:T", except_hour: 0)
   var before = Tracker(state, limit: 40)
-  expect before.containers_at(parcel, all_time.to) fails :too_many_scans
+  expect containers_at(edit before, parcel, all_time.to) fails :too_many_scans
 
   record(edit state, each("00:50 BHX UNLOAD cage:C truck:T", "00:50 BHX EMPTY truck:T"))
   var after = Tracker(state, limit: 40)
-  expect after.containers_at(parcel, all_time.to).map(each => "{each}") == ["cage:C"]
+  expect containers_at(edit after, parcel, all_time.to).map(each => "{each}") == ["cage:C"]
 }
 
 test "a missing parcel takes a few reads, however much its bag is used afterward" {
@@ -48,7 +49,7 @@ test "the early days of a parcel that never came off its truck can still be read
   record_all_day(edit state, "MAN SEEN truck:T", except_hour: 0)
   var tracker = Tracker(state, limit: 40)
   time = state.last_scan(parcel, before: all_time.to)?.time else panic("it was scanned")
-  expect tracker.leg_at(parcel, time + 1h)?.assumed_at(time + 1h)?.depot == "MAN"
+  expect leg_at(edit tracker, parcel, time + 1h)?.assumed_at(time + 1h)?.depot == "MAN"
 }
 
 test "a parcel's stay in a cage takes a few reads, however long ago that came off a truck unscanned" {
@@ -67,7 +68,7 @@ test "the unloading that vouches for a ride takes no reads to find, however far 
   var tracker = Tracker(state, limit: 20)
   cage = Label { kind: :cage, name: "C" }
   time = state.scans_from(cage, all_time.from).values()[1].time
-  expect tracker.containers_at(cage, time).map(each => "{each}") == ["truck:T"]
+  expect containers_at(edit tracker, cage, time).map(each => "{each}") == ["truck:T"]
 }
 
 test "finding where a bag went missing takes a few reads, however long its ride before was" {
@@ -106,6 +107,6 @@ test "however a container's ride goes, reads only grow with the scans that matte
 
   // Once the ride is over, the scans between it and the time that's asked about don't matter.
   tracker = Tracker(state, limit: 20 * (2 + if ending == "" { scan_count } else { scans_on_ride }))
-  containers = tracker.containers_at(parcel, legs[legs.size - 2].start.time)
+  containers = containers_at(edit tracker, parcel, legs[legs.size - 2].start.time)
   expect containers.map(each => "{each}") == if ending == "" { [inner, outer] } else { [inner] }
 }

@@ -4,6 +4,7 @@ import random
 import ./history { Tracker }
 import ./legs { Leg }
 import ./losses
+import ./positions { containers_at }
 import ./protocol { Query }
 import ./queries
 import ./scans { Container, Event, Kind, Label, Name, Pair, Report, Scan, Span, all_time }
@@ -772,7 +773,7 @@ test "nothing is said to be astray inside a container that has since been scanne
 
     // That goes for the containers between the item and the one that's named, too.
     evidence = loss.exit.evidence
-    for container in tracker.containers_at(label, all_time.to) + [loss.item] {
+    for container in containers_at(edit tracker, label, all_time.to) + [loss.item] {
       later = own_scans(scans, container).filter(scan => scan.time > evidence.time)
       expect later.all(scan => scan.depot == evidence.depot)
     }

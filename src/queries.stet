@@ -3,6 +3,7 @@ import ./history { Tracker }
 import ./legs { Exit, Leg, Sighting }
 import ./losses { Loss }
 import ./manifests
+import ./positions
 import ./protocol { Query, Refusal }
 import ./reads
 import ./scans { Label, Scan, Span, all_time }
@@ -29,13 +30,13 @@ fn check_known(state: State, label: Label) {
 fn position(state: State, label: Label, time: Moment) -> List<Text> {
   check_known(state, label)
   var tracker = Tracker(state)
-  leg = tracker.leg_at(label, time) else return []
+  leg = positions.leg_at(edit tracker, label, time) else return []
   place = match leg.assumed_at(time) {
     some(scan) => movement("assumed", scan)
     none => movement("seen", leg.start)
   }
 
-  [place] + tracker.containers_at(label, time).map(container => "in {container}")
+  [place] + positions.containers_at(edit tracker, label, time).map(container => "in {container}")
 }
 
 fn missing(state: State, label: Label) -> List<Text> {

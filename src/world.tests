@@ -3,6 +3,7 @@
 import random
 import ./history { Tracker }
 import ./manifests
+import ./positions { containers_at, leg_at }
 import ./scans { Container, Event, Kind, Label, Name, Pair, Scan, all_time }
 import ./shortages
 import ./state { State }
@@ -104,11 +105,11 @@ test "when everything is scanned, every position and nesting is the true one" (s
   for world in past {
     for i, thing in world.things {
       var tracker = Tracker(state)
-      leg = tracker.leg_at(thing.label, world.now) else continue
+      leg = leg_at(edit tracker, thing.label, world.now) else continue
       expect (leg.assumed_at(world.now) else leg.start).depot == thing.depot
       expect leg.assumed.all(each => each.stands())
       truth = world.containers(i).map(outer => world.things[outer].label)
-      expect tracker.containers_at(thing.label, world.now) == truth
+      expect containers_at(edit tracker, thing.label, world.now) == truth
     }
   }
 }
@@ -118,7 +119,7 @@ test "a tipped-out parcel is never assumed to travel with the bag's next load" (
   for world in past {
     for thing in world.things {
       var tracker = Tracker(state)
-      bag = tracker.leg_at(thing.label, world.now)?.container_at(world.now) else continue
+      bag = leg_at(edit tracker, thing.label, world.now)?.container_at(world.now) else continue
       if bag.kind is not :bag or thing.inside is not none { continue }
 
       // The server thinks that the parcel is still inside, which is fair only until a refill.
@@ -197,9 +198,9 @@ fn check_parcels(state: State, then: World) {
   for i, thing in then.things {
     if thing.label.kind is not :parcel { continue }
     var tracker = Tracker(state)
-    leg = tracker.leg_at(thing.label, then.now) else panic("it was loaded")
+    leg = leg_at(edit tracker, thing.label, then.now) else panic("it was loaded")
     expect (leg.assumed_at(then.now) else leg.start).depot == thing.depot
-    expect tracker.containers_at(thing.label, then.now) == then.labels(then.containers(i))
+    expect containers_at(edit tracker, thing.label, then.now) == then.labels(then.containers(i))
   }
 }
 
@@ -363,13 +364,13 @@ fn World.labels(self, things: [Int]) -> List<Label> { things.map(i => @things[i]
 // Each place in the thing's leg is a true one, and so is each container that it's said to be in.
 fn check_nothing_is_made_up(state: State, past: [World], world: World, thing: Int) {
   var tracker = Tracker(state)
-  leg = tracker.leg_at(world.things[thing].label, world.now) else return
+  leg = leg_at(edit tracker, world.things[thing].label, world.now) else return
   for each in leg.assumed {
     then = past.first_where(earlier => earlier.now == each.scan.time) else panic("no such minute")
     expect each.scan.depot == then.things[thing].depot
   }
 
-  containers = tracker.containers_at(world.things[thing].label, world.now)
+  containers = containers_at(edit tracker, world.things[thing].label, world.now)
   expect containers == world.labels(world.containers(thing)).first_items(containers.size)
 }
 
@@ -380,9 +381,9 @@ fn check_nothing_is_dropped(state: State, heard: [Scan], world: World, thing: In
   news = heard.last_where(scan => scan.event.labels().any(each => each == label or known.has(each)))
     else return
   var tracker = Tracker(state)
-  leg = tracker.leg_at(label, world.now) else panic("it was scanned")
+  leg = leg_at(edit tracker, label, world.now) else panic("it was scanned")
   expect (leg.assumed_at(world.now) else leg.start).time >= news.time
-  expect tracker.containers_at(label, world.now).first_items(known.size) == known
+  expect containers_at(edit tracker, label, world.now).first_items(known.size) == known
 }
 
 test "when loadings and arrivals are missed, nothing is made up and nothing is dropped" (
@@ -432,9 +433,9 @@ test "whichever scans are missed, a parcel arrives in its bag and doesn't go on 
     if refill is some(first) {
       for parcel in last_load {
         var tracker = Tracker(state)
-        leg = tracker.leg_at(world.things[parcel].label, world.now) else continue
+        leg = leg_at(edit tracker, world.things[parcel].label, world.now) else continue
         expect leg.assumed.all(each => each.scan.time < first.time)
-        expect tracker.containers_at(world.things[parcel].label, world.now).is_empty()
+        expect containers_at(edit tracker, world.things[parcel].label, world.now).is_empty()
       }
     }
 
@@ -466,10 +467,10 @@ test "whichever arrivals are missed, a cage that's scanned at every stop and the
     for thing in nest[..3] {
       var tracker = Tracker(state)
       label = stop.things[thing].label
-      leg = tracker.leg_at(label, stop.now) else panic("it was loaded")
+      leg = leg_at(edit tracker, label, stop.now) else panic("it was loaded")
       expect (leg.assumed_at(stop.now) else leg.start).depot == stop.things[thing].depot
       expect leg.assumed.all(each => each.stands())
-      expect tracker.containers_at(label, stop.now) == stop.labels(stop.containers(thing))
+      expect containers_at(edit tracker, label, stop.now) == stop.labels(stop.containers(thing))
     }
   }
 }
