@@ -8,6 +8,7 @@ import ./scan_terms { is_sorted, loads }
 import ./scans { Label, Scan, Span, all_time }
 import ./state { State }
 import ./timelines { Timeline }
+import ./truck_logs { TruckLogs }
 
 // The legs that cover a span, and the direct scan that ends the last of them. If there's no such
 // scan, the last leg is only followed to its first standing sighting after the span, or a little
@@ -45,17 +46,12 @@ pub fn History.sightings(take self) -> List<Sighting> {
 // `time`, and if the ride `is_over`, it wasn't at any later one.
 data Progress { time: Moment, is_over: Bool }
 
-// A truck's scans in one hour of the clock, and the time of its first scan after that.
-data Hour { timeline: Timeline, next: Moment? }
-
 // Works out histories for one query, and remembers what it would otherwise work out again.
 pub type Tracker {
   pub reader: Reader,
   // By a ride's label and the time that it began.
   progress: Map<(Label, Moment), Progress> = Map(),
-
-  // What a list has read of each truck, by the hour's start. It needs the same for every bag.
-  hours: Map<(Label, Moment), Hour> = Map(),
+  truck_logs: TruckLogs = TruckLogs(),
 }
 
 pub fn Tracker.new(state: State, limit: Size = reads.max_reads) -> Tracker {
@@ -318,47 +314,13 @@ fn Tracker.outline_for(
 
   span = Span { from: scans[0].time, to: limit }
   marks = (scans.map(scan => scan.time) + timelines.within(inner, span)).sorted()
-  if container.kind is :truck { return @truck_outline(container, span, marks) }
+  if container.kind is :truck {
+    return @truck_logs.outline(edit @reader, container, span, marks)
+  }
 
   sightings = @sightings_for(scans[0], container, none, limit, marks)
   @reader.count_passes(sightings.size)
   Timeline(container, sightings).outline(span, marks)
-}
-
-// A truck is in nothing, so its own scans are all its sightings, and a list reads them only once.
-fn Tracker.truck_outline(edit self, truck: Label, span: Span, marks: [Moment]) -> List<Sighting> {
-  claim if succeeds { legs.is_in_order(result) }
-
-  var found = List<Sighting>(), next: Moment? = span.from
-  while next is some(time) {
-    key = (truck, Moment.from_seconds(time.micros().floor_div(1h.micros()) * 1h.seconds()))
-    if not @hours.has(key) { @hours[key] = @read_hour(truck, key.1) }
-    hour = @hours.get(key) else panic("it was just read")
-    outline = hour.timeline.outline(span, marks)
-    is_over = hour.timeline.emptied_after(span.from) is not none
-      or (outline.last() is some(last) and last.scan.time > span.to)
-    next = if is_over { none } else { hour.next }
-    if found.last() is some(last)
-        and outline.first() is some(first)
-        and last.scan.time > first.scan.time {
-      panic("the store is out of order")
-    }
-
-    // Looking up an hour takes time even if it has been read before, and adds no sightings.
-    @reader.count_reads(1)
-    @reader.count_passes(outline.size)
-    found.append(outline)
-  }
-
-  found
-}
-
-fn Tracker.read_hour(edit self, truck: Label, from: Moment) -> Hour {
-  span = Span { from, to: from + 1h - 1us }
-  scans = @reader.direct_scans(truck, span, enough: none)
-  count = scans.partition_point(scan => scan.time <= span.to)
-  timeline = Timeline(truck, scans[..count].map(scan => Sighting { scan }))
-  Hour { timeline, next: scans.get(count)?.time }
 }
 
 // ## Terms for the claims
