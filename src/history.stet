@@ -10,13 +10,19 @@ import ./state { State }
 import ./timelines { Timeline }
 import ./truck_logs { TruckLogs }
 
+part history_terms
+
+// An old ride is followed in pieces, each of so many of the item's scans. Most rides end within a
+// few, so the first piece is small. Each piece looks up the moves and the containers afresh, so
+// they grow fast, and six of them cover about 150,000 scans. Other numbers would infer the same,
+// but would change the point at which a query is refused.
+const first_piece_size = 4
+const piece_growth = 8
+
 // The legs that cover a span, and the direct scan that ends the last of them. If there's no such
 // scan, the last leg is only followed to its first standing sighting after the span, or a little
 // further. `carrier` is what the label was still in when it came to the first leg.
 pub data History { carrier: Label?, legs: List<Leg>, next: Scan? }
-
-// The direct scan that ends a leg.
-spec fn History.end_of(self, at: Int) -> Scan? { @legs.get(at + 1)?.start else @next }
 
 // Every place where the label was seen or assumed, in order.
 pub fn History.sightings(take self) -> List<Sighting> {
@@ -42,6 +48,13 @@ pub fn History.sightings(take self) -> List<Sighting> {
   sightings
 }
 
+// Which of its containers' sightings a history has. The legs' exits are the same either way.
+pub type Detail =
+  | full
+  // For the lists. This leaves out the sightings that don't matter to the label, or to anything
+  // inside it that was only scanned at the times in `marks`. See `Timeline.outline`.
+  | outline(marks: [Moment])
+
 // How far a ride has been followed. The label was still inside when it came to its first scan at
 // `time`, and if the ride `is_over`, it wasn't at any later one.
 data Progress { time: Moment, is_over: Bool }
@@ -58,9 +71,8 @@ pub fn Tracker.new(state: State, limit: Size = reads.max_reads) -> Tracker {
   Tracker { reader: Reader(state, limit) }
 }
 
-// With `marks`, the legs have the same exits, but leave out the sightings that don't matter to the
-// label or to anything inside it that was only scanned at those times. See `Timeline.outline`.
-pub fn Tracker.history(edit self, label: Label, span: Span, marks: [Moment]? = none) -> History
+// The label's legs that cover the span.
+pub fn Tracker.history(edit self, label: Label, span: Span, detail: Detail) -> History
     fails Refusal {
   claim if succeeds { result.is_in_order() and result.stops_at(span.to) }
   claim if succeeds { are_joined(label, result.carrier, result.legs) }
@@ -107,12 +119,12 @@ pub fn Tracker.history(edit self, label: Label, span: Span, marks: [Moment]? = n
   if moves.last(edit @reader, label, before: span.from) is some(move)
       and move.event.container_for(label) is some(container)
       and move.time < from
-      and @stays_inside(label, container, Span { from: move.time, to: from }, marks) {
+      and @stays_inside(label, container, Span { from: move.time, to: from }, detail) {
     carrier = container
   }
 
   scans = @reader.direct_scans(label, Span { from, to: span.to }, enough: none)
-  joined = @join(label, carrier, scans, span.to, marks)
+  joined = @join(label, carrier, scans, span.to, detail)
   prove every at, leg in joined.legs {
     leg.container is not some(outer)
       or was_last_loaded_into(label, outer, carrier, joined.legs[..at + 1])
@@ -130,23 +142,23 @@ fn Tracker.stays_inside(
   label: Label,
   container: Label,
   span: Span,
-  marks: [Moment]?,
+  detail: Detail,
 ) -> Bool fails Refusal {
   proved require label.fits_in(container)
 
   key = (label, span.from)
   var progress = @progress.get(key) else Progress { time: span.from, is_over: false }
-  var piece_size = 4
+  var piece_size = first_piece_size
   while not progress.is_over and progress.time < span.to {
     rest = Span { from: progress.time, to: span.to - 1us }
     scans = @reader.direct_scans(label, rest, enough: piece_size)
     time = scans[scans.size - 1].time
     carrier = if progress.time > span.from { container } else { none }
-    piece = @join(label, carrier, scans, to: time - 1us, marks)
+    piece = @join(label, carrier, scans, to: time - 1us, detail)
     last = piece.legs.last_where(leg => leg.container is not none) else panic("it began inside")
     is_over = last.exit is not none
     progress = Progress { time: if is_over { last.start.time } else { time }, is_over }
-    piece_size *= 8
+    piece_size *= piece_growth
   }
 
   @progress[key] = progress
@@ -160,7 +172,7 @@ fn Tracker.join(
   carrier: Label?,
   scans: [Scan],
   to: Moment,
-  marks: [Moment]?,
+  detail: Detail,
 ) -> History fails Refusal {
   proved require is_sorted(scans) and (carrier is not some(outer) or label.fits_in(outer))
   require carrier is not some(outer) or not scans[0].event.ends_ride(label, outer)
@@ -190,7 +202,7 @@ fn Tracker.join(
     kept = if found.is_empty() { carrier } else { none }
     if (rest[0].event.container_for(label) else kept) is some(container) {
       // allow(may-not-terminate): each call is for a larger kind of label, and there are four kinds.
-      found.append(@ride(label, container, rest, to, marks))
+      found.append(@ride(label, container, rest, to, detail))
     } else {
       found.push(Leg { start: rest[0] })
     }
@@ -207,7 +219,7 @@ fn Tracker.ride(
   container: Label,
   scans: [Scan],
   to: Moment,
-  marks: [Moment]?,
+  detail: Detail,
 ) -> List<Leg> fails Refusal {
   proved require is_sorted(scans)
     and scans.first() is some(start)
@@ -264,11 +276,7 @@ fn Tracker.ride(
       // Nobody knows yet how long the ride is, so each read covers twice as many legs as the last.
       covered = scans[at..].first_items(at + 2)
       read_until = if next is none { to } else { covered[covered.size - 1].time }
-      sightings = if marks is some(inner) and container.kind is not :bag {
-        @outline_for(container, covered, read_until, inner)
-      } else {
-        @sightings_for(start, container, last_move, read_until, marks)
-      }
+      sightings = @sightings_for(container, last_move, covered, read_until, detail)
     }
 
     // The leg before has been through those at the time of `start`, and there may be thousands.
@@ -285,109 +293,47 @@ fn Tracker.ride(
   ride
 }
 
-// The container's sightings for a leg or a ride from `start`, until its trip is over or `limit`.
+// The container's sightings for the legs that an item's `scans` start, until the trip is over or
+// `limit`.
 fn Tracker.sightings_for(
+  edit self,
+  container: Label,
+  last_move: Scan?,
+  scans: [Scan],
+  limit: Moment,
+  detail: Detail,
+) -> List<Sighting> fails Refusal {
+  require not scans.is_empty()
+  claim if succeeds { legs.is_in_order(result) }
+
+  match detail {
+    // Any of a bag's scans may seal it or end its trip, so those are never thinned out.
+    :outline(inner_marks) if container.kind is not :bag => {
+      span = Span { from: scans[0].time, to: limit }
+      marks = (scans.map(scan => scan.time) + timelines.within(inner_marks, span)).sorted()
+      if container.kind is :truck {
+        return @truck_logs.outline(edit @reader, container, span, marks)
+      }
+
+      sightings = @during_trip(scans[0], container, last_move, limit, :outline(marks))
+      @reader.count_passes(sightings.size)
+      Timeline(container, sightings).outline(span, marks)
+    }
+    :full | :outline(_) => @during_trip(scans[0], container, last_move, limit, detail)
+  }
+}
+
+// The container's history as sightings, from `start` until the trip is over or `limit`.
+fn Tracker.during_trip(
   edit self,
   start: Scan,
   container: Label,
   last_move: Scan?,
   limit: Moment,
-  marks: [Moment]?,
+  detail: Detail,
 ) -> List<Sighting> fails Refusal {
   claim if succeeds { legs.is_in_order(result) }
 
   span = Span { from: start.time, to: @reader.trip_end(start, container, last_move, limit) }
-  @history(container, span, marks).sightings()
-}
-
-// An outline of the same, for an item in a cage or a truck that has these scans until `limit`.
-// `inner` are the marks for what's inside the item.
-fn Tracker.outline_for(
-  edit self,
-  container: Label,
-  scans: [Scan],
-  limit: Moment,
-  inner: [Moment],
-) -> List<Sighting> fails Refusal {
-  require not scans.is_empty()
-  claim if succeeds { legs.is_in_order(result) }
-
-  span = Span { from: scans[0].time, to: limit }
-  marks = (scans.map(scan => scan.time) + timelines.within(inner, span)).sorted()
-  if container.kind is :truck {
-    return @truck_logs.outline(edit @reader, container, span, marks)
-  }
-
-  sightings = @sightings_for(scans[0], container, none, limit, marks)
-  @reader.count_passes(sightings.size)
-  Timeline(container, sightings).outline(span, marks)
-}
-
-// ## Terms for the claims
-
-// Whether the legs start at the first scans, one each, and each keeps to the time before the next.
-spec fn are_legs_of(found: [Leg], scans: [Scan]) -> Bool {
-  found.size <= scans.size and every at, leg in found {
-    leg.start == scans[at] and legs.keeps_to_its_time(leg, scans.get(at + 1))
-  }
-}
-
-spec fn History.is_in_order(self) -> Bool {
-  every at, leg in @legs { legs.keeps_to_its_time(leg, @end_of(at)) }
-}
-
-pub spec fn History.stops_at(self, to: Moment) -> Bool {
-  (every leg in @legs { leg.start.time <= to }) and (@next is not some(scan) or scan.time > to)
-}
-
-// Whether only a LOAD puts the label in a container, it stays there from leg to leg until an exit,
-// every LOAD or UNLOAD from it has an exit, and nothing is assumed while it's in no container.
-spec fn are_joined(label: Label, carrier: Label?, found: [Leg]) -> Bool {
-  every at, leg in found {
-    kept = if at == 0 {
-      carrier
-    } else if found[at - 1].exit is none {
-      found[at - 1].container
-    } else {
-      none
-    }
-
-    leg.container == (loads(leg.start, label) else kept)
-      and (kept is not some(outer) or not legs.ends_ride(leg.start, label, outer))
-      and (leg.container is not none or (leg.assumed.size == 0 and leg.exit is none))
-  }
-}
-
-// Whether each leg but the first follows one with no exit, and doesn't start with a scan that ends
-// it.
-spec fn is_one_ride(item: Label, container: Label, found: [Leg]) -> Bool {
-  every at in 1..found.size {
-    found[at - 1].exit is none and not legs.ends_ride(found[at].start, item, container)
-  }
-}
-
-// Whether no missed arrival takes the item out of a ride that its next move vouches for.
-spec fn honors(found: [Leg], next_move: Scan?, item: Label, container: Label) -> Bool {
-  not legs.vouches(next_move, item, container)
-    or every leg in found { legs.is_never_off_route(leg) }
-}
-
-spec fn was_last_loaded_into(
-  label: Label,
-  container: Label,
-  carrier: Label?,
-  found: [Leg],
-) -> Bool {
-  container == match found.last_where(leg => legs.ends_ride(leg.start, label, container)) {
-    some(move) => loads(move.start, label)
-    none => carrier
-  }
-}
-
-proof fn follows_its_loading(label: Label, carrier: Label?, found: [Leg], at: Int) {
-  require are_joined(label, carrier, found), 0 <= at < found.size
-  claim found[at].container is not some(outer)
-    or was_last_loaded_into(label, outer, carrier, found[..at + 1])
-
-  if at > 0 { follows_its_loading(label, carrier, found, at - 1) }
+  @history(container, span, detail).sightings()
 }

@@ -16,14 +16,14 @@ test "a short ride takes a few reads, however busy the truck is before and after
   var state = scanned("10:10 LHR LOAD parcel:P truck:T\n10:50 BHX UNLOAD parcel:P truck:T")
   record_all_day(edit state, "MAN SEEN truck:T", except_hour: 10)
   var tracker = Tracker(state, limit: 20)
-  expect tracker.history(parcel, all_time).legs.size == 2
+  expect tracker.history(parcel, all_time, :full).legs.size == 2
 }
 
 test "a query that would read too much is refused" {
   var state = scanned("10:10 LHR LOAD parcel:P truck:T")
   record_all_day(edit state, "MAN SEEN truck:T", except_hour: 10)
   var tracker = Tracker(state, limit: 20)
-  expect tracker.history(parcel, all_time) fails :too_many_scans
+  expect tracker.history(parcel, all_time, :full) fails :too_many_scans
 }
 
 test "a late UNLOAD or EMPTY ends a ride that was too long to read" {
@@ -41,7 +41,7 @@ test "a missing parcel takes a few reads, however much its bag is used afterward
   var state = scanned("00:10 LHR LOAD parcel:P bag:B\n00:50 BHX EMPTY bag:B")
   record_all_day(edit state, "MAN SEEN bag:B", except_hour: 0)
   var tracker = Tracker(state, limit: 20)
-  expect tracker.history(parcel, all_time).legs.size == 1
+  expect tracker.history(parcel, all_time, :full).legs.size == 1
 }
 
 test "the early days of a parcel that never came off its truck can still be read" {
@@ -58,7 +58,7 @@ test "a parcel's stay in a cage takes a few reads, however long ago that came of
   record_all_day(edit state, "BHX SEEN cage:C", except_hour: 0)
   record(edit state, "20:10 BHX LOAD parcel:P cage:C\n20:50 BHX UNLOAD parcel:P cage:C")
   var tracker = Tracker(state, limit: 40)
-  expect tracker.history(parcel, all_time).legs.size == 2
+  expect tracker.history(parcel, all_time, :full).legs.size == 2
 }
 
 test "the unloading that vouches for a ride takes no reads to find, however far off it is" {
@@ -102,7 +102,7 @@ test "however a container's ride goes, reads only grow with the scans that matte
   scan_count = scans_on_ride + 400
 
   var tracker = Tracker(state, limit: 10 * scan_count)
-  legs = tracker.history(parcel, all_time).legs
+  legs = tracker.history(parcel, all_time, :full).legs
   expect legs.size == scan_count
 
   // Once the ride is over, the scans between it and the time that's asked about don't matter.

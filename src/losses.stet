@@ -27,7 +27,7 @@ pub fn most_likely(edit tracker: Tracker, item: Label) -> Loss? fails Refusal {
   }
 
   // A span that had the loading itself would take in the leg that led up to it.
-  since_loading = tracker.history(item, Span { from: move.time + 1us, to: all_time.to })
+  since_loading = tracker.history(item, Span { from: move.time + 1us, to: all_time.to }, :full)
   leg = since_loading.legs.last_where(each => each.container is not none)
     else panic("it was loaded")
   container = leg.container else panic("that's how the leg was chosen")

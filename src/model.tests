@@ -1,7 +1,7 @@
 // Compares the real answers with a slow model of README.md's rules, on arbitrary and often
 // contradictory scans. The model reads every scan every time, and calls none of the real inference.
 import random
-import ./history { Tracker }
+import ./history { Detail, Tracker }
 import ./legs { Leg }
 import ./losses
 import ./positions { containers_at }
@@ -610,7 +610,7 @@ fn check_against_model(state: State, scans: [Scan], edit rng: random.Rng) {
   for index, label in labels {
     if lives[index].points.is_empty() { continue }
     var tracker = Tracker(state), points = List<Point>()
-    for at, each_leg in tracker.history(label, all_time).legs {
+    for at, each_leg in tracker.history(label, all_time, :full).legs {
       points.push(Point { scan: each_leg.start, leg: at, is_direct: true })
       for each in each_leg.assumed {
         points.push(Point {
@@ -752,8 +752,8 @@ test "the lists agree with WHERE and MISSING, however crowded the stops are" (se
   // The lists show little of the legs behind them, so compare those too.
   for label in labels {
     var tracker = Tracker(state)
-    whole = tracker.history(label, all_time).legs
-    outlined = tracker.history(label, all_time, marks: []).legs
+    whole = tracker.history(label, all_time, :full).legs
+    outlined = tracker.history(label, all_time, :outline([])).legs
     expect outlined.map(leg => Leg { ..leg, assumed: [] })
       == whole.map(leg => Leg { ..leg, assumed: [] })
   }
@@ -785,12 +785,12 @@ test "what a tracker has already followed changes none of its answers" (seed: u6
   state =
     state_of(if is_ride { random_scans_of_one_ride(edit rng) } else { random_scans(edit rng) })
   var used = Tracker(state)
-  marks: List<Moment>? = if each(true, false) { none } else { [] }
+  detail = each<Detail>(:full, :outline([]))
   for _ in 0..60 {
     (label, time) = (labels[rng.below(labels.size)], minute(rng.below(minutes)))
     span = Span { from: time, to: time }
     var fresh = Tracker(state)
-    expect used.history(label, span, marks) == fresh.history(label, span, marks)
+    expect used.history(label, span, detail) == fresh.history(label, span, detail)
   }
 }
 

@@ -19,7 +19,7 @@ pub fn leg_at(edit tracker: Tracker, label: Label, time: Moment) -> Leg? {
     }
   }
 
-  var found = tracker.history(label, Span { from: time, to: time })
+  var found = tracker.history(label, Span { from: time, to: time }, :full)
   found.legs.pop()
 }
 

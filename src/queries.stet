@@ -68,7 +68,7 @@ fn short(state: State, depot: Str, span: Span) -> List<Text> {
 fn trace(state: State, label: Label, span: Span) -> List<Text> {
   check_known(state, label)
   var tracker = Tracker(state)
-  tracker.history(label, span).legs.flat_map(leg => trace_lines(leg, span))
+  tracker.history(label, span, :full).legs.flat_map(leg => trace_lines(leg, span))
 }
 
 // Every direct scan has a line, but an assumed one only if it shows a movement.

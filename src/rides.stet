@@ -126,7 +126,7 @@ pub fn Route.new(edit tracker: Tracker, container: Label, rides: [Ride], to: Mom
   Route {
     container,
     to,
-    timeline: Timeline(container, tracker.history(container, span, marks).sightings()),
+    timeline: Timeline(container, tracker.history(container, span, :outline(marks)).sightings()),
   }
 }
 
