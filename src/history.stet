@@ -249,13 +249,8 @@ fn Tracker.ride(
     }
   }
 
-  // Only a bag's trip depends on this, and a ride in a bag has just one leg.
-  last_move = if container.kind is :bag {
-    moves.last(edit @reader, container, before: scans[0].time)
-  } else {
-    none
-  }
-
+  // One look-up does for every leg, since a ride in a bag has just one.
+  last_move = moves.before_trip(edit @reader, container, scans[0])
   next_move = moves.next(edit @reader, item, container, scans)
   var ride = List<Leg>(), sightings = List<Sighting>(), read_until = all_time.from
   for at, start in scans {

@@ -32,6 +32,12 @@ pub fn last(edit reader: Reader, item: Label, before: Moment) -> Scan? {
   panic("the transfer has a LOAD")
 }
 
+// The `last_move` that `legs.follow` needs of a container, for a leg from `start`. It only decides
+// whether a bag is sealed, so a cage's or a truck's isn't looked up.
+pub fn before_trip(edit reader: Reader, container: Label, start: Scan) -> Scan? {
+  if container.kind is :bag { last(edit reader, container, before: start.time) } else { none }
+}
+
 // The first move after `scans[0]`, which leaves the item in `container`. `scans` are some of its
 // own, and if the move comes long after them, only the store has it.
 pub fn next(edit reader: Reader, item: Label, container: Label, scans: [Scan]) -> Scan? {

@@ -143,7 +143,7 @@ pub fn Route.outcome(self, edit reader: Reader, ride: Ride) -> Outcome? {
 
   (item, scans) = (ride.item, ride.scans)
   is_bag = @container.kind is :bag
-  last_move = if is_bag { moves.last(edit reader, @container, before: scans[0].time) } else { none }
+  last_move = moves.before_trip(edit reader, @container, scans[0])
   for at, start in scans {
     // A truck may have thousands of loose parcels, each of which adds sightings for all the others.
     next = scans.get(at + 1)
