@@ -168,15 +168,14 @@ pub fn Route.outcome(self, edit reader: Reader, ride: Ride) -> Outcome? {
   none
 }
 
-// Whether the last scan of an item that's still on its ride by then is a SEEN at the depot, and no
-// later movement at another depot stands for it.
-pub fn Route.has_arrived(self, edit reader: Reader, ride: Ride, depot: Str) -> Bool {
-  start = ride.last_scan()
-  if start.event is not :seen(_) or start.depot != depot { return false }
-
-  // A scan takes a parcel out of a bag, so this is no bag, and its last move doesn't matter.
-  sightings = @timeline.outline(Span { from: start.time, to: @to }, marks: [])
+// An outline of what passes down to an item in a cage or a truck, if it's still inside at its last
+// scan and is never scanned again. That's every sighting until the container's EMPTY.
+pub fn Route.passed_down_after(self, edit reader: Reader, last_scan: Scan) -> List<Sighting> {
+  var sightings = @timeline.outline(Span { from: last_scan.time, to: @to }, marks: [])
   reader.count_passes(sightings.size)
-  leg = legs.follow(ride.item, start, @container, none, sightings, none, none)
-  leg.assumed.all(each => each.scan.depot == depot or not each.stands())
+  if sightings.find_where(each => each.scan.event.empties(@container)) is some(at) {
+    sightings.truncate(at + 1)
+  }
+
+  sightings
 }

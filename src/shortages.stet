@@ -103,12 +103,8 @@ fn lost_from(edit tracker: Tracker, container: Label, depot: Str, visit: Span) -
 // How many parcels the loss stands for, of the ride's item and everything that's still inside it.
 fn parcels_lost(edit tracker: Tracker, route: Route, ride: Ride, loss: Loss) -> Int fails Refusal {
   if ride.item.kind is :parcel {
-    // A sorter sights parcels as they come off, before their container gets its EMPTY.
-    return if route.has_arrived(edit tracker.reader, ride, loss.exit.evidence.depot) {
-      0
-    } else {
-      1
-    }
+    depot = loss.exit.evidence.depot
+    return if has_just_arrived(edit tracker.reader, route, ride.last_scan(), depot) { 0 } else { 1 }
   }
 
   inner_rides =
@@ -128,6 +124,15 @@ fn parcels_lost(edit tracker: Tracker, route: Route, ride: Ride, loss: Loss) -> 
   }
 
   count
+}
+
+// Whether a parcel's last scan is a SEEN at the depot, and no later movement at another depot
+// stands for it. A sorter sights parcels as they come off, before their container gets its EMPTY.
+// A SEEN takes a parcel out of a bag, so that container is a cage or a truck.
+fn has_just_arrived(edit reader: Reader, route: Route, last_scan: Scan, depot: Str) -> Bool {
+  if last_scan.event is not :seen(_) or last_scan.depot != depot { return false }
+  later = route.passed_down_after(edit reader, last_scan)
+  later.all(each => each.scan.depot == depot or not each.stands())
 }
 
 // ## Terms for the claims
