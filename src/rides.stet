@@ -130,6 +130,23 @@ pub fn Route.new(edit tracker: Tracker, container: Label, rides: [Ride], to: Mom
   }
 }
 
+// Which of a container's sightings decide how a leg ends. A truck may have thousands of loose
+// parcels, each of which adds sightings for all the others, so a leg is given as few as will do.
+type Needs = every_sighting | emptyings | stops_until(Moment)
+
+fn needs(item: Label, container: Label, next: Scan?) -> Needs {
+  // Any sighting may seal a bag or end its trip, even one at the very moment that the leg starts.
+  if container.kind is :bag { return :every_sighting }
+
+  // The item's next scan is held against each place that the container had stopped at.
+  if next is some(found) and not legs.only_emptyings_matter(item, container, next) {
+    return :stops_until(found.time)
+  }
+
+  // It isn't scanned again, or is next unloaded from this container, so nothing can be retracted.
+  :emptyings
+}
+
 // How a ride stands at the time that's asked about. `last_scan` is the item's own until then, and
 // `exit` is from the leg that it starts.
 pub data Outcome { last_scan: Scan, is_inside: Bool, exit: Exit? }
@@ -142,17 +159,13 @@ pub fn Route.outcome(self, edit reader: Reader, ride: Ride) -> Outcome? {
   }
 
   (item, scans) = (ride.item, ride.scans)
-  is_bag = @container.kind is :bag
   last_move = moves.before_trip(edit reader, @container, scans[0])
   for at, start in scans {
-    // A truck may have thousands of loose parcels, each of which adds sightings for all the others.
     next = scans.get(at + 1)
-    sightings = if is_bag {
-      @timeline.sightings[count_until(@timeline.sightings, start.time - 1us)..]
-    } else if next is some(found) and not legs.only_emptyings_matter(item, @container, next) {
-      @timeline.outline(Span { from: start.time, to: found.time }, marks: [])[..]
-    } else {
-      @timeline.emptyings[count_until(@timeline.emptyings, start.time)..]
+    sightings = match needs(item, @container, next) {
+      :every_sighting => @timeline.sightings[count_until(@timeline.sightings, start.time - 1us)..]
+      :emptyings => @timeline.emptyings[count_until(@timeline.emptyings, start.time)..]
+      :stops_until(to) => @timeline.outline(Span { from: start.time, to }, marks: [])[..]
     }
 
     leg = legs.follow(item, start, @container, last_move, sightings, next, ride.next_move)
