@@ -42,6 +42,23 @@ pub fn find(edit reader: Reader, container: Label, span: Span) -> List<Ride> {
   rides
 }
 
+// How far back a container's scans have to be read, judging by those that were met so far, latest
+// first. `opening` is the earliest of them that put a parcel into this bag or took one out.
+type Horizon =
+  | unknown(opening: Scan?)
+  | at(Moment)  // Whatever was loaded before this time is out.
+
+fn Horizon.meet(edit self, scan: Scan, container: Label) {
+  :unknown(opening) = self else return
+  if trips.ends_earlier_trips(scan, container, opening) {
+    self = :at(scan.time)
+  } else if container.kind is :bag
+      and scan.event is :load(pair) | :unload(pair)
+      and pair.container == container {
+    self = :unknown(scan)
+  }
+}
+
 // Each item whose latest scan with the container is a LOAD, and that LOAD, latest first. This reads
 // back until the container's own scans show that every earlier trip was over before the span.
 fn loadings(edit reader: Reader, container: Label, span: Span) -> List<(Label, Scan)> {
@@ -55,8 +72,7 @@ fn loadings(edit reader: Reader, container: Label, span: Span) -> List<(Label, S
     every each in result { loads(each.1, each.0) == container }
   }
 
-  var found = List<(Label, Scan)>(), met = Set<Label>()
-  var opening: Scan? = none, cutoff: Moment? = none
+  var found = List<(Label, Scan)>(), met = Set<Label>(), horizon = Horizon.unknown(none)
   for row in reader.state.scans_until(container, span.to) {
     invariant every j, each in found {
       met.has(each.0) and every i in 0..j { found[i].0 != each.0 }
@@ -64,14 +80,11 @@ fn loadings(edit reader: Reader, container: Label, span: Span) -> List<(Label, S
 
     reader.count_reads(1)
     scan = row.value()
-    if cutoff is some(time) and scan.time < time { break }
-    if scan.time <= span.from and trips.ends_earlier_trips(scan, container, opening) {
-      cutoff = scan.time
-    }
+    if horizon is :at(time) and scan.time < time { break }
+    if scan.time <= span.from { horizon.meet(scan, container) }
 
     :load(pair) | :unload(pair) = scan.event else continue
     if pair.container != container { continue }
-    if container.kind is :bag and scan.time <= span.from { opening = scan }
     if met.add(pair.item) and scan.event is :load(_) { found.push((pair.item, scan)) }
   }
 

@@ -7,7 +7,7 @@ pub type Ending =
   | opened    // The sealed bag had something taken out of it.
   | refilled  // The sealed bag had something put in it, so it had been emptied without a scan.
 
-// One item's time in one container.
+// A container's trip with one item, which lasts until it's emptied, opened or refilled.
 pub type Trip {
   container: Label,
   origin: Text,
@@ -30,11 +30,11 @@ pub fn Trip.advance(edit self, scan: Scan, stands: Bool) -> Ending? {
   has_left = scan.depot != @origin and (stands or not @came_from_elsewhere)
   if has_left or scan.event.container_for(@container) is not none { @is_sealed = true }
   if scan.time <= @began { return none }
+  if scan.event.empties(@container) { return :emptied }
 
   // A cage or a truck takes on and drops freight along its route, but a bag travels shut.
   is_shut = @container.kind is :bag and @is_sealed
   match scan.event {
-    :empty(emptied) if emptied == @container => :emptied
     :unload(pair) if is_shut and pair.container == @container => :opened
     :load(pair) if is_shut and pair.container == @container => :refilled
     else => none
@@ -45,7 +45,7 @@ pub fn Trip.advance(edit self, scan: Scan, stands: Bool) -> Ending? {
 // `opening`, which is a later time that a parcel went into the bag or came out of it. A bag that's
 // scanned at two depots is sealed for every earlier parcel, wherever that went in.
 pub fn ends_earlier_trips(scan: Scan, container: Label, opening: Scan?) -> Bool {
-  (scan.event is :empty(emptied) and emptied == container)
+  scan.event.empties(container)
     or (opening is some(later)
       and (scan.depot != later.depot or scan.event.container_for(container) is not none))
 }
