@@ -265,7 +265,7 @@ spec fn lasts_until(
   sightings: [Sighting],
   next: Scan?,
 ) -> Bool {
-  trip_lasts(start, container, last_move, sightings, count_until(sightings, next))
+  trip_lasts(start, container, last_move, sightings, count_in_leg(sightings, next))
 }
 
 // Whether the trip lasts through every sighting that's no later than `time`.
@@ -282,7 +282,7 @@ spec fn lasts_through(
 }
 
 // How many of the sightings are no later than `next`.
-spec fn count_until(sightings: [Sighting], next: Scan?) -> Int {
+spec fn count_in_leg(sightings: [Sighting], next: Scan?) -> Int {
   found = next else return sightings.size
   sightings.partition_point(each => each.scan.time <= found.time)
 }

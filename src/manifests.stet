@@ -1,7 +1,8 @@
 // Lists what's inside a container.
+import ./candidates
 import ./history { Tracker }
+import ./logbooks { Logbook, Outcome }
 import ./protocol { Refusal }
-import ./rides { Outcome, Route }
 import ./scan_terms { loads }
 import ./scans { Label, Scan, Span }
 
@@ -38,18 +39,18 @@ fn directly_in(edit tracker: Tracker, container: Label, time: Moment) -> List<En
     }
   }
 
-  found = rides.find(edit tracker.reader, container, Span { from: time, to: time })
+  found = candidates.find(edit tracker.reader, container, Span { from: time, to: time })
   if found.is_empty() { return [] }
 
-  route = Route(edit tracker, container, found, time)
+  logbook = Logbook(edit tracker, container, found, time)
   var entries = List<Entry>()
-  for at, ride in found {
+  for at, candidate in found {
     invariant every entry in entries {
       every i in at..found.size { found[i].item != entry.item }
     }
 
-    Outcome { is_inside: true, .. } = route.outcome(edit tracker.reader, ride) else continue
-    entries.push(Entry { item: ride.item, container, loading: ride.scans[0] })
+    Outcome { is_inside: true, .. } = logbook.outcome(edit tracker.reader, candidate) else continue
+    entries.push(Entry { item: candidate.item, container, loading: candidate.scans[0] })
   }
 
   entries

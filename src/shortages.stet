@@ -1,9 +1,10 @@
 // Lists the losses that came to light at a depot, and are still unsolved.
+import ./candidates { Candidate }
 import ./history { Tracker }
+import ./logbooks { Logbook, Outcome }
 import ./losses { Loss }
 import ./protocol { Refusal }
 import ./reads { Reader }
-import ./rides { Outcome, Ride, Route }
 import ./scans { Label, Scan, Span, all_time }
 
 // `parcels` is how many are missing with the item, or 1 if it's a parcel itself.
@@ -62,24 +63,24 @@ fn lost_from(edit tracker: Tracker, container: Label, depot: Str, visit: Span) -
 
   // **No wasted search.** Every scan that was read of a listed item is earlier than the evidence.
   claim if succeeds {
-    any rides.find(_, _, _) returned found {
+    any candidates.find(_, _, _) returned found {
       every each in result {
-        any ride in found {
-          ride.item == each.loss.item
-            and every scan in ride.scans { scan.time < each.loss.exit.evidence.time }
+        any candidate in found {
+          candidate.item == each.loss.item
+            and every scan in candidate.scans { scan.time < each.loss.exit.evidence.time }
         }
       }
     }
   }
 
   var unseen =
-    rides.find(edit tracker.reader, container, Span { from: visit.from - 1us, to: visit.to })
-  unseen.retain(ride => ride.last_scan().time < visit.to)
+    candidates.find(edit tracker.reader, container, Span { from: visit.from - 1us, to: visit.to })
+  unseen.retain(candidate => candidate.last_scan().time < visit.to)
   if unseen.is_empty() { return [] }
 
-  route = Route(edit tracker, container, unseen, visit.to)
+  logbook = Logbook(edit tracker, container, unseen, visit.to)
   var lost = List<Shortage>()
-  for ride in unseen {
+  for candidate in unseen {
     invariant every each in lost {
       any earlier in unseen {
         earlier.item == each.loss.item
@@ -87,12 +88,12 @@ fn lost_from(edit tracker: Tracker, container: Label, depot: Str, visit: Span) -
       }
     }
 
-    exit = route.outcome(edit tracker.reader, ride)?.exit else continue
+    exit = logbook.outcome(edit tracker.reader, candidate)?.exit else continue
     if exit.reason is :trip_ended(_)
         and exit.evidence.depot == depot
         and visit.has(exit.evidence.time) {
-      loss = Loss { item: ride.item, container, exit, is_astray: true }
-      parcels = parcels_lost(edit tracker, route, ride, loss)
+      loss = Loss { item: candidate.item, container, exit, is_astray: true }
+      parcels = parcels_lost(edit tracker, logbook, candidate, loss)
       if parcels > 0 { lost.push(Shortage { loss, parcels }) }
     }
   }
@@ -100,26 +101,27 @@ fn lost_from(edit tracker: Tracker, container: Label, depot: Str, visit: Span) -
   lost
 }
 
-// How many parcels the loss stands for, of the ride's item and everything that's still inside it.
-fn parcels_lost(edit tracker: Tracker, route: Route, ride: Ride, loss: Loss) -> Int fails Refusal {
-  if ride.item.kind is :parcel {
-    depot = loss.exit.evidence.depot
-    return if has_just_arrived(edit tracker.reader, route, ride.last_scan(), depot) { 0 } else { 1 }
+// How many parcels the loss stands for, of the candidate and everything that's still inside it.
+fn parcels_lost(edit tracker: Tracker, logbook: Logbook, candidate: Candidate, loss: Loss) -> Int
+    fails Refusal {
+  if candidate.item.kind is :parcel {
+    (last_scan, depot) = (candidate.last_scan(), loss.exit.evidence.depot)
+    return if has_just_arrived(edit tracker.reader, logbook, last_scan, depot) { 0 } else { 1 }
   }
 
-  inner_rides =
-    rides.find(edit tracker.reader, ride.item, Span { from: all_time.to, to: all_time.to })
-  if inner_rides.is_empty() { return 0 }
+  in_the_end = Span { from: all_time.to, to: all_time.to }
+  contents = candidates.find(edit tracker.reader, candidate.item, in_the_end)
+  if contents.is_empty() { return 0 }
 
-  inner_route = Route(edit tracker, ride.item, inner_rides, all_time.to)
+  inner_logbook = Logbook(edit tracker, candidate.item, contents, all_time.to)
   var count = 0
-  for inner in inner_rides {
+  for inner in contents {
     Outcome { is_inside: true, last_scan, .. } =
-      inner_route.outcome(edit tracker.reader, inner) else continue
+      inner_logbook.outcome(edit tracker.reader, inner) else continue
 
     // allow(may-not-terminate): each call is for a smaller kind of label, and there are four kinds.
     if loss.explains(last_scan) {
-      count += parcels_lost(edit tracker, inner_route, inner, loss)
+      count += parcels_lost(edit tracker, inner_logbook, inner, loss)
     }
   }
 
@@ -129,9 +131,9 @@ fn parcels_lost(edit tracker: Tracker, route: Route, ride: Ride, loss: Loss) -> 
 // Whether a parcel's last scan is a SEEN at the depot, and no later movement at another depot
 // stands for it. A sorter sights parcels as they come off, before their container gets its EMPTY.
 // A SEEN takes a parcel out of a bag, so that container is a cage or a truck.
-fn has_just_arrived(edit reader: Reader, route: Route, last_scan: Scan, depot: Str) -> Bool {
+fn has_just_arrived(edit reader: Reader, logbook: Logbook, last_scan: Scan, depot: Str) -> Bool {
   if last_scan.event is not :seen(_) or last_scan.depot != depot { return false }
-  later = route.passed_down_after(edit reader, last_scan)
+  later = logbook.passed_down_after(edit reader, last_scan)
   later.all(each => each.scan.depot == depot or not each.stands())
 }
 

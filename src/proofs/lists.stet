@@ -1,4 +1,4 @@
-// Why rides.stet may leave out most of a container's life when it lists what's inside.
+// Why candidates.stet and logbooks.stet may leave out most of a container's life.
 part of legs
 
 // Reading back can stop at the container's own scan `at`. Whatever was loaded before it is out by

@@ -8,10 +8,10 @@ const now = Span { from: all_time.to, to: all_time.to }
 
 fn items(state: State, container: Label, limit: Size = 100) -> List<Text> {
   var reader = Reader(state, limit)
-  find(edit reader, container, now).map(ride => "{ride.item}")
+  find(edit reader, container, now).map(candidate => "{candidate.item}")
 }
 
-test "a ride is found once, and not if its item has been moved since" {
+test "an item is found once, and not if it has been moved since" {
   state = scanned("""
     08:00 LHR LOAD parcel:Again cage:C
     08:01 LHR LOAD parcel:Unloaded cage:C
