@@ -273,11 +273,7 @@ pub fn follow(
       }
     }
 
-    // A bag may have been reused on the way, so coming out of one says nothing about the ride.
-    is_vouched =
-      container.kind is not :bag and next_move is some(move) and move.event.unloads(item, container)
-    is_moved = found.event.ends_ride(item, container) or next_move == found
-    leg.end_with(found, item, container, sightings[end..], is_vouched, is_moved)
+    leg.end_with(found, item, container, sightings[end..], next_move)
   }
 
   leg
@@ -362,22 +358,19 @@ fn Leg.last_place(self) -> Scan {
 }
 
 // Holds what was assumed against the direct scan that ends the leg. `later` has the container's
-// sightings after that. `is_vouched` says that an unloading vouches for the ride, and `is_moved`
-// that the scan counts as loading or unloading the item.
+// sightings after that.
 fn Leg.end_with(
   edit self,
   found: Scan,
   item: Label,
   container: Label,
   later: [Sighting],
-  is_vouched: Bool,
-  is_moved: Bool,
+  next_move: Scan?,
 ) {
   proved require is_in_order(@assumed)
     and leaves_in_time(self, found)
     and nothing_stands_after_exit(self)
     and leaves_by_trip_end(self)
-  proved require is_moved or not ends_ride(found, item, container)
   proved require @start.time <= found.time
     and every each in @assumed { @start.time < each.scan.time <= found.time }
   claim @start == old @start and @container == old @container and @trip_end == old @trip_end
@@ -386,7 +379,10 @@ fn Leg.end_with(
     exit_yields_to(self, found)
   }
 
-  claim if is_moved or old @exit is not none { @exit is not none }
+  claim if takes_out(found, item, container, next_move) or old @exit is not none {
+    @exit is not none
+  }
+
   claim if not unpacks(found, container)
       and not comes_home(item, self, found)
       and visits(self, found.depot) {
@@ -406,7 +402,7 @@ fn Leg.end_with(
       and not unpacks(found, container)
       and not visits(old self, found.depot)
       and not begins_at(later, found.depot)
-      and not is_vouched {
+      and not vouches(next_move, item, container) {
     @exit == Exit { place: @start, reason: :found_elsewhere, evidence: found }
       and every each in @assumed { each.retracted_by is not none }
   }
@@ -421,9 +417,14 @@ fn Leg.end_with(
   claim if old @exit is none
       and ((loads_or_unloads(found, item) and unpacks(found, container))
         or last_depot(@start, old @assumed) == found.depot
-        or (not visits(old self, found.depot) and (is_vouched or begins_at(later, found.depot)))) {
+        or (not visits(old self, found.depot)
+          and (vouches(next_move, item, container) or begins_at(later, found.depot)))) {
     @assumed == (old @assumed).filter(each => each.scan.time < found.time)
-      and if container.kind is :bag or is_moved { @exit?.place == found } else { @exit is none }
+      and if container.kind is :bag or takes_out(found, item, container, next_move) {
+        @exit?.place == found
+      } else {
+        @exit is none
+      }
   }
 
   claim every there in old @assumed {
@@ -442,10 +443,14 @@ fn Leg.end_with(
     found,
     item,
     container,
-    (old self).first_contradicted(found, item, later, is_vouched),
-    is_moved,
+    (old self).first_contradicted(found, item, later, vouches(next_move, item, container)),
+    next_move,
   )
 
+  // A bag may have been reused on the way, so coming out of one says nothing about the ride.
+  is_vouched =
+    container.kind is not :bag and next_move is some(move) and move.event.unloads(item, container)
+  is_moved = found.event.ends_ride(item, container) or next_move == found
   if found.event.unloads(item, container) {
     @exit = Exit { place: @exit?.place else found, reason: :unloaded, evidence: found }
   } else if @first_contradicted(found, item, later, is_vouched) is some(first) {

@@ -149,7 +149,7 @@ spec fn held_against(
   item: Label,
   container: Label,
   contradicted: Size?,
-  is_moved: Bool,
+  next_move: Scan?,
 ) -> Leg {
   var after = leg
   if loads_or_unloads(found, item) and unpacks(found, container) {
@@ -161,7 +161,8 @@ spec fn held_against(
     })
 
     after.exit = Exit { place: after.last_place(), reason: :found_elsewhere, evidence: found }
-  } else if leg.exit is none and (container.kind is :bag or is_moved) {
+  } else if leg.exit is none
+      and (container.kind is :bag or takes_out(found, item, container, next_move)) {
     after.exit = Exit { place: found, reason: :found_outside, evidence: found }
   }
 
