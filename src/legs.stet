@@ -55,6 +55,8 @@ pub fn Leg.container_at(self, time: Moment) -> Label? {
 // that very time only matter in a bag, which they may seal. `next` is the item's next direct scan,
 // and `next_move` is its next move, however far off that is. A trailing UNLOAD isn't a move (see
 // moves.stet), so it's just a direct scan here.
+//
+// The claims are grouped by the numbers of the rules in NOTES.md.
 pub fn follow(
   item: Label,
   start: Scan,
@@ -68,7 +70,9 @@ pub fn follow(
   claim result.start == start and result.container == container
   claim is_in_order(result.assumed)
 
-  // **Direct scans outrank.** Nothing is assumed at or beyond the moment of a direct scan.
+  // ### Rule 1. A direct scan outranks an inferred position
+
+  // Nothing is assumed at or beyond the moment of a direct scan.
   claim every each in result.assumed {
     start.time < each.scan.time and (next is not some(found) or each.scan.time < found.time)
   }
@@ -77,8 +81,9 @@ pub fn follow(
   // is reported as itself, and the leg's start is a direct scan too.
   claim next is not some(found) or exit_yields_to(result, found)
 
-  // **One container.** Going into a container, or coming out of one, takes the item out of this
-  // one.
+  // ### Rule 2. Nothing is in two containers at once
+
+  // Going into a container, or coming out of one, takes the item out of this one.
   claim if next is some(found) and takes_out(found, item, container, next_move) {
     result.exit is not none
   }
@@ -89,110 +94,9 @@ pub fn follow(
   // Nothing that stands is later than its leaving.
   claim nothing_stands_after_exit(result)
 
-  // **Retraction.** If the item turns up at a depot on its assumed route, and isn't being unloaded,
-  // the only movements that still stand are those that led the container there. A bag that has come
-  // home is the exception.
-  claim if next is some(found)
-      and not unpacks(found, container)
-      and not comes_home(item, result, found) {
-    if visits(result, found.depot) { all_lead_to(result.assumed, sightings, found) }
-  }
+  // ### Rule 3. A reused bag doesn't pass its new journeys on
 
-  // **No erased journey.** If an EMPTY ended a bag's ride before it was refilled at home, the leg
-  // is just what it would be with no refill.
-  claim every at in 0..sightings.size {
-    if next is some(found)
-        and is_refilled_at_home(item, start, found)
-        and sightings[at].scan.time < found.time
-        and trip_lasts(start, container, last_move, sightings, at)
-        and not trip_lasts(start, container, last_move, sightings, at + 1) {
-      ends_at(result, container, sightings, at)
-    }
-  }
-
-  // If the container has moved on from that depot, the item left it there.
-  claim if next is some(found)
-      and lasts_until(start, container, last_move, sightings, found)
-      and has_called(start, sightings, found)
-      and not agrees(item, start, container, sightings, found, next_move) {
-    result.exit is some(exit)
-      and exit.reason is :found_elsewhere
-      and exit.place.depot == found.depot
-  }
-
-  // **Off the route.** If it turns up at a depot that its container hadn't reached and isn't next
-  // seen at, it never travelled with it, unless an unloading vouches for the ride.
-  claim if next is some(found)
-      and lasts_until(start, container, last_move, sightings, found)
-      and not unpacks(found, container)
-      and not has_called(start, sightings, found)
-      and not calls_next(sightings, found)
-      and not vouches(next_move, item, container) {
-    result.exit == Exit { place: start, reason: :found_elsewhere, evidence: found }
-      and every each in result.assumed { each.retracted_by is not none }
-  }
-
-  // **No false retraction.** A scan that agrees with the container's route retracts nothing. Nor
-  // does it take the item out, unless it moves it or the container is a bag.
-  claim if next is some(found)
-      and lasts_until(start, container, last_move, sightings, found)
-      and agrees(item, start, container, sightings, found, next_move) {
-    result.assumed == route(start, sightings, found).filter(each => each.scan.time < found.time)
-      and if container.kind is :bag or takes_out(found, item, container, next_move) {
-        result.exit?.place == found
-      } else {
-        result.exit is none
-      }
-  }
-
-  // **A missed arrival costs nothing.** An item that's next scanned off this cage or truck only
-  // leaves on the way if the trip ends, or if it stayed behind where the container had been.
-  claim if vouches(next_move, item, container)
-      and next is some(found)
-      and not takes_out(found, item, container, next_move)
-      and lasts_until(start, container, last_move, sightings, found) {
-    result.exit is not some(exit)
-      or (exit.place.depot == found.depot and has_called(start, sightings, found))
-  }
-
-  claim if vouches(next_move, item, container) { is_never_off_route(result) }
-
-  // An item that stayed behind on the way keeps the movements that took it there.
-  claim every at, there in sightings {
-    if next is some(found)
-        and trip_lasts(start, container, last_move, sightings, at + 1)
-        and there.retracted_by is none
-        and there.scan.depot == found.depot
-        and there.scan.time < found.time {
-      every each in sightings {
-        if each.scan.time > start.time and leads_to(each, there) { result.assumed.has(each) }
-      }
-    }
-  }
-
-  // **Nothing is made up or revived.** Each assumption is one of the container's sightings. One
-  // that was retracted for the container stays so, and any other is only retracted by the next
-  // scan.
-  claim every each in result.assumed {
-    any source in sightings { is_passed_on(source, each, next) }
-  }
-
-  // **Passing down.** Until the item is scanned or its trip ends, every sighting passes down.
-  claim if next is none and trip_lasts(start, container, last_move, sightings, sightings.size) {
-    result.exit is none and result.assumed == sightings.filter(each => each.scan.time > start.time)
-  }
-
-  // If the trip does end, the sightings until then still pass down, and the item left at the last
-  // of them that stands.
-  claim every at in 0..sightings.size {
-    if next is none
-        and trip_lasts(start, container, last_move, sightings, at)
-        and not trip_lasts(start, container, last_move, sightings, at + 1) {
-      ends_at(result, container, sightings, at)
-    }
-  }
-
-  // **Reuse.** No sighting passes down from after the trip's end, and the item is then out.
+  // No sighting passes down from after the trip's end, and the item is then out.
   claim stops_in_time(start, container, last_move, sightings, result.assumed)
   claim if not lasts_until(start, container, last_move, sightings, next) { result.exit is not none }
 
@@ -203,22 +107,6 @@ pub fn follow(
         and (next is not some(found) or ending.scan.time <= found.time) {
       every time: Moment { time < ending.scan.time or result.container_at(time) is none }
     }
-  }
-
-  // Until it leaves or the trip ends, it is inside.
-  claim every time: Moment {
-    if (result.exit is not some(exit) or time <= exit.place.time)
-        and lasts_through(start, container, last_move, sightings, time) {
-      result.container_at(time) == container
-    }
-  }
-
-  // **No false loss.** A bag that was brought to a depot and filled there keeps its parcel, for as
-  // long as nothing that stands shows it to have been sent on or emptied.
-  claim if next is none
-      and was_loaded_elsewhere(start, last_move)
-      and stays_put(container, start.depot, sightings) {
-    result.exit is none
   }
 
   // **No borrowed journey.** Wherever a bag was last loaded and whatever was retracted, once it's
@@ -233,6 +121,136 @@ pub fn follow(
       comes_from(result.assumed, sightings, at)
     }
   }
+
+  // ### Rule 4. An item goes wherever its container goes
+
+  // Until the item is scanned or its trip ends, every sighting passes down.
+  claim if next is none and trip_lasts(start, container, last_move, sightings, sightings.size) {
+    result.exit is none and result.assumed == sightings.filter(each => each.scan.time > start.time)
+  }
+
+  // If the trip does end, the sightings until then still pass down, and the item left at the last
+  // of them that stands.
+  claim every at in 0..sightings.size {
+    if next is none
+        and trip_lasts(start, container, last_move, sightings, at)
+        and not trip_lasts(start, container, last_move, sightings, at + 1) {
+      ends_at(result, container, sightings, at)
+    }
+  }
+
+  // Until it leaves or the trip ends, it is inside.
+  claim every time: Moment {
+    if (result.exit is not some(exit) or time <= exit.place.time)
+        and lasts_through(start, container, last_move, sightings, time) {
+      result.container_at(time) == container
+    }
+  }
+
+  // **Nothing is made up or revived.** Each assumption is one of the container's sightings. One
+  // that was retracted for the container stays so, and any other is only retracted by the next
+  // scan.
+  claim every each in result.assumed {
+    any source in sightings { is_passed_on(source, each, next) }
+  }
+
+  // ### Rule 4. What the item's next scan contradicts is retracted
+
+  // **No false retraction.** A scan that agrees with the container's route retracts nothing. Nor
+  // does it take the item out, unless it moves it or the container is a bag.
+  claim if next is some(found)
+      and lasts_until(start, container, last_move, sightings, found)
+      and agrees(item, start, container, sightings, found, next_move) {
+    result.assumed == route(start, sightings, found).filter(each => each.scan.time < found.time)
+      and if container.kind is :bag or takes_out(found, item, container, next_move) {
+        result.exit?.place == found
+      } else {
+        result.exit is none
+      }
+  }
+
+  // **On the route.** If the item turns up at a depot on its assumed route, and isn't being
+  // unloaded, the only movements that still stand are those that led the container there. A bag
+  // that has come home is the exception.
+  claim if next is some(found)
+      and not unpacks(found, container)
+      and not comes_home(item, result, found) {
+    if visits(result, found.depot) { all_lead_to(result.assumed, sightings, found) }
+  }
+
+  // If the container has moved on from that depot, the item left it there.
+  claim if next is some(found)
+      and lasts_until(start, container, last_move, sightings, found)
+      and has_called(start, sightings, found)
+      and not agrees(item, start, container, sightings, found, next_move) {
+    result.exit is some(exit)
+      and exit.reason is :found_elsewhere
+      and exit.place.depot == found.depot
+  }
+
+  // An item that stayed behind on the way keeps the movements that took it there.
+  claim every at, there in sightings {
+    if next is some(found)
+        and trip_lasts(start, container, last_move, sightings, at + 1)
+        and there.retracted_by is none
+        and there.scan.depot == found.depot
+        and there.scan.time < found.time {
+      every each in sightings {
+        if each.scan.time > start.time and leads_to(each, there) { result.assumed.has(each) }
+      }
+    }
+  }
+
+  // **Off the route.** If it turns up at a depot that its container hadn't reached and isn't next
+  // seen at, it never travelled with it, unless an unloading vouches for the ride.
+  claim if next is some(found)
+      and lasts_until(start, container, last_move, sightings, found)
+      and not unpacks(found, container)
+      and not has_called(start, sightings, found)
+      and not calls_next(sightings, found)
+      and not vouches(next_move, item, container) {
+    result.exit == Exit { place: start, reason: :found_elsewhere, evidence: found }
+      and every each in result.assumed { each.retracted_by is not none }
+  }
+
+  // **No erased journey.** If an EMPTY ended a bag's ride before it was refilled at home, the leg
+  // is just what it would be with no refill.
+  claim every at in 0..sightings.size {
+    if next is some(found)
+        and is_refilled_at_home(item, start, found)
+        and sightings[at].scan.time < found.time
+        and trip_lasts(start, container, last_move, sightings, at)
+        and not trip_lasts(start, container, last_move, sightings, at + 1) {
+      ends_at(result, container, sightings, at)
+    }
+  }
+
+  // ### Rule 5. A bag's missed unloading doesn't cost its next parcels their journey
+
+  // A bag that was brought to a depot and filled there keeps its parcel, for as long as nothing
+  // that stands shows it to have been sent on or emptied.
+  claim if next is none
+      and was_loaded_elsewhere(start, last_move)
+      and stays_put(container, start.depot, sightings) {
+    result.exit is none
+  }
+
+  // ### Rule 6. A missed arrival doesn't take out an item that's next scanned off
+
+  // An item that's next scanned off this cage or truck only leaves on the way if the trip ends, or
+  // if it stayed behind where the container had been.
+  claim if vouches(next_move, item, container)
+      and next is some(found)
+      and not takes_out(found, item, container, next_move)
+      and lasts_until(start, container, last_move, sightings, found) {
+    result.exit is not some(exit)
+      or (exit.place.depot == found.depot and has_called(start, sightings, found))
+  }
+
+  // Unless the trip ended, it's only `found_elsewhere` at the depot where it's said to have left.
+  claim if vouches(next_move, item, container) { is_never_off_route(result) }
+
+  // ### The code
 
   end = leg_size(sightings, next)
   var leg = carry(start, container, last_move, sightings[..end])
@@ -374,6 +392,8 @@ fn Leg.end_with(
   proved require @start.time <= found.time
     and every each in @assumed { @start.time < each.scan.time <= found.time }
   claim @start == old @start and @container == old @container and @trip_end == old @trip_end
+
+  // Rules 1 and 2.
   claim keeps_to_its_time(self, found) and nothing_stands_after_exit(self)
   claim if (old @exit) is not some(exit) or exit.place.depot == last_depot(@start, old @assumed) {
     exit_yields_to(self, found)
@@ -383,37 +403,12 @@ fn Leg.end_with(
     @exit is not none
   }
 
-  claim if not unpacks(found, container)
-      and not comes_home(item, self, found)
-      and visits(self, found.depot) {
-    all_lead_to(@assumed, old @assumed, found)
-  }
-
-  claim if comes_home(item, self, found)
-      and every each in old @assumed { each.scan.time < found.time } {
-    self == old self
-  }
-
+  // Rule 4: nothing is made up or revived.
   claim every each in @assumed {
     any earlier in old @assumed { is_passed_on(earlier, each, found) }
   }
 
-  claim if old @exit is none
-      and not unpacks(found, container)
-      and not visits(old self, found.depot)
-      and not begins_at(later, found.depot)
-      and not vouches(next_move, item, container) {
-    @exit == Exit { place: @start, reason: :found_elsewhere, evidence: found }
-      and every each in @assumed { each.retracted_by is not none }
-  }
-
-  claim if not (loads_or_unloads(found, item) and unpacks(found, container))
-      and not comes_home(item, self, found)
-      and visits(old self, found.depot)
-      and last_depot(@start, old @assumed) != found.depot {
-    @exit is some(exit) and exit.reason is :found_elsewhere and exit.place.depot == found.depot
-  }
-
+  // Rules 4 and 6: a scan that agrees retracts nothing.
   claim if old @exit is none
       and ((loads_or_unloads(found, item) and unpacks(found, container))
         or last_depot(@start, old @assumed) == found.depot
@@ -427,6 +422,20 @@ fn Leg.end_with(
       }
   }
 
+  // Rule 4: a scan on the route leaves just the movements that led there.
+  claim if not unpacks(found, container)
+      and not comes_home(item, self, found)
+      and visits(self, found.depot) {
+    all_lead_to(@assumed, old @assumed, found)
+  }
+
+  claim if not (loads_or_unloads(found, item) and unpacks(found, container))
+      and not comes_home(item, self, found)
+      and visits(old self, found.depot)
+      and last_depot(@start, old @assumed) != found.depot {
+    @exit is some(exit) and exit.reason is :found_elsewhere and exit.place.depot == found.depot
+  }
+
   claim every there in old @assumed {
     if there.retracted_by is none
         and there.scan.depot == found.depot
@@ -435,6 +444,22 @@ fn Leg.end_with(
         if leads_to(each, there) { @assumed.has(each) }
       }
     }
+  }
+
+  // Rule 4: a scan off the route retracts them all.
+  claim if old @exit is none
+      and not unpacks(found, container)
+      and not visits(old self, found.depot)
+      and not begins_at(later, found.depot)
+      and not vouches(next_move, item, container) {
+    @exit == Exit { place: @start, reason: :found_elsewhere, evidence: found }
+      and every each in @assumed { each.retracted_by is not none }
+  }
+
+  // Rule 4: the refill of a bag that has come home changes nothing.
+  claim if comes_home(item, self, found)
+      and every each in old @assumed { each.scan.time < found.time } {
+    self == old self
   }
 
   // The claims above are the rules. This one only shows that nothing else decides the outcome.
