@@ -4,7 +4,7 @@ import ./legs { Leg, Sighting }
 import ./moves
 import ./protocol { Refusal }
 import ./reads { Reader }
-import ./scan_terms { is_sorted, loads }
+import ./scan_terms { ends_ride, is_sorted, loads }
 import ./scans { Label, Scan, Span, all_time }
 import ./state { State }
 import ./timelines { Timeline }
@@ -224,7 +224,7 @@ fn Tracker.ride(
   proved require is_sorted(scans)
     and scans.first() is some(start)
     and start.time <= to
-    and (loads(start, item) == container or not legs.ends_ride(start, item, container))
+    and (loads(start, item) == container or not ends_ride(start, item, container))
   claim if succeeds {
     are_legs_of(result, scans) and is_one_ride(item, container, result)
   }
@@ -263,7 +263,7 @@ fn Tracker.ride(
     invariant ride.last() is not some(last)
       or (last.exit is none
         and (at == scans.size
-          or (not legs.ends_ride(scans[at], item, container) and next_move != scans[at])))
+          or (not ends_ride(scans[at], item, container) and next_move != scans[at])))
 
     if start.time > to { break }
     next = scans.get(at + 1)

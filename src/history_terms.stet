@@ -32,7 +32,7 @@ spec fn are_joined(label: Label, carrier: Label?, found: [Leg]) -> Bool {
     }
 
     leg.container == (loads(leg.start, label) else kept)
-      and (kept is not some(outer) or not legs.ends_ride(leg.start, label, outer))
+      and (kept is not some(outer) or not ends_ride(leg.start, label, outer))
       and (leg.container is not none or (leg.assumed.size == 0 and leg.exit is none))
   }
 }
@@ -41,7 +41,7 @@ spec fn are_joined(label: Label, carrier: Label?, found: [Leg]) -> Bool {
 // it.
 spec fn is_one_ride(item: Label, container: Label, found: [Leg]) -> Bool {
   every at in 1..found.size {
-    found[at - 1].exit is none and not legs.ends_ride(found[at].start, item, container)
+    found[at - 1].exit is none and not ends_ride(found[at].start, item, container)
   }
 }
 
@@ -57,7 +57,7 @@ spec fn was_last_loaded_into(
   carrier: Label?,
   found: [Leg],
 ) -> Bool {
-  container == match found.last_where(leg => legs.ends_ride(leg.start, label, container)) {
+  container == match found.last_where(leg => ends_ride(leg.start, label, container)) {
     some(move) => loads(move.start, label)
     none => carrier
   }

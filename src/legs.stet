@@ -1,5 +1,6 @@
 // The rules of inference. A label's life is a series of legs, each from one direct scan of it to
 // the next, and everything that's assumed about it is assumed within one leg.
+import ./scan_terms { empties, ends_ride, fills, loads_or_unloads, unpacks }
 import ./scans { Label, Scan }
 import ./trips { Ending, Trip }
 

@@ -1,8 +1,8 @@
 // Finds an item's last or next move. A move is a LOAD of the item, or an UNLOAD of it that isn't
 // trailing. A depot may scan it onto its new truck just before it scans it off the old one, and
 // that UNLOAD is trailing. Names that include those say "load or unload" in place of "move".
-import ./legs
 import ./reads { Reader }
+import ./scan_terms { ends_ride, loads_or_unloads }
 import ./scans { Label, Scan }
 import ./state { State }
 
@@ -45,7 +45,7 @@ pub fn next(edit reader: Reader, item: Label, container: Label, scans: [Scan]) -
 
   // Only an UNLOAD from another container is ever passed over.
   claim if succeeds {
-    match scans[1..].first_where(scan => legs.loads_or_unloads(scan, item)) {
+    match scans[1..].first_where(scan => loads_or_unloads(scan, item)) {
       some(own) => result == own or may_trail(own, item, container)
       none => any State.next_load_or_unload(_, asked, after) returned saved {
         asked == item
@@ -92,5 +92,5 @@ fn transfer_finished_by(edit reader: Reader, item: Label, scan: Scan) -> Transfe
 // ## Terms for the claims
 
 spec fn may_trail(found: Scan?, item: Label, container: Label) -> Bool {
-  found is some(scan) and not legs.ends_ride(scan, item, container)
+  found is some(scan) and not ends_ride(scan, item, container)
 }
