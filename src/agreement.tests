@@ -1,11 +1,6 @@
 // Compares the server's answers with those of model.tests, and with each other, on generated scans.
 import random
-import ./generators {
-  crowded, depots, labels, minute, minutes, random_scans, random_scans_of_a_sorting,
-  random_scans_of_a_vouched_ride, random_scans_of_one_bag, random_scans_of_one_ride,
-  random_scans_of_reused_bags, random_scans_of_round_trips, random_scans_of_transfers,
-  random_tied_scans,
-}
+import ./generators { depots, labels, minute, minutes }
 import ./history { Detail, Tracker }
 import ./legs { Leg }
 import ./losses
@@ -95,58 +90,49 @@ fn check_against_model(state: State, scans: [Scan], edit rng: random.Rng) {
   }
 }
 
-test "traces, positions and losses agree with the model" (seed: u64) {
+// Each generator has a test of its own, since one test of them all would try fewer seeds of each.
+fn check_generated(seed: u64, generate: fn(edit random.Rng) -> List<Scan>) {
   var rng = random.new(seed)
-  scans = random_scans(edit rng)
+  scans = generate(edit rng)
   check_against_model(state_of(scans), scans, edit rng)
+}
+
+test "traces, positions and losses agree with the model" (seed: u64) {
+  check_generated(seed, generators.anything)
 }
 
 test "scans that share a moment agree with the model" (seed: u64) {
-  var rng = random.new(seed)
-  scans = random_tied_scans(edit rng)
-  check_against_model(state_of(scans), scans, edit rng)
+  check_generated(seed, generators.ties)
 }
 
 test "a bag that's filled while its containers move agrees with the model" (seed: u64) {
-  var rng = random.new(seed)
-  scans = random_scans_of_one_bag(edit rng)
-  check_against_model(state_of(scans), scans, edit rng)
+  check_generated(seed, generators.one_bag)
 }
 
 test "a bag that goes out and comes home agrees with the model" (seed: u64) {
-  var rng = random.new(seed)
-  scans = random_scans_of_round_trips(edit rng)
-  check_against_model(state_of(scans), scans, edit rng)
+  check_generated(seed, generators.round_trips)
 }
 
 test "a ride of many legs agrees with the model" (seed: u64) {
-  var rng = random.new(seed)
-  scans = random_scans_of_one_ride(edit rng)
-  check_against_model(state_of(scans), scans, edit rng)
+  check_generated(seed, generators.one_ride)
 }
 
 test "a ride that ends in an unloading agrees with the model" (seed: u64) {
-  var rng = random.new(seed)
-  scans = random_scans_of_a_vouched_ride(edit rng)
-  check_against_model(state_of(scans), scans, edit rng)
+  check_generated(seed, generators.vouched_ride)
 }
 
 test "parcels that are sighted before an EMPTY agree with the model" (seed: u64) {
-  var rng = random.new(seed)
-  scans = random_scans_of_a_sorting(edit rng)
-  check_against_model(state_of(scans), scans, edit rng)
+  check_generated(seed, generators.sorting)
 }
 
 test "items that are scanned on and then off agree with the model" (seed: u64) {
-  var rng = random.new(seed)
-  scans = random_scans_of_transfers(edit rng)
-  check_against_model(state_of(scans), scans, edit rng)
+  check_generated(seed, generators.transfers)
 }
 
 // The model is only given the scans that no VOID names, whenever that arrived.
 test "every answer is as if the withdrawn scans had never been made" (seed: u64, is_ride: Bool) {
   var rng = random.new(seed)
-  scans = if is_ride { random_scans_of_a_vouched_ride(edit rng) } else { random_scans(edit rng) }
+  scans = if is_ride { generators.vouched_ride(edit rng) } else { generators.anything(edit rng) }
   voids = rng.sample(scans, scans.size / 4).map(scan => match rng.below(6) {
     0 => Scan { ..scan, depot: depots[rng.below(depots.size)] }
     1 => Scan { ..scan, time: scan.time + 1us }
@@ -171,7 +157,7 @@ test "every answer is as if the withdrawn scans had never been made" (seed: u64,
 
 test "CONTENTS never disagrees with WHERE, however often the bags are reused" (seed: u64) {
   var rng = random.new(seed)
-  scans = random_scans_of_reused_bags(edit rng)
+  scans = generators.reused_bags(edit rng)
   state = state_of(scans)
   for time in List.filled_by(4, _ => minute(rng.below(minutes))) + [all_time.to] {
     check_contents(state, scans, time, label => queries.answer(state, :position(label, time)))
@@ -182,7 +168,7 @@ test "SHORT has just the unsolved losses that MISSING gives, however often the b
   seed: u64,
 ) {
   var rng = random.new(seed)
-  scans = random_scans_of_reused_bags(edit rng)
+  scans = generators.reused_bags(edit rng)
   state = state_of(scans)
   check_short(state, scans, edit rng, label => queries.answer(state, :missing(label)))
 }
@@ -191,14 +177,14 @@ test "the lists agree with WHERE and MISSING, however crowded the stops are" (se
   set_time_limit(120s)
   var rng = random.new(seed)
   sparse = match each(0..5) {
-    0 => random_scans(edit rng)
-    1 => random_scans_of_a_vouched_ride(edit rng)
-    2 => random_scans_of_one_bag(edit rng)
-    3 => random_scans_of_a_sorting(edit rng)
-    else => random_scans_of_reused_bags(edit rng)
+    0 => generators.anything(edit rng)
+    1 => generators.vouched_ride(edit rng)
+    2 => generators.one_bag(edit rng)
+    3 => generators.sorting(edit rng)
+    else => generators.reused_bags(edit rng)
   }
 
-  scans = crowded(edit rng, sparse)
+  scans = generators.crowded(edit rng, sparse)
   state = state_of(scans)
   check_short(state, scans, edit rng, label => queries.answer(state, :missing(label)))
   for time in List.filled_by(6, _ => minute(rng.between(-60, 90))) + [all_time.to] {
@@ -220,7 +206,7 @@ test "nothing is said to be astray inside a container that has since been scanne
   is_ride: Bool,
 ) {
   var rng = random.new(seed)
-  scans = if is_ride { random_scans_of_one_ride(edit rng) } else { random_scans(edit rng) }
+  scans = if is_ride { generators.one_ride(edit rng) } else { generators.anything(edit rng) }
   state = state_of(scans)
   for label in labels {
     var tracker = Tracker(state)
@@ -239,7 +225,7 @@ test "nothing is said to be astray inside a container that has since been scanne
 test "what a tracker has already followed changes none of its answers" (seed: u64, is_ride: Bool) {
   var rng = random.new(seed)
   state =
-    state_of(if is_ride { random_scans_of_one_ride(edit rng) } else { random_scans(edit rng) })
+    state_of(if is_ride { generators.one_ride(edit rng) } else { generators.anything(edit rng) })
   var used = Tracker(state)
   detail = each<Detail>(:full, :outline([]))
   for _ in 0..60 {
@@ -252,7 +238,7 @@ test "what a tracker has already followed changes none of its answers" (seed: u6
 
 test "no answer depends on the order of arrival, or on repeats" (seed: u64, has_ties: Bool) {
   var rng = random.new(seed)
-  scans = if has_ties { random_tied_scans(edit rng) } else { random_scans(edit rng) }
+  scans = if has_ties { generators.ties(edit rng) } else { generators.anything(edit rng) }
   var jumbled = scans + rng.sample(scans, scans.size / 2)
   rng.shuffle(edit jumbled)
   (first, second) = (state_of(scans), state_of(jumbled))

@@ -5,20 +5,19 @@ import ./scans { Container, Event, Label, Name, Pair, Scan }
 pub const minutes = 24
 pub const depots: List<Name> = ["A", "B", "C"]
 
-pub const labels: List<Label> = [
-  Label { kind: :parcel, name: "1" },
-  Label { kind: :parcel, name: "2" },
-  Label { kind: :bag, name: "1" },
-  Label { kind: :bag, name: "2" },
-  Label { kind: :cage, name: "1" },
-  Label { kind: :truck, name: "1" },
-  Label { kind: :truck, name: "2" },
-]
+const parcel = Label { kind: :parcel, name: "1" }
+const neighbor = Label { kind: :parcel, name: "2" }
+const bag = Label { kind: :bag, name: "1" }
+const other_bag = Label { kind: :bag, name: "2" }
+const cage = Label { kind: :cage, name: "1" }
+const truck = Label { kind: :truck, name: "1" }
+const other_truck = Label { kind: :truck, name: "2" }
+pub const labels: List<Label> = [parcel, neighbor, bag, other_bag, cage, truck, other_truck]
 
 pub fn minute(n: Int) -> Moment { Moment.from_seconds(60 * n) }
 
 // Most scans are where the last one was, or hardly any would agree.
-pub fn random_scans(edit rng: random.Rng) -> List<Scan> {
+pub fn anything(edit rng: random.Rng) -> List<Scan> {
   route = List.filled_by(minutes / 4, _ => rng.below(depots.size))
   List.filled_by(rng.between(1, 40), _ => {
     at = rng.below(minutes)
@@ -39,14 +38,13 @@ fn random_event(edit rng: random.Rng) -> Event {
 }
 
 // Crowds the scans into three moments, so that the order of ties decides most answers.
-pub fn random_tied_scans(edit rng: random.Rng) -> List<Scan> {
-  random_scans(edit rng).map(scan => Scan { ..scan, time: minute(rng.below(3)) })
+pub fn ties(edit rng: random.Rng) -> List<Scan> {
+  anything(edit rng).map(scan => Scan { ..scan, time: minute(rng.below(3)) })
 }
 
 // Follows one bag, which is mostly scanned at one depot while its containers are seen anywhere.
 // Among all the labels, a bag's movement is hardly ever retracted while it's being filled.
-pub fn random_scans_of_one_bag(edit rng: random.Rng) -> List<Scan> {
-  (parcel, neighbor, bag, cage, truck) = (labels[0], labels[1], labels[2], labels[4], labels[5])
+pub fn one_bag(edit rng: random.Rng) -> List<Scan> {
   packing: List<Event> = [
     :load(Pair { item: bag, container: if rng.chance(0.5) { cage } else { truck } }),
     :load(Pair { item: cage, container: truck }),
@@ -70,12 +68,11 @@ pub fn random_scans_of_one_bag(edit rng: random.Rng) -> List<Scan> {
 
 // Sends one bag out again and again from a depot that mostly fills it, while its containers are
 // seen and emptied anywhere.
-pub fn random_scans_of_round_trips(edit rng: random.Rng) -> List<Scan> {
-  (bag, cage, truck) = (labels[2], labels[4], labels[5])
+pub fn round_trips(edit rng: random.Rng) -> List<Scan> {
   List.filled_by(minutes, at => {
     container = if rng.chance(0.3) { cage } else { truck }
     event: Event = match if rng.chance(0.15) { 4 } else { at % 4 } {
-      0 => :load(Pair { item: labels[rng.below(2)], container: bag })
+      0 => :load(Pair { item: [parcel, neighbor][rng.below(2)], container: bag })
       1 => :load(Pair { item: bag, container })
       2 => :seen(container)
       3 => :empty(Container(container))
@@ -90,8 +87,8 @@ pub fn random_scans_of_round_trips(edit rng: random.Rng) -> List<Scan> {
 
 // Packs one nest, and then scans its levels again and again as it travels. The server reads a ride
 // of many legs in pieces, and among all the labels a ride hardly ever has more than two.
-pub fn random_scans_of_one_ride(edit rng: random.Rng) -> List<Scan> {
-  nest = [labels[0], labels[2], labels[4], labels[5]]
+pub fn one_ride(edit rng: random.Rng) -> List<Scan> {
+  nest = [parcel, bag, cage, truck]
   var depot = depots[0]
   List.filled_by(minutes, at => {
     if at < 3 {
@@ -113,14 +110,13 @@ pub fn random_scans_of_one_ride(edit rng: random.Rng) -> List<Scan> {
 
 // Unloads each level of such a ride in its second half or afterward, and misses more of the truck's
 // scans. Some of the unloadings are from the wrong container, or come after a second loading.
-pub fn random_scans_of_a_vouched_ride(edit rng: random.Rng) -> List<Scan> {
-  (parcel, bag, cage, truck) = (labels[0], labels[2], labels[4], labels[5])
-  var scans = random_scans_of_one_ride(edit rng)
+pub fn vouched_ride(edit rng: random.Rng) -> List<Scan> {
+  var scans = one_ride(edit rng)
   scans.retain(scan => scan.event != :seen(truck) or rng.chance(0.6))
   for (item, container) in [(parcel, bag), (bag, cage), (cage, truck)] {
     time = minute(rng.between(minutes / 2, minutes + 4))
     depot = depots[rng.below(depots.size)]
-    pair = Pair { item, container: if rng.chance(0.1) { labels[6] } else { container } }
+    pair = Pair { item, container: if rng.chance(0.1) { other_truck } else { container } }
     scans.push(Scan { time, depot, event: :unload(pair) })
     if rng.chance(0.2) {
       scans.push(Scan { time: time - 1m * rng.below(2), depot, event: :load(pair) })
@@ -132,11 +128,11 @@ pub fn random_scans_of_a_vouched_ride(edit rng: random.Rng) -> List<Scan> {
 
 // Moves a few items from container to container, and often scans one off its last container some
 // minutes afterward, once or more.
-pub fn random_scans_of_transfers(edit rng: random.Rng) -> List<Scan> {
+pub fn transfers(edit rng: random.Rng) -> List<Scan> {
   var scans = List<Scan>(), depot = depots[0]
   for at in 0..minutes {
     if rng.chance(0.1) { depot = depots[rng.below(depots.size)] }
-    item = labels[[0, 2, 4][rng.below(3)]]
+    item = [parcel, bag, cage][rng.below(3)]
     larger = labels.filter(label => item.fits_in(label))
     pair = Pair { item, container: larger[rng.below(larger.size)] }
     if rng.chance(0.5) {
@@ -157,11 +153,10 @@ pub fn random_scans_of_transfers(edit rng: random.Rng) -> List<Scan> {
 }
 
 // Sights two loose parcels along a route that often doubles back, and then empties a container.
-pub fn random_scans_of_a_sorting(edit rng: random.Rng) -> List<Scan> {
-  (cage, truck) = (labels[4], labels[5])
+pub fn sorting(edit rng: random.Rng) -> List<Scan> {
   packing: List<Event> = [
-    :load(Pair { item: labels[0], container: cage }),
-    :load(Pair { item: labels[1], container: if rng.chance(0.5) { cage } else { truck } }),
+    :load(Pair { item: parcel, container: cage }),
+    :load(Pair { item: neighbor, container: if rng.chance(0.5) { cage } else { truck } }),
     :load(Pair { item: cage, container: truck }),
   ]
   count = rng.between(6, 12)
@@ -173,7 +168,7 @@ pub fn random_scans_of_a_sorting(edit rng: random.Rng) -> List<Scan> {
       return Scan { time: minute(at - rng.below(2)), depot: depots[1], event: :empty(emptied) }
     }
 
-    sighted = [labels[0], labels[1], cage, truck, truck][rng.below(5)]
+    sighted = [parcel, neighbor, cage, truck, truck][rng.below(5)]
     if sighted == truck { depot = depots[rng.between(1, 2)] }
     Scan { time: minute(at - rng.below(2)), depot, event: :seen(sighted) }
   })
@@ -181,8 +176,8 @@ pub fn random_scans_of_a_sorting(edit rng: random.Rng) -> List<Scan> {
 
 // Fills, ships and opens three bags again and again, each time with new parcels. A container has
 // hardly any items among so few labels as the others use, and the lists follow them together.
-pub fn random_scans_of_reused_bags(edit rng: random.Rng) -> List<Scan> {
-  containers = labels[2..] + [Label { kind: :bag, name: "3" }]
+pub fn reused_bags(edit rng: random.Rng) -> List<Scan> {
+  containers = [bag, other_bag, cage, truck, other_truck, Label { kind: :bag, name: "3" }]
   var scans = List<Scan>(), packed = List<Pair>(), depot = depots[0]
   for at in 0..4 * minutes {
     if rng.chance(0.12) { depot = depots[rng.below(depots.size)] }
@@ -211,7 +206,7 @@ pub fn random_scans_of_reused_bags(edit rng: random.Rng) -> List<Scan> {
 pub fn crowded(edit rng: random.Rng, scans: [Scan]) -> List<Scan> {
   spread = scans.map(scan => Scan { ..scan, time: minute(scan.time.seconds() / 10 - 60) })
   var crowd = List<Scan>()
-  for container in labels[4..] {
+  for container in [cage, truck, other_truck] {
     if rng.chance(if container.kind is :cage { 0.6 } else { 0.1 }) { continue }
     var depot = depots[0]
     for at in -30..3 * minutes - 30 {
