@@ -1,4 +1,4 @@
-import ./helpers { record, scanned }
+import ./helpers { clock, record, scanned }
 import ./scans { all_time }
 import ./state { State }
 
@@ -36,9 +36,9 @@ test "a bag's earlier loads aren't read, whichever scan shows that they're over"
   between = each("LHR EMPTY bag:B", "LHR LOAD bag:B cage:C", "BHX SEEN bag:B")
   var state = State.new()
   for hour in 10..20 {
-    record(edit state, "{hour}:00 {between}")
+    record(edit state, "{clock(hour, 0)} {between}")
     for n in 10..15 {
-      record(edit state, "{hour}:{n} LHR LOAD parcel:{hour}-{n} bag:B")
+      record(edit state, "{clock(hour, n)} LHR LOAD parcel:{hour}-{n} bag:B")
     }
   }
 

@@ -7,6 +7,13 @@ import ./state { Receipt, State }
 
 const day = "2027-02-01T"
 
+pub const all_day = "00:00 23:00"
+
+// A short time. The minutes may run on into later hours.
+pub fn clock(hour: Int, minute: Int) -> Text {
+  "{(hour + minute / 60).zero_pad(2)}:{(minute % 60).zero_pad(2)}"
+}
+
 fn with_full_times(line: Str) -> Text {
   is_time = line.words().map(word => word.size == 5 and word[0].is_digit())
   words = line.words().list()
@@ -36,16 +43,27 @@ pub fn scanned(log: Str) -> State {
   state
 }
 
-// A state for each of several orders in which the scans could arrive, some of them twice.
+type Order = as_written | backward | shuffled(u64)
+
+// A state for each of several orders in which the scans could arrive: as written, backward, and
+// shuffled with some of them sent twice.
 pub fn scanned_in_any_order(log: Str) -> State {
-  var rng = random.new(u64(each(0..4))), lines = log.lines()
-  lines += rng.sample(lines, lines.size / 2)
-  rng.shuffle(edit lines)
+  var lines = log.lines()
+  match each<Order>(:as_written, :backward, :shuffled(u64(each(0..4)))) {
+    :as_written => {}
+    :backward => lines.reverse()
+    :shuffled(seed) => {
+      var rng = random.new(seed)
+      lines += rng.sample(lines, lines.size / 2)
+      rng.shuffle(edit lines)
+    }
+  }
+
   scanned(lines.join("\n"))
 }
 
 // The seven scans that pack a truck at LHR and take it to BHX.
-pub const the_load = """
+pub const packed_truck = """
   08:00 LHR LOAD parcel:P bag:B
   08:01 LHR LOAD parcel:Q bag:B
   08:10 LHR LOAD bag:B cage:C

@@ -1,4 +1,4 @@
-import ./helpers { record, scanned }
+import ./helpers { clock, record, scanned }
 import ./losses
 import ./positions { containers_at, leg_at }
 
@@ -8,7 +8,7 @@ const parcel = Label { kind: :parcel, name: "P" }
 fn record_all_day(edit state: State, depot_and_event: Str, except_hour: Int) {
   for minute in 0..1_200 {
     if minute / 60 == except_hour { continue }
-    record(edit state, "{(minute / 60).zero_pad(2)}:{(minute % 60).zero_pad(2)} {depot_and_event}")
+    record(edit state, "{clock(0, minute)} {depot_and_event}")
   }
 }
 
@@ -85,8 +85,7 @@ type ScanCount = Int where 0 <= it <= 20
 fn record_visits(edit state: State, container: Str, from_minute: Int, to_minute: Int) {
   for minute in from_minute..to_minute {
     verb = if minute % 2 == 0 { "LOAD" } else { "UNLOAD" }
-    time = "{(minute / 60).zero_pad(2)}:{(minute % 60).zero_pad(2)}"
-    record(edit state, "{time} LHR {verb} parcel:P {container}")
+    record(edit state, "{clock(0, minute)} LHR {verb} parcel:P {container}")
   }
 }
 

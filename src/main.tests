@@ -226,21 +226,21 @@ test "when depots report and a tracer asks at once, the tracer sees a state that
   })
 }
 
-const the_load = """
+const the_loadings = """
   LOAD 2027-02-01T08:00:00Z parcel:P bag:B
   LOAD 2027-02-01T08:10:00Z bag:B truck:T
   """
 const the_arrival = "SEEN 2027-02-01T10:00:00Z truck:T"
 
-fn send_the_load() {
+fn ship_a_bag() {
   for depot in ["LHR", "BHX"] { sign_in(depot) }
-  expect send("LHR", the_load) == "OK recorded\nOK recorded"
+  expect send("LHR", the_loadings) == "OK recorded\nOK recorded"
   expect send("BHX", the_arrival) == "OK recorded"
 }
 
 test "a wrong scan is put right on the spot, without waiting for replies" {
   with_server(() => {
-    send_the_load()
+    ship_a_bag()
     loading = "LOAD 2027-02-01T08:01:00Z parcel:Q"
     expect send("LHR", "{loading} bag:W\nVOID {loading} bag:W\n{loading} bag:B")
       == "OK recorded\nOK voided\nOK recorded"
@@ -252,7 +252,7 @@ test "a wrong scan is put right on the spot, without waiting for replies" {
 
 test "a VOID that's refused, or is another depot's, withdraws nothing" {
   with_server(() => {
-    send_the_load()
+    ship_a_bag()
     sign_in("ann", "tracer")
     expect send("ann", "VOID {the_arrival}") == "ERR not_a_depot"
     for rest in ["", " WHERE truck:T", " VOID {the_arrival}", " SEEN 2027-02-01T10:00:00Z"] {

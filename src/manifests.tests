@@ -1,4 +1,4 @@
-import ./helpers { ask, record, scanned, scanned_in_any_order, the_load }
+import ./helpers { ask, clock, packed_truck, record, scanned, scanned_in_any_order }
 import ./scans { all_time }
 import ./state { State }
 
@@ -12,28 +12,29 @@ const r = "parcel:R in cage:C since 08:15 LHR"
 const a = "parcel:A in truck:T since 08:25 LHR"
 
 test "a manifest has everything inside at that time, each thing followed by its own contents" {
-  state = scanned_in_any_order(the_load)
+  state = scanned_in_any_order(packed_truck)
   expect ask(state, "CONTENTS truck:T 08:19") == "OK 0"
   expect ask(state, "CONTENTS cage:C 08:10") == "OK 3\n{b}\n{p}\n{q}"
   expect ask(state, "CONTENTS truck:T") == "OK 6\n{c}\n{b}\n{p}\n{q}\n{r}\n{a}"
 }
 
 test "a manifest leaves out a bag that a later scan shows to have stayed behind" {
-  state = scanned_in_any_order("{the_load}\n11:00 LHR SEEN bag:B")
+  state = scanned_in_any_order("{packed_truck}\n11:00 LHR SEEN bag:B")
   expect ask(state, "CONTENTS truck:T 10:00") == "OK 3\n{c}\n{r}\n{a}"
 }
 
 test "a bag holds nothing from the moment that it's opened" {
   state = scanned_in_any_order(
-    "{the_load}\n10:05 BHX UNLOAD bag:B cage:C\n10:10 BHX UNLOAD parcel:Q bag:B"
+    "{packed_truck}\n10:05 BHX UNLOAD bag:B cage:C\n10:10 BHX UNLOAD parcel:Q bag:B"
   )
   expect ask(state, "CONTENTS bag:B 10:09") == "OK 2\n{p}\n{q}"
   expect ask(state, "CONTENTS bag:B 10:10") == "OK 0"
 }
 
 test "a cage that doesn't come off an emptied truck keeps its contents, even if its bag is seen" {
-  state =
-    scanned_in_any_order("{the_load}\n10:30 BHX EMPTY truck:T{each("", "\n10:40 BHX SEEN bag:B")}")
+  state = scanned_in_any_order(
+    "{packed_truck}\n10:30 BHX EMPTY truck:T{each("", "\n10:40 BHX SEEN bag:B")}"
+  )
   expect ask(state, "CONTENTS truck:T") == "OK 0"
   expect ask(state, "CONTENTS cage:C") == "OK 4\n{b}\n{p}\n{q}\n{r}"
 }
@@ -71,7 +72,7 @@ test "labels sort by their bytes, and an item that's loaded twice is listed once
 }
 
 test "a bad request for a manifest is refused" {
-  state = scanned(the_load)
+  state = scanned(packed_truck)
   expect ask(state, "CONTENTS parcel:P") fails Refusal.not_a_container
   expect ask(state, "CONTENTS bag:X") fails Refusal.never_scanned
   expect ask(state, "CONTENTS box:B") fails Refusal.bad_label
@@ -80,7 +81,7 @@ test "a bad request for a manifest is refused" {
 }
 
 test "whatever the limit on reading, a manifest is whole or refused" {
-  state = scanned(the_load)
+  state = scanned(packed_truck)
   sizes = List.filled_by(200, limit => {
     var tracker = Tracker(state, limit)
     everything_in(edit tracker, truck, all_time.to).size catch :too_many_scans { -1 }
@@ -90,8 +91,8 @@ test "whatever the limit on reading, a manifest is whole or refused" {
 }
 
 test "a parcel is inside its bag until the truck's very last scan before the bag is refilled" {
-  var state = scanned(the_load)
-  for minute in 10..60 { record(edit state, "10:{minute} BHX SEEN truck:T") }
+  var state = scanned(packed_truck)
+  for minute in 10..60 { record(edit state, "{clock(10, minute)} BHX SEEN truck:T") }
   record(edit state, "10:15 BHX SEEN bag:B\n10:30 BHX LOAD parcel:N bag:B\n10:40 BHX SEEN bag:B")
   expect ask(state, "CONTENTS bag:B 10:29") == "OK 2\n{p}\n{q}"
   expect ask(state, "SHORT BHX 10:00 11:00").contains("parcel:P 10:29 BHX left bag:B refilled")
@@ -100,11 +101,11 @@ test "a parcel is inside its bag until the truck's very last scan before the bag
 test "a truck's journey is read once for a cage, and not again for each bag in it" {
   var state = scanned("09:00 LHR LOAD cage:C truck:T")
   for n in 10..40 {
-    record(edit state, "08:00 LHR LOAD parcel:{n} bag:{n}\n08:{n} LHR LOAD bag:{n} cage:C")
+    record(edit state, "08:00 LHR LOAD parcel:{n} bag:{n}\n{clock(8, n)} LHR LOAD bag:{n} cage:C")
   }
 
   for hour in 10..14 {
-    for minute in 10..60 { record(edit state, "{hour}:{minute} BHX SEEN truck:T") }
+    for minute in 10..60 { record(edit state, "{clock(hour, minute)} BHX SEEN truck:T") }
   }
 
   // Reading the truck's 200 scans for each of the 30 bags would take 12,000.
@@ -116,9 +117,9 @@ test "the work for a truck of loose parcels only grows with their number, unlike
   var state = State.new()
   for container in ["truck:T", "bag:B"] {
     for n in 0..600 {
-      (time, pair) = ("{n / 60}:{(n % 60).zero_pad(2)}", "parcel:{container[0]}-{n} {container}")
-      record(edit state, "0{time} LHR LOAD {pair}")
-      if n % 2 == 0 { record(edit state, "1{time} BHX UNLOAD {pair}") }
+      pair = "parcel:{container[0]}-{n} {container}"
+      record(edit state, "{clock(0, n)} LHR LOAD {pair}")
+      if n % 2 == 0 { record(edit state, "{clock(10, n)} BHX UNLOAD {pair}") }
     }
   }
 

@@ -1,4 +1,4 @@
-import ./helpers { ask, record, scanned, scanned_in_any_order, send }
+import ./helpers { all_day, ask, record, scanned, scanned_in_any_order, send }
 
 // ## Direct scans
 
@@ -200,14 +200,12 @@ const ride = """
 
 const vouched_ride = ride + "\n16:10 GLA UNLOAD cage:C truck:T"
 
-fn either_way_round(log: Str) -> Text { each("{log}", log.lines().reversed().join("\n")) }
-
 fn is_undisturbed(trace: Str) -> Bool {
   not trace.contains("left") and not trace.contains("retracted")
 }
 
 test "a missed arrival doesn't take a cage off the truck that it's next unloaded from" {
-  state = scanned(either_way_round(vouched_ride))
+  state = scanned_in_any_order(vouched_ride)
   expect is_undisturbed(ask(state, "TRACE cage:C"))
   expect ask(state, "WHERE parcel:P 14:00")
     == "OK 3\n12:00 MAN assumed SEEN cage:C\nin cage:C\nin truck:T"
@@ -222,7 +220,7 @@ test "a missed arrival doesn't take a cage off the truck that it's next unloaded
 }
 
 test "a trace of part of a ride has every direct scan in that time" {
-  expect ask(scanned(either_way_round(vouched_ride)), "TRACE cage:C 08:05 13:00") == """
+  expect ask(scanned_in_any_order(vouched_ride), "TRACE cage:C 08:05 13:00") == """
     OK 3
     08:10 LHR seen LOAD cage:C truck:T
     10:00 BHX assumed SEEN truck:T
@@ -236,20 +234,20 @@ test "only an unloading from the same truck vouches, and only if it's the cage's
     "\n16:10 GLA UNLOAD cage:C truck:U",
     "\n16:05 GLA LOAD cage:C truck:T\n16:10 GLA UNLOAD cage:C truck:T",
   )
-  trace = ask(scanned(either_way_round(ride + ending)), "TRACE cage:C")
+  trace = ask(scanned_in_any_order(ride + ending), "TRACE cage:C")
   expect trace.contains("08:10 LHR left truck:T found_elsewhere by 12:00 MAN SEEN cage:C")
   expect trace.contains("10:00 BHX retracted")
 }
 
 test "a cage that turns up where it had been stayed behind, even if it's unloaded later" {
-  state = scanned(either_way_round(vouched_ride.replace("12:00 MAN", "12:00 LHR")))
+  state = scanned_in_any_order(vouched_ride.replace("12:00 MAN", "12:00 LHR"))
   trace = ask(state, "TRACE cage:C")
   expect trace.contains("08:10 LHR left truck:T found_elsewhere by 12:00 LHR SEEN cage:C")
   expect trace.contains("10:00 BHX retracted")
 }
 
 test "a bag's unloading vouches for its ride in a cage through two missed arrivals" {
-  state = scanned(either_way_round("""
+  state = scanned_in_any_order("""
     07:50 LHR LOAD parcel:P bag:B
     08:00 LHR LOAD bag:B cage:C
     08:10 LHR LOAD cage:C truck:T
@@ -257,19 +255,19 @@ test "a bag's unloading vouches for its ride in a cage through two missed arriva
     12:00 MAN SEEN bag:B
     16:00 GLA SEEN truck:T
     16:10 GLA UNLOAD bag:B cage:C
-    """))
+    """)
   expect is_undisturbed(ask(state, "TRACE bag:B"))
   expect ask(state, "WHERE parcel:P 16:00")
     == "OK 4\n16:00 GLA assumed SEEN truck:T\nin bag:B\nin cage:C\nin truck:T"
 }
 
 test "an EMPTY ends a ride that's vouched for" {
-  state = scanned(either_way_round("""
+  state = scanned_in_any_order("""
     {ride}
     16:05 GLA EMPTY truck:T
     22:00 LHR SEEN truck:T
     22:10 LHR UNLOAD cage:C truck:T
-    """))
+    """)
   expect ask(state, "WHERE cage:C 14:00") == "OK 2\n12:00 MAN seen SEEN cage:C\nin truck:T"
   expect ask(state, "WHERE cage:C 22:00") == "OK 1\n16:05 GLA assumed EMPTY truck:T"
 }
@@ -280,13 +278,13 @@ test "an unloading doesn't vouch for a scan at the moment of an EMPTY elsewhere"
 }
 
 test "coming out of a bag doesn't vouch for a parcel's ride in it" {
-  state = scanned(either_way_round("""
+  state = scanned_in_any_order("""
     08:00 LHR LOAD parcel:P bag:B
     10:00 BHX SEEN bag:B
     11:00 BHX LOAD parcel:Q bag:B
     12:00 MAN SEEN bag:B
     16:00 GLA UNLOAD parcel:P bag:B
-    """))
+    """)
   expect ask(state, "WHERE parcel:P 14:00") == "OK 1\n10:00 BHX assumed SEEN bag:B"
   expect not ask(state, "TRACE parcel:P").contains("MAN")
 }
@@ -426,7 +424,7 @@ const missed_unloading = """
 const in_bag_at_gla = "OK 3\n18:00 GLA assumed SEEN truck:U\nin bag:B\nin truck:U"
 
 test "a bag isn't sealed by a retracted movement of the truck that brought it" {
-  state = scanned(each(missed_unloading, missed_unloading.lines().reversed().join("\n")))
+  state = scanned_in_any_order(missed_unloading)
   expect ask(state, "TRACE parcel:Q") == """
     OK 4
     10:20 BHX seen LOAD parcel:Q bag:B
@@ -544,8 +542,8 @@ test "refilling a bag at home ends its last journey, and doesn't erase it" {
   expect ask(state, "WHERE parcel:L") == "OK 1\n12:30 MAN assumed EMPTY truck:T"
   expect ask(state, "MISSING bag:B")
     == "OK 1\nbag:B 12:30 MAN left truck:T emptied by 12:30 MAN EMPTY truck:T"
-  expect ask(state, "SHORT MAN 00:00 23:00") == "OK 0"
-  expect ask(state, "SHORT LHR 00:00 23:00")
+  expect ask(state, "SHORT MAN {all_day}") == "OK 0"
+  expect ask(state, "SHORT LHR {all_day}")
     == "OK 1\nparcel:L 12:30 MAN left bag:B refilled by 22:00 LHR LOAD parcel:Q bag:B"
 }
 
@@ -625,7 +623,7 @@ test "an UNLOAD from the old truck doesn't take a cage off its new one" {
   record(edit state, "12:30 MAN EMPTY truck:U")
   line = "cage:C 12:30 MAN left truck:U emptied by 12:30 MAN EMPTY truck:U"
   expect ask(state, "MISSING parcel:P") == "OK 1\n{line}"
-  expect ask(state, "SHORT MAN 00:00 23:00") == "OK 1\n{line} parcels 1"
+  expect ask(state, "SHORT MAN {all_day}") == "OK 1\n{line} parcels 1"
 }
 
 test "an UNLOAD at the very moment of the new LOAD comes before it" {
@@ -739,7 +737,9 @@ test "of two loads at the same moment, only one holds" {
 
 // ## Missing parcels
 
-fn missing_after(log: Str) -> Text { ask(scanned(log), "MISSING parcel:P").trim_prefix("OK 1\n") }
+fn missing_after(log: Str) -> Text {
+  ask(scanned_in_any_order(log), "MISSING parcel:P").trim_prefix("OK 1\n")
+}
 
 test "a missing parcel left its bag where the scans say that it did" {
   (log, answer) = each(
@@ -766,12 +766,12 @@ const left_at_bhx = """
 const cage_at_bhx = "cage:C 10:00 BHX left truck:T emptied by 10:00 BHX EMPTY truck:T"
 
 test "a cage that's only scanned again where it went astray is still astray" {
-  expect missing_after(either_way_round(left_at_bhx)) == cage_at_bhx
+  expect missing_after(left_at_bhx) == cage_at_bhx
 }
 
 test "a cage that has moved on isn't astray for its parcels, even if it comes back" {
   log = "{left_at_bhx}\n12:00 MAN UNLOAD parcel:Q cage:C" + each("", "\n14:00 BHX SEEN cage:C")
-  state = scanned(either_way_round(log))
+  state = scanned_in_any_order(log)
   expect ask(state, "MISSING cage:C") == "OK 1\n{cage_at_bhx}"
   expect ask(state, "MISSING parcel:P")
     == "OK 1\nparcel:P 12:00 MAN left cage:C guess by 12:00 MAN UNLOAD parcel:Q cage:C"

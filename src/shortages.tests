@@ -1,19 +1,18 @@
-import ./helpers { ask, record, scanned, scanned_in_any_order, the_load }
+import ./helpers { all_day, ask, clock, packed_truck, record, scanned, scanned_in_any_order }
 
-const all_day = "00:00 23:00"
-const emptied = "{the_load}\n10:30 BHX EMPTY truck:T"
+const emptied = "{packed_truck}\n10:30 BHX EMPTY truck:T"
 const cage_line = "cage:C 10:30 BHX left truck:T emptied by 10:30 BHX EMPTY truck:T"
 const parcel_line = "parcel:A 10:30 BHX left truck:T emptied by 10:30 BHX EMPTY truck:T"
 
 test "nothing is short until a container is emptied, opened or refilled" {
-  expect ask(scanned_in_any_order(the_load), "SHORT BHX {all_day}") == "OK 0"
-  expect ask(scanned_in_any_order("{the_load}\n11:00 LHR SEEN bag:B"), "SHORT LHR {all_day}")
+  expect ask(scanned_in_any_order(packed_truck), "SHORT BHX {all_day}") == "OK 0"
+  expect ask(scanned_in_any_order("{packed_truck}\n11:00 LHR SEEN bag:B"), "SHORT LHR {all_day}")
     == "OK 0"
 }
 
 test "a parcel that doesn't come out of its bag is short until it's scanned anywhere" {
   var state = scanned_in_any_order(
-    "{the_load}\n10:05 BHX UNLOAD bag:B cage:C\n10:10 BHX UNLOAD parcel:Q bag:B"
+    "{packed_truck}\n10:05 BHX UNLOAD bag:B cage:C\n10:10 BHX UNLOAD parcel:Q bag:B"
   )
   expect ask(state, "SHORT BHX 10:11 23:00") == "OK 0"
   expect ask(state, "SHORT BHX 00:00 10:09") == "OK 0"
@@ -115,7 +114,7 @@ test "a movement that's retracted doesn't put a sighted parcel back on the list"
 }
 
 test "a bad request for a shortage list is refused" {
-  state = scanned(the_load)
+  state = scanned(packed_truck)
   expect ask(state, "SHORT {each("GLA", "bhx", "BH", "B/X")} {all_day}") fails Refusal.never_scanned
   expect ask(state, "SHORT {each("BHX", "B/X")} 11:00 10:00") fails Refusal.bad_time
   expect ask(state, each("SHORT BHX 10:00", "SHORT BHX")) fails Refusal.bad_arguments
@@ -134,7 +133,7 @@ test "whatever the limit on reading, a shortage list is whole or refused" {
 test "a bag's life between two visits to a depot isn't read" {
   var state = scanned("00:10 LHR LOAD parcel:P bag:B\n00:20 BHX EMPTY bag:B")
   for hour in 10..20 {
-    for minute in 10..60 { record(edit state, "{hour}:{minute} MAN EMPTY bag:B") }
+    for minute in 10..60 { record(edit state, "{clock(hour, minute)} MAN EMPTY bag:B") }
   }
 
   record(edit state, "20:10 LHR LOAD parcel:Q bag:B\n20:20 BHX EMPTY bag:B")

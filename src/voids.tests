@@ -1,20 +1,18 @@
 // What the queries answer once a scan has been withdrawn.
-import ./helpers { ask, record, scanned, scanned_in_any_order, send }
+import ./helpers { all_day, ask, clock, record, scanned, scanned_in_any_order, send }
 import ./history { Tracker }
 import ./manifests
 import ./protocol { Refusal }
 import ./scans { Label, all_time }
 
-const all_day = "00:00 23:00"
-
-const the_load = """
+const bag_at_bhx = """
   08:00 LHR LOAD parcel:P bag:B
   08:10 LHR LOAD bag:B truck:T
   10:00 BHX SEEN truck:T
   """
 
 test "withdrawing a scan into the wrong bag puts the bag's parcels back on the manifest" {
-  var state = scanned_in_any_order("{the_load}\n08:12 LHR LOAD parcel:X bag:B")
+  var state = scanned_in_any_order("{bag_at_bhx}\n08:12 LHR LOAD parcel:X bag:B")
   expect ask(state, "SHORT LHR {all_day}")
     == "OK 1\nparcel:P 08:10 LHR left bag:B refilled by 08:12 LHR LOAD parcel:X bag:B"
 
@@ -28,7 +26,7 @@ test "withdrawing a scan into the wrong bag puts the bag's parcels back on the m
 }
 
 test "a withdrawn EMPTY ends no ride, however its time is written" {
-  var state = scanned_in_any_order("{the_load}\n10:30 BHX EMPTY truck:T\n12:00 MAN SEEN truck:T")
+  var state = scanned_in_any_order("{bag_at_bhx}\n10:30 BHX EMPTY truck:T\n12:00 MAN SEEN truck:T")
   expect send(edit state, "BHX", "VOID EMPTY 2027-02-01T11:30:00+01:00 truck:T") == :voided
   expect ask(state, "SHORT BHX {all_day}") == "OK 0"
   expect ask(state, "WHERE parcel:P")
@@ -36,7 +34,7 @@ test "a withdrawn EMPTY ends no ride, however its time is written" {
 }
 
 test "what a withdrawn scan retracted is put back" {
-  var state = scanned_in_any_order("{the_load}\n11:00 LHR SEEN bag:B")
+  var state = scanned_in_any_order("{bag_at_bhx}\n11:00 LHR SEEN bag:B")
   expect send(edit state, "LHR", "VOID SEEN 11:00 bag:B") == :voided
   expect ask(state, "TRACE parcel:P")
     == "OK 2\n08:00 LHR seen LOAD parcel:P bag:B\n10:00 BHX assumed SEEN truck:T"
@@ -57,7 +55,7 @@ test "a withdrawn unloading no longer vouches for its ride" {
 }
 
 test "a scan that differs only in its time or its depot isn't withdrawn" {
-  var state = scanned_in_any_order("{the_load}\n10:00 MAN SEEN truck:T\n10:01 BHX SEEN truck:T")
+  var state = scanned_in_any_order("{bag_at_bhx}\n10:00 MAN SEEN truck:T\n10:01 BHX SEEN truck:T")
   expect send(edit state, "MAN", "VOID SEEN 10:00 truck:T") == :voided
   expect send(edit state, "BHX", "VOID SEEN 10:01 truck:T") == :voided
   expect ask(state, "SHORT MAN {all_day}") fails Refusal.never_scanned
@@ -66,7 +64,7 @@ test "a scan that differs only in its time or its depot isn't withdrawn" {
 }
 
 test "a scan stays withdrawn if it arrives after its VOID, or is sent again" {
-  var state = scanned(the_load), lines: List<Text> = ["EMPTY 10:30 truck:T"]
+  var state = scanned(bag_at_bhx), lines: List<Text> = ["EMPTY 10:30 truck:T"]
   lines.insert(each(0, 1), "VOID EMPTY 10:30 truck:T")
   for line in lines {
     expect send(edit state, "MAN", line)
@@ -94,13 +92,16 @@ test "a scan that's put back a microsecond later comes after those that it tied 
 }
 
 test "withdrawn scans don't count toward the limit on reading" {
-  var state = scanned(the_load)
-  for minute in 10..60 { record(edit state, "11:{minute} MAN SEEN truck:T") }
+  var state = scanned(bag_at_bhx)
+  for minute in 10..60 { record(edit state, "{clock(11, minute)} MAN SEEN truck:T") }
   truck = Label { kind: :truck, name: "T" }
   var before = Tracker(state, limit: 40)
   expect manifests.everything_in(edit before, truck, all_time.to) fails :too_many_scans
 
-  for minute in 10..60 { _ = send(edit state, "MAN", "VOID SEEN 11:{minute} truck:T") }
+  for minute in 10..60 {
+    _ = send(edit state, "MAN", "VOID SEEN {clock(11, minute)} truck:T")
+  }
+
   var after = Tracker(state, limit: 40)
   expect manifests.everything_in(edit after, truck, all_time.to).size == 2
 }
