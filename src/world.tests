@@ -2,6 +2,7 @@
 // Unlike the model in model.tests, this knows nothing of the rules of inference.
 import random
 import ./history { Tracker }
+import ./legs { Leg }
 import ./manifests
 import ./positions { containers_at, leg_at }
 import ./scans { Container, Event, Kind, Label, Name, Pair, Scan, all_time }
@@ -100,16 +101,23 @@ fn run(seed: u64, scans_parcels_out: Bool) -> (State, List<World>) {
   (world.report(edit rng), past)
 }
 
+// The thing is said to be where it really was at that time, and in just what it really was in.
+// Returns its leg, or none if it hadn't been scanned by then.
+fn check_position(state: State, then: World, thing: Int) -> Leg? {
+  var tracker = Tracker(state)
+  Thing { label, depot, .. } = then.things[thing]
+  leg = try leg_at(edit tracker, label, then.now)
+  expect (leg.assumed_at(then.now) else leg.start).depot == depot
+  expect containers_at(edit tracker, label, then.now) == then.labels(then.containers(thing))
+  leg
+}
+
 test "when everything is scanned, every position and nesting is the true one" (seed: u64) {
   (state, past) = run(seed, scans_parcels_out: true)
   for world in past {
-    for i, thing in world.things {
-      var tracker = Tracker(state)
-      leg = leg_at(edit tracker, thing.label, world.now) else continue
-      expect (leg.assumed_at(world.now) else leg.start).depot == thing.depot
+    for thing in 0..world.things.size {
+      leg = check_position(state, world, thing) else continue
       expect leg.assumed.all(each => each.stands())
-      truth = world.containers(i).map(outer => world.things[outer].label)
-      expect containers_at(edit tracker, thing.label, world.now) == truth
     }
   }
 }
@@ -193,14 +201,11 @@ fn World.receive(edit self, edit rng: random.Rng, bag: Int) {
   @tip_out(bag)
 }
 
-// Each parcel is said to be where it really was at that time, and in just what it really was in.
 fn check_parcels(state: State, then: World) {
   for i, thing in then.things {
-    if thing.label.kind is not :parcel { continue }
-    var tracker = Tracker(state)
-    leg = leg_at(edit tracker, thing.label, then.now) else panic("it was loaded")
-    expect (leg.assumed_at(then.now) else leg.start).depot == thing.depot
-    expect containers_at(edit tracker, thing.label, then.now) == then.labels(then.containers(i))
+    if thing.label.kind is :parcel {
+      _ = check_position(state, then, i) else panic("it was loaded")
+    }
   }
 }
 
@@ -465,12 +470,8 @@ test "whichever arrivals are missed, a cage that's scanned at every stop and the
   state = world.report(edit rng)
   for stop in stops {
     for thing in nest[..3] {
-      var tracker = Tracker(state)
-      label = stop.things[thing].label
-      leg = leg_at(edit tracker, label, stop.now) else panic("it was loaded")
-      expect (leg.assumed_at(stop.now) else leg.start).depot == stop.things[thing].depot
+      leg = check_position(state, stop, thing) else panic("it was loaded")
       expect leg.assumed.all(each => each.stands())
-      expect containers_at(edit tracker, label, stop.now) == stop.labels(stop.containers(thing))
     }
   }
 }
