@@ -185,4 +185,4 @@ The rest is only tested:
 - **Arrival.** That its order makes no difference, and how a scan's keys are made: that it's found again under each label, and that two different scans are never taken for duplicates.
 - **The edges.** Parsing, sign-in, which lines a reply shows and how they're worded, the limits, and that acknowledged scans and VOIDs survive a crash or a power failure.
 
-Whole replies to TRACE, with and without a span, WHERE, MISSING, CONTENTS and SHORT are compared with a plain model that reads every scan, on scans that often tie and contradict each other. Where some are withdrawn, the model is never given those. Positions, nesting and shortages are also held against a simulated network of real freight, where loadings, unloadings and trucks' arrivals may be missed, an UNLOAD may trail its LOAD, and bags go home unscanned. test/loads.py times both lists on crowded trucks. slow/lists.sh, which is run by hand, times them after 100 trips, before and after 20,000 VOIDs. Most of the sizes at which a list is refused were only measured by hand.
+Whole replies to TRACE, with and without a span, WHERE, MISSING, CONTENTS and SHORT are compared with a plain model that reads every scan, on scans that often tie and contradict each other. Where some are withdrawn, the model is never given those. Positions, nesting and shortages are also held against a simulated network of real freight, where loadings, unloadings and trucks' arrivals may be missed, an UNLOAD may trail its LOAD, and bags go home unscanned. test/lists_of_crowded_trucks.py times both lists on crowded trucks. slow/lists.sh, which is run by hand, times them after 100 trips, before and after 20,000 VOIDs. Most of the sizes at which a list is refused were only measured by hand.

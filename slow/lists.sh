@@ -1,5 +1,6 @@
 #!/bin/sh
-# Runs test/lists.py in stores of two million scans, which takes some minutes. Run `stet build` first.
+# Runs test/lists_after_many_trips.py in stores of two million scans, which takes some minutes. Run
+# `stet build` first.
 set -e
 top=$(cd "$(dirname "$0")/.." && pwd)
 folder=$(mktemp -d)
@@ -7,7 +8,8 @@ trap 'rm -rf "$folder"' EXIT
 cd "$folder"
 run() {
   rm -rf data
-  PROGRAM="$top/tmp/main" PORT="${PORT:-9000}" TRIPS=100 SETS=$1 MISSED=$2 "$top/test/lists.py" > log
+  PROGRAM="$top/tmp/main" PORT="${PORT:-9000}" TRIPS=100 SETS=$1 MISSED=$2 \
+    "$top/test/lists_after_many_trips.py" > log
   grep -v scans log
   echo "passed, with $1 sets and $2 missed"
 }

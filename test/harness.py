@@ -1,7 +1,9 @@
 """Starts the built server and talks to it, for the scripts. The test runner sets PROGRAM and PORT."""
 import os
+import pathlib
 import socket
 import subprocess
+import tarfile
 import threading
 import time
 
@@ -17,18 +19,50 @@ def stamp(second):
     return time.strftime("%Y-%m-%dT%H:%M:%S.000Z", time.gmtime(1_700_000_000 + second))
 
 
-def start_server():
-    accounts = {
-        "DEPOTS": ",".join(f"{name}:{token(name)}" for name in DEPOTS),
-        "TRACERS": f"ann:{token('ann')}",
-    }
-    server = subprocess.Popen(
-        [os.environ["PROGRAM"], "--listen", f"127.0.0.1:{PORT}"],
-        env={**os.environ, **accounts},
-        stdout=subprocess.PIPE,
-    )
-    assert server.stdout.readline().startswith(b"listening"), "the server didn't start"
-    return server
+def at(clock):
+    """A time such as 10:30, on the day of the scans in both archives of old data."""
+    return f"2026-05-04T{clock}:00.000Z"
+
+
+def is_lost(n):
+    """Whether parcel number n is the one in a hundred that never comes out."""
+    return n % 100 == 7
+
+
+class Server:
+    """Runs for the length of a `with` block, on no data or on that of an archive in this folder."""
+
+    def __init__(self, archive=None):
+        if archive:
+            with tarfile.open(pathlib.Path(__file__).with_name(archive)) as old_data:
+                old_data.extractall("data")
+
+    def __enter__(self):
+        self.start()
+        return self
+
+    def __exit__(self, *_):
+        self.kill()
+
+    def start(self):
+        accounts = {
+            "DEPOTS": ",".join(f"{name}:{token(name)}" for name in DEPOTS),
+            "TRACERS": f"ann:{token('ann')}",
+        }
+        self.process = subprocess.Popen(
+            [os.environ["PROGRAM"], "--listen", f"127.0.0.1:{PORT}"],
+            env={**os.environ, **accounts},
+            stdout=subprocess.PIPE,
+        )
+        assert self.process.stdout.readline().startswith(b"listening"), "the server didn't start"
+
+    def stop(self):
+        self.process.terminate()
+        assert self.process.wait(timeout=30) == 0, "the server didn't stop cleanly"
+
+    def kill(self):
+        self.process.kill()
+        self.process.wait()
 
 
 class Client:

@@ -1,15 +1,7 @@
 #!/usr/bin/env python3
 """Starts the server on data that was saved before there was an index by depot. The build that
 came just before CONTENTS and SHORT wrote data-before-lists.tar.gz, when it was sent SCANS."""
-import pathlib
-import tarfile
-
-from harness import Client, start_server
-
-
-def at(time):
-    return f"2026-05-04T{time}:00.000Z"
-
+from harness import Client, Server, at
 
 SCANS = {
     "LHR": [
@@ -41,16 +33,11 @@ def check_lists():
     assert tracer.ask(f"SHORT MAN {day}") == "never_scanned"
 
 
-with tarfile.open(pathlib.Path(__file__).with_name("data-before-lists.tar.gz")) as archive:
-    archive.extractall("data")
-
-server = start_server()
-try:
+with Server("data-before-lists.tar.gz") as server:
     check_lists()
 
-    server.terminate()
-    assert server.wait(timeout=30) == 0, "the server didn't stop cleanly"
-    server = start_server()
+    server.stop()
+    server.start()
     check_lists()
 
     for depot, lines in SCANS.items():
@@ -58,5 +45,3 @@ try:
         client.send(lines)
         assert [client.read() for _ in lines] == ["OK duplicate"] * len(lines)
     check_lists()
-finally:
-    server.kill()

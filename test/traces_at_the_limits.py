@@ -1,11 +1,12 @@
 #!/usr/bin/env python3
-"""Runs the built server on real sockets: a backlog from several depots at once, a kill, a stopped
-clock, a very long ride, the largest trace that's allowed, and a clean stop."""
+"""Asks TRACE, WHERE and MISSING after a backlog from several depots at once and a kill, and then of
+crowded nests, a stopped clock, a very long ride and the largest trace that's allowed. It ends with a
+clean stop."""
 import itertools
 import random
 import time
 
-from harness import DEPOTS, Client, report, stamp, start_server
+from harness import DEPOTS, Client, Server, report, stamp
 
 MAX_READS = 500_000
 
@@ -100,21 +101,16 @@ def check_largest_trace():
     assert tracer.ask("WHERE truck:Old") == [f"{stamp(MAX_READS)} BHX seen SEEN truck:Old"]
 
 
-server = start_server()
-try:
+with Server() as server:
     report(linehaul(days=100))
     check_linehaul()
 
     server.kill()
-    server.wait()
-    server = start_server()
+    server.start()
     check_linehaul()
     check_crowded_nests()
     check_stopped_clock()
     check_long_ride()
     check_largest_trace()
 
-    server.terminate()
-    assert server.wait(timeout=30) == 0, "the server didn't stop cleanly"
-finally:
-    server.kill()
+    server.stop()

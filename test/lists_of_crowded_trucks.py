@@ -1,7 +1,7 @@
 #!/usr/bin/env python3
 """Times both lists on a first day's ordinary loads, where a truck has thousands of scans of its own
 while it carries thousands of things. Each load has a day and labels of its own."""
-from harness import Client, report, stamp, start_server
+from harness import Client, Server, is_lost, report, stamp
 
 HOUR, DAY = 3_600, 86_400
 
@@ -18,10 +18,6 @@ def aboard(name, bags=0, loose=0):
     items = [f"bag:{name}-{n}" for n in range(bags)]
     items += [f"parcel:{name}-loose-{n}" for n in range(loose)]
     return [(item, f"truck:{name}") for item in items]
-
-
-def is_lost(n):
-    return n % 100 == 7
 
 
 def check_manifest(query, pairs):
@@ -97,12 +93,9 @@ def check_many_sightings(day):
     assert Client("tracer", "ann").ask("CONTENTS truck:G") == "too_many_scans"
 
 
-server = start_server()
-try:
+with Server():
     check_bags_and_loose_parcels(0)
     check_last_in_first_out(DAY)
     check_three_trucks(2 * DAY)
     check_sorter(3 * DAY)
     check_many_sightings(4 * DAY)
-finally:
-    server.kill()

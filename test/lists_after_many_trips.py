@@ -6,7 +6,7 @@ stay on the truck. SETS is how many sets of bags and cages take turns. It then t
 20,000 wrong scans of those containers have been sent and withdrawn."""
 import os
 
-from harness import Client, report, stamp, start_server
+from harness import Client, Server, is_lost, report, stamp
 
 TRIPS = int(os.environ.get("TRIPS", "5"))
 MISSED = os.environ.get("MISSED", "emptyings,unloadings").split(",")
@@ -35,10 +35,6 @@ def outward(trip):
         "LHR": [f"LOAD {at(trip, second)} {item} {outer}" for item, outer, second in loads],
         "BHX": [f"SEEN {at(trip, 13_000 + n)} truck:T" for n in range(200)],
     }
-
-
-def is_lost(n):
-    return n % 100 == 7
 
 
 def arrival(trip):
@@ -107,8 +103,7 @@ def check_lists():
     assert tracer.ask_briskly(f"SHORT LHR {span}") == []
 
 
-server = start_server()
-try:
+with Server():
     for trip in range(TRIPS):
         report(outward(trip))
         report(arrival(trip))
@@ -119,5 +114,3 @@ try:
     report({"BHX": wrong})
     report({"BHX": [f"VOID {line}" for line in wrong]}, receipt="voided")
     check_lists()
-finally:
-    server.kill()

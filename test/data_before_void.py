@@ -8,15 +8,7 @@ data-before-void.tar.gz, when it was sent these:
     10:30 BHX EMPTY truck:T
     12:00 MAN SEEN truck:T
 """
-import pathlib
-import tarfile
-
-from harness import Client, start_server
-
-
-def at(time):
-    return f"2026-05-04T{time}:00.000Z"
-
+from harness import Client, Server, at
 
 SHORT = f"SHORT BHX {at('00:00')} {at('23:00')}"
 VOID = "VOID EMPTY 2026-05-04T11:30:00+01:00 truck:T"
@@ -31,11 +23,7 @@ def check_withdrawn(depot):
     ]
 
 
-with tarfile.open(pathlib.Path(__file__).with_name("data-before-void.tar.gz")) as archive:
-    archive.extractall("data")
-
-server = start_server()
-try:
+with Server("data-before-void.tar.gz") as server:
     depot = Client("depot", "BHX")
     left = f"{at('10:30')} BHX left truck:T emptied by {at('10:30')} BHX EMPTY truck:T"
     assert depot.ask(SHORT) == [f"bag:B {left} parcels 1"]
@@ -44,11 +32,8 @@ try:
     check_withdrawn(depot)
 
     server.kill()
-    server.wait()
-    server = start_server()
+    server.start()
     depot = Client("depot", "BHX")
     depot.send([VOID, f"EMPTY {at('10:30')} truck:T"])
     assert [depot.read(), depot.read()] == ["OK duplicate"] * 2
     check_withdrawn(depot)
-finally:
-    server.kill()
