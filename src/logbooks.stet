@@ -24,6 +24,8 @@ pub fn Logbook.new(
   // Once the last trip to begin is over, so are the others.
   latest = candidates[candidates.size - 1].scans[0]
   marks = candidates.flat_map(candidate => candidate.scans.map(scan => scan.time)).sorted()
+
+  // `moves.before_trip` would infer the same, but would change the reads that a list is charged.
   last_move = moves.last(edit tracker.reader, container, before: latest.time)
   until =
     tracker.reader.trip_end(latest, container, last_move, limit: max(to, marks[marks.size - 1]))
